@@ -1,0 +1,32 @@
+// Gives new records their identifiers, without trusting the supply.
+
+import ./transplant { Problem, Record }
+
+// Maps the identifier of each record in `order` to a fresh one.
+pub fn assign<Id: Key + Copy + Owned>(
+  bundle: [Record<Id>],
+  order: [Int],
+  destination: [Record<Id>],
+  supply: [Id],
+) -> Map<Id, Id> fails Problem<Id> {
+  var in_use = ids_in_use(destination), ids = Map<Id, Id>()
+  for drawn, at in order {
+    record = bundle[at]
+    id = supply.get(drawn) else fail :out_of_ids(record.id)
+    if not in_use.add(id) { fail :id_in_use(id) }
+    ids[record.id] = id
+  }
+
+  ids
+}
+
+// A link's target counts even if there's no such record, or a new one would inherit that link.
+fn ids_in_use<Id: Key + Copy + Owned>(destination: [Record<Id>]) -> Set<Id> {
+  var in_use = Set<Id>()
+  for record in destination {
+    in_use.add(record.id)
+    for _, link in record.links { in_use.add(link.target) }
+  }
+
+  in_use
+}

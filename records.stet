@@ -1,0 +1,34 @@
+// Checks that the records that a caller gave make sense, and finds them by their identifiers.
+
+import ./transplant { Problem, Record }
+
+// Returns each record's position. A link has to stay inside the bundle, even if the destination has
+// its target's identifier, since that would be some other record.
+pub fn index_bundle<Id: Key + Copy + Owned>(bundle: [Record<Id>]) -> Map<Id, Int>
+    fails Problem<Id> {
+  var positions = Map<Id, Int>()
+  for at, record in bundle {
+    if positions.has(record.id) { fail :duplicate_in_bundle(record.id) }
+    positions[record.id] = at
+  }
+
+  for record in bundle {
+    for name, link in record.links {
+      if not positions.has(link.target) { fail :dangling_link(record.id, name, link.target) }
+    }
+  }
+
+  positions
+}
+
+// Returns each record's position. Links here may lead to records that the caller left out.
+pub fn index_destination<Id: Key + Copy + Owned>(destination: [Record<Id>]) -> Map<Id, Int>
+    fails Problem<Id> {
+  var positions = Map<Id, Int>()
+  for at, record in destination {
+    if positions.has(record.id) { fail :duplicate_in_destination(record.id) }
+    positions[record.id] = at
+  }
+
+  positions
+}

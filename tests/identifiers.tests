@@ -1,0 +1,45 @@
+import transplant { Record, plan }
+
+test "records get fresh identifiers, and their links follow" {
+  bundle = [
+    Record("task", 2).with_field("title", "Fuel").with_link("project", 1),
+    Record("project", 1),
+  ]
+
+  result = plan(bundle, [Record("project", 1), Record("user", 2)], [10, 11, 12])
+  expect result.ids == Map.of_pairs([(1, 10), (2, 11)])
+  expect result.inserts.map(insert => insert.source) == [1, 2]
+  expect result.inserts.map(insert => insert.record) == [
+    Record("project", 10),
+    Record("task", 11).with_field("title", "Fuel").with_link("project", 10),
+  ]
+}
+
+test "a fresh identifier may be one that the bundle used for another record" {
+  result = plan([Record("project", 1), Record("task", 2).with_link("project", 1)], [], [2, 1])
+  expect result.inserts[1].record == Record("task", 1).with_link("project", 2)
+}
+
+test "an empty bundle needs no identifiers" {
+  expect plan([], [Record("project", 1)], []).inserts.is_empty()
+}
+
+test "a supply that's short, or that offers an identifier in use, stops the import" {
+  bundle = [Record("task", 1), Record("task", 2)]
+  destination = [Record("user", 5).with_link("team", 6)]
+  expect plan(bundle, destination, [7]) fails :out_of_ids(2)
+  expect plan(bundle, destination, [7, 5]) fails :id_in_use(5)
+  expect plan(bundle, destination, [7, 6]) fails :id_in_use(6)
+  expect plan(bundle, destination, [7, 7]) fails :id_in_use(7)
+}
+
+test "an identifier can't stand for two records" {
+  twins = [Record("project", 1), Record("task", 1)]
+  expect plan(twins, [], [8, 9]) fails :duplicate_in_bundle(1)
+  expect plan([], twins, []) fails :duplicate_in_destination(1)
+}
+
+test "a link out of the bundle doesn't attach to a stranger with that identifier" {
+  bundle = [Record("task", 2).with_link("project", 1)]
+  expect plan(bundle, [Record("project", 1)], [9]) fails :dangling_link(2, "project", 1)
+}
