@@ -17,7 +17,7 @@ pub data Record<Id: Owned> {
   links: Map<Text, Link<Id>> = Map(),
 }
 
-pub data Link<Id: Owned> { target: Id }
+pub data Link<Id: Owned> { target: Id, is_optional: Bool = false }
 
 pub fn Record.new(take kind: Text, take id: Id) -> Record<Id> { Record { kind, id } }
 
@@ -32,15 +32,25 @@ pub fn Record.with_link(take self, name: Str, take target: Id) -> Record<Id> {
   self
 }
 
-// To carry out a plan, make its inserts in order.
+// Adds a link that can be filled in after the record is inserted, like a column that allows null.
+pub fn Record.with_optional_link(take self, name: Str, take target: Id) -> Record<Id> {
+  @links[name] = Link { target, is_optional: true }
+  self
+}
+
+// To carry out a plan, make its inserts in order, and then its updates.
 pub data Plan<Id: Key + Owned> {
   // For each identifier in the bundle, the one that its record has at the destination.
   ids: Map<Id, Id>,
   inserts: List<Insert<Id>>,
+  updates: List<Update<Id>>,
 }
 
 // A new record, which is ready for the destination. `source` was its identifier in the bundle.
 pub data Insert<Id: Owned> { source: Id, record: Record<Id> }
+
+// Sets the link called `name` on the destination's record `id`.
+pub data Update<Id: Owned> { kind: Text, id: Id, name: Text, link: Link<Id> }
 
 // Why an import can't go ahead. `record` and the members of a loop are the bundle's identifiers.
 pub type Problem<Id: Owned> =
@@ -76,5 +86,5 @@ pub fn plan<Id: Key + Copy + Owned>(
   _ = records.index_destination(destination)
   order = ordering.insertion_order(bundle, positions)
   ids = fresh.assign(bundle, order, destination, supply)
-  Plan { inserts: rewriting.inserts(bundle, order, ids), ids }
+  rewriting.rewrite(bundle, order, ids)
 }

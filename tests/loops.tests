@@ -1,4 +1,10 @@
-import transplant { Record, plan }
+import transplant { Link, Plan, Record, Update, plan }
+
+const supply: List<Int> = [10, 11, 12, 13, 14]
+
+fn order_of(result: Plan<Int>) -> List<Int> { result.inserts.map(insert => insert.source) }
+
+fn postponed(result: Plan<Int>) -> List<Text> { result.updates.map(update => update.name) }
 
 test "a loop of required links stops the import, and names only its members" {
   bundle = [
@@ -13,4 +19,52 @@ test "a loop of required links stops the import, and names only its members" {
 test "a required link to the record itself is inserted with it" {
   result = plan([Record("user", 1).with_link("creator", 1)], [], [7])
   expect result.inserts[0].record == Record("user", 7).with_link("creator", 7)
+}
+
+test "a loop is broken at its optional link, whichever record is listed first" {
+  var bundle = [
+    Record("project", 1).with_optional_link("pinned", 2),
+    Record("task", 2).with_link("project", 1),
+  ]
+
+  if each(false, true) { bundle.reverse() }
+  result = plan(bundle, [], supply)
+  expect result.inserts.map(insert => insert.record)
+    == [Record("project", 10), Record("task", 11).with_link("project", 10)]
+
+  link = Link { target: 11, is_optional: true }
+  expect result.updates == [Update { kind: "project", id: 10, name: "pinned", link }]
+}
+
+test "an optional link that's on no loop goes in with its record" {
+  result = plan([Record("task", 1).with_optional_link("owner", 2), Record("user", 2)], [], supply)
+  expect result.inserts[1].record == Record("task", 11).with_optional_link("owner", 10)
+  expect result.updates.is_empty()
+}
+
+test "links into a loop and out of it aren't postponed" {
+  bundle = [
+    Record("note", 1).with_optional_link("about", 2),
+    Record("project", 2).with_optional_link("pinned", 3).with_optional_link("owner", 4),
+    Record("task", 3).with_link("project", 2),
+    Record("user", 4),
+  ]
+
+  result = plan(bundle, [], supply)
+  expect order_of(result) == [4, 2, 3, 1] and postponed(result) == ["pinned"]
+}
+
+test "a ring needs only one link postponed" {
+  ring = List.filled_by(5, n => Record("seat", n).with_optional_link("left", (n + 1) % 5))
+  expect postponed(plan(ring, [], supply)) == ["left"]
+}
+
+test "an optional link to the record itself is postponed" {
+  result = plan([Record("user", 1).with_optional_link("boss", 1)], [], supply)
+  expect result.inserts[0].record == Record("user", 10) and postponed(result) == ["boss"]
+}
+
+test "a bundle that's already in a workable order keeps it" {
+  bundle = [Record("user", 3), Record("project", 1), Record("task", 2).with_link("owner", 3)]
+  expect order_of(plan(bundle, [], supply)) == [3, 1, 2]
 }
