@@ -4,14 +4,15 @@
 import graph { Graph }
 import ./transplant { Link, Problem, Record }
 
-// Returns the records' positions in the bundle. Each comes after the targets of its required links,
-// and of those optional links that aren't on a loop.
+// Returns the new records' positions in the bundle. Each comes after the targets of its required
+// links, and of those optional links that aren't on a loop.
 pub fn insertion_order<Id: Key + Copy + Owned>(
   bundle: [Record<Id>],
   positions: Map<Id, Int>,
+  reused: Map<Id, Id>,
 ) -> List<Int> fails Problem<Id> {
-  all_links = link_graph(bundle, positions, _ => true)
-  required_links = link_graph(bundle, positions, link => not link.is_optional)
+  all_links = link_graph(bundle, positions, reused, _ => true)
+  required_links = link_graph(bundle, positions, reused, link => not link.is_optional)
   _ = required_links.reverse_toposort() catch cycle {
     fail :required_loop(cycle.nodes.map(at => bundle[at].id))
   }
@@ -19,16 +20,19 @@ pub fn insertion_order<Id: Key + Copy + Owned>(
   // The last graph has the last word.
   var order = List.filled_by(bundle.size, at => at)
   for links in [all_links, required_links] { order = targets_first(links, order) }
-  order
+  order.filter(at => not reused.has(bundle[at].id))
 }
 
-// A link from a record to itself is left out, since no order helps or hinders it.
+// A reused record's links are left out, since it waits for nothing, and so is a link from a record
+// to itself, since no order helps or hinders that.
 fn link_graph<Id: Key + Copy + Owned>(
   bundle: [Record<Id>],
   positions: Map<Id, Int>,
+  reused: Map<Id, Id>,
   is_wanted: fn(Link<Id>) -> Bool,
 ) -> Graph {
   Graph.of(bundle, (edges, record) => {
+    if reused.has(record.id) { return }
     for _, link in record.links {
       if link.target != record.id and is_wanted(link) { edges.add(positions[link.target]) }
     }

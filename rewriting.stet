@@ -1,13 +1,44 @@
 // Puts the bundle's records and links in terms of the destination's identifiers.
 
-import ./transplant { Insert, Link, Plan, Record, Update }
+import ./transplant { Insert, Link, Plan, Problem, Record, Update }
 
+// Returns the links that reused records have in the bundle and lack at the destination. They're
+// still in the bundle's identifiers, since they may lead to records that have no fresh one yet.
+pub fn missing_links<Id: Key + Copy + Owned>(
+  bundle: [Record<Id>],
+  destination: [Record<Id>],
+  destination_positions: Map<Id, Int>,
+  reused: Map<Id, Id>,
+) -> List<Update<Id>> fails Problem<Id> {
+  var missing = List<Update<Id>>()
+  for source in bundle {
+    id = reused.get(source.id) else continue
+    existing = destination[destination_positions[id]]
+    for name, link in source.links {
+      if existing.links.get(name) is some(current) {
+        if reused.get(link.target) == current.target { continue }
+        fail :link_conflict(source.id, name, current.target)
+      }
+
+      missing.push(Update { kind: source.kind, id: source.id, name, link })
+    }
+  }
+
+  missing
+}
+
+// `order` has the new records' positions, and `missing` is from missing_links.
 pub fn rewrite<Id: Key + Copy + Owned>(
   bundle: [Record<Id>],
   order: [Int],
-  take ids: Map<Id, Id>,
+  missing: [Update<Id>],
+  take reused: Map<Id, Id>,
+  fresh: Map<Id, Id>,
 ) -> Plan<Id> {
-  var inserts = List<Insert<Id>>(), updates = List<Update<Id>>(), arrived = Set<Id>()
+  var arrived = Set.of(reused.keys()), ids = take reused
+  for source, id in fresh { ids[source] = id }
+
+  var inserts = List<Insert<Id>>(), updates = List<Update<Id>>()
   for at in order {
     source = bundle[at]
     var record = Record { kind: source.kind, id: ids[source.id], fields: source.fields }
@@ -23,6 +54,11 @@ pub fn rewrite<Id: Key + Copy + Owned>(
 
     inserts.push(Insert { source: source.id, record })
     arrived.add(source.id)
+  }
+
+  for update in missing {
+    link = Link { ..update.link, target: ids[update.link.target] }
+    updates.push(Update { ..update, id: ids[update.id], link })
   }
 
   Plan { ids, inserts, updates }

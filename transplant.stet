@@ -4,6 +4,7 @@
 pub module
 
 import ./fresh
+import ./matching
 import ./ordering
 import ./records
 import ./rewriting
@@ -38,6 +39,17 @@ pub fn Record.with_optional_link(take self, name: Str, take target: Id) -> Recor
   self
 }
 
+// Says when two records of a kind are the same thing: they have equal values in these fields, and
+// these links lead to the same records. A kind with no key is never reused.
+pub data NaturalKey {
+  kind: Text,
+  fields: List<Text> = [],
+  parents: List<Text> = [],
+  // Links that a record may lack, as a top-level folder does. It then matches those that lack it
+  // too.
+  optional_parents: List<Text> = [],
+}
+
 // To carry out a plan, make its inserts in order, and then its updates.
 pub data Plan<Id: Key + Owned> {
   // For each identifier in the bundle, the one that its record has at the destination.
@@ -52,14 +64,20 @@ pub data Insert<Id: Owned> { source: Id, record: Record<Id> }
 // Sets the link called `name` on the destination's record `id`.
 pub data Update<Id: Owned> { kind: Text, id: Id, name: Text, link: Link<Id> }
 
-// Why an import can't go ahead. `record` and the members of a loop are the bundle's identifiers.
+// Why an import can't go ahead. Identifiers are the bundle's, unless a comment says otherwise.
 pub type Problem<Id: Owned> =
   | duplicate_in_bundle(Id)
-  | duplicate_in_destination(Id)
+  | duplicate_in_destination(Id)  // The destination's.
   | dangling_link(record: Id, name: Text, target: Id)
+  | several_keys(kind: Text)
+  | incomplete_key(record: Id, missing: Text)
+  | duplicate_key(first: Id, second: Id)
+  | key_loop(List<Id>)
+  | ambiguous_key(record: Id, candidates: List<Id>)     // The candidates are the destination's.
+  | link_conflict(record: Id, name: Text, current: Id)  // The current target is the destination's.
   | required_loop(List<Id>)
   | out_of_ids(record: Id)
-  | id_in_use(Id)
+  | id_in_use(Id)  // The supply's.
 
 Problem<Id: Shown + Owned> is Shown {
   fn text(self) -> Text {
@@ -69,6 +87,15 @@ Problem<Id: Shown + Owned> is Shown {
         "the destination has several records with the identifier {id}"
       :dangling_link(record, name, target) =>
         "the {name} of record {record} is {target}, which isn't in the bundle"
+      :several_keys(kind) => "the kind {kind} has several natural keys"
+      :incomplete_key(record, missing) =>
+        "record {record} has no {missing}, which its natural key needs"
+      :duplicate_key(first, second) => "records {first} and {second} have the same natural key"
+      :key_loop(members) => "the natural keys of records {members} depend on each other in a loop"
+      :ambiguous_key(record, candidates) =>
+        "record {record} matches several at the destination: {candidates}"
+      :link_conflict(record, name, current) =>
+        "record {record} is already at the destination, with a different {name}: {current}"
       :required_loop(members) => "the required links of records {members} form a loop"
       :out_of_ids(record) => "the supply has no identifier left for record {record}"
       :id_in_use(id) => "the supply offered the identifier {id}, which is in use"
@@ -81,10 +108,13 @@ pub fn plan<Id: Key + Copy + Owned>(
   bundle: [Record<Id>],
   destination: [Record<Id>],
   supply: [Id],
+  keys: [NaturalKey] = [],
 ) -> Plan<Id> fails Problem<Id> {
   positions = records.index_bundle(bundle)
-  _ = records.index_destination(destination)
-  order = ordering.insertion_order(bundle, positions)
-  ids = fresh.assign(bundle, order, destination, supply)
-  rewriting.rewrite(bundle, order, ids)
+  destination_positions = records.index_destination(destination)
+  reused = matching.find_reused(bundle, positions, destination, matching.keys_by_kind<Id>(keys))
+  missing = rewriting.missing_links(bundle, destination, destination_positions, reused)
+  order = ordering.insertion_order(bundle, positions, reused)
+  fresh_ids = fresh.assign(bundle, order, destination, supply)
+  rewriting.rewrite(bundle, order, missing, reused, fresh_ids)
 }
