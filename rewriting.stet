@@ -1,6 +1,6 @@
 // Puts the bundle's records and links in terms of the destination's identifiers.
 
-import ./transplant { Insert, Link, Plan, Problem, Record, Update }
+import ./transplant { Insert, Link, OnConflict, Plan, Problem, Record, Update }
 
 // Returns the links that reused records have in the bundle and lack at the destination. They're
 // still in the bundle's identifiers, since they may lead to records that have no fresh one yet.
@@ -9,6 +9,7 @@ pub fn missing_links<Id: Key + Copy + Owned>(
   destination: [Record<Id>],
   destination_positions: Map<Id, Int>,
   reused: Map<Id, Id>,
+  on_conflict: OnConflict,
 ) -> List<Update<Id>> fails Problem<Id> {
   var missing = List<Update<Id>>()
   for source in bundle {
@@ -17,7 +18,7 @@ pub fn missing_links<Id: Key + Copy + Owned>(
     for name, link in source.links {
       if existing.links.get(name) is some(current) {
         if reused.get(link.target) == current.target { continue }
-        fail :link_conflict(source.id, name, current.target)
+        if on_conflict is :stop { fail :link_conflict(source.id, name, current.target) }
       }
 
       missing.push(Update { kind: source.kind, id: source.id, name, link })

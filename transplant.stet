@@ -50,6 +50,10 @@ pub data NaturalKey {
   optional_parents: List<Text> = [],
 }
 
+// What to do when a reused record's link leads to one record in the bundle, and to another at the
+// destination. Overwriting it unlinks the two records that the destination had linked.
+pub type OnConflict = stop | overwrite
+
 // To carry out a plan, make its inserts in order, and then its updates.
 pub data Plan<Id: Key + Owned> {
   // For each identifier in the bundle, the one that its record has at the destination.
@@ -109,11 +113,12 @@ pub fn plan<Id: Key + Copy + Owned>(
   destination: [Record<Id>],
   supply: [Id],
   keys: [NaturalKey] = [],
+  on_conflict: OnConflict = :stop,
 ) -> Plan<Id> fails Problem<Id> {
   positions = records.index_bundle(bundle)
   destination_positions = records.index_destination(destination)
   reused = matching.find_reused(bundle, positions, destination, matching.keys_by_kind<Id>(keys))
-  missing = rewriting.missing_links(bundle, destination, destination_positions, reused)
+  missing = rewriting.missing_links(bundle, destination, destination_positions, reused, on_conflict)
   order = ordering.insertion_order(bundle, positions, reused)
   fresh_ids = fresh.assign(bundle, order, destination, supply)
   rewriting.rewrite(bundle, order, missing, reused, fresh_ids)

@@ -90,10 +90,14 @@ test "a reused record gains the links that it lacks" {
   expect result.updates == [Update { kind: "project", id: 7, name: "pinned", link }]
 }
 
-test "a reused record that links somewhere else stops the import" {
+test "a reused record that links somewhere else stops the import, unless it may be overwritten" {
   bundle = [project(1, "Apollo").with_optional_link("pinned", 2), task(2, "Fuel", 1)]
   destination = [project(7, "Apollo").with_optional_link("pinned", 2), task(2, "Launch", 7)]
   expect plan(bundle, destination, supply, keys) fails :link_conflict(1, "pinned", 2)
+
+  link = Link { target: 100, is_optional: true }
+  result = plan(bundle, destination, supply, keys, on_conflict: :overwrite)
+  expect result.updates == [Update { kind: "project", id: 7, name: "pinned", link }]
 }
 
 test "a loop of required links is no obstacle if it passes through a reused record" {
