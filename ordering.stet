@@ -2,39 +2,66 @@
 // postponed, so this also decides where each loop is broken.
 
 import graph { Graph }
-import ./transplant { Link, Problem, Record }
+import ./transplant { NaturalKey, Problem, Record }
 
-// Returns the new records' positions in the bundle. Each comes after the targets of its required
-// links, and of those optional links that aren't on a loop.
+// How much it matters that a link goes in with its record. A link in a natural key can wait if it's
+// optional, but until it's set the record has the wrong key, which the destination may refuse as a
+// duplicate.
+table Firmness | rank: Int {
+  optional     | 0
+  in_key       | 1
+  required     | 2
+}
+
+data Need { target: Int, firmness: Firmness }
+
+// Returns the new records' positions in the bundle. Each comes after the targets of its links,
+// except for an optional link on a loop in which no other link is less firm.
 pub fn insertion_order<Id: Key + Copy + Owned>(
   bundle: [Record<Id>],
   positions: Map<Id, Int>,
+  keys: Map<Text, NaturalKey>,
   reused: Map<Id, Id>,
 ) -> List<Int> fails Problem<Id> {
-  all_links = link_graph(bundle, positions, reused, _ => true)
-  required_links = link_graph(bundle, positions, reused, link => not link.is_optional)
-  _ = required_links.reverse_toposort() catch cycle {
+  // A reused record is already there, so no loop through it is an obstacle.
+  needs =
+    bundle.map(record => if reused.has(record.id) { [] } else { needs_of(record, positions, keys) })
+  _ = graph_of(needs, :required).reverse_toposort() catch cycle {
     fail :required_loop(cycle.nodes.map(at => bundle[at].id))
   }
 
-  // The last graph has the last word.
+  // The firmest links come last, and so have the last word.
   var order = List.filled_by(bundle.size, at => at)
-  for links in [all_links, required_links] { order = targets_first(links, order) }
+  for firmness in Firmness.all { order = targets_first(graph_of(needs, firmness), order) }
   order.filter(at => not reused.has(bundle[at].id))
 }
 
-// A reused record's links are left out, since it waits for nothing, and so is a link from a record
-// to itself, since no order helps or hinders that.
-fn link_graph<Id: Key + Copy + Owned>(
-  bundle: [Record<Id>],
+// A link from a record to itself is left out, since no order helps or hinders it.
+fn needs_of<Id: Key + Copy + Owned>(
+  record: Record<Id>,
   positions: Map<Id, Int>,
-  reused: Map<Id, Id>,
-  is_wanted: fn(Link<Id>) -> Bool,
-) -> Graph {
-  Graph.of(bundle, (edges, record) => {
-    if reused.has(record.id) { return }
-    for _, link in record.links {
-      if link.target != record.id and is_wanted(link) { edges.add(positions[link.target]) }
+  keys: Map<Text, NaturalKey>,
+) -> List<Need> {
+  record.links.filter_map((name, link) => {
+    if link.target == record.id { return none }
+    is_in_key = keys.get(record.kind) is some(key)
+      and (key.parents.has(name) or key.optional_parents.has(name))
+    firmness: Firmness = if not link.is_optional {
+      :required
+    } else if is_in_key {
+      :in_key
+    } else {
+      :optional
+    }
+
+    Need { target: positions[link.target], firmness }
+  })
+}
+
+fn graph_of(needs: [List<Need>], at_least: Firmness) -> Graph {
+  Graph.of(needs, (edges, record_needs) => {
+    for need in record_needs {
+      if need.firmness.rank >= at_least.rank { edges.add(need.target) }
     }
   })
 }

@@ -117,9 +117,10 @@ pub fn plan<Id: Key + Copy + Owned>(
 ) -> Plan<Id> fails Problem<Id> {
   positions = records.index_bundle(bundle)
   destination_positions = records.index_destination(destination)
-  reused = matching.find_reused(bundle, positions, destination, matching.keys_by_kind<Id>(keys))
+  keys_by_kind = matching.keys_by_kind<Id>(keys)
+  reused = matching.find_reused(bundle, positions, destination, keys_by_kind)
   missing = rewriting.missing_links(bundle, destination, destination_positions, reused, on_conflict)
-  order = ordering.insertion_order(bundle, positions, reused)
+  order = ordering.insertion_order(bundle, positions, keys_by_kind, reused)
   fresh_ids = fresh.assign(bundle, order, destination, supply)
   rewriting.rewrite(bundle, order, missing, reused, fresh_ids)
 }

@@ -1,4 +1,4 @@
-import transplant { Link, Plan, Record, Update, plan }
+import transplant { Link, NaturalKey, Plan, Record, Update, plan }
 
 const supply: List<Int> = [10, 11, 12, 13, 14]
 
@@ -67,4 +67,15 @@ test "an optional link to the record itself is postponed" {
 test "a bundle that's already in a workable order keeps it" {
   bundle = [Record("user", 3), Record("project", 1), Record("task", 2).with_link("owner", 3)]
   expect order_of(plan(bundle, [], supply)) == [3, 1, 2]
+}
+
+test "a link in a natural key is postponed only if nothing else on its loop can be" {
+  keys = [NaturalKey { kind: "page", optional_parents: ["book"] }]
+  page = Record("page", 1).with_optional_link("book", 2)
+  var bundle = [page, Record("book", 2).with_optional_link("cover", 1)]
+  if each(false, true) { bundle.reverse() }
+  expect postponed(plan(bundle, [], supply, keys)) == ["cover"]
+
+  expect postponed(plan([page, Record("book", 2).with_link("cover", 1)], [], supply, keys))
+    == ["book"]
 }
