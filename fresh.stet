@@ -3,17 +3,17 @@
 import ./transplant { Problem, Record }
 
 // Maps the identifier of each record in `order` to a fresh one.
-pub fn assign<Id: Key + Copy + Owned>(
+pub fn assign<Id: Key + Copy + Owned, E>(
   bundle: [Record<Id>],
   order: [Int],
   destination: [Record<Id>],
-  supply: [Id],
-) -> Map<Id, Id> fails Problem<Id> {
+  next_id: fn(Str) -> Id? fails E,
+) -> Map<Id, Id> fails Problem<Id> | E {
   var in_use = ids_in_use(destination), ids = Map<Id, Id>()
-  for drawn, at in order {
+  for at in order {
     record = bundle[at]
-    id = supply.get(drawn) else fail :out_of_ids(record.id)
-    if not in_use.add(id) { fail :id_in_use(id) }
+    id = next_id(record.kind) else fail Problem.out_of_ids(record.id)
+    if not in_use.add(id) { fail Problem.id_in_use(id) }
     ids[record.id] = id
   }
 

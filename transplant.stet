@@ -115,12 +115,26 @@ pub fn plan<Id: Key + Copy + Owned>(
   keys: [NaturalKey] = [],
   on_conflict: OnConflict = :stop,
 ) -> Plan<Id> fails Problem<Id> {
+  var unused = supply.reversed()
+  plan_with(bundle, destination, _ => unused.pop(), keys, on_conflict)
+}
+
+// Like `plan`, for a supply that's a sequence or a generator. `next_id` is given each new record's
+// kind, in the order of the inserts, and returns none if it has run out. It's called only after all
+// else has been checked, so an import that's refused for another reason uses up no identifiers.
+pub fn plan_with<Id: Key + Copy + Owned, E>(
+  bundle: [Record<Id>],
+  destination: [Record<Id>],
+  next_id: fn(Str) -> Id? fails E,
+  keys: [NaturalKey] = [],
+  on_conflict: OnConflict = :stop,
+) -> Plan<Id> fails Problem<Id> | E {
   positions = records.index_bundle(bundle)
   destination_positions = records.index_destination(destination)
   keys_by_kind = matching.keys_by_kind<Id>(keys)
   reused = matching.find_reused(bundle, positions, destination, keys_by_kind)
   missing = rewriting.missing_links(bundle, destination, destination_positions, reused, on_conflict)
   order = ordering.insertion_order(bundle, positions, keys_by_kind, reused)
-  fresh_ids = fresh.assign(bundle, order, destination, supply)
+  fresh_ids = fresh.assign(bundle, order, destination, next_id)
   rewriting.rewrite(bundle, order, missing, reused, fresh_ids)
 }

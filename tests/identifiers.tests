@@ -1,4 +1,4 @@
-import transplant { Record, plan }
+import transplant { Problem, Record, plan, plan_with }
 
 test "records get fresh identifiers, and their links follow" {
   bundle = [
@@ -42,4 +42,35 @@ test "an identifier can't stand for two records" {
 test "a link out of the bundle doesn't attach to a stranger with that identifier" {
   bundle = [Record("task", 2).with_link("project", 1)]
   expect plan(bundle, [Record("project", 1)], [9]) fails :dangling_link(2, "project", 1)
+}
+
+fn row(kind: Str, number: Int) -> Record<(Text, Int)> { Record(kind, (kind, number)) }
+
+test "each table can number its own records" {
+  bundle = [row("project", 1), row("task", 1).with_link("project", ("project", 1)), row("task", 2)]
+  var last_used = Map<Text, Int>.of_pairs([("project", 1), ("task", 0)])
+  result = plan_with(bundle, [row("project", 1)], kind => {
+    last_used.increment(kind)
+    (kind, last_used[kind])
+  })
+
+  expect result.inserts.map(insert => insert.record)
+    == [row("project", 2), row("task", 1).with_link("project", ("project", 2)), row("task", 2)]
+}
+
+data SequenceDown {}
+
+fn broken_sequence(_kind: Str) -> Int? { fail SequenceDown {} }
+
+test "the supply's own failure reaches the caller" {
+  expect plan_with([Record("task", 1)], [], broken_sequence) fails SequenceDown {}
+}
+
+test "an import that's refused doesn't touch the supply" {
+  bundle = [
+    Record("user", 1),
+    Record("hen", 2).with_link("egg", 3),
+    Record("egg", 3).with_link("hen", 2),
+  ]
+  expect plan_with(bundle, [], broken_sequence) fails Problem.required_loop([2, 3])
 }
