@@ -1,0 +1,221 @@
+// Compares the package with a slow reading of the spec, which shares none of its code.
+
+import transplant { NaturalKey, Plan, Problem, Record, plan }
+import ./worlds { World, world }
+
+fn find(records: [Record<Int>], id: Int) -> Record<Int> {
+  records.first_where(record => record.id == id) else panic("there's no record {id}")
+}
+
+fn target(record: Record<Int>, name: Str) -> Int? { record.links.get(name)?.target }
+
+fn key_of(w: World, record: Record<Int>) -> NaturalKey? {
+  w.keys.first_where(key => key.kind == record.kind)
+}
+
+fn key_links(w: World, record: Record<Int>) -> List<Text> {
+  key = key_of(w, record) else return []
+  key.parents + key.optional_parents
+}
+
+fn has_same_fields(w: World, a: Record<Int>, b: Record<Int>) -> Bool {
+  key = key_of(w, a) else return false
+  a.kind == b.kind and key.fields.all(name => a.fields.get(name) == b.fields.get(name))
+}
+
+// The destination's records that have this one's natural key. Its parents mustn't form a loop.
+fn matches(w: World, record: Record<Int>) -> List<Int> {
+  var found = w.destination.filter(other => has_same_fields(w, record, other))
+  for name in key_links(w, record) {
+    if target(record, name) is some(parent) {
+      parents = matches(w, find(w.bundle, parent))
+      found.retain(other => target(other, name) is some(id) and parents.has(id))
+    } else {
+      found.retain(other => target(other, name) is none)
+    }
+  }
+
+  found.map(other => other.id)
+}
+
+fn is_new(w: World, record: Record<Int>) -> Bool { matches(w, record).is_empty() }
+
+// Whether one or more links that pass `follows` lead from one record of the bundle to another.
+fn leads(w: World, start: Int, goal: Int, follows: fn(Record<Int>, Str) -> Bool) -> Bool {
+  var reached = Set<Int>()
+  for _ in w.bundle {
+    for record in w.bundle {
+      if record.id != start and not reached.has(record.id) { continue }
+      for name, link in record.links {
+        if follows(record, name) { reached.add(link.target) }
+      }
+    }
+  }
+
+  reached.has(goal)
+}
+
+fn firmness(w: World, record: Record<Int>, name: Str) -> Int {
+  if not record.links[name].is_optional {
+    2
+  } else if key_links(w, record).has(name) {
+    1
+  } else {
+    0
+  }
+}
+
+fn is_mentioned(w: World, id: Int) -> Bool {
+  w.destination.any(record => record.id == id or record.links.any((_, link) => link.target == id))
+}
+
+fn is_loop(w: World, members: [Int], follows: fn(Record<Int>, Str) -> Bool) -> Bool {
+  for at, id in members {
+    record = find(w.bundle, id)
+    next = members[(at + 1) % members.size]
+    if not record.links.any((name, link) => link.target == next and follows(record, name)) {
+      return false
+    }
+  }
+
+  not members.is_empty()
+}
+
+// Whether the problem that was reported is really there.
+fn is_real(w: World, problem: Problem<Int>) -> Bool {
+  match problem {
+    :duplicate_in_bundle(id) => w.bundle.count(record => record.id == id) > 1
+    :duplicate_in_destination(id) => w.destination.count(record => record.id == id) > 1
+    :dangling_link(id, name, to) =>
+      target(find(w.bundle, id), name) == to and w.bundle.all(record => record.id != to)
+    :several_keys(kind) => w.keys.count(key => key.kind == kind) > 1
+    :incomplete_key(id, name) => {
+      record = find(w.bundle, id)
+      key = key_of(w, record) else return false
+      (key.fields.has(name) and not record.fields.has(name))
+        or (key.parents.has(name) and not record.links.has(name))
+    }
+    :duplicate_key(first, second) => are_twins(w, find(w.bundle, first), find(w.bundle, second))
+    :key_loop(members) => is_loop(w, members, (record, name) => key_links(w, record).has(name))
+    :ambiguous_key(id, candidates) =>
+      candidates.size > 1 and candidates == matches(w, find(w.bundle, id))
+    :link_conflict(id, name, current) => {
+      record = find(w.bundle, id)
+      w.on_conflict is :stop
+        and target(find(w.destination, matches(w, record)[0]), name) == current
+        and matches(w, find(w.bundle, record.links[name].target)) != [current]
+    }
+    :required_loop(members) => members.size > 1
+      and is_loop(
+        w,
+        members,
+        (record, name) => is_new(w, record) and not record.links[name].is_optional,
+      )
+    :out_of_ids(_) => w.bundle.count(record => is_new(w, record)) > w.supply.size
+    :id_in_use(id) => {
+      drawn = w.supply.first_items(w.bundle.count(record => is_new(w, record)))
+      drawn.count(other => other == id) > if is_mentioned(w, id) { 0 } else { 1 }
+    }
+  }
+}
+
+fn are_twins(w: World, a: Record<Int>, b: Record<Int>) -> Bool {
+  a.id != b.id
+    and has_same_fields(w, a, b)
+    and key_links(w, a).all(name => target(a, name) == target(b, name))
+}
+
+// Carries out a plan as a database would that checks each statement's identifiers and links.
+fn carried_out(w: World, result: Plan<Int>) -> List<Record<Int>> {
+  var stored = Map.of(w.destination, record => (record.id, record))
+  for insert in result.inserts {
+    record = insert.record
+    expect not stored.has(record.id) and not is_mentioned(w, record.id)
+    stored[record.id] = record
+    expect record.links.all((_, link) => stored.has(link.target))
+    expect find(w.bundle, insert.source).links
+      .all((name, link) => link.is_optional or record.links.has(name))
+  }
+
+  for update in result.updates {
+    expect stored.has(update.link.target) and stored[update.id].kind == update.kind
+    expect target(stored[update.id], update.name) != update.link.target
+    stored[update.id].links[update.name] = update.link
+  }
+
+  stored.values()
+}
+
+fn check_records(w: World, result: Plan<Int>, after: [Record<Int>]) {
+  expect result.ids.size == w.bundle.size and Set.of(result.ids.values()).size == w.bundle.size
+  expect result.inserts.size == w.bundle.count(record => is_new(w, record))
+  expect result.inserts.map(insert => insert.record.id) == w.supply[..result.inserts.size]
+  for source in w.bundle {
+    arrived = find(after, result.ids[source.id])
+    expect source.links.all((name, link) => target(arrived, name) == result.ids[link.target])
+    if is_new(w, source) {
+      expect arrived.kind == source.kind and arrived.fields == source.fields
+      expect arrived.links.size == source.links.size
+      expect source.links.all((name, link) => arrived.links[name].is_optional == link.is_optional)
+    } else {
+      expect matches(w, source) == [arrived.id]
+    }
+  }
+}
+
+fn check_destination_is_kept(w: World, result: Plan<Int>, after: [Record<Int>]) {
+  for before in w.destination {
+    now = find(after, before.id)
+    expect now.kind == before.kind and now.fields == before.fields
+    for name, link in now.links {
+      if before.links.get(name) == link { continue }
+      expect w.bundle.any(source => result.ids[source.id] == before.id and source.links.has(name))
+      expect w.on_conflict is :overwrite or not before.links.has(name)
+    }
+  }
+}
+
+fn check_postponed_links(w: World, result: Plan<Int>) {
+  for insert in result.inserts {
+    source = find(w.bundle, insert.source)
+    for name, link in source.links {
+      if insert.record.links.has(name) { continue }
+      least = firmness(w, source, name)
+      expect leads(
+        w,
+        link.target,
+        source.id,
+        (record, other) => is_new(w, record) and firmness(w, record, other) >= least,
+      )
+    }
+  }
+}
+
+// Returns what kind of outcome there was.
+fn check(w: World) -> Text {
+  result = plan(w.bundle, w.destination, w.supply, w.keys, w.on_conflict) catch problem {
+    expect is_real(w, problem)
+    return "refused"
+  }
+
+  after = carried_out(w, result)
+  check_records(w, result, after)
+  check_destination_is_kept(w, result, after)
+  check_postponed_links(w, result)
+  if w.bundle.any(record => key_of(w, record) is none) { return "partly keyed" }
+
+  again = plan(w.bundle, after, [], w.keys)
+  expect again.inserts.is_empty() and again.updates.is_empty() and again.ids == result.ids
+  if result.updates.is_empty() { "fully keyed" } else { "fully keyed, with updates" }
+}
+
+test "an import follows the rules, or is refused for a reason that's real" (seed: u32) {
+  _ = check(world(seed))
+}
+
+test "so do thousands of fixed imports, which have every kind of outcome" {
+  set_time_limit(120s)
+  var outcomes = Map<Text, Int>()
+  for seed in 0..10_000 { outcomes.increment(check(world(u32(seed)))) }
+  expect outcomes.size == 4 and outcomes.all((_, count) => count >= 500)
+}
