@@ -23,6 +23,10 @@ pub fn insertion_order<Id: Key + Copy + Owned>(
   keys: Map<Text, NaturalKey>,
   reused: Map<Id, Id>,
 ) -> List<Int> fails Problem<Id> {
+  claim if succeeds {
+    every at in result { 0 <= at < bundle.size and not reused.has(bundle[at].id) }
+  }
+
   // A reused record is already there, so no loop through it is an obstacle.
   needs =
     bundle.map(record => if reused.has(record.id) { [] } else { needs_of(record, positions, keys) })
@@ -73,6 +77,8 @@ fn graph_of(needs: [List<Need>], at_least: Firmness) -> Graph {
 // moves them only among themselves, and so keeps what the first call achieved.
 fn targets_first(links: Graph, order: [Int]) -> List<Int> {
   components = links.strongly_connected_components()
+
+  // allow(slow-guard): it's one pass over the order, like the search that it guards.
   var visited = links.postorder(order).map(node => Int(node))
 
   // A depth-first search finishes a component after all those that the component leads to.

@@ -33,34 +33,56 @@ pub fn rewrite<Id: Key + Copy + Owned>(
   bundle: [Record<Id>],
   order: [Int],
   missing: [Update<Id>],
-  take reused: Map<Id, Id>,
-  fresh: Map<Id, Id>,
+  reused: Map<Id, Id>,
+  take ids: Map<Id, Id>,
 ) -> Plan<Id> {
-  var arrived = Set.of(reused.keys()), ids = take reused
-  for source, id in fresh { ids[source] = id }
+  claim every i, insert in result.inserts {
+    (old ids).get(insert.source) == insert.record.id
+      and not reused.has(insert.source)
+      and every j in 0..i { result.inserts[j].source != insert.source }
+  }
 
-  var inserts = List<Insert<Id>>(), updates = List<Update<Id>>()
+  var inserts = List<Insert<Id>>(), postponed = List<Update<Id>>(), inserted = Set<Id>()
   for at in order {
+    invariant every i, insert in inserts {
+      ids.get(insert.source) == insert.record.id
+        and not reused.has(insert.source)
+        and inserted.has(insert.source)
+        and every j in 0..i { inserts[j].source != insert.source }
+    }
+
     source = bundle[at]
-    var record = Record { kind: source.kind, id: ids[source.id], fields: source.fields }
+    if reused.has(source.id) or inserted.has(source.id) {
+      panic("the order has each new record once")
+    }
+
+    var links = Map<Text, Link<Id>>()
     for name, link in source.links {
-      moved = Link { ..link, target: ids[link.target] }
-      if link.is_optional and not arrived.has(link.target) {
-        updates.push(Update { kind: record.kind, id: record.id, name, link: moved })
+      if link.is_optional and not reused.has(link.target) and not inserted.has(link.target) {
+        postponed.push(Update { kind: source.kind, id: source.id, name, link })
       } else {
         // A required link to the record itself goes in with the record, as SQL allows.
-        record.links[name] = moved
+        links[name] = moved(link, ids)
       }
     }
 
-    inserts.push(Insert { source: source.id, record })
-    arrived.add(source.id)
+    inserts.push(Insert {
+      source: source.id,
+      record: Record { ..source, id: ids[source.id], links },
+    })
+
+    inserted.add(source.id)
   }
 
-  for update in missing {
-    link = Link { ..update.link, target: ids[update.link.target] }
-    updates.push(Update { ..update, id: ids[update.id], link })
-  }
+  updates = (postponed + missing).map(update => Update {
+    ..update,
+    id: ids[update.id],
+    link: moved(update.link, ids),
+  })
 
   Plan { ids, inserts, updates }
+}
+
+fn moved<Id: Key + Copy + Owned>(link: Link<Id>, ids: Map<Id, Id>) -> Link<Id> {
+  Link { ..link, target: ids[link.target] }
 }

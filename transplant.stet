@@ -8,6 +8,7 @@ import ./matching
 import ./ordering
 import ./records
 import ./rewriting
+import ./rules
 
 // An Id tells a record from all the others on its side, whatever their kinds. Where each table has
 // its own numbers, use a pair such as ("task", 7).
@@ -115,6 +116,8 @@ pub fn plan<Id: Key + Copy + Owned>(
   keys: [NaturalKey] = [],
   on_conflict: OnConflict = :stop,
 ) -> Plan<Id> fails Problem<Id> {
+  claim if succeeds { rules.has_no_collision(result, destination) }
+
   var unused = supply.reversed()
   plan_with(bundle, destination, _ => unused.pop(), keys, on_conflict)
 }
@@ -129,12 +132,14 @@ pub fn plan_with<Id: Key + Copy + Owned, E>(
   keys: [NaturalKey] = [],
   on_conflict: OnConflict = :stop,
 ) -> Plan<Id> fails Problem<Id> | E {
+  claim if succeeds { rules.has_no_collision(result, destination) }
+
   positions = records.index_bundle(bundle)
   destination_positions = records.index_destination(destination)
   keys_by_kind = matching.keys_by_kind<Id>(keys)
   reused = matching.find_reused(bundle, positions, destination, keys_by_kind)
   missing = rewriting.missing_links(bundle, destination, destination_positions, reused, on_conflict)
   order = ordering.insertion_order(bundle, positions, keys_by_kind, reused)
-  fresh_ids = fresh.assign(bundle, order, destination, next_id)
-  rewriting.rewrite(bundle, order, missing, reused, fresh_ids)
+  ids = fresh.assign(bundle, order, reused, destination, next_id)
+  rewriting.rewrite(bundle, order, missing, reused, ids)
 }
