@@ -1,6 +1,7 @@
 // Finds the bundle's records that the destination already has, by their natural keys.
 
 import graph { Graph }
+import ./rules { has_record }
 import ./transplant { NaturalKey, Problem, Record }
 
 // What one record has for its kind's natural key. Its parts are kept apart, so that "ab" and "c"
@@ -24,6 +25,10 @@ pub fn find_reused<Id: Key + Copy + Owned>(
   destination: [Record<Id>],
   keys: Map<Text, NaturalKey>,
 ) -> Map<Id, Id> fails Problem<Id> {
+  claim if succeeds {
+    every _, id in result { has_record(destination, id) }
+  }
+
   values = bundle_values(bundle, keys)
   owners = destination_owners(destination, keys)
   var reused = Map<Id, Id>()
@@ -62,6 +67,10 @@ fn destination_owners<Id: Key + Copy + Owned>(
   destination: [Record<Id>],
   keys: Map<Text, NaturalKey>,
 ) -> Map<KeyValue<Id>, List<Id>> {
+  claim every _, ids in result {
+    every id in ids { has_record(destination, id) }
+  }
+
   var owners = Map<KeyValue<Id>, List<Id>>()
   for record in destination {
     key = keys.get(record.kind) else continue

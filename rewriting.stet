@@ -42,36 +42,40 @@ pub fn rewrite<Id: Key + Copy + Owned>(
       and every j in 0..i { result.inserts[j].source != insert.source }
   }
 
-  var inserts = List<Insert<Id>>(), postponed = List<Update<Id>>(), inserted = Set<Id>()
+  claim every i, insert in result.inserts {
+    every _, link in insert.record.links {
+      (any source, _ in reused { (old ids).get(source) == link.target })
+        or any j in 0..i + 1 { result.inserts[j].record.id == link.target }
+    }
+  }
+
+  var inserts = List<Insert<Id>>(), postponed = List<Update<Id>>(), arrived = Set.of(reused.keys())
   for at in order {
+    invariant every source, _ in reused { arrived.has(source) }
     invariant every i, insert in inserts {
       ids.get(insert.source) == insert.record.id
         and not reused.has(insert.source)
-        and inserted.has(insert.source)
+        and arrived.has(insert.source)
         and every j in 0..i { inserts[j].source != insert.source }
     }
 
-    source = bundle[at]
-    if reused.has(source.id) or inserted.has(source.id) {
-      panic("the order has each new record once")
+    invariant every source in arrived {
+      reused.has(source) or any insert in inserts { insert.source == source }
     }
 
-    var links = Map<Text, Link<Id>>()
-    for name, link in source.links {
-      if link.is_optional and not reused.has(link.target) and not inserted.has(link.target) {
-        postponed.push(Update { kind: source.kind, id: source.id, name, link })
-      } else {
-        // A required link to the record itself goes in with the record, as SQL allows.
-        links[name] = moved(link, ids)
+    invariant every i, insert in inserts {
+      every _, link in insert.record.links {
+        (any source, _ in reused { ids.get(source) == link.target })
+          or any j in 0..i + 1 { inserts[j].record.id == link.target }
       }
     }
 
-    inserts.push(Insert {
-      source: source.id,
-      record: Record { ..source, id: ids[source.id], links },
-    })
+    source = bundle[at]
+    if arrived.has(source.id) { panic("the order has each new record once") }
 
-    inserted.add(source.id)
+    record = new_record(source, ids, arrived, edit postponed)
+    inserts.push(Insert { source: source.id, record })
+    arrived.add(source.id)
   }
 
   updates = (postponed + missing).map(update => Update {
@@ -81,6 +85,35 @@ pub fn rewrite<Id: Key + Copy + Owned>(
   })
 
   Plan { ids, inserts, updates }
+}
+
+// Leaves out the links whose targets haven't arrived, and adds them to `postponed`.
+fn new_record<Id: Key + Copy + Owned>(
+  source: Record<Id>,
+  ids: Map<Id, Id>,
+  arrived: Set<Id>,
+  edit postponed: List<Update<Id>>,
+) -> Record<Id> {
+  claim ids.get(source.id) == result.id
+  claim every name, link in result.links {
+    source.links.get(name) is some(original)
+      and ids.get(original.target) == link.target
+      and (arrived.has(original.target) or original.target == source.id)
+  }
+
+  var links = Map<Text, Link<Id>>()
+  for name, link in source.links {
+    // A required link to the record itself goes in with the record, as SQL allows.
+    if arrived.has(link.target) or (link.target == source.id and not link.is_optional) {
+      links[name] = moved(link, ids)
+    } else if link.is_optional {
+      postponed.push(Update { kind: source.kind, id: source.id, name, link })
+    } else {
+      panic("the order has each record after the targets of its required links")
+    }
+  }
+
+  Record { ..source, id: ids[source.id], links }
 }
 
 fn moved<Id: Key + Copy + Owned>(link: Link<Id>, ids: Map<Id, Id>) -> Link<Id> {

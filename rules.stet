@@ -1,7 +1,7 @@
 // The terms in which the package's claims are written. None of this is compiled, and none of it
 // calls the code that it describes.
 
-import ./transplant { Plan, Record }
+import ./transplant { Insert, Plan, Record }
 
 // Whether the destination has a record with this identifier, or a link to one.
 pub spec fn is_in_use<Id: Key + Copy + Owned>(destination: [Record<Id>], id: Id) -> Bool {
@@ -32,4 +32,21 @@ pub spec fn are_fresh<Id: Key + Copy + Owned>(
     and every a, x in ids {
       every b, y in ids { a == b or reused.has(a) or reused.has(b) or x != y }
     }
+}
+
+pub spec fn has_record<Id: Key + Copy + Owned>(records: [Record<Id>], id: Id) -> Bool {
+  any record in records { record.id == id }
+}
+
+// Each insert's links lead to the destination's records, to earlier inserts or to itself.
+pub spec fn is_in_order<Id: Key + Copy + Owned>(
+  inserts: [Insert<Id>],
+  destination: [Record<Id>],
+) -> Bool {
+  every i, insert in inserts {
+    every _, link in insert.record.links {
+      has_record(destination, link.target)
+        or any j in 0..i + 1 { inserts[j].record.id == link.target }
+    }
+  }
 }

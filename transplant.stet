@@ -117,6 +117,7 @@ pub fn plan<Id: Key + Copy + Owned>(
   on_conflict: OnConflict = :stop,
 ) -> Plan<Id> fails Problem<Id> {
   claim if succeeds { rules.has_no_collision(result, destination) }
+  claim if succeeds { rules.is_in_order(result.inserts, destination) }
 
   var unused = supply.reversed()
   plan_with(bundle, destination, _ => unused.pop(), keys, on_conflict)
@@ -133,6 +134,7 @@ pub fn plan_with<Id: Key + Copy + Owned, E>(
   on_conflict: OnConflict = :stop,
 ) -> Plan<Id> fails Problem<Id> | E {
   claim if succeeds { rules.has_no_collision(result, destination) }
+  claim if succeeds { rules.is_in_order(result.inserts, destination) }
 
   positions = records.index_bundle(bundle)
   destination_positions = records.index_destination(destination)
