@@ -1,14 +1,20 @@
-// Finds the bundle's records that the destination already has, by their natural keys.
+// Finds the bundle's records that the destination already has, parents before children.
 
 import graph { Graph }
-import ./rules { has_record }
+import ./key_index { KeyIndex, are_twins }
+import ./records { is_index }
+import ./rules { are_fresh, has_key_of, has_record, has_unique_ids, is_one_to_one, reuses_by_key }
 import ./transplant { NaturalKey, Problem, Record }
 
-// What one record has for its kind's natural key. Its parts are kept apart, so that "ab" and "c"
-// can't be mistaken for "a" and "bc". A parent is none if it's optional and the record has none.
-data KeyValue<Id: Owned> { kind: Text, fields: List<Text>, parents: List<Id?> }
-
 pub fn keys_by_kind<Id: Owned>(keys: [NaturalKey]) -> Map<Text, NaturalKey> fails Problem<Id> {
+  claim if succeeds {
+    every key in keys { result.get(key.kind) == key }
+  }
+
+  claim if succeeds {
+    every kind, key in result { key.kind == kind and keys.has(key) }
+  }
+
   var by_kind = Map<Text, NaturalKey>()
   for key in keys {
     if by_kind.has(key.kind) { fail :several_keys(key.kind) }
@@ -25,100 +31,173 @@ pub fn find_reused<Id: Key + Copy + Owned>(
   destination: [Record<Id>],
   keys: Map<Text, NaturalKey>,
 ) -> Map<Id, Id> fails Problem<Id> {
+  proved require is_index(positions, bundle) and has_unique_ids(destination)
   claim if succeeds {
     every _, id in result { has_record(destination, id) }
   }
 
-  values = bundle_values(bundle, keys)
-  owners = destination_owners(destination, keys)
+  claim if succeeds {
+    every source in bundle { is_settled(source, destination, keys, result) }
+  }
+
+  claim if succeeds { is_one_to_one(result) }
+
+  key_index.check_bundle(bundle, keys)
+  index = KeyIndex.new(destination, keys)
+  order = parents_first(bundle, positions, keys)
   var reused = Map<Id, Id>()
-  for at in parents_first(bundle, positions, values) {
-    value = values[at] else continue
-    wanted = at_destination(value, reused) else continue
-    candidates = owners.get(wanted) else continue
-    [only] = candidates else fail :ambiguous_key(bundle[at].id, candidates)
-    reused[bundle[at].id] = only
+  for step, at in order {
+    invariant every _, id in reused { has_record(destination, id) }
+    invariant every id, _ in reused {
+      any i in 0..step { bundle[order[i]].id == id }
+    }
+
+    invariant every i in 0..step { is_settled(bundle[order[i]], destination, keys, reused) }
+    invariant is_one_to_one(reused)
+
+    source = bundle[at]
+    key = keys.get(source.kind) else continue
+    match index.find(source, key, reused, proof_only(destination), proof_only(keys)) {
+      [] => {}
+      [only] => {
+        prove every earlier in bundle {
+          if reused.get(earlier.id) == destination[only].id { earlier.id == source.id }
+        } by {
+          prove is_settled(earlier, destination, keys, reused)
+          prove has_key_of(destination[only], earlier, key, reused)
+          matches_once(destination[only], source, earlier, key, reused)
+        }
+
+        reused[source.id] = destination[only].id
+      }
+      several => fail :ambiguous_key(source.id, several.map(other => destination[other].id))
+    }
   }
 
   reused
 }
 
-// Returns each record's value, or none if its kind has no key.
-fn bundle_values<Id: Key + Copy + Owned>(
-  bundle: [Record<Id>],
-  keys: Map<Text, NaturalKey>,
-) -> List<KeyValue<Id>?> fails Problem<Id> {
-  var owners = Map<KeyValue<Id>, Id>()
-  bundle.map(record => {
-    key = try keys.get(record.kind)
-
-    // Carrying on would let a misspelled key, or a partial export, duplicate records unnoticed.
-    if missing_part(record, key) is some(name) { fail Problem.incomplete_key(record.id, name) }
-    value = key_value(record, key)
-
-    // Reusing one record for both would lose one, and creating both would spoil the next import.
-    if owners.put(value, record.id) is some(first) { fail Problem.duplicate_key(first, record.id) }
-    value
-  })
-}
-
-// Lists the records that have each value. One that lacks a part of its key matches nothing.
-fn destination_owners<Id: Key + Copy + Owned>(
-  destination: [Record<Id>],
-  keys: Map<Text, NaturalKey>,
-) -> Map<KeyValue<Id>, List<Id>> {
-  claim every _, ids in result {
-    every id in ids { has_record(destination, id) }
-  }
-
-  var owners = Map<KeyValue<Id>, List<Id>>()
-  for record in destination {
-    key = keys.get(record.kind) else continue
-    if missing_part(record, key) is none {
-      owners.get_or_insert(key_value(record, key), []).push(record.id)
-    }
-  }
-
-  owners
-}
-
-fn missing_part<Id: Owned>(record: Record<Id>, key: NaturalKey) -> Text? {
-  key.fields.first_where(name => not record.fields.has(name))
-    else key.parents.first_where(name => not record.links.has(name))
-}
-
-fn key_value<Id: Copy + Owned>(record: Record<Id>, key: NaturalKey) -> KeyValue<Id> {
-  KeyValue {
-    kind: record.kind,
-    fields: key.fields.map(name => record.fields[name]),
-    parents: (key.parents + key.optional_parents).map(name => record.links.get(name)?.target),
-  }
-}
-
 fn parents_first<Id: Key + Copy + Owned>(
   bundle: [Record<Id>],
   positions: Map<Id, Int>,
-  values: [KeyValue<Id>?],
+  keys: Map<Text, NaturalKey>,
 ) -> List<u32> fails Problem<Id> {
-  parents = Graph.of(values, (edges, keyed) => {
-    value = keyed else return
-    for parent in value.parents {
-      if parent is some(id) { edges.add(positions[id]) }
-    }
-  })
+  proved require is_index(positions, bundle)
+  claim if succeeds {
+    every at in result { at < bundle.size }
+  }
 
+  claim if succeeds {
+    every at in 0..bundle.size {
+      any i in 0..result.size { result[i] == at }
+    }
+  }
+
+  claim if succeeds {
+    every i, at in result {
+      every id: Id {
+        if is_parent(id, bundle[at], keys) {
+          any j in 0..i { bundle[result[j]].id == id }
+        }
+      }
+    }
+  }
+
+  var edges = List<(Int, Int)>()
+  for at, record in bundle {
+    invariant every i in 0..at {
+      every id: Id {
+        if is_parent(id, bundle[i], keys) { positions.get(id) is some(to) and edges.has((i, to)) }
+      }
+    }
+
+    key = keys.get(record.kind) else continue
+    edges.append(parent_positions(record, key, positions).map(parent => (at, parent)))
+  }
+
+  parents =
+    Graph.from_edges(bundle.size, edges) else panic("a graph has at most 2^30 nodes and edges")
   parents.reverse_toposort() catch cycle { fail :key_loop(cycle.nodes.map(at => bundle[at].id)) }
 }
 
-// Returns none if a parent is new, since nothing at the destination can be within that yet.
-fn at_destination<Id: Key + Copy + Owned>(
-  value: KeyValue<Id>,
-  reused: Map<Id, Id>,
-) -> KeyValue<Id>? {
-  var moved = copy value
-  for edit parent in moved.parents {
-    if parent is some(id) { parent = try reused.get(id) }
+fn parent_positions<Id: Key + Copy + Owned>(
+  record: Record<Id>,
+  key: NaturalKey,
+  positions: Map<Id, Int>,
+) -> List<Int> {
+  claim every name in key.parents + key.optional_parents {
+    if record.links.get(name) is some(link) {
+      positions.get(link.target) is some(at) and result.has(at)
+    }
   }
 
-  moved
+  (key.parents + key.optional_parents).filter_map(
+    name => record.links.get(name).map(link => positions[link.target])
+  )
+}
+
+// Two records can only match the same one if they have the same key as each other.
+proof fn matches_once<Id: Key + Copy + Owned>(
+  other: Record<Id>,
+  a: Record<Id>,
+  b: Record<Id>,
+  key: NaturalKey,
+  reused: Map<Id, Id>,
+) {
+  require is_one_to_one(reused)
+  claim if has_key_of(other, a, key, reused) and has_key_of(other, b, key, reused) {
+    are_twins(a, b, key) and are_twins(b, a, key)
+  }
+}
+
+// What was settled in terms of the reused records still holds once the new ones have identifiers.
+pub proof fn fresh_ids_match_nothing<Id: Key + Copy + Owned>(
+  bundle: [Record<Id>],
+  destination: [Record<Id>],
+  keys: [NaturalKey],
+  by_kind: Map<Text, NaturalKey>,
+  reused: Map<Id, Id>,
+  ids: Map<Id, Id>,
+) {
+  require every key in keys { by_kind.get(key.kind) == key }
+  require every kind, key in by_kind { key.kind == kind and keys.has(key) }
+  require every source in bundle { is_settled(source, destination, by_kind, reused) }
+  require are_fresh(ids, reused, destination)
+  claim reuses_by_key(ids, bundle, destination, keys)
+
+  prove every source in bundle {
+    every other in destination {
+      every key in keys {
+        has_key_of(other, source, key, ids) == has_key_of(other, source, key, reused)
+      }
+    }
+  }
+
+  prove every source in bundle {
+    every other in destination {
+      (ids.get(source.id) == other.id) == (reused.get(source.id) == other.id)
+    }
+  }
+}
+
+// Whether `reused` pairs this record with just those of the destination that have its key.
+pub spec fn is_settled<Id: Key + Copy + Owned>(
+  source: Record<Id>,
+  destination: [Record<Id>],
+  keys: Map<Text, NaturalKey>,
+  reused: Map<Id, Id>,
+) -> Bool {
+  every other in destination {
+    (reused.get(source.id) == other.id)
+      == (keys.get(source.kind) is some(key) and has_key_of(other, source, key, reused))
+  }
+}
+
+spec fn is_parent<Id: Key + Copy + Owned>(
+  id: Id,
+  record: Record<Id>,
+  keys: Map<Text, NaturalKey>,
+) -> Bool {
+  keys.get(record.kind) is some(key)
+    and any name in key.parents + key.optional_parents { record.links.get(name)?.target == id }
 }

@@ -6,6 +6,8 @@ import ./transplant { Problem, Record }
 // its target's identifier, since that would be some other record.
 pub fn index_bundle<Id: Key + Copy + Owned>(bundle: [Record<Id>]) -> Map<Id, Int>
     fails Problem<Id> {
+  claim if succeeds { is_index(result, bundle) }
+
   var positions = Map<Id, Int>()
   for at, record in bundle {
     if positions.has(record.id) { fail :duplicate_in_bundle(record.id) }
@@ -24,6 +26,8 @@ pub fn index_bundle<Id: Key + Copy + Owned>(bundle: [Record<Id>]) -> Map<Id, Int
 // Returns each record's position. Links here may lead to records that the caller left out.
 pub fn index_destination<Id: Key + Copy + Owned>(destination: [Record<Id>]) -> Map<Id, Int>
     fails Problem<Id> {
+  claim if succeeds { is_index(result, destination) }
+
   var positions = Map<Id, Int>()
   for at, record in destination {
     if positions.has(record.id) { fail :duplicate_in_destination(record.id) }
@@ -31,4 +35,12 @@ pub fn index_destination<Id: Key + Copy + Owned>(destination: [Record<Id>]) -> M
   }
 
   positions
+}
+
+pub spec fn is_index<Id: Key + Copy + Owned>(
+  positions: Map<Id, Int>,
+  records: [Record<Id>],
+) -> Bool {
+  (every at, record in records { positions.get(record.id) == at })
+    and every id, at in positions { 0 <= at < records.size and records[at].id == id }
 }

@@ -36,6 +36,7 @@ pub fn rewrite<Id: Key + Copy + Owned>(
   reused: Map<Id, Id>,
   take ids: Map<Id, Id>,
 ) -> Plan<Id> {
+  claim identical(result.ids, old ids)
   claim every i, insert in result.inserts {
     (old ids).get(insert.source) == insert.record.id
       and not reused.has(insert.source)

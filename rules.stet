@@ -1,7 +1,7 @@
 // The terms in which the package's claims are written. None of this is compiled, and none of it
 // calls the code that it describes.
 
-import ./transplant { Insert, Plan, Record }
+import ./transplant { Insert, NaturalKey, Plan, Record }
 
 // Whether the destination has a record with this identifier, or a link to one.
 pub spec fn is_in_use<Id: Key + Copy + Owned>(destination: [Record<Id>], id: Id) -> Bool {
@@ -48,5 +48,53 @@ pub spec fn is_in_order<Id: Key + Copy + Owned>(
       has_record(destination, link.target)
         or any j in 0..i + 1 { inserts[j].record.id == link.target }
     }
+  }
+}
+
+pub spec fn has_unique_ids<Id: Key + Copy + Owned>(records: [Record<Id>]) -> Bool {
+  every i, a in records {
+    every j, b in records { i == j or a.id != b.id }
+  }
+}
+
+// Whether `other` has the same kind and natural key as `source`, given where `ids` puts its
+// parents.
+pub spec fn has_key_of<Id: Key + Copy + Owned>(
+  other: Record<Id>,
+  source: Record<Id>,
+  key: NaturalKey,
+  ids: Map<Id, Id>,
+) -> Bool {
+  other.kind == source.kind
+    and (every name in key.fields { other.fields.get(name) == source.fields.get(name) })
+    and every name in key.parents + key.optional_parents {
+      if source.links.get(name) is some(link) {
+        other.links.get(name) is some(found) and ids.get(link.target) == found.target
+      } else {
+        not other.links.has(name)
+      }
+    }
+}
+
+// A record of the bundle becomes one of the destination's exactly when that has its natural key.
+// It can't become two, so this also says that no key matches several.
+pub spec fn reuses_by_key<Id: Key + Copy + Owned>(
+  ids: Map<Id, Id>,
+  bundle: [Record<Id>],
+  destination: [Record<Id>],
+  keys: [NaturalKey],
+) -> Bool {
+  every source in bundle {
+    every other in destination {
+      (ids.get(source.id) == other.id) == any key in keys {
+        key.kind == source.kind and has_key_of(other, source, key, ids)
+      }
+    }
+  }
+}
+
+pub spec fn is_one_to_one<Id: Key + Copy + Owned>(ids: Map<Id, Id>) -> Bool {
+  every a, x in ids {
+    every b, y in ids { a == b or x != y }
   }
 }

@@ -118,6 +118,8 @@ pub fn plan<Id: Key + Copy + Owned>(
 ) -> Plan<Id> fails Problem<Id> {
   claim if succeeds { rules.has_no_collision(result, destination) }
   claim if succeeds { rules.is_in_order(result.inserts, destination) }
+  claim if succeeds { rules.reuses_by_key(result.ids, bundle, destination, keys) }
+  claim if succeeds { rules.is_one_to_one(result.ids) }
 
   var unused = supply.reversed()
   plan_with(bundle, destination, _ => unused.pop(), keys, on_conflict)
@@ -135,6 +137,8 @@ pub fn plan_with<Id: Key + Copy + Owned, E>(
 ) -> Plan<Id> fails Problem<Id> | E {
   claim if succeeds { rules.has_no_collision(result, destination) }
   claim if succeeds { rules.is_in_order(result.inserts, destination) }
+  claim if succeeds { rules.reuses_by_key(result.ids, bundle, destination, keys) }
+  claim if succeeds { rules.is_one_to_one(result.ids) }
 
   positions = records.index_bundle(bundle)
   destination_positions = records.index_destination(destination)
@@ -143,5 +147,6 @@ pub fn plan_with<Id: Key + Copy + Owned, E>(
   missing = rewriting.missing_links(bundle, destination, destination_positions, reused, on_conflict)
   order = ordering.insertion_order(bundle, positions, keys_by_kind, reused)
   ids = fresh.assign(bundle, order, reused, destination, next_id)
+  proof matching.fresh_ids_match_nothing(bundle, destination, keys, keys_by_kind, reused, ids)
   rewriting.rewrite(bundle, order, missing, reused, ids)
 }

@@ -1,0 +1,196 @@
+// Looks records up by their natural keys.
+
+import ./rules { has_key_of }
+import ./transplant { NaturalKey, Problem, Record }
+
+// What one record has for its kind's natural key. Its parts are kept apart, so that "ab" and "c"
+// can't be mistaken for "a" and "bc". A parent is none if it's optional and the record has none.
+data KeyValue<Id: Owned> { kind: Text, fields: List<Text>, parents: List<Id?> }
+
+// The positions of the records that have each value.
+pub type KeyIndex<Id: Key + Owned> { owners: Map<KeyValue<Id>, List<Int>> }
+
+// A record that lacks a part of its key is left out, and so matches nothing.
+pub fn KeyIndex.new<Id: Key + Copy + Owned>(
+  records: [Record<Id>],
+  keys: Map<Text, NaturalKey>,
+) -> KeyIndex<Id> {
+  claim result.covers(records, keys)
+
+  var owners = Map<KeyValue<Id>, List<Int>>()
+  for at, record in records {
+    invariant every value, found in owners {
+      every i in found {
+        0 <= i < at and keys.get(records[i].kind) is some(key) and describes(value, records[i], key)
+      }
+    }
+
+    invariant every i in 0..at {
+      if keys.get(records[i].kind) is some(key) and is_complete(records[i], key) {
+        any value, found in owners { describes(value, records[i], key) and found.has(i) }
+      }
+    }
+
+    key = keys.get(record.kind) else continue
+    if missing_part(record, key) is none {
+      owners.get_or_insert(key_value(record, key), []).push(at)
+    }
+  }
+
+  KeyIndex { owners }
+}
+
+// Returns the positions of the records that have the key of `source`, whose parents `ids`
+// translates.
+pub fn KeyIndex.find<Id: Key + Copy + Owned>(
+  self,
+  source: Record<Id>,
+  key: NaturalKey,
+  ids: Map<Id, Id>,
+  records: ProofOnly<[Record<Id>]>,
+  keys: ProofOnly<Map<Text, NaturalKey>>,
+) -> List<Int> {
+  proved require @covers(records, keys)
+    and keys.get(source.kind) == key
+    and is_complete(source, key)
+  claim every at in result {
+    0 <= at < records.size and has_key_of(records[at], source, key, ids)
+  }
+
+  claim every at, other in records {
+    if has_key_of(other, source, key, ids) { result.has(at) }
+  }
+
+  wanted = translated(key_value(source, key), ids) else return []
+  prove every other in records {
+    describes(wanted, other, key) == has_key_of(other, source, key, ids)
+  }
+
+  prove every value, _ in @owners {
+    every other in records {
+      if describes(value, other, key) and describes(wanted, other, key) { value == wanted }
+    }
+  }
+
+  @owners.get(wanted) else []
+}
+
+// Refuses a bundle in which a key doesn't pick out one record.
+pub fn check_bundle<Id: Key + Copy + Owned>(bundle: [Record<Id>], keys: Map<Text, NaturalKey>)
+    fails Problem<Id> {
+  claim if succeeds { are_distinct(bundle, keys) }
+
+  var owners = Map<KeyValue<Id>, Id>()
+  for at, record in bundle {
+    invariant every i in 0..at {
+      if keys.get(bundle[i].kind) is some(key) {
+        is_complete(bundle[i], key) and any value, _ in owners { describes(value, bundle[i], key) }
+      }
+    }
+
+    invariant every i in 0..at {
+      every j in 0..i {
+        if keys.get(bundle[i].kind) is some(key) { not are_twins(bundle[i], bundle[j], key) }
+      }
+    }
+
+    key = keys.get(record.kind) else continue
+
+    // Carrying on would let a misspelled key, or a partial export, duplicate records unnoticed.
+    if missing_part(record, key) is some(name) { fail :incomplete_key(record.id, name) }
+
+    // Reusing one record for both would lose one, and creating both would spoil the next import.
+    value = key_value(record, key)
+    prove every other, _ in owners {
+      every earlier in bundle {
+        if describes(other, earlier, key) and are_twins(record, earlier, key) { other == value }
+      }
+    }
+
+    if owners.put(value, record.id) is some(first) { fail :duplicate_key(first, record.id) }
+  }
+}
+
+fn missing_part<Id: Key + Copy + Owned>(record: Record<Id>, key: NaturalKey) -> Text? {
+  claim (result is none) == is_complete(record, key)
+
+  key.fields.first_where(name => not record.fields.has(name))
+    else key.parents.first_where(name => not record.links.has(name))
+}
+
+fn key_value<Id: Key + Copy + Owned>(record: Record<Id>, key: NaturalKey) -> KeyValue<Id> {
+  proved require is_complete(record, key)
+  claim describes(result, record, key)
+
+  KeyValue {
+    kind: record.kind,
+    fields: key.fields.map(name => record.fields[name]),
+    parents: (key.parents + key.optional_parents).map(name => record.links.get(name)?.target),
+  }
+}
+
+// Returns none if a parent is new, since nothing at the destination can be within that yet.
+fn translated<Id: Key + Copy + Owned>(take value: KeyValue<Id>, ids: Map<Id, Id>) -> KeyValue<Id>? {
+  if value.parents.any(parent => parent is some(id) and not ids.has(id)) { return none }
+  KeyValue { ..value, parents: value.parents.map(parent => parent.map(id => ids[id])) }
+}
+
+pub spec fn KeyIndex.covers<Id: Key + Copy + Owned>(
+  self,
+  records: [Record<Id>],
+  keys: Map<Text, NaturalKey>,
+) -> Bool {
+  (every value, found in @owners {
+    every i in found {
+      0 <= i < records.size
+        and keys.get(records[i].kind) is some(key)
+        and describes(value, records[i], key)
+    }
+  })
+    and every i, record in records {
+      if keys.get(record.kind) is some(key) and is_complete(record, key) {
+        any value, found in @owners { describes(value, record, key) and found.has(i) }
+      }
+    }
+}
+
+pub spec fn are_distinct<Id: Key + Copy + Owned>(
+  bundle: [Record<Id>],
+  keys: Map<Text, NaturalKey>,
+) -> Bool {
+  every i, record in bundle {
+    if keys.get(record.kind) is some(key) {
+      is_complete(record, key) and every j in 0..i { not are_twins(record, bundle[j], key) }
+    }
+  }
+}
+
+pub spec fn are_twins<Id: Key + Copy + Owned>(
+  a: Record<Id>,
+  b: Record<Id>,
+  key: NaturalKey,
+) -> Bool {
+  a.kind == b.kind
+    and (every name in key.fields { a.fields.get(name) == b.fields.get(name) })
+    and every name in key.parents + key.optional_parents {
+      a.links.get(name)?.target == b.links.get(name)?.target
+    }
+}
+
+pub spec fn is_complete<Id: Key + Copy + Owned>(record: Record<Id>, key: NaturalKey) -> Bool {
+  (every name in key.fields { record.fields.has(name) })
+    and every name in key.parents { record.links.has(name) }
+}
+
+spec fn describes<Id: Key + Copy + Owned>(
+  value: KeyValue<Id>,
+  record: Record<Id>,
+  key: NaturalKey,
+) -> Bool {
+  names = key.parents + key.optional_parents
+  value.kind == record.kind
+    and value.fields.size == key.fields.size
+    and value.parents.size == names.size
+    and (every i, name in key.fields { record.fields.get(name) == value.fields[i] })
+    and every i, name in names { record.links.get(name)?.target == value.parents[i] }
+}
