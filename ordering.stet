@@ -27,6 +27,10 @@ pub fn insertion_order<Id: Key + Copy + Owned>(
     every at in result { 0 <= at < bundle.size and not reused.has(bundle[at].id) }
   }
 
+  claim if succeeds {
+    every at, record in bundle { reused.has(record.id) or result.has(at) }
+  }
+
   // A reused record is already there, so no loop through it is an obstacle.
   needs =
     bundle.map(record => if reused.has(record.id) { [] } else { needs_of(record, positions, keys) })
@@ -76,6 +80,8 @@ fn graph_of(needs: [List<Need>], at_least: Firmness) -> Graph {
 // Records that share a loop end up side by side. A second call, with only some of the links, then
 // moves them only among themselves, and so keeps what the first call achieved.
 fn targets_first(links: Graph, order: [Int]) -> List<Int> {
+  claim every node in order { result.has(node) }
+
   components = links.strongly_connected_components()
 
   // allow(slow-guard): it's one pass over the order, like the search that it guards.

@@ -1,9 +1,13 @@
 // Puts the bundle's records and links in terms of the destination's identifiers.
+//
+// A link that no insert carries is *pending*. It's kept as an Update in the bundle's identifiers,
+// until every record has one at the destination.
 
-import ./transplant { Insert, Link, OnConflict, Plan, Problem, Record, Update }
+import ./records { is_index }
+import ./rules { has_link, is_insert_of }
+import ./transplant { Insert, Link, OnConflict, Problem, Record, Update }
 
-// Returns the links that reused records have in the bundle and lack at the destination. They're
-// still in the bundle's identifiers, since they may lead to records that have no fresh one yet.
+// Returns the links that reused records have in the bundle and lack at the destination.
 pub fn missing_links<Id: Key + Copy + Owned>(
   bundle: [Record<Id>],
   destination: [Record<Id>],
@@ -11,98 +15,134 @@ pub fn missing_links<Id: Key + Copy + Owned>(
   reused: Map<Id, Id>,
   on_conflict: OnConflict,
 ) -> List<Update<Id>> fails Problem<Id> {
-  var missing = List<Update<Id>>()
-  for source in bundle {
-    id = reused.get(source.id) else continue
-    existing = destination[destination_positions[id]]
-    for name, link in source.links {
-      if existing.links.get(name) is some(current) {
-        if reused.get(link.target) == current.target { continue }
-        if on_conflict is :stop { fail :link_conflict(source.id, name, current.target) }
+  proved require is_index(destination_positions, destination)
+  claim if succeeds {
+    every source in bundle {
+      every name, link in source.links {
+        is_kept_if_reused(source, name, link, result, destination, reused)
       }
-
-      missing.push(Update { kind: source.kind, id: source.id, name, link })
     }
+  }
+
+  claim if succeeds {
+    every update in result {
+      is_from(update, bundle)
+        and reused.has(update.id)
+        and (on_conflict is :overwrite or is_unset(update, destination, reused))
+    }
+  }
+
+  var missing = List<Update<Id>>()
+  for at, source in bundle {
+    invariant every i in 0..at {
+      every name, link in bundle[i].links {
+        is_kept_if_reused(bundle[i], name, link, missing, destination, reused)
+      }
+    }
+
+    invariant every update in missing {
+      is_from(update, bundle)
+        and reused.has(update.id)
+        and (on_conflict is :overwrite or is_unset(update, destination, reused))
+    }
+
+    id = reused.get(source.id) else continue
+    missing.append(
+      links_to_set(source, destination[destination_positions[id]], reused, on_conflict)
+    )
   }
 
   missing
 }
 
-// `order` has the new records' positions, and `missing` is from missing_links.
-pub fn rewrite<Id: Key + Copy + Owned>(
+fn links_to_set<Id: Key + Copy + Owned>(
+  source: Record<Id>,
+  existing: Record<Id>,
+  reused: Map<Id, Id>,
+  on_conflict: OnConflict,
+) -> List<Update<Id>> fails Problem<Id> {
+  claim if succeeds {
+    every name, link in source.links {
+      is_pending(result, source.id, name)
+        or (reused.get(link.target) is some(target) and has_link(existing, name, target))
+    }
+  }
+
+  claim if succeeds {
+    every update in result {
+      is_link_of(update, source)
+        and (on_conflict is :overwrite or not existing.links.has(update.name))
+    }
+  }
+
+  var updates = List<Update<Id>>()
+  for name, link in source.links {
+    if existing.links.get(name) is some(current) {
+      if reused.get(link.target) == current.target { continue }
+      if on_conflict is :stop { fail :link_conflict(source.id, name, current.target) }
+    }
+
+    updates.push(Update { kind: source.kind, id: source.id, name, link })
+  }
+
+  updates
+}
+
+// Returns an insert for each position in `order`, and the links that had to be postponed.
+pub fn new_records<Id: Key + Copy + Owned>(
   bundle: [Record<Id>],
   order: [Int],
-  missing: [Update<Id>],
   reused: Map<Id, Id>,
-  take ids: Map<Id, Id>,
-) -> Plan<Id> {
-  claim identical(result.ids, old ids)
-  claim every i, insert in result.inserts {
-    (old ids).get(insert.source) == insert.record.id
-      and not reused.has(insert.source)
-      and every j in 0..i { result.inserts[j].source != insert.source }
+  ids: Map<Id, Id>,
+) -> (List<Insert<Id>>, List<Update<Id>>) {
+  claim are_new_and_in_order(result.0, reused, ids)
+  claim result.0.size == order.size and every i, at in order {
+    0 <= at < bundle.size and carries(result.0[i], bundle[at], result.1, ids)
   }
 
-  claim every i, insert in result.inserts {
-    every _, link in insert.record.links {
-      (any source, _ in reused { (old ids).get(source) == link.target })
-        or any j in 0..i + 1 { result.inserts[j].record.id == link.target }
-    }
-  }
+  claim every update in result.1 { is_from(update, bundle) and not reused.has(update.id) }
 
   var inserts = List<Insert<Id>>(), postponed = List<Update<Id>>(), arrived = Set.of(reused.keys())
-  for at in order {
+  for step, at in order {
     invariant every source, _ in reused { arrived.has(source) }
-    invariant every i, insert in inserts {
-      ids.get(insert.source) == insert.record.id
-        and not reused.has(insert.source)
-        and arrived.has(insert.source)
-        and every j in 0..i { inserts[j].source != insert.source }
-    }
-
+    invariant every insert in inserts { arrived.has(insert.source) }
     invariant every source in arrived {
       reused.has(source) or any insert in inserts { insert.source == source }
     }
 
-    invariant every i, insert in inserts {
-      every _, link in insert.record.links {
-        (any source, _ in reused { ids.get(source) == link.target })
-          or any j in 0..i + 1 { inserts[j].record.id == link.target }
-      }
+    invariant are_new_and_in_order(inserts, reused, ids)
+    invariant inserts.size == step and every i in 0..step {
+      0 <= order[i] < bundle.size and carries(inserts[i], bundle[order[i]], postponed, ids)
     }
+
+    invariant every update in postponed { is_from(update, bundle) and not reused.has(update.id) }
 
     source = bundle[at]
     if arrived.has(source.id) { panic("the order has each new record once") }
-
-    record = new_record(source, ids, arrived, edit postponed)
-    inserts.push(Insert { source: source.id, record })
+    (insert, left_out) = new_record(source, ids, arrived)
+    inserts.push(insert)
+    postponed.append(left_out)
     arrived.add(source.id)
   }
 
-  updates = (postponed + missing).map(update => Update {
-    ..update,
-    id: ids[update.id],
-    link: moved(update.link, ids),
-  })
-
-  Plan { ids, inserts, updates }
+  (inserts, postponed)
 }
 
-// Leaves out the links whose targets haven't arrived, and adds them to `postponed`.
+// Leaves out the links whose targets haven't arrived, and returns them beside the insert.
 fn new_record<Id: Key + Copy + Owned>(
   source: Record<Id>,
   ids: Map<Id, Id>,
   arrived: Set<Id>,
-  edit postponed: List<Update<Id>>,
-) -> Record<Id> {
-  claim ids.get(source.id) == result.id
-  claim every name, link in result.links {
+) -> (Insert<Id>, List<Update<Id>>) {
+  claim carries(result.0, source, result.1, ids)
+  claim every update in result.1 { is_link_of(update, source) }
+  claim every name, link in result.0.record.links {
     source.links.get(name) is some(original)
       and ids.get(original.target) == link.target
       and (arrived.has(original.target) or original.target == source.id)
   }
 
-  var links = Map<Text, Link<Id>>()
+  var links = Map<Text, Link<Id>>(), postponed = List<Update<Id>>()
   for name, link in source.links {
     // A required link to the record itself goes in with the record, as SQL allows.
     if arrived.has(link.target) or (link.target == source.id and not link.is_optional) {
@@ -114,9 +154,99 @@ fn new_record<Id: Key + Copy + Owned>(
     }
   }
 
-  Record { ..source, id: ids[source.id], links }
+  (Insert { source: source.id, record: Record { ..source, id: ids[source.id], links } }, postponed)
+}
+
+pub fn updates<Id: Key + Copy + Owned>(
+  pending: [Update<Id>],
+  ids: Map<Id, Id>,
+) -> List<Update<Id>> {
+  claim are_moved(result, pending, ids)
+
+  pending.map(update => Update { ..update, id: ids[update.id], link: moved(update.link, ids) })
 }
 
 fn moved<Id: Key + Copy + Owned>(link: Link<Id>, ids: Map<Id, Id>) -> Link<Id> {
   Link { ..link, target: ids[link.target] }
+}
+
+// The claims above are written in terms of these definitions.
+
+pub spec fn is_link_of<Id: Key + Copy + Owned>(update: Update<Id>, source: Record<Id>) -> Bool {
+  update.id == source.id and has_link(source, update.name, update.link.target)
+}
+
+pub spec fn is_from<Id: Key + Copy + Owned>(update: Update<Id>, bundle: [Record<Id>]) -> Bool {
+  any source in bundle { is_link_of(update, source) }
+}
+
+pub spec fn is_pending<Id: Key + Copy + Owned>(pending: [Update<Id>], id: Id, name: Text) -> Bool {
+  any update in pending { update.id == id and update.name == name }
+}
+
+pub spec fn is_unset<Id: Key + Copy + Owned>(
+  update: Update<Id>,
+  destination: [Record<Id>],
+  reused: Map<Id, Id>,
+) -> Bool {
+  every record in destination {
+    reused.get(update.id) != record.id or not record.links.has(update.name)
+  }
+}
+
+pub spec fn is_kept_if_reused<Id: Key + Copy + Owned>(
+  source: Record<Id>,
+  name: Text,
+  link: Link<Id>,
+  pending: [Update<Id>],
+  destination: [Record<Id>],
+  reused: Map<Id, Id>,
+) -> Bool {
+  id = reused.get(source.id) else return true
+  is_pending(pending, source.id, name)
+    or (reused.get(link.target) is some(target)
+      and any record in destination { record.id == id and has_link(record, name, target) })
+}
+
+// Whether `insert` is the new form of `source`, with each of its links that isn't pending.
+pub spec fn carries<Id: Key + Copy + Owned>(
+  insert: Insert<Id>,
+  source: Record<Id>,
+  pending: [Update<Id>],
+  ids: Map<Id, Id>,
+) -> Bool {
+  is_insert_of(insert, source)
+    and ids.get(source.id) == insert.record.id
+    and every name, link in source.links {
+      is_pending(pending, source.id, name)
+        or (ids.get(link.target) is some(target) and has_link(insert.record, name, target))
+    }
+}
+
+pub spec fn are_new_and_in_order<Id: Key + Copy + Owned>(
+  inserts: [Insert<Id>],
+  reused: Map<Id, Id>,
+  ids: Map<Id, Id>,
+) -> Bool {
+  every i, insert in inserts {
+    ids.get(insert.source) == insert.record.id
+      and not reused.has(insert.source)
+      and (every j in 0..i { inserts[j].source != insert.source })
+      and every _, link in insert.record.links {
+        (any source, _ in reused { ids.get(source) == link.target })
+          or any j in 0..i + 1 { inserts[j].record.id == link.target }
+      }
+  }
+}
+
+pub spec fn are_moved<Id: Key + Copy + Owned>(
+  updates: [Update<Id>],
+  pending: [Update<Id>],
+  ids: Map<Id, Id>,
+) -> Bool {
+  updates.size == pending.size and every i, update in updates {
+    ids.get(pending[i].id) == update.id
+      and update.name == pending[i].name
+      and ids.get(pending[i].link.target) == update.link.target
+  }
 }

@@ -98,3 +98,83 @@ pub spec fn is_one_to_one<Id: Key + Copy + Owned>(ids: Map<Id, Id>) -> Bool {
     every b, y in ids { a == b or x != y }
   }
 }
+
+pub spec fn has_link<Id: Key + Copy + Owned>(record: Record<Id>, name: Text, target: Id) -> Bool {
+  record.links.get(name) is some(link) and link.target == target
+}
+
+// Whether the record `id` is left linked to `target` once the plan has been carried out: something
+// sets that link, and no update sets it to anything else.
+pub spec fn ends_linked<Id: Key + Copy + Owned>(
+  plan: Plan<Id>,
+  destination: [Record<Id>],
+  id: Id,
+  name: Text,
+  target: Id,
+) -> Bool {
+  was_there = any record in destination { record.id == id and has_link(record, name, target) }
+  is_inserted = any insert in plan.inserts {
+    insert.record.id == id and has_link(insert.record, name, target)
+  }
+
+  is_updated = any update in plan.updates { update.id == id and update.name == name }
+  (was_there or is_inserted or is_updated) and every update in plan.updates {
+    if update.id == id and update.name == name { update.link.target == target }
+  }
+}
+
+pub spec fn keeps_bundle_links<Id: Key + Copy + Owned>(
+  plan: Plan<Id>,
+  bundle: [Record<Id>],
+  destination: [Record<Id>],
+) -> Bool {
+  every source in bundle {
+    every name, link in source.links {
+      plan.ids.get(source.id) is some(id)
+        and plan.ids.get(link.target) is some(target)
+        and ends_linked(plan, destination, id, name, target)
+    }
+  }
+}
+
+// No update touches a link that the destination already has.
+pub spec fn keeps_destination_links<Id: Key + Copy + Owned>(
+  plan: Plan<Id>,
+  destination: [Record<Id>],
+) -> Bool {
+  every update in plan.updates {
+    every record in destination { record.id != update.id or not record.links.has(update.name) }
+  }
+}
+
+// Each record of the bundle is either one of the destination's, or inserted with its kind, its
+// fields and its required links.
+pub spec fn keeps_records<Id: Key + Copy + Owned>(
+  plan: Plan<Id>,
+  bundle: [Record<Id>],
+  destination: [Record<Id>],
+) -> Bool {
+  every source in bundle {
+    plan.ids.get(source.id) is some(id)
+      and (has_record(destination, id)
+        or any insert in plan.inserts { insert.record.id == id and is_insert_of(insert, source) })
+  }
+}
+
+// Each insert is a record of the bundle, under the identifier that `plan.ids` gives it.
+pub spec fn inserts_nothing_else<Id: Key + Copy + Owned>(
+  plan: Plan<Id>,
+  bundle: [Record<Id>],
+) -> Bool {
+  every insert in plan.inserts {
+    plan.ids.get(insert.source) == insert.record.id
+      and any source in bundle { is_insert_of(insert, source) }
+  }
+}
+
+pub spec fn is_insert_of<Id: Key + Copy + Owned>(insert: Insert<Id>, source: Record<Id>) -> Bool {
+  insert.source == source.id
+    and insert.record.kind == source.kind
+    and identical(insert.record.fields, source.fields)
+    and every name, link in source.links { link.is_optional or insert.record.links.has(name) }
+}

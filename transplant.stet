@@ -116,6 +116,10 @@ pub fn plan<Id: Key + Copy + Owned>(
   keys: [NaturalKey] = [],
   on_conflict: OnConflict = :stop,
 ) -> Plan<Id> fails Problem<Id> {
+  claim if succeeds { rules.keeps_records(result, bundle, destination) }
+  claim if succeeds { rules.inserts_nothing_else(result, bundle) }
+  claim if succeeds { rules.keeps_bundle_links(result, bundle, destination) }
+  claim if succeeds and on_conflict is :stop { rules.keeps_destination_links(result, destination) }
   claim if succeeds { rules.has_no_collision(result, destination) }
   claim if succeeds { rules.is_in_order(result.inserts, destination) }
   claim if succeeds { rules.reuses_by_key(result.ids, bundle, destination, keys) }
@@ -135,6 +139,10 @@ pub fn plan_with<Id: Key + Copy + Owned, E>(
   keys: [NaturalKey] = [],
   on_conflict: OnConflict = :stop,
 ) -> Plan<Id> fails Problem<Id> | E {
+  claim if succeeds { rules.keeps_records(result, bundle, destination) }
+  claim if succeeds { rules.inserts_nothing_else(result, bundle) }
+  claim if succeeds { rules.keeps_bundle_links(result, bundle, destination) }
+  claim if succeeds and on_conflict is :stop { rules.keeps_destination_links(result, destination) }
   claim if succeeds { rules.has_no_collision(result, destination) }
   claim if succeeds { rules.is_in_order(result.inserts, destination) }
   claim if succeeds { rules.reuses_by_key(result.ids, bundle, destination, keys) }
@@ -148,5 +156,6 @@ pub fn plan_with<Id: Key + Copy + Owned, E>(
   order = ordering.insertion_order(bundle, positions, keys_by_kind, reused)
   ids = fresh.assign(bundle, order, reused, destination, next_id)
   proof matching.fresh_ids_match_nothing(bundle, destination, keys, keys_by_kind, reused, ids)
-  rewriting.rewrite(bundle, order, missing, reused, ids)
+  (inserts, postponed) = rewriting.new_records(bundle, order, reused, ids)
+  Plan { inserts, updates: rewriting.updates(postponed + missing, ids), ids }
 }
