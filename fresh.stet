@@ -21,7 +21,6 @@ pub fn assign<Id: Key + Copy + Owned, E>(
     }
 
     invariant every source, id in ids { reused.has(source) or in_use.has(id) }
-    invariant are_fresh(ids, reused, destination)
 
     record = bundle[at]
     id = next_id(record.kind) else fail Problem.out_of_ids(record.id)

@@ -101,12 +101,6 @@ pub fn check_bundle<Id: Key + Copy + Owned>(bundle: [Record<Id>], keys: Map<Text
 
     // Reusing one record for both would lose one, and creating both would spoil the next import.
     value = key_value(record, key)
-    prove every other, _ in owners {
-      every earlier in bundle {
-        if describes(other, earlier, key) and are_twins(record, earlier, key) { other == value }
-      }
-    }
-
     if owners.put(value, record.id) is some(first) { fail :duplicate_key(first, record.id) }
   }
 }

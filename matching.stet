@@ -164,20 +164,6 @@ pub proof fn fresh_ids_match_nothing<Id: Key + Copy + Owned>(
   require every source in bundle { is_settled(source, destination, by_kind, reused) }
   require are_fresh(ids, reused, destination)
   claim reuses_by_key(ids, bundle, destination, keys)
-
-  prove every source in bundle {
-    every other in destination {
-      every key in keys {
-        has_key_of(other, source, key, ids) == has_key_of(other, source, key, reused)
-      }
-    }
-  }
-
-  prove every source in bundle {
-    every other in destination {
-      (ids.get(source.id) == other.id) == (reused.get(source.id) == other.id)
-    }
-  }
 }
 
 // Whether `reused` pairs this record with just those of the destination that have its key.

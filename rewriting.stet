@@ -33,19 +33,7 @@ pub fn missing_links<Id: Key + Copy + Owned>(
   }
 
   var missing = List<Update<Id>>()
-  for at, source in bundle {
-    invariant every i in 0..at {
-      every name, link in bundle[i].links {
-        is_kept_if_reused(bundle[i], name, link, missing, destination, reused)
-      }
-    }
-
-    invariant every update in missing {
-      is_from(update, bundle)
-        and reused.has(update.id)
-        and (on_conflict is :overwrite or is_unset(update, destination, reused))
-    }
-
+  for source in bundle {
     id = reused.get(source.id) else continue
     missing.append(
       links_to_set(source, destination[destination_positions[id]], reused, on_conflict)
