@@ -13,4 +13,13 @@
 4. A link is postponed only if it's optional and part of a loop.
 5. A record is reused exactly when one destination record has its natural key. If several have, the import stops.
 6. Importing the same fully keyed bundle again creates nothing new.
-7. What the destination already has is left alone, unless I ask for its links to be overwritten.
+7. The destination's records keep their fields, and their links too unless I ask to overwrite them.
+
+## Other rules
+- A required link from a record to itself is inserted with the record, as SQL allows. An optional one is postponed.
+- An optional link that's part of a natural key is postponed only if it's on a loop of required links and key links.
+- A loop that passes through a reused record needs nothing postponed, even if all its links are required.
+- A bundle that lists each record after those that it links to is inserted in that order.
+- A destination record that lacks a part of its key matches nothing. Destination records that share a key are only a problem if the bundle has that key.
+- A key with no fields and no parents matches any record of its kind, which suits a kind that has just one.
+- A reused record's link that already leads to the right record is left alone, even if only one side calls it optional.

@@ -1,2 +1,81 @@
 # transplant
-Rewrites a bundle of linked records for a new destination, reusing the records that already exist there and giving the rest fresh identifiers.
+Copying a project between two installations goes wrong when their identifiers overlap. This package rewrites a bundle of linked records for a new destination. It reuses the records that are already there, gives the rest fresh identifiers, and returns a plan of inserts and updates for you to carry out. It reads and writes nothing itself.
+
+Add it to a program with `stet add DIR my/transplant`, where DIR is this folder.
+
+```stet
+import my/transplant { NaturalKey, Record }
+
+fn main() {
+  bundle = [
+    Record("project", 1).with_field("name", "Apollo").with_optional_link("pinned", 2),
+    Record("task", 2).with_field("title", "Fuel").with_link("project", 1).with_link("owner", 3),
+    Record("user", 3).with_field("email", "ann@example.com"),
+  ]
+
+  destination = [Record("user", 1).with_field("email", "ann@example.com")]
+  keys = [
+    NaturalKey { kind: "user", fields: ["email"] },
+    NaturalKey { kind: "project", fields: ["name"] },
+    NaturalKey { kind: "task", fields: ["title"], parents: ["project"] },
+  ]
+
+  plan = transplant.plan(bundle, destination, [50, 51, 52], keys)
+  for insert in plan.inserts { Console.print("insert {insert.record.kind} {insert.record.id}") }
+  for update in plan.updates {
+    Console.print("set {update.name} of {update.id} to {update.link.target}")
+  }
+}
+```
+
+Ann is reused, and the project's link to its pinned task waits until the task exists:
+
+    insert project 50
+    insert task 51
+    set pinned of 50 to 51
+
+Read the destination and carry out the plan in one transaction, since a plan is only right for the records that it was made from. demo/main.stet carries one out, and then imports the same bundle again.
+
+## What you give it
+- **Records** have a kind, an identifier, text fields and named links. An identifier can be a number, a text or any other Map key, and must be unique on its side, across kinds. If each table has its own numbers, use pairs such as `("task", 7)`. Only links are rewritten, so don't keep a reference in a field. For a list of links, use a record for each, as a join table does.
+- **The destination** needs all of its records, or the package can't see a match or a collision. Of their fields, only those in keys are read.
+- **Natural keys,** at most one for each kind, name the fields and the parent links that identify a record. Fields are compared exactly, so normalize their case first if it shouldn't matter. A link that may be absent, such as a top-level folder's parent, goes in `optional_parents`. A kind with no key is created anew by each import.
+- **The supply** is a list, which is used from the front. To draw from a sequence or a generator, call `plan_with(bundle, destination, kind => …, keys)`.
+
+## What you get
+| Part | What it is |
+|-|-|
+| `plan.inserts` | The new records, in the order to insert them, each with its old identifier as `source`. |
+| `plan.updates` | Links to set afterward: optional ones that were postponed to break a loop, and those that a reused record lacks. |
+| `plan.ids` | The destination's identifier for each of the bundle's. |
+
+A reused record keeps the destination's fields. An import that can't go ahead fails with a `Problem`, which prints as a message:
+
+| Problem | Why |
+|-|-|
+| `ambiguous_key` | A natural key matches several destination records. |
+| `link_conflict` | A reused record's link leads somewhere else at the destination. Pass `on_conflict: :overwrite` to let the bundle's win. |
+| `required_loop` | New records form a loop with no optional link. |
+| `key_loop` | A record is its own ancestor, by the links in its key. |
+| `duplicate_key`, `incomplete_key` | Two of the bundle's records have the same key, or one lacks a part of its key. |
+| `several_keys` | A kind was given two keys. |
+| `dangling_link` | A link leads out of the bundle. Include its target, with a key so that it's reused. |
+| `duplicate_in_bundle`, `duplicate_in_destination` | Two records have the same identifier. |
+| `out_of_ids`, `id_in_use` | The supply ran out, or offered an identifier that's in use or that it had already offered. |
+
+Time and memory grow about in proportion to the records and links. Importing 500,000 records twice takes about 2 seconds and 1 GB, counting the records themselves (test/large.stet).
+
+## What's proved
+These hold for every plan that `plan` returns, with identifiers that are Ints, Texts or `(Text, Int)` pairs. `plan_with` is the same code, and is proved for the supply that `plan` gives it. rules.stet has the exact terms.
+- Each record of the bundle is either reused, or inserted once with its kind, its fields and its required links. Nothing else is inserted, and no two records become one.
+- Records that were linked in the bundle are linked once the plan is carried out. So are those that were linked at the destination, unless you ask to overwrite.
+- No fresh identifier collides with another, with a destination record's, or with one that a destination record links to.
+- A record is reused exactly when a destination record has its natural key, and there's no plan if several do.
+
+One rule is checked on every call, and a bug would cause a panic and not a wrong plan: the order has each new record once, and no insert links to a record that comes later.
+
+The rest is only tested, by examples and against a slow model on generated imports (tests/model.tests):
+- Importing the same fully keyed bundle again creates nothing new, and updates nothing.
+- An import is only refused for a problem that it really has. The proofs say nothing about when a call fails.
+- A link is postponed only if it's on a loop. It isn't always the fewest links that would do.
+- The plan sets no link that the bundle doesn't have.
