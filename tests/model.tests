@@ -191,31 +191,83 @@ fn check_postponed_links(w: World, result: Plan<Int>) {
   }
 }
 
-// Returns what kind of outcome there was.
-fn check(w: World) -> Text {
+fn check_order_is_kept(w: World, result: Plan<Int>) {
+  for at, record in w.bundle {
+    earlier = w.bundle[..at].map(other => other.id)
+    if not record.links.all((_, link) => earlier.has(link.target)) { return }
+  }
+
+  expect result.inserts.map(insert => insert.source)
+    == w.bundle.filter(record => is_new(w, record)).map(record => record.id)
+}
+
+// Returns the sorts of case that this import was an example of.
+fn check(w: World) -> List<Text> {
   result = plan(w.bundle, w.destination, w.supply, w.keys, w.on_conflict) catch problem {
     expect is_real(w, problem)
-    return "refused"
+    return ["refused", name_of(problem)]
   }
 
   after = carried_out(w, result)
   check_records(w, result, after)
   check_destination_is_kept(w, result, after)
   check_postponed_links(w, result)
-  if w.bundle.any(record => key_of(w, record) is none) { return "partly keyed" }
+  check_order_is_kept(w, result)
+  if w.bundle.any(record => key_of(w, record) is none) { return ["partly keyed"] }
 
   again = plan(w.bundle, after, [], w.keys)
   expect again.inserts.is_empty() and again.updates.is_empty() and again.ids == result.ids
-  if result.updates.is_empty() { "fully keyed" } else { "fully keyed, with updates" }
+  cases_reused(w) + [if result.updates.is_empty() { "fully keyed" } else { "with updates" }]
+}
+
+fn name_of(problem: Problem<Int>) -> Text {
+  match problem {
+    :duplicate_in_bundle(_) => "duplicate_in_bundle"
+    :duplicate_in_destination(_) => "duplicate_in_destination"
+    :dangling_link(_, _, _) => "dangling_link"
+    :several_keys(_) => "several_keys"
+    :incomplete_key(_, _) => "incomplete_key"
+    :duplicate_key(_, _) => "duplicate_key"
+    :key_loop(_) => "key_loop"
+    :ambiguous_key(_, _) => "ambiguous_key"
+    :link_conflict(_, _, _) => "link_conflict"
+    :required_loop(_) => "required_loop"
+    :out_of_ids(_) => "out_of_ids"
+    :id_in_use(_) => "id_in_use"
+  }
+}
+
+// The sorts of key by which a record was reused, and whether that was in a large bundle.
+fn cases_reused(w: World) -> List<Text> {
+  var cases = Set<Text>()
+  for record in w.bundle {
+    key = key_of(w, record) else continue
+    if is_new(w, record) { continue }
+    if w.bundle.size >= 20 { cases.add("large") }
+    if key.fields.size == 2 { cases.add("two fields") }
+    if key.fields.is_empty() and key_links(w, record).is_empty() { cases.add("no parts") }
+    if key.parents.size > 0 and key.optional_parents.any(name => not key.parents.has(name)) {
+      cases.add("both sorts of parent")
+    }
+  }
+
+  cases.keys()
 }
 
 test "an import follows the rules, or is refused for a reason that's real" (seed: u32) {
   _ = check(world(seed))
 }
 
-test "so do thousands of fixed imports, which have every kind of outcome" {
+test "so do thousands of fixed imports, which have every outcome and every sort of key" {
   set_time_limit(120s)
-  var outcomes = Map<Text, Int>()
-  for seed in 0..10_000 { outcomes.increment(check(world(u32(seed)))) }
-  expect outcomes.size == 4 and outcomes.all((_, count) => count >= 500)
+  var counts = Map<Text, Int>()
+  for seed in 0..20_000 {
+    for case in check(world(u32(seed))) { counts.increment(case) }
+  }
+
+  outcomes = ["refused", "partly keyed", "fully keyed", "with updates"]
+  expect outcomes.all(outcome => counts[outcome] >= 500)
+
+  // Beside those, there are twelve problems and the four cases of `cases_reused`.
+  expect counts.size == outcomes.size + 12 + 4 and counts.all((_, count) => count >= 50)
 }

@@ -1,4 +1,5 @@
-// Makes small, crowded imports, in which names and identifiers overlap all the time.
+// Makes crowded imports, in which names and identifiers overlap all the time. Most are small, and
+// most have natural keys of their own.
 
 import random { Rng }
 import transplant { Link, NaturalKey, OnConflict, Record }
@@ -12,7 +13,7 @@ pub data World {
 }
 
 // A note has no key.
-const keys: List<NaturalKey> = [
+const usual_keys: List<NaturalKey> = [
   NaturalKey { kind: "project", fields: ["name"] },
   NaturalKey { kind: "task", fields: ["name"], parents: ["in"] },
   NaturalKey { kind: "folder", fields: ["name"], optional_parents: ["in"] },
@@ -21,33 +22,101 @@ const keys: List<NaturalKey> = [
 
 const kinds: List<Text> = ["project", "task", "folder", "folder", "join", "note"]
 
+const field_names: List<Text> = ["name", "code"]
+
+// Run together, two of these can spell the same text as two others.
+const field_values: List<Text> = ["", "a", "ab", "b", "ba"]
+
 pub fn world(seed: u32) -> World {
   var rng = random.new(u64(seed))
-  bundle = some_records(edit rng)
-  destination = if rng.below(4) == 0 { some_records(edit rng) } else { damaged(bundle, edit rng) }
-  var supply = List.filled_by(12, n => if rng.below(40) == 0 { rng.below(24) } else { 20 + n })
+  keys = if rng.below(3) == 0 { usual_keys } else { some_keys(edit rng) }
+  bundle = some_records(keys, edit rng)
+  destination = if rng.below(4) == 0 {
+    some_records(keys, edit rng)
+  } else {
+    damaged(bundle, edit rng)
+  }
+
+  // Identifiers below `unused` may be the destination's.
+  unused = 2 * (max(bundle.size, destination.size) + 2)
+  var supply = List.filled_by(bundle.size + 2, n => if is_slip(bundle.size, edit rng) {
+    rng.below(unused + 4)
+  } else {
+    unused + n
+  })
+
   if rng.below(20) == 0 { supply.truncate(2) }
   World { bundle, destination, supply, keys, on_conflict: OnConflict.all[rng.below(2)] }
 }
 
-fn some_records(edit rng: Rng) -> List<Record<Int>> {
-  count = rng.below(8)
-  var records = List.filled_by(count, id => some_record(id, count, edit rng))
-  rng.shuffle(edit records)
+// Whether to put a mistake in one of `count` places. A large import gets no more of them than a
+// small one, or it would always be refused.
+fn is_slip(count: Int, edit rng: Rng) -> Bool { rng.below(10 * max(count, 1)) == 0 }
+
+fn is_rare_slip(count: Int, edit rng: Rng) -> Bool { is_slip(6 * count, edit rng) }
+
+fn some_keys(edit rng: Rng) -> List<NaturalKey> {
+  var keys = List<NaturalKey>()
+  for kind in Set.of(kinds) {
+    if rng.below(8) > 0 { keys.push(some_key(kind, edit rng)) }
+  }
+
+  if rng.below(60) == 0 { keys.push(some_key("task", edit rng)) }
+  rng.shuffle(edit keys)
+  keys
+}
+
+// A link may be listed as both sorts of parent. A project needs none, so that it can be a root.
+fn some_key(kind: Str, edit rng: Rng) -> NaturalKey {
+  var key = NaturalKey { kind, fields: field_names.filter(_ => rng.below(3) > 0) }
+  for name in ["in", "see"] {
+    if kind != "project" and rng.below(3) == 0 { key.parents.push(name) }
+    if rng.below(3) == 0 { key.optional_parents.push(name) }
+  }
+
+  key
+}
+
+fn some_records(keys: [NaturalKey], edit rng: Rng) -> List<Record<Int>> {
+  count = rng.below(if rng.below(6) == 0 { 48 } else { 8 })
+  var records = List<Record<Int>>(), seen = Set<Text>()
+  for id in 0..count {
+    // A record whose key is taken is usually made again.
+    var record = some_record(id, count, keys, edit rng)
+    while not seen.add(key_text(record, keys)) and not is_slip(count, edit rng) {
+      record = some_record(id, count, keys, edit rng)
+    }
+
+    records.push(record)
+  }
+
+  if rng.below(4) > 0 { rng.shuffle(edit records) }
   records
 }
 
+fn key_text(record: Record<Int>, keys: [NaturalKey]) -> Text {
+  key = keys.first_where(key => key.kind == record.kind) else return "{record.id}"
+  fields = key.fields.map(name => record.fields.get(name) else "?")
+  parents = (key.parents + key.optional_parents).map(name => record.links.get(name)?.target else -1)
+  "{record.kind} {fields} {parents}"
+}
+
 // Links mostly lead to lower identifiers, or nearly every world would have a loop that's refused.
-fn some_record(id: Int, count: Int, edit rng: Rng) -> Record<Int> {
+fn some_record(id: Int, count: Int, keys: [NaturalKey], edit rng: Rng) -> Record<Int> {
   kind = if id == 0 { "project" } else { kinds[rng.below(kinds.size)] }
-  var record = Record(kind, if rng.below(200) == 0 { 0 } else { id })
-  if rng.below(200) > 0 { record.fields["name"] = "name {rng.below(5)}" }
+  var record = Record(kind, if is_rare_slip(count, edit rng) { 0 } else { id })
+  for name in field_names {
+    if is_rare_slip(count, edit rng) { continue }
+    record.fields[name] = field_values[rng.below(field_values.size)]
+  }
+
   for name in ["in", "see", "also"] {
-    is_needed = kind == "join" and name != "also" or kind == "task" and name == "in"
-    if not is_needed and rng.below(2) == 0 { continue }
+    is_needed = keys.any(key => key.kind == kind and key.parents.has(name))
+    is_left_out = if is_needed { is_rare_slip(count, edit rng) } else { rng.below(2) == 0 }
     is_optional = rng.below(3) > 0
-    is_free = id == 0 or (name == "also" and is_optional) or rng.below(12) == 0
-    target = if rng.below(300) == 0 {
+    is_free = (name == "also" and is_optional) or rng.below(3 * count) == 0
+    if is_left_out or (id == 0 and not is_free) { continue }
+    target = if is_rare_slip(2 * count, edit rng) {
       count
     } else {
       rng.below(if is_free { count } else { id })
@@ -61,20 +130,29 @@ fn some_record(id: Int, count: Int, edit rng: Rng) -> Record<Int> {
 
 // A renumbered copy of the bundle, with some records and links dropped, changed or doubled.
 fn damaged(bundle: [Record<Int>], edit rng: Rng) -> List<Record<Int>> {
-  var ids = List.filled_by(9, n => n), records = List<Record<Int>>()
+  var ids = List.filled_by(bundle.size + 2, n => n), records = List<Record<Int>>()
   rng.shuffle(edit ids)
   for source in bundle {
     if rng.below(5) == 0 { continue }
     var record = Record { kind: source.kind, id: ids[source.id], fields: source.fields }
     if rng.below(30) == 0 { record.fields.clear() }
-    for name, link in source.links {
-      if rng.below(10) == 0 { continue }
-      target = if rng.below(10) == 0 { rng.below(24) } else { ids[link.target] }
-      record.links[name] = Link { ..link, target }
+    if rng.below(10) == 0 {
+      record.fields["code"] = field_values[rng.below(field_values.size)]
     }
 
-    if rng.below(25) == 0 {
-      records.push(Record { ..record, id: record.id + 10 * rng.below(2) })
+    for name, link in source.links {
+      if rng.below(10) == 0 { continue }
+      target = if rng.below(10) == 0 { rng.below(2 * ids.size + 4) } else { ids[link.target] }
+      record.links[name] = Link { target, is_optional: link.is_optional != (rng.below(10) == 0) }
+    }
+
+    // The bundle may not have this link, and it may even be a part of the key.
+    if rng.below(10) == 0 {
+      record.links[["see", "local"][rng.below(2)]] = Link { target: rng.below(ids.size) }
+    }
+
+    if is_slip(bundle.size / 2, edit rng) {
+      records.push(Record { ..record, id: record.id + ids.size * rng.below(2) })
     }
 
     records.push(record)
