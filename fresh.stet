@@ -1,6 +1,6 @@
 // Gives new records their identifiers, without trusting the supply.
 
-import ./rules { are_fresh, is_in_use }
+import ./rules { are_fresh, has_record, is_in_use }
 import ./transplant { Problem, Record }
 
 // Returns `reused`, along with a fresh identifier for each record in `order`.
@@ -13,6 +13,9 @@ pub fn assign<Id: Key + Copy + Owned, E>(
 ) -> Map<Id, Id> fails Problem<Id> | E {
   proved require every at in order { 0 <= at < bundle.size and not reused.has(bundle[at].id) }
   claim if succeeds { are_fresh(result, reused, destination) }
+  claim if succeeds {
+    every source, _ in result { reused.has(source) or has_record(bundle, source) }
+  }
 
   var in_use = ids_in_use(destination), ids = copy reused
   for at in order {

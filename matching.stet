@@ -33,7 +33,7 @@ pub fn find_reused<Id: Key + Copy + Owned>(
 ) -> Map<Id, Id> fails Problem<Id> {
   proved require is_index(positions, bundle) and has_unique_ids(destination)
   claim if succeeds {
-    every _, id in result { has_record(destination, id) }
+    every source, id in result { has_record(bundle, source) and has_record(destination, id) }
   }
 
   claim if succeeds {

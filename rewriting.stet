@@ -4,7 +4,7 @@
 // until every record has one at the destination.
 
 import ./records { is_index }
-import ./rules { has_link, is_insert_of }
+import ./rules { has_link, has_unique_ids, is_insert_of, is_moved_link, is_one_to_one }
 import ./transplant { Insert, Link, OnConflict, Problem, Record, Update }
 
 // Returns the links that reused records have in the bundle and lack at the destination.
@@ -27,7 +27,7 @@ pub fn missing_links<Id: Key + Copy + Owned>(
   claim if succeeds {
     every update in result {
       is_from(update, bundle)
-        and reused.has(update.id)
+        and changes_existing(update, destination, reused)
         and (on_conflict is :overwrite or is_unset(update, destination, reused))
     }
   }
@@ -59,6 +59,8 @@ fn links_to_set<Id: Key + Copy + Owned>(
   claim if succeeds {
     every update in result {
       is_link_of(update, source)
+        and not (reused.get(update.link.target) is some(target)
+          and has_link(existing, update.name, target))
         and (on_conflict is :overwrite or not existing.links.has(update.name))
     }
   }
@@ -88,7 +90,7 @@ pub fn new_records<Id: Key + Copy + Owned>(
     0 <= at < bundle.size and carries(result.0[i], bundle[at], result.1, ids)
   }
 
-  claim every update in result.1 { is_from(update, bundle) and not reused.has(update.id) }
+  claim every update in result.1 { is_from(update, bundle) and is_left_out(update, result.0) }
 
   var inserts = List<Insert<Id>>(), postponed = List<Update<Id>>(), arrived = Set.of(reused.keys())
   for step, at in order {
@@ -103,7 +105,7 @@ pub fn new_records<Id: Key + Copy + Owned>(
       0 <= order[i] < bundle.size and carries(inserts[i], bundle[order[i]], postponed, ids)
     }
 
-    invariant every update in postponed { is_from(update, bundle) and not reused.has(update.id) }
+    invariant every update in postponed { is_from(update, bundle) and is_left_out(update, inserts) }
 
     source = bundle[at]
     if arrived.has(source.id) { panic("the order has each new record once") }
@@ -123,7 +125,10 @@ fn new_record<Id: Key + Copy + Owned>(
   arrived: Set<Id>,
 ) -> (Insert<Id>, List<Update<Id>>) {
   claim carries(result.0, source, result.1, ids)
-  claim every update in result.1 { is_link_of(update, source) }
+  claim every update in result.1 {
+    is_link_of(update, source) and not result.0.record.links.has(update.name)
+  }
+
   claim every name, link in result.0.record.links {
     source.links.get(name) is some(original)
       and ids.get(original.target) == link.target
@@ -132,6 +137,11 @@ fn new_record<Id: Key + Copy + Owned>(
 
   var links = Map<Text, Link<Id>>(), postponed = List<Update<Id>>()
   for name, link in source.links {
+    invariant every done, _ in links { not _rest.has(done) }
+    invariant every update in postponed {
+      is_link_of(update, source) and not links.has(update.name) and not _rest.has(update.name)
+    }
+
     // A required link to the record itself goes in with the record, as SQL allows.
     if arrived.has(link.target) or (link.target == source.id and not link.is_optional) {
       links[name] = moved(link, ids)
@@ -158,10 +168,28 @@ fn moved<Id: Key + Copy + Owned>(link: Link<Id>, ids: Map<Id, Id>) -> Link<Id> {
   Link { ..link, target: ids[link.target] }
 }
 
+// No update can undo a link of the bundle, since it would have to come from that same link.
+pub proof fn updates_agree_with_bundle<Id: Key + Copy + Owned>(
+  updates: [Update<Id>],
+  pending: [Update<Id>],
+  bundle: [Record<Id>],
+  ids: Map<Id, Id>,
+) {
+  require has_unique_ids(bundle), is_one_to_one(ids), are_moved(updates, pending, ids)
+  require every update in pending { is_from(update, bundle) }
+  claim every source in bundle {
+    every update in updates {
+      if ids.get(source.id) == update.id { is_moved_link(update.link, source, update.name, ids) }
+    }
+  }
+}
+
 // The claims above are written in terms of these definitions.
 
 pub spec fn is_link_of<Id: Key + Copy + Owned>(update: Update<Id>, source: Record<Id>) -> Bool {
-  update.id == source.id and has_link(source, update.name, update.link.target)
+  update.id == source.id
+    and update.kind == source.kind
+    and source.links.get(update.name) == update.link
 }
 
 pub spec fn is_from<Id: Key + Copy + Owned>(update: Update<Id>, bundle: [Record<Id>]) -> Bool {
@@ -170,6 +198,28 @@ pub spec fn is_from<Id: Key + Copy + Owned>(update: Update<Id>, bundle: [Record<
 
 pub spec fn is_pending<Id: Key + Copy + Owned>(pending: [Update<Id>], id: Id, name: Text) -> Bool {
   any update in pending { update.id == id and update.name == name }
+}
+
+// Whether `update` is for a reused record that doesn't have that link yet.
+pub spec fn changes_existing<Id: Key + Copy + Owned>(
+  update: Update<Id>,
+  destination: [Record<Id>],
+  reused: Map<Id, Id>,
+) -> Bool {
+  any record in destination {
+    reused.get(update.id) == record.id
+      and not (reused.get(update.link.target) is some(target)
+        and has_link(record, update.name, target))
+  }
+}
+
+// Whether `update` is for a new record that's inserted without that link.
+pub spec fn is_left_out<Id: Key + Copy + Owned>(update: Update<Id>, inserts: [Insert<Id>]) -> Bool {
+  any insert in inserts {
+    insert.source == update.id
+      and insert.record.kind == update.kind
+      and not insert.record.links.has(update.name)
+  }
 }
 
 pub spec fn is_unset<Id: Key + Copy + Owned>(
@@ -196,7 +246,8 @@ pub spec fn is_kept_if_reused<Id: Key + Copy + Owned>(
       and any record in destination { record.id == id and has_link(record, name, target) })
 }
 
-// Whether `insert` is the new form of `source`, with each of its links that isn't pending.
+// Whether `insert` is the new form of `source`, with each of its links that isn't pending, and no
+// others.
 pub spec fn carries<Id: Key + Copy + Owned>(
   insert: Insert<Id>,
   source: Record<Id>,
@@ -205,6 +256,7 @@ pub spec fn carries<Id: Key + Copy + Owned>(
 ) -> Bool {
   is_insert_of(insert, source)
     and ids.get(source.id) == insert.record.id
+    and (every name, link in insert.record.links { is_moved_link(link, source, name, ids) })
     and every name, link in source.links {
       is_pending(pending, source.id, name)
         or (ids.get(link.target) is some(target) and has_link(insert.record, name, target))
@@ -234,7 +286,9 @@ pub spec fn are_moved<Id: Key + Copy + Owned>(
 ) -> Bool {
   updates.size == pending.size and every i, update in updates {
     ids.get(pending[i].id) == update.id
+      and update.kind == pending[i].kind
       and update.name == pending[i].name
+      and update.link.is_optional == pending[i].link.is_optional
       and ids.get(pending[i].link.target) == update.link.target
   }
 }

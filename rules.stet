@@ -1,7 +1,7 @@
 // The terms in which the package's claims are written. None of this is compiled, and none of it
 // calls the code that it describes.
 
-import ./transplant { Insert, NaturalKey, Plan, Record }
+import ./transplant { Insert, Link, NaturalKey, Plan, Record }
 
 // Whether the destination has a record with this identifier, or a link to one.
 pub spec fn is_in_use<Id: Key + Copy + Owned>(destination: [Record<Id>], id: Id) -> Bool {
@@ -177,4 +177,77 @@ pub spec fn is_insert_of<Id: Key + Copy + Owned>(insert: Insert<Id>, source: Rec
     and insert.record.kind == source.kind
     and identical(insert.record.fields, source.fields)
     and every name, link in source.links { link.is_optional or insert.record.links.has(name) }
+}
+
+// Whether `link` is the one that `source` has by this name, with its target's new identifier.
+pub spec fn is_moved_link<Id: Key + Copy + Owned>(
+  link: Link<Id>,
+  source: Record<Id>,
+  name: Text,
+  ids: Map<Id, Id>,
+) -> Bool {
+  source.links.get(name) is some(original)
+    and ids.get(original.target) == link.target
+    and link.is_optional == original.is_optional
+}
+
+// Each link that's inserted or updated is one that the same record has in the bundle.
+pub spec fn sets_only_bundle_links<Id: Key + Copy + Owned>(
+  plan: Plan<Id>,
+  bundle: [Record<Id>],
+) -> Bool {
+  (every insert in plan.inserts {
+    any source in bundle {
+      insert.source == source.id
+        and every name, link in insert.record.links { is_moved_link(link, source, name, plan.ids) }
+    }
+  })
+    and every update in plan.updates {
+      any source in bundle {
+        plan.ids.get(source.id) == update.id
+          and update.kind == source.kind
+          and is_moved_link(update.link, source, update.name, plan.ids)
+      }
+    }
+}
+
+// An update has the kind of the record that it changes, and does change it.
+pub spec fn updates_fit_their_records<Id: Key + Copy + Owned>(
+  plan: Plan<Id>,
+  destination: [Record<Id>],
+) -> Bool {
+  every update in plan.updates {
+    (any record in destination {
+      record.id == update.id
+        and record.kind == update.kind
+        and not has_link(record, update.name, update.link.target)
+    })
+      or any insert in plan.inserts {
+        insert.record.id == update.id
+          and insert.record.kind == update.kind
+          and not insert.record.links.has(update.name)
+      }
+  }
+}
+
+// Even with `:overwrite`, a link at the destination is only lost if the bundle names it.
+pub spec fn keeps_unnamed_links<Id: Key + Copy + Owned>(
+  plan: Plan<Id>,
+  bundle: [Record<Id>],
+  destination: [Record<Id>],
+) -> Bool {
+  every record in destination {
+    every name, link in record.links {
+      ends_linked(plan, destination, record.id, name, link.target) or any source in bundle {
+        plan.ids.get(source.id) == record.id and source.links.has(name)
+      }
+    }
+  }
+}
+
+pub spec fn maps_only_the_bundle<Id: Key + Copy + Owned>(
+  ids: Map<Id, Id>,
+  bundle: [Record<Id>],
+) -> Bool {
+  every source, _ in ids { has_record(bundle, source) }
 }

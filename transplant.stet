@@ -124,6 +124,10 @@ pub fn plan<Id: Key + Copy + Owned>(
   claim if succeeds { rules.is_in_order(result.inserts, destination) }
   claim if succeeds { rules.reuses_by_key(result.ids, bundle, destination, keys) }
   claim if succeeds { rules.is_one_to_one(result.ids) }
+  claim if succeeds { rules.maps_only_the_bundle(result.ids, bundle) }
+  claim if succeeds { rules.sets_only_bundle_links(result, bundle) }
+  claim if succeeds { rules.updates_fit_their_records(result, destination) }
+  claim if succeeds { rules.keeps_unnamed_links(result, bundle, destination) }
 
   var unused = supply.reversed()
   plan_with(bundle, destination, _ => unused.pop(), keys, on_conflict)
@@ -147,6 +151,10 @@ pub fn plan_with<Id: Key + Copy + Owned, E>(
   claim if succeeds { rules.is_in_order(result.inserts, destination) }
   claim if succeeds { rules.reuses_by_key(result.ids, bundle, destination, keys) }
   claim if succeeds { rules.is_one_to_one(result.ids) }
+  claim if succeeds { rules.maps_only_the_bundle(result.ids, bundle) }
+  claim if succeeds { rules.sets_only_bundle_links(result, bundle) }
+  claim if succeeds { rules.updates_fit_their_records(result, destination) }
+  claim if succeeds { rules.keeps_unnamed_links(result, bundle, destination) }
 
   positions = records.index_bundle(bundle)
   destination_positions = records.index_destination(destination)
@@ -157,5 +165,8 @@ pub fn plan_with<Id: Key + Copy + Owned, E>(
   ids = fresh.assign(bundle, order, reused, destination, next_id)
   proof matching.fresh_ids_match_nothing(bundle, destination, keys, keys_by_kind, reused, ids)
   (inserts, postponed) = rewriting.new_records(bundle, order, reused, ids)
-  Plan { inserts, updates: rewriting.updates(postponed + missing, ids), ids }
+  pending = postponed + missing
+  updates = rewriting.updates(pending, ids)
+  proof rewriting.updates_agree_with_bundle(updates, pending, bundle, ids)
+  Plan { inserts, updates, ids }
 }
