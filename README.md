@@ -37,10 +37,16 @@ Ann is reused, and the project's link to its pinned task waits until the task ex
 Read the destination and carry out the plan in one transaction, since a plan is only right for the records that it was made from. demo/main.stet carries one out, and then imports the same bundle again.
 
 ## What you give it
-- **Records** have a kind, an identifier, text fields and named links. An identifier can be a number, a text or any other Map key, and must be unique on its side, across kinds. If each table has its own numbers, use pairs such as `("task", 7)`. Only links are rewritten, so don't keep a reference in a field. For a list of links, use a record for each, as a join table does.
+- **Records** have a kind, an identifier, text fields and named links. An identifier can be a number, a text or any other Map key, and must be unique on its side, across kinds. If each table has its own numbers, use pairs such as `("task", 7)`, and call `plan_with` as shown below. Only links are rewritten, so don't keep a reference in a field. For a list of links, use a record for each, as a join table does.
 - **The destination** needs all of its records, or the package can't see a match or a collision. Of their fields, only those in keys are read.
 - **Natural keys,** at most one for each kind, name the fields and the parent links that identify a record. Fields are compared exactly, so normalize their case first if it shouldn't matter. A link that may be absent, such as a top-level folder's parent, goes in `optional_parents`. A kind with no key is created anew by each import.
-- **The supply** is a list, which is used from the front. To draw from a sequence or a generator, call `plan_with(bundle, destination, kind => …, keys)`.
+- **The supply** is a list, which is used from the front, whatever the records' kinds. To draw from a sequence or a generator, call `plan_with(bundle, destination, kind => …, keys)`.
+
+**If each table has its own numbers, don't call `plan`.** The package never looks inside an identifier, so a list could give `("task", 5)` to a project, and you'd insert a second project 5. `plan_with` asks for each identifier by its record's kind:
+
+```stet
+plan = transplant.plan_with(bundle, destination, kind => (kind, next_number(kind)), keys)
+```
 
 ## What you get
 | Part | What it is |
@@ -66,10 +72,12 @@ A reused record keeps the destination's fields. An import that can't go ahead fa
 Time and memory grow about in proportion to the records and links. Importing 500,000 records twice takes about 2 seconds and 1 GB, counting the records themselves (test/large.stet).
 
 ## What's proved
-These hold for every plan that `plan` returns, with identifiers that are Ints, Texts or `(Text, Int)` pairs. `plan_with` is the same code, and is proved for the supply that `plan` gives it. rules.stet has the exact terms.
+These hold for every plan that `plan` or `plan_with` returns, whatever the supply answers, with identifiers that are Ints, Texts or `(Text, Int)` pairs. rules.stet has the exact terms.
 - Each record of the bundle is either reused, or inserted once with its kind, its fields and its required links. Nothing else is inserted, and no two records become one.
-- Records that were linked in the bundle are linked once the plan is carried out. So are those that were linked at the destination, unless you ask to overwrite.
+- Records that were linked in the bundle are linked once the plan is carried out. So are those that were linked at the destination, unless you ask to overwrite and the bundle gives that record a link of the same name.
+- The plan sets no link that the bundle doesn't have. Each update has its record's kind, and sets a link that the record didn't have.
 - No fresh identifier collides with another, with a destination record's, or with one that a destination record links to.
+- `plan_with` gives each new record an identifier that the supply gave for its kind. So if pairs start with their records' kinds, at the destination and from the supply, no table gets a number twice. That isn't so of `plan`.
 - A record is reused exactly when a destination record has its natural key, and there's no plan if several do.
 
 One rule is checked on every call, and a bug would cause a panic and not a wrong plan: the order has each new record once, and no insert links to a record that comes later.
@@ -78,4 +86,3 @@ The rest is only tested, by examples and against a slow model on generated impor
 - Importing the same fully keyed bundle again creates nothing new, and updates nothing.
 - An import is only refused for a problem that it really has. The proofs say nothing about when a call fails.
 - A link is postponed only if it's on a loop. It isn't always the fewest links that would do.
-- The plan sets no link that the bundle doesn't have.

@@ -11,7 +11,7 @@ import ./rewriting
 import ./rules
 
 // An Id tells a record from all the others on its side, whatever their kinds. Where each table has
-// its own numbers, use a pair such as ("task", 7).
+// its own numbers, use a pair such as ("task", 7), and call `plan_with`.
 pub data Record<Id: Owned> {
   kind: Text,
   id: Id,
@@ -108,7 +108,8 @@ Problem<Id: Shown + Owned> is Shown {
   }
 }
 
-// Plans an import. New records take identifiers from the front of `supply`, one for each insert.
+// Plans an import. New records take identifiers from the front of `supply`, one for each insert,
+// whatever their kinds. So if an identifier names its table, as ("task", 7) does, use `plan_with`.
 pub fn plan<Id: Key + Copy + Owned>(
   bundle: [Record<Id>],
   destination: [Record<Id>],
@@ -155,6 +156,9 @@ pub fn plan_with<Id: Key + Copy + Owned, E>(
   claim if succeeds { rules.sets_only_bundle_links(result, bundle) }
   claim if succeeds { rules.updates_fit_their_records(result, destination) }
   claim if succeeds { rules.keeps_unnamed_links(result, bundle, destination) }
+  claim if succeeds {
+    every insert in result.inserts { fresh.was_drawn_for(insert.record.kind, insert.record.id) }
+  }
 
   positions = records.index_bundle(bundle)
   destination_positions = records.index_destination(destination)

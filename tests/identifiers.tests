@@ -58,6 +58,21 @@ test "each table can number its own records" {
     == [row("project", 2), row("task", 1).with_link("project", ("project", 2)), row("task", 2)]
 }
 
+test "a table's number goes to that table by plan_with, and to any record by plan" {
+  bundle = [row("project", 1), row("task", 1).with_link("project", ("project", 1))]
+  destination = [row("project", 5)]
+  numbers = Map<Text, Int>.of_pairs([("task", 5), ("project", 6)])
+  by_kind = plan_with(bundle, destination, kind => (kind, numbers[kind]))
+  expect by_kind.inserts.map(insert => insert.record)
+    == [row("project", 6), row("task", 5).with_link("project", ("project", 6))]
+
+  // README.md warns of this.
+  from_list = plan(bundle, destination, [("task", 5), ("project", 6)])
+  expect from_list.inserts[0].record == Record<(Text, Int)>("project", ("task", 5))
+
+  expect plan_with(bundle, destination, kind => (kind, 5)) fails Problem.id_in_use(("project", 5))
+}
+
 data SequenceDown {}
 
 fn broken_sequence(_kind: Str) -> Int? { fail SequenceDown {} }

@@ -1,6 +1,6 @@
 // Compares the package with a slow reading of the spec, which shares none of its code.
 
-import transplant { NaturalKey, Plan, Problem, Record, plan }
+import transplant { NaturalKey, Plan, Problem, Record, plan, plan_with }
 import ./worlds { World, world }
 
 fn find(records: [Record<Int>], id: Int) -> Record<Int> {
@@ -201,6 +201,17 @@ fn check_order_is_kept(w: World, result: Plan<Int>) {
     == w.bundle.filter(record => is_new(w, record)).map(record => record.id)
 }
 
+// `plan_with` gives the same plan, and asks for one identifier for each insert, by its kind.
+fn check_requests(w: World, result: Plan<Int>) {
+  var asked = List<Text>()
+  same = plan_with(w.bundle, w.destination, kind => {
+    asked.push(kind)
+    w.supply.get(asked.size - 1)
+  }, w.keys, w.on_conflict)
+
+  expect same == result and asked == result.inserts.map(insert => insert.record.kind)
+}
+
 // Returns the sorts of case that this import was an example of.
 fn check(w: World) -> List<Text> {
   result = plan(w.bundle, w.destination, w.supply, w.keys, w.on_conflict) catch problem {
@@ -213,6 +224,7 @@ fn check(w: World) -> List<Text> {
   check_destination_is_kept(w, result, after)
   check_postponed_links(w, result)
   check_order_is_kept(w, result)
+  check_requests(w, result)
   if w.bundle.any(record => key_of(w, record) is none) { return ["partly keyed"] }
 
   again = plan(w.bundle, after, [], w.keys)
