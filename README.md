@@ -79,8 +79,7 @@ These hold for every plan that `plan` or `plan_with` returns, whatever the suppl
 - No fresh identifier collides with another, with a destination record's, or with one that a destination record links to.
 - `plan_with` gives each new record an identifier that the supply gave for its kind. So if pairs start with their records' kinds, at the destination and from the supply, no table gets a number twice. That isn't so of `plan`.
 - A record is reused exactly when a destination record has its natural key, and there's no plan if several do.
-
-One rule is checked on every call, and a bug would cause a panic and not a wrong plan: the order has each new record once, and no insert links to a record that comes later.
+- No insert links to a record that comes later, and only optional links are postponed.
 
 The rest is only tested, by examples and against a slow model on generated imports (tests/model.tests):
 - Importing the same fully keyed bundle again creates nothing new, and updates nothing.

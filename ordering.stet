@@ -2,6 +2,9 @@
 // postponed, so this also decides where each loop is broken.
 
 import graph { Graph }
+import ./dependencies
+import ./records { is_index }
+import ./rules { has_no_dangling_link }
 import ./transplant { NaturalKey, Problem, Record }
 
 // How much it matters that a link goes in with its record. A link in a natural key can wait if it's
@@ -23,10 +26,8 @@ pub fn insertion_order<Id: Key + Copy + Owned>(
   keys: Map<Text, NaturalKey>,
   reused: Map<Id, Id>,
 ) -> List<Int> fails Problem<Id> {
-  claim if succeeds {
-    every at in result { 0 <= at < bundle.size and not reused.has(bundle[at].id) }
-  }
-
+  proved require is_index(positions, bundle) and has_no_dangling_link(bundle)
+  claim if succeeds { is_workable(result, bundle, reused) }
   claim if succeeds {
     every at, record in bundle { reused.has(record.id) or result.has(at) }
   }
@@ -34,13 +35,83 @@ pub fn insertion_order<Id: Key + Copy + Owned>(
   // A reused record is already there, so no loop through it is an obstacle.
   needs =
     bundle.map(record => if reused.has(record.id) { [] } else { needs_of(record, positions, keys) })
-  _ = graph_of(needs, :required).reverse_toposort() catch cycle {
-    fail :required_loop(cycle.nodes.map(at => bundle[at].id))
-  }
+  required = required_needs(bundle, positions, reused)
+
+  // Trying the bundle's own order first names a loop from the member that's listed first.
+  var order = List.filled_by(bundle.size, at => at)
+  _ = required_first(bundle, required, order)
 
   // The firmest links come last, and so have the last word.
-  var order = List.filled_by(bundle.size, at => at)
-  for firmness in Firmness.all { order = targets_first(graph_of(needs, firmness), order) }
+  for firmness in [Firmness.optional, :in_key] {
+    invariant every at in order { 0 <= at < bundle.size }
+    invariant every at in 0..bundle.size { order.has(at) }
+
+    order = targets_first(graph_of(needs, firmness), order)
+  }
+
+  new_only(required_first(bundle, required, order), bundle, reused, proof_only(required))
+}
+
+// For each new record, the positions of the others that it can't be inserted without.
+fn required_needs<Id: Key + Copy + Owned>(
+  bundle: [Record<Id>],
+  positions: Map<Id, Int>,
+  reused: Map<Id, Id>,
+) -> List<List<Int>> {
+  proved require is_index(positions, bundle) and has_no_dangling_link(bundle)
+  claim are_required_needs(result, bundle, reused)
+
+  bundle.map(record => if reused.has(record.id) { [] } else { required_targets(record, positions) })
+}
+
+fn required_targets<Id: Key + Copy + Owned>(
+  record: Record<Id>,
+  positions: Map<Id, Int>,
+) -> List<Int> {
+  claim every _, link in record.links {
+    link.is_optional
+      or link.target == record.id
+      or (positions.get(link.target) is some(at) and result.has(at))
+  }
+
+  claim every at in result {
+    any _, link in record.links {
+      not link.is_optional and link.target != record.id and positions.get(link.target) == at
+    }
+  }
+
+  var targets = List<Int>()
+  for _, link in record.links {
+    if not link.is_optional and link.target != record.id { targets.push(positions[link.target]) }
+  }
+
+  targets
+}
+
+inline fn required_first<Id: Key + Copy + Owned>(
+  bundle: [Record<Id>],
+  required: [List<Int>],
+  order: [Int],
+) -> List<Int> fails Problem<Id> {
+  proved require dependencies.are_in_range(required)
+    and every at in order { 0 <= at < required.size }
+
+  dependencies.sorted(required, order) catch found {
+    fail :required_loop(found.members.map(at => bundle[at].id))
+  }
+}
+
+fn new_only<Id: Key + Copy + Owned>(
+  order: [Int],
+  bundle: [Record<Id>],
+  reused: Map<Id, Id>,
+  required: ProofOnly<List<List<Int>>>,
+) -> List<Int> {
+  proved require are_required_needs(required, bundle, reused)
+    and dependencies.is_sorted(order, required)
+  claim is_workable(result, bundle, reused)
+  claim every at in order { reused.has(bundle[at].id) or result.has(at) }
+
   order.filter(at => not reused.has(bundle[at].id))
 }
 
@@ -81,6 +152,7 @@ fn graph_of(needs: [List<Need>], at_least: Firmness) -> Graph {
 // moves them only among themselves, and so keeps what the first call achieved.
 fn targets_first(links: Graph, order: [Int]) -> List<Int> {
   claim every node in order { result.has(node) }
+  claim every node in result { 0 <= node < links.node_count }
 
   components = links.strongly_connected_components()
 
@@ -92,4 +164,34 @@ fn targets_first(links: Graph, order: [Int]) -> List<Int> {
   for step, node in visited { finished_at[components.labels[node]] = step }
   visited.sort_by_int(node => finished_at[components.labels[node]])
   visited
+}
+
+// Each position is a new record's, is listed once, and comes after what its record requires.
+pub spec fn is_workable<Id: Key + Copy + Owned>(
+  order: [Int],
+  bundle: [Record<Id>],
+  reused: Map<Id, Id>,
+) -> Bool {
+  (every at in order { 0 <= at < bundle.size and not reused.has(bundle[at].id) })
+    and every i, at in order {
+      (every j in 0..i { order[j] != at }) and every _, link in bundle[at].links {
+        link.is_optional
+          or reused.has(link.target)
+          or any j in 0..i + 1 { bundle[order[j]].id == link.target }
+      }
+    }
+}
+
+spec fn are_required_needs<Id: Key + Copy + Owned>(
+  needs: [List<Int>],
+  bundle: [Record<Id>],
+  reused: Map<Id, Id>,
+) -> Bool {
+  needs.size == bundle.size and dependencies.are_in_range(needs) and every at, record in bundle {
+    reused.has(record.id) or every _, link in record.links {
+      link.is_optional
+        or link.target == record.id
+        or any target in needs[at] { bundle[target].id == link.target }
+    }
+  }
 }

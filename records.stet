@@ -1,12 +1,13 @@
 // Checks that the records that a caller gave make sense, and finds them by their identifiers.
 
+import ./rules { has_no_dangling_link }
 import ./transplant { Problem, Record }
 
 // Returns each record's position. A link has to stay inside the bundle, even if the destination has
 // its target's identifier, since that would be some other record.
 pub fn index_bundle<Id: Key + Copy + Owned>(bundle: [Record<Id>]) -> Map<Id, Int>
     fails Problem<Id> {
-  claim if succeeds { is_index(result, bundle) }
+  claim if succeeds { is_index(result, bundle) and has_no_dangling_link(bundle) }
 
   var positions = Map<Id, Int>()
   for at, record in bundle {

@@ -3,9 +3,10 @@
 // A link that no insert carries is *pending*. It's kept as an Update in the bundle's identifiers,
 // until every record has one at the destination.
 
+import ./ordering { is_workable }
 import ./records { is_index }
 import ./rules { has_link, has_unique_ids, is_insert_of, is_moved_link, is_one_to_one }
-import ./transplant { Insert, Link, OnConflict, Problem, Record, Update }
+import ./transplant { Insert, Link, OnConflict, Plan, Problem, Record, Update }
 
 // Returns the links that reused records have in the bundle and lack at the destination.
 pub fn missing_links<Id: Key + Copy + Owned>(
@@ -17,19 +18,7 @@ pub fn missing_links<Id: Key + Copy + Owned>(
 ) -> List<Update<Id>> fails Problem<Id> {
   proved require is_index(destination_positions, destination)
   claim if succeeds {
-    every source in bundle {
-      every name, link in source.links {
-        is_kept_if_reused(source, name, link, result, destination, reused)
-      }
-    }
-  }
-
-  claim if succeeds {
-    every update in result {
-      is_from(update, bundle)
-        and changes_existing(update, destination, reused)
-        and (on_conflict is :overwrite or is_unset(update, destination, reused))
-    }
+    are_missing(result, bundle, destination, reused, on_conflict)
   }
 
   var missing = List<Update<Id>>()
@@ -78,13 +67,57 @@ fn links_to_set<Id: Key + Copy + Owned>(
   updates
 }
 
+// Puts the plan together, once all else is decided.
+pub fn finished<Id: Key + Copy + Owned>(
+  bundle: [Record<Id>],
+  order: [Int],
+  reused: Map<Id, Id>,
+  take missing: List<Update<Id>>,
+  take ids: Map<Id, Id>,
+  destination: ProofOnly<[Record<Id>]>,
+  on_conflict: ProofOnly<OnConflict>,
+) -> Plan<Id> {
+  proved require has_unique_ids(bundle) and has_unique_ids(destination)
+  proved require is_workable(order, bundle, reused)
+  proved require every at, record in bundle { reused.has(record.id) or order.has(at) }
+  proved require are_missing(missing, bundle, destination, reused, on_conflict)
+  proved require rules.are_fresh(ids, reused, destination) and is_one_to_one(ids)
+  proved require every source, id in reused {
+    any record in destination {
+      record.id == id
+        and any original in bundle { original.id == source and original.kind == record.kind }
+    }
+  }
+
+  claim identical(result.ids, old ids)
+  claim rules.keeps_records(result, bundle, destination)
+  claim rules.inserts_nothing_else(result, bundle)
+  claim rules.keeps_bundle_links(result, bundle, destination)
+  claim if on_conflict is :stop { rules.keeps_destination_links(result, destination) }
+  claim rules.has_no_collision(result, destination)
+  claim rules.is_in_order(result.inserts, destination)
+  claim rules.sets_only_bundle_links(result, bundle)
+  claim rules.updates_fit_their_records(result, destination)
+  claim rules.keeps_unnamed_links(result, bundle, destination)
+  claim every insert in result.inserts {
+    any at in order { is_insert_of(insert, bundle[at]) }
+  }
+
+  (inserts, postponed) = new_records(bundle, order, reused, ids)
+  pending = postponed + missing
+  updates = moved_updates(pending, ids)
+  proof updates_agree_with_bundle(updates, pending, bundle, ids)
+  Plan { inserts, updates, ids }
+}
+
 // Returns an insert for each position in `order`, and the links that had to be postponed.
-pub fn new_records<Id: Key + Copy + Owned>(
+fn new_records<Id: Key + Copy + Owned>(
   bundle: [Record<Id>],
   order: [Int],
   reused: Map<Id, Id>,
   ids: Map<Id, Id>,
 ) -> (List<Insert<Id>>, List<Update<Id>>) {
+  proved require has_unique_ids(bundle) and is_workable(order, bundle, reused)
   claim are_new_and_in_order(result.0, reused, ids)
   claim result.0.size == order.size and every i, at in order {
     0 <= at < bundle.size and carries(result.0[i], bundle[at], result.1, ids)
@@ -108,7 +141,7 @@ pub fn new_records<Id: Key + Copy + Owned>(
     invariant every update in postponed { is_from(update, bundle) and is_left_out(update, inserts) }
 
     source = bundle[at]
-    if arrived.has(source.id) { panic("the order has each new record once") }
+    prove not arrived.has(source.id)
     (insert, left_out) = new_record(source, ids, arrived)
     inserts.push(insert)
     postponed.append(left_out)
@@ -124,6 +157,10 @@ fn new_record<Id: Key + Copy + Owned>(
   ids: Map<Id, Id>,
   arrived: Set<Id>,
 ) -> (Insert<Id>, List<Update<Id>>) {
+  proved require every _, link in source.links {
+    link.is_optional or link.target == source.id or arrived.has(link.target)
+  }
+
   claim carries(result.0, source, result.1, ids)
   claim every update in result.1 {
     is_link_of(update, source) and not result.0.record.links.has(update.name)
@@ -145,17 +182,15 @@ fn new_record<Id: Key + Copy + Owned>(
     // A required link to the record itself goes in with the record, as SQL allows.
     if arrived.has(link.target) or (link.target == source.id and not link.is_optional) {
       links[name] = moved(link, ids)
-    } else if link.is_optional {
-      postponed.push(Update { kind: source.kind, id: source.id, name, link })
     } else {
-      panic("the order has each record after the targets of its required links")
+      postponed.push(Update { kind: source.kind, id: source.id, name, link })
     }
   }
 
   (Insert { source: source.id, record: Record { ..source, id: ids[source.id], links } }, postponed)
 }
 
-pub fn updates<Id: Key + Copy + Owned>(
+fn moved_updates<Id: Key + Copy + Owned>(
   pending: [Update<Id>],
   ids: Map<Id, Id>,
 ) -> List<Update<Id>> {
@@ -169,7 +204,7 @@ fn moved<Id: Key + Copy + Owned>(link: Link<Id>, ids: Map<Id, Id>) -> Link<Id> {
 }
 
 // No update can undo a link of the bundle, since it would have to come from that same link.
-pub proof fn updates_agree_with_bundle<Id: Key + Copy + Owned>(
+proof fn updates_agree_with_bundle<Id: Key + Copy + Owned>(
   updates: [Update<Id>],
   pending: [Update<Id>],
   bundle: [Record<Id>],
@@ -198,6 +233,26 @@ pub spec fn is_from<Id: Key + Copy + Owned>(update: Update<Id>, bundle: [Record<
 
 pub spec fn is_pending<Id: Key + Copy + Owned>(pending: [Update<Id>], id: Id, name: Text) -> Bool {
   any update in pending { update.id == id and update.name == name }
+}
+
+// Whether `pending` is just the links that the reused records need.
+pub spec fn are_missing<Id: Key + Copy + Owned>(
+  pending: [Update<Id>],
+  bundle: [Record<Id>],
+  destination: [Record<Id>],
+  reused: Map<Id, Id>,
+  on_conflict: OnConflict,
+) -> Bool {
+  (every source in bundle {
+    every name, link in source.links {
+      is_kept_if_reused(source, name, link, pending, destination, reused)
+    }
+  })
+    and every update in pending {
+      is_from(update, bundle)
+        and changes_existing(update, destination, reused)
+        and (on_conflict is :overwrite or is_unset(update, destination, reused))
+    }
 }
 
 // Whether `update` is for a reused record that doesn't have that link yet.

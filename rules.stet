@@ -57,6 +57,12 @@ pub spec fn has_unique_ids<Id: Key + Copy + Owned>(records: [Record<Id>]) -> Boo
   }
 }
 
+pub spec fn has_no_dangling_link<Id: Key + Copy + Owned>(bundle: [Record<Id>]) -> Bool {
+  every record in bundle {
+    every _, link in record.links { has_record(bundle, link.target) }
+  }
+}
+
 // Whether `other` has the same kind and natural key as `source`, given where `ids` puts its
 // parents.
 pub spec fn has_key_of<Id: Key + Copy + Owned>(

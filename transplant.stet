@@ -168,9 +168,13 @@ pub fn plan_with<Id: Key + Copy + Owned, E>(
   order = ordering.insertion_order(bundle, positions, keys_by_kind, reused)
   ids = fresh.assign(bundle, order, reused, destination, next_id)
   proof matching.fresh_ids_match_nothing(bundle, destination, keys, keys_by_kind, reused, ids)
-  (inserts, postponed) = rewriting.new_records(bundle, order, reused, ids)
-  pending = postponed + missing
-  updates = rewriting.updates(pending, ids)
-  proof rewriting.updates_agree_with_bundle(updates, pending, bundle, ids)
-  Plan { inserts, updates, ids }
+  rewriting.finished(
+    bundle,
+    order,
+    reused,
+    missing,
+    ids,
+    proof_only(destination),
+    proof_only(on_conflict),
+  )
 }
