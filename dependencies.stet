@@ -110,10 +110,20 @@ spec fn are_met(needs_met: [Int], needs: [List<Int>], marks: [Mark]) -> Bool {
   }
 }
 
-// What's in a sorted order is on no loop.
-pub proof fn is_off_loops(order: [Int], needs: [List<Int>], members: [Int]) {
+// Nodes that can all be sorted have no loop.
+pub proof fn has_no_loop(order: [Int], needs: [List<Int>], members: [Int]) {
+  require is_sorted(order, needs), every node in 0..needs.size { order.has(node) }
+  claim not is_loop(members, needs)
+
+  if is_loop(members, needs) {
+    is_off_loop(order, needs, members)
+    prove order.has(members[0])
+  }
+}
+
+proof fn is_off_loop(order: [Int], needs: [List<Int>], members: [Int]) {
   require is_sorted(order, needs), is_loop(members, needs)
   claim every node in order { not members.has(node) }
 
-  if order.size > 0 { is_off_loops(order[..order.size - 1], needs, members) }
+  if order.size > 0 { is_off_loop(order[..order.size - 1], needs, members) }
 }

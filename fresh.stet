@@ -24,8 +24,16 @@ pub fn assign<Id: Key + Copy + Owned, E>(
     }
   }
 
+  claim if succeeds { draw.calls.size == order.size } else { supply_fell_short(destination) }
+
   var in_use = ids_in_use(destination), ids = copy reused
   for step, at in order {
+    invariant draw.calls.size == step and draw<Id>.calls.size == step
+    invariant every id in in_use {
+      is_in_use(destination, id)
+        or any call in draw<Id>.calls { call.result is some(answer) and answer == id }
+    }
+
     invariant every i in 0..step {
       ids.get(bundle[order[i]].id) is some(id) and was_drawn_for(bundle[order[i]].kind, id)
     }
@@ -53,11 +61,20 @@ pub spec fn was_drawn_for<Id: Key + Copy + Owned>(kind: Text, id: Id) -> Bool {
   any draw<Id>(asked, _) returned answer { asked == kind and answer == id }
 }
 
+// Whether the supply failed, ran out, offered an identifier that's in use, or repeated itself.
+pub spec fn supply_fell_short<Id: Key + Copy + Owned>(destination: [Record<Id>]) -> Bool {
+  calls = draw<Id>.calls
+  draw failed _
+    or (any draw<Id>(_, _) returned answer { answer is none })
+    or (any draw<Id>(_, _) returned answer { answer is some(id) and is_in_use(destination, id) })
+    or any i, call in calls {
+      any j in 0..i { calls[j].result == call.result }
+    }
+}
+
 // A link's target counts even if there's no such record, or a new one would inherit that link.
 fn ids_in_use<Id: Key + Copy + Owned>(destination: [Record<Id>]) -> Set<Id> {
-  claim every id: Id {
-    if is_in_use(destination, id) { result.has(id) }
-  }
+  claim every id: Id { result.has(id) == is_in_use(destination, id) }
 
   var in_use = Set<Id>()
   for record in destination {

@@ -1,6 +1,6 @@
 // Looks records up by their natural keys.
 
-import ./rules { has_key_of }
+import ./rules { are_twins, has_key_of, is_complete }
 import ./transplant { NaturalKey, Problem, Record }
 
 // What one record has for its kind's natural key. Its parts are kept apart, so that "ab" and "c"
@@ -25,6 +25,7 @@ pub fn KeyIndex.new<Id: Key + Copy + Owned>(
       }
     }
 
+    invariant every _, found in owners { found.size < 2 or found[0] != found[1] }
     invariant every i in 0..at {
       if keys.get(records[i].kind) is some(key) and is_complete(records[i], key) {
         any value, found in owners { describes(value, records[i], key) and found.has(i) }
@@ -61,6 +62,8 @@ pub fn KeyIndex.find<Id: Key + Copy + Owned>(
     if has_key_of(other, source, key, ids) { result.has(at) }
   }
 
+  claim result.size < 2 or result[0] != result[1]
+
   wanted = translated(key_value(source, key), ids) else return []
   prove every other in records {
     describes(wanted, other, key) == has_key_of(other, source, key, ids)
@@ -78,13 +81,19 @@ pub fn KeyIndex.find<Id: Key + Copy + Owned>(
 // Refuses a bundle in which a key doesn't pick out one record.
 pub fn check_bundle<Id: Key + Copy + Owned>(bundle: [Record<Id>], keys: Map<Text, NaturalKey>)
     fails Problem<Id> {
-  claim if succeeds { are_distinct(bundle, keys) }
+  claim succeeds == are_distinct(bundle, keys)
 
   var owners = Map<KeyValue<Id>, Id>()
   for at, record in bundle {
     invariant every i in 0..at {
       if keys.get(bundle[i].kind) is some(key) {
         is_complete(bundle[i], key) and any value, _ in owners { describes(value, bundle[i], key) }
+      }
+    }
+
+    invariant every value, _ in owners {
+      any i in 0..at {
+        keys.get(bundle[i].kind) is some(key) and describes(value, bundle[i], key)
       }
     }
 
@@ -141,6 +150,7 @@ pub spec fn KeyIndex.covers<Id: Key + Copy + Owned>(
         and describes(value, records[i], key)
     }
   })
+    and (every _, found in @owners { found.size < 2 or found[0] != found[1] })
     and every i, record in records {
       if keys.get(record.kind) is some(key) and is_complete(record, key) {
         any value, found in @owners { describes(value, record, key) and found.has(i) }
@@ -157,23 +167,6 @@ pub spec fn are_distinct<Id: Key + Copy + Owned>(
       is_complete(record, key) and every j in 0..i { not are_twins(record, bundle[j], key) }
     }
   }
-}
-
-pub spec fn are_twins<Id: Key + Copy + Owned>(
-  a: Record<Id>,
-  b: Record<Id>,
-  key: NaturalKey,
-) -> Bool {
-  a.kind == b.kind
-    and (every name in key.fields { a.fields.get(name) == b.fields.get(name) })
-    and every name in key.parents + key.optional_parents {
-      a.links.get(name)?.target == b.links.get(name)?.target
-    }
-}
-
-pub spec fn is_complete<Id: Key + Copy + Owned>(record: Record<Id>, key: NaturalKey) -> Bool {
-  (every name in key.fields { record.fields.has(name) })
-    and every name in key.parents { record.links.has(name) }
 }
 
 spec fn describes<Id: Key + Copy + Owned>(

@@ -1,19 +1,17 @@
 // Finds the bundle's records that the destination already has, parents before children.
 
-import graph { Graph }
-import ./key_index { KeyIndex, are_twins }
+import ./dependencies
+import ./key_index { KeyIndex }
 import ./records { is_index }
-import ./rules { are_fresh, has_key_of, has_record, has_unique_ids, is_one_to_one, reuses_by_key }
+import ./rules {
+  are_fresh, are_twins, has_key_of, is_key_loop, is_matching, is_parent, has_record, has_unique_ids,
+  is_one_to_one, reuses_by_key,
+}
 import ./transplant { NaturalKey, Problem, Record }
 
 pub fn keys_by_kind<Id: Owned>(keys: [NaturalKey]) -> Map<Text, NaturalKey> fails Problem<Id> {
-  claim if succeeds {
-    every key in keys { result.get(key.kind) == key }
-  }
-
-  claim if succeeds {
-    every kind, key in result { key.kind == kind and keys.has(key) }
-  }
+  claim succeeds == rules.has_one_key_for_each_kind(keys)
+  claim if succeeds { is_by_kind(result, keys) }
 
   var by_kind = Map<Text, NaturalKey>()
   for key in keys {
@@ -30,10 +28,23 @@ pub fn find_reused<Id: Key + Copy + Owned>(
   positions: Map<Id, Int>,
   destination: [Record<Id>],
   keys: Map<Text, NaturalKey>,
+  listed: ProofOnly<[NaturalKey]>,
 ) -> Map<Id, Id> fails Problem<Id> {
   proved require is_index(positions, bundle) and has_unique_ids(destination)
+  proved require rules.has_no_dangling_link(bundle) and is_by_kind(keys, listed)
   claim if succeeds {
-    every source, id in result { has_record(bundle, source) and has_record(destination, id) }
+    rules.has_distinct_keys(bundle, listed) and rules.has_no_key_loop(bundle, listed)
+  }
+
+  claim if succeeds { is_matching(result, bundle, destination, listed) }
+
+  // If there's any right answer, this finds it.
+  claim every right: Map<Id, Id> {
+    if is_matching(right, bundle, destination, listed)
+        and rules.has_distinct_keys(bundle, listed)
+        and rules.has_no_key_loop(bundle, listed) {
+      succeeds and every id: Id { result.get(id) == right.get(id) }
+    }
   }
 
   claim if succeeds {
@@ -44,7 +55,7 @@ pub fn find_reused<Id: Key + Copy + Owned>(
 
   key_index.check_bundle(bundle, keys)
   index = KeyIndex.new(destination, keys)
-  order = parents_first(bundle, positions, keys)
+  order = parents_first(bundle, positions, keys, listed)
   var reused = Map<Id, Id>()
   for step, at in order {
     invariant every _, id in reused { has_record(destination, id) }
@@ -54,8 +65,23 @@ pub fn find_reused<Id: Key + Copy + Owned>(
 
     invariant every i in 0..step { is_settled(bundle[order[i]], destination, keys, reused) }
     invariant is_one_to_one(reused)
+    invariant every right: Map<Id, Id> {
+      if is_matching(right, bundle, destination, listed) {
+        every i in 0..step {
+          reused.get(bundle[order[i]].id) == right.get(bundle[order[i]].id)
+        }
+      }
+    }
 
     source = bundle[at]
+    prove every right: Map<Id, Id> {
+      if is_matching(right, bundle, destination, listed) {
+        follows_from(reused, right, source, destination, keys)
+      }
+    } by {
+      parents_decide(reused, right, at, bundle, destination, keys, listed)
+    }
+
     key = keys.get(source.kind) else continue
     match index.find(source, key, reused, proof_only(destination), proof_only(keys)) {
       [] => {}
@@ -81,10 +107,15 @@ fn parents_first<Id: Key + Copy + Owned>(
   bundle: [Record<Id>],
   positions: Map<Id, Int>,
   keys: Map<Text, NaturalKey>,
-) -> List<u32> fails Problem<Id> {
+  listed: ProofOnly<[NaturalKey]>,
+) -> List<Int> fails Problem<Id> {
   proved require is_index(positions, bundle)
+  proved require rules.has_no_dangling_link(bundle) and is_by_kind(keys, listed)
+  claim succeeds == rules.has_no_key_loop(bundle, listed)
   claim if succeeds {
-    every at in result { at < bundle.size }
+    every i, at in result {
+      0 <= at < bundle.size and every j in 0..i { result[j] != at }
+    }
   }
 
   claim if succeeds {
@@ -96,44 +127,79 @@ fn parents_first<Id: Key + Copy + Owned>(
   claim if succeeds {
     every i, at in result {
       every id: Id {
-        if is_parent(id, bundle[at], keys) {
+        if is_parent(id, bundle[at], listed) {
           any j in 0..i { bundle[result[j]].id == id }
         }
       }
     }
   }
 
-  var edges = List<(Int, Int)>()
-  for at, record in bundle {
-    invariant every i in 0..at {
-      every id: Id {
-        if is_parent(id, bundle[i], keys) { positions.get(id) is some(to) and edges.has((i, to)) }
-      }
-    }
-
-    key = keys.get(record.kind) else continue
-    edges.append(parent_positions(record, key, positions).map(parent => (at, parent)))
+  parents = bundle.map(record => parent_positions(record, positions, keys, listed))
+  prove are_parents(parents, bundle, listed)
+  order = dependencies.sorted(parents, List.filled_by(bundle.size, at => at)) catch found {
+    proof loops_agree(found.members, parents, bundle, listed)
+    fail :key_loop(found.members.map(at => bundle[at].id))
   }
 
-  parents =
-    Graph.from_edges(bundle.size, edges) else panic("a graph has at most 2^30 nodes and edges")
-  parents.reverse_toposort() catch cycle { fail :key_loop(cycle.nodes.map(at => bundle[at].id)) }
+  prove every at in 0..bundle.size { order.has(at) }
+  prove every members: List<Int> { not is_key_loop(members, bundle, listed) } by {
+    dependencies.has_no_loop(order, parents, members)
+    loops_agree(members, parents, bundle, listed)
+  }
+
+  order
 }
 
 fn parent_positions<Id: Key + Copy + Owned>(
   record: Record<Id>,
-  key: NaturalKey,
   positions: Map<Id, Int>,
+  keys: Map<Text, NaturalKey>,
+  listed: ProofOnly<[NaturalKey]>,
 ) -> List<Int> {
-  claim every name in key.parents + key.optional_parents {
-    if record.links.get(name) is some(link) {
-      positions.get(link.target) is some(at) and result.has(at)
+  proved require is_by_kind(keys, listed)
+  claim every id: Id {
+    if is_parent(id, record, listed) { positions.get(id) is some(at) and result.has(at) }
+  }
+
+  claim every at in result {
+    any _, link in record.links {
+      is_parent(link.target, record, listed) and positions.get(link.target) == at
     }
   }
 
+  key = keys.get(record.kind) else return []
   (key.parents + key.optional_parents).filter_map(
     name => record.links.get(name).map(link => positions[link.target])
   )
+}
+
+proof fn loops_agree<Id: Key + Copy + Owned>(
+  members: [Int],
+  parents: [List<Int>],
+  bundle: [Record<Id>],
+  keys: [NaturalKey],
+) {
+  require are_parents(parents, bundle, keys)
+  claim dependencies.is_loop(members, parents) == is_key_loop(members, bundle, keys)
+}
+
+// What a record matches depends only on what its parents matched.
+proof fn parents_decide<Id: Key + Copy + Owned>(
+  reused: Map<Id, Id>,
+  right: Map<Id, Id>,
+  at: Int,
+  bundle: [Record<Id>],
+  destination: [Record<Id>],
+  keys: Map<Text, NaturalKey>,
+  listed: [NaturalKey],
+) {
+  require 0 <= at < bundle.size
+  require is_by_kind(keys, listed), is_matching(right, bundle, destination, listed)
+  require every id: Id {
+    if is_parent(id, bundle[at], listed) { reused.get(id) == right.get(id) }
+  }
+
+  claim follows_from(reused, right, bundle[at], destination, keys)
 }
 
 // Two records can only match the same one if they have the same key as each other.
@@ -159,8 +225,7 @@ pub proof fn fresh_ids_match_nothing<Id: Key + Copy + Owned>(
   reused: Map<Id, Id>,
   ids: Map<Id, Id>,
 ) {
-  require every key in keys { by_kind.get(key.kind) == key }
-  require every kind, key in by_kind { key.kind == kind and keys.has(key) }
+  require is_by_kind(by_kind, keys)
   require every source in bundle { is_settled(source, destination, by_kind, reused) }
   require are_fresh(ids, reused, destination)
   claim reuses_by_key(ids, bundle, destination, keys)
@@ -179,11 +244,33 @@ pub spec fn is_settled<Id: Key + Copy + Owned>(
   }
 }
 
-spec fn is_parent<Id: Key + Copy + Owned>(
-  id: Id,
-  record: Record<Id>,
+// Whether `right` pairs this record with just those that have its key, going by `reused`.
+spec fn follows_from<Id: Key + Copy + Owned>(
+  reused: Map<Id, Id>,
+  right: Map<Id, Id>,
+  source: Record<Id>,
+  destination: [Record<Id>],
   keys: Map<Text, NaturalKey>,
 ) -> Bool {
-  keys.get(record.kind) is some(key)
-    and any name in key.parents + key.optional_parents { record.links.get(name)?.target == id }
+  every other in destination {
+    (right.get(source.id) == other.id)
+      == (keys.get(source.kind) is some(key) and has_key_of(other, source, key, reused))
+  }
+}
+
+pub spec fn is_by_kind(by_kind: Map<Text, NaturalKey>, keys: [NaturalKey]) -> Bool {
+  (every key in keys { by_kind.get(key.kind) == key })
+    and every kind, key in by_kind { key.kind == kind and keys.has(key) }
+}
+
+spec fn are_parents<Id: Key + Copy + Owned>(
+  parents: [List<Int>],
+  bundle: [Record<Id>],
+  keys: [NaturalKey],
+) -> Bool {
+  parents.size == bundle.size
+    and dependencies.are_in_range(parents)
+    and every at, record in bundle {
+      every target, other in bundle { parents[at].has(target) == is_parent(other.id, record, keys) }
+    }
 }

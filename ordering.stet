@@ -4,7 +4,7 @@
 import graph { Graph }
 import ./dependencies
 import ./records { is_index }
-import ./rules { has_no_dangling_link }
+import ./rules { has_no_dangling_link, has_no_required_loop, is_required_loop, requires }
 import ./transplant { NaturalKey, Problem, Record }
 
 // How much it matters that a link goes in with its record. A link in a natural key can wait if it's
@@ -27,6 +27,7 @@ pub fn insertion_order<Id: Key + Copy + Owned>(
   reused: Map<Id, Id>,
 ) -> List<Int> fails Problem<Id> {
   proved require is_index(positions, bundle) and has_no_dangling_link(bundle)
+  claim succeeds == has_no_required_loop(bundle, reused)
   claim if succeeds { is_workable(result, bundle, reused) }
   claim if succeeds {
     every at, record in bundle { reused.has(record.id) or result.has(at) }
@@ -39,7 +40,7 @@ pub fn insertion_order<Id: Key + Copy + Owned>(
 
   // Trying the bundle's own order first names a loop from the member that's listed first.
   var order = List.filled_by(bundle.size, at => at)
-  _ = required_first(bundle, required, order)
+  _ = required_first(bundle, required, order, proof_only(reused))
 
   // The firmest links come last, and so have the last word.
   for firmness in [Firmness.optional, :in_key] {
@@ -49,7 +50,12 @@ pub fn insertion_order<Id: Key + Copy + Owned>(
     order = targets_first(graph_of(needs, firmness), order)
   }
 
-  new_only(required_first(bundle, required, order), bundle, reused, proof_only(required))
+  new_only(
+    required_first(bundle, required, order, proof_only(reused)),
+    bundle,
+    reused,
+    proof_only(required),
+  )
 }
 
 // For each new record, the positions of the others that it can't be inserted without.
@@ -88,17 +94,31 @@ fn required_targets<Id: Key + Copy + Owned>(
   targets
 }
 
-inline fn required_first<Id: Key + Copy + Owned>(
+fn required_first<Id: Key + Copy + Owned>(
   bundle: [Record<Id>],
   required: [List<Int>],
   order: [Int],
+  reused: ProofOnly<Map<Id, Id>>,
 ) -> List<Int> fails Problem<Id> {
-  proved require dependencies.are_in_range(required)
-    and every at in order { 0 <= at < required.size }
+  proved require are_required_needs(required, bundle, reused)
+  proved require (every at in order { 0 <= at < bundle.size })
+    and every at in 0..bundle.size { order.has(at) }
+  claim succeeds == has_no_required_loop(bundle, reused)
+  claim if succeeds {
+    dependencies.is_sorted(result, required) and every at in 0..bundle.size { result.has(at) }
+  }
 
-  dependencies.sorted(required, order) catch found {
+  sorted = dependencies.sorted(required, order) catch found {
+    proof loops_agree(found.members, required, bundle, reused)
     fail :required_loop(found.members.map(at => bundle[at].id))
   }
+
+  prove every members: List<Int> { not is_required_loop(members, bundle, reused) } by {
+    dependencies.has_no_loop(sorted, required, members)
+    loops_agree(members, required, bundle, reused)
+  }
+
+  sorted
 }
 
 fn new_only<Id: Key + Copy + Owned>(
@@ -109,10 +129,34 @@ fn new_only<Id: Key + Copy + Owned>(
 ) -> List<Int> {
   proved require are_required_needs(required, bundle, reused)
     and dependencies.is_sorted(order, required)
+    and has_no_dangling_link(bundle)
   claim is_workable(result, bundle, reused)
   claim every at in order { reused.has(bundle[at].id) or result.has(at) }
 
-  order.filter(at => not reused.has(bundle[at].id))
+  var new = List<Int>()
+  for step, at in order {
+    invariant is_workable(new, bundle, reused)
+    invariant every kept in new {
+      any i in 0..step { order[i] == kept }
+    }
+
+    invariant every i in 0..step { reused.has(bundle[order[i]].id) or new.has(order[i]) }
+
+    if reused.has(bundle[at].id) { continue }
+    prove every target, other in bundle {
+      if requires(bundle[at], other.id) { required[at].has(target) }
+    }
+
+    prove every other in bundle {
+      if requires(bundle[at], other.id) {
+        reused.has(other.id) or any kept in new { bundle[kept].id == other.id }
+      }
+    }
+
+    new.push(at)
+  }
+
+  new
 }
 
 // A link from a record to itself is left out, since no order helps or hinders it.
@@ -188,10 +232,18 @@ spec fn are_required_needs<Id: Key + Copy + Owned>(
   reused: Map<Id, Id>,
 ) -> Bool {
   needs.size == bundle.size and dependencies.are_in_range(needs) and every at, record in bundle {
-    reused.has(record.id) or every _, link in record.links {
-      link.is_optional
-        or link.target == record.id
-        or any target in needs[at] { bundle[target].id == link.target }
+    every target, other in bundle {
+      needs[at].has(target) == (not reused.has(record.id) and requires(record, other.id))
     }
   }
+}
+
+proof fn loops_agree<Id: Key + Copy + Owned>(
+  members: [Int],
+  needs: [List<Int>],
+  bundle: [Record<Id>],
+  reused: Map<Id, Id>,
+) {
+  require are_required_needs(needs, bundle, reused)
+  claim dependencies.is_loop(members, needs) == is_required_loop(members, bundle, reused)
 }

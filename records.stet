@@ -1,13 +1,14 @@
 // Checks that the records that a caller gave make sense, and finds them by their identifiers.
 
-import ./rules { has_no_dangling_link }
+import ./rules { has_no_dangling_link, has_unique_ids }
 import ./transplant { Problem, Record }
 
 // Returns each record's position. A link has to stay inside the bundle, even if the destination has
 // its target's identifier, since that would be some other record.
 pub fn index_bundle<Id: Key + Copy + Owned>(bundle: [Record<Id>]) -> Map<Id, Int>
     fails Problem<Id> {
-  claim if succeeds { is_index(result, bundle) and has_no_dangling_link(bundle) }
+  claim if succeeds { is_index(result, bundle) }
+  claim succeeds == (has_unique_ids(bundle) and has_no_dangling_link(bundle))
 
   var positions = Map<Id, Int>()
   for at, record in bundle {
@@ -28,6 +29,7 @@ pub fn index_bundle<Id: Key + Copy + Owned>(bundle: [Record<Id>]) -> Map<Id, Int
 pub fn index_destination<Id: Key + Copy + Owned>(destination: [Record<Id>]) -> Map<Id, Int>
     fails Problem<Id> {
   claim if succeeds { is_index(result, destination) }
+  claim succeeds == has_unique_ids(destination)
 
   var positions = Map<Id, Int>()
   for at, record in destination {

@@ -21,6 +21,9 @@ pub fn missing_links<Id: Key + Copy + Owned>(
     are_missing(result, bundle, destination, reused, on_conflict)
   }
 
+  claim succeeds
+    == (on_conflict is :overwrite or rules.has_no_conflict(reused, bundle, destination))
+
   var missing = List<Update<Id>>()
   for source in bundle {
     id = reused.get(source.id) else continue
@@ -38,6 +41,7 @@ fn links_to_set<Id: Key + Copy + Owned>(
   reused: Map<Id, Id>,
   on_conflict: OnConflict,
 ) -> List<Update<Id>> fails Problem<Id> {
+  claim succeeds == (on_conflict is :overwrite or rules.links_agree(source, existing, reused))
   claim if succeeds {
     every name, link in source.links {
       is_pending(result, source.id, name)
@@ -89,7 +93,7 @@ pub fn finished<Id: Key + Copy + Owned>(
     }
   }
 
-  claim identical(result.ids, old ids)
+  claim identical(result.ids, old ids) and result.inserts.size == order.size
   claim rules.keeps_records(result, bundle, destination)
   claim rules.inserts_nothing_else(result, bundle)
   claim rules.keeps_bundle_links(result, bundle, destination)

@@ -1,7 +1,7 @@
 // The terms in which the package's claims are written. None of this is compiled, and none of it
 // calls the code that it describes.
 
-import ./transplant { Insert, Link, NaturalKey, Plan, Record }
+import ./transplant { Insert, Link, NaturalKey, OnConflict, Plan, Record }
 
 // Whether the destination has a record with this identifier, or a link to one.
 pub spec fn is_in_use<Id: Key + Copy + Owned>(destination: [Record<Id>], id: Id) -> Bool {
@@ -256,4 +256,163 @@ pub spec fn maps_only_the_bundle<Id: Key + Copy + Owned>(
   bundle: [Record<Id>],
 ) -> Bool {
   every source, _ in ids { has_record(bundle, source) }
+}
+
+// The rest says which imports have to be accepted.
+
+// Whether nothing but the supply can stop an import in which `reused` are the records that match.
+pub spec fn can_import<Id: Key + Copy + Owned>(
+  reused: Map<Id, Id>,
+  bundle: [Record<Id>],
+  destination: [Record<Id>],
+  keys: [NaturalKey],
+  on_conflict: OnConflict,
+) -> Bool {
+  is_well_formed(bundle, keys)
+    and has_unique_ids(destination)
+    and is_matching(reused, bundle, destination, keys)
+    and (on_conflict is :overwrite or has_no_conflict(reused, bundle, destination))
+    and has_no_required_loop(bundle, reused)
+}
+
+pub spec fn is_well_formed<Id: Key + Copy + Owned>(
+  bundle: [Record<Id>],
+  keys: [NaturalKey],
+) -> Bool {
+  has_unique_ids(bundle)
+    and has_no_dangling_link(bundle)
+    and has_one_key_for_each_kind(keys)
+    and has_distinct_keys(bundle, keys)
+    and has_no_key_loop(bundle, keys)
+}
+
+pub spec fn has_one_key_for_each_kind(keys: [NaturalKey]) -> Bool {
+  every i, key in keys {
+    every j in 0..i { keys[j].kind != key.kind }
+  }
+}
+
+// Each record of a kind that has a key has all of its parts, and differs from the others in them.
+pub spec fn has_distinct_keys<Id: Key + Copy + Owned>(
+  bundle: [Record<Id>],
+  keys: [NaturalKey],
+) -> Bool {
+  every i, record in bundle {
+    every key in keys {
+      if key.kind == record.kind {
+        is_complete(record, key) and every j in 0..i { not are_twins(record, bundle[j], key) }
+      }
+    }
+  }
+}
+
+pub spec fn are_twins<Id: Key + Copy + Owned>(
+  a: Record<Id>,
+  b: Record<Id>,
+  key: NaturalKey,
+) -> Bool {
+  a.kind == b.kind
+    and (every name in key.fields { a.fields.get(name) == b.fields.get(name) })
+    and every name in key.parents + key.optional_parents {
+      a.links.get(name)?.target == b.links.get(name)?.target
+    }
+}
+
+pub spec fn is_complete<Id: Key + Copy + Owned>(record: Record<Id>, key: NaturalKey) -> Bool {
+  (every name in key.fields { record.fields.has(name) })
+    and every name in key.parents { record.links.has(name) }
+}
+
+// Whether `reused` pairs each record with the destination's that has its key, and has nothing else.
+// There's no such Map if a key matches several.
+pub spec fn is_matching<Id: Key + Copy + Owned>(
+  reused: Map<Id, Id>,
+  bundle: [Record<Id>],
+  destination: [Record<Id>],
+  keys: [NaturalKey],
+) -> Bool {
+  reuses_by_key(reused, bundle, destination, keys)
+    and every source, id in reused { has_record(bundle, source) and has_record(destination, id) }
+}
+
+// Where a reused record has a link on both sides, they lead to the same record.
+pub spec fn has_no_conflict<Id: Key + Copy + Owned>(
+  reused: Map<Id, Id>,
+  bundle: [Record<Id>],
+  destination: [Record<Id>],
+) -> Bool {
+  every source in bundle {
+    every record in destination {
+      if reused.get(source.id) == record.id { links_agree(source, record, reused) }
+    }
+  }
+}
+
+pub spec fn links_agree<Id: Key + Copy + Owned>(
+  source: Record<Id>,
+  record: Record<Id>,
+  reused: Map<Id, Id>,
+) -> Bool {
+  every name, link in source.links {
+    if record.links.get(name) is some(current) { reused.get(link.target) == current.target }
+  }
+}
+
+pub spec fn has_no_key_loop<Id: Key + Copy + Owned>(
+  bundle: [Record<Id>],
+  keys: [NaturalKey],
+) -> Bool {
+  every members: List<Int> { not is_key_loop(members, bundle, keys) }
+}
+
+// Each of the records at these positions has one of them as a parent in its key.
+pub spec fn is_key_loop<Id: Key + Copy + Owned>(
+  members: [Int],
+  bundle: [Record<Id>],
+  keys: [NaturalKey],
+) -> Bool {
+  members.size > 0 and (every at in members { 0 <= at < bundle.size }) and every at in members {
+    any other in members { is_parent(bundle[other].id, bundle[at], keys) }
+  }
+}
+
+pub spec fn is_parent<Id: Key + Copy + Owned>(
+  id: Id,
+  record: Record<Id>,
+  keys: [NaturalKey],
+) -> Bool {
+  any key in keys {
+    key.kind == record.kind
+      and any name in key.parents + key.optional_parents { has_link(record, name, id) }
+  }
+}
+
+pub spec fn has_no_required_loop<Id: Key + Copy + Owned>(
+  bundle: [Record<Id>],
+  reused: Map<Id, Id>,
+) -> Bool {
+  every members: List<Int> { not is_required_loop(members, bundle, reused) }
+}
+
+// Each of the records at these positions is new, and can't be inserted before another of them.
+pub spec fn is_required_loop<Id: Key + Copy + Owned>(
+  members: [Int],
+  bundle: [Record<Id>],
+  reused: Map<Id, Id>,
+) -> Bool {
+  members.size > 0 and (every at in members { 0 <= at < bundle.size }) and every at in members {
+    not reused.has(bundle[at].id)
+      and any other in members { requires(bundle[at], bundle[other].id) }
+  }
+}
+
+// A link from a record to itself doesn't count, since that goes in with the record.
+pub spec fn requires<Id: Key + Copy + Owned>(record: Record<Id>, id: Id) -> Bool {
+  id != record.id and any _, link in record.links { link.target == id and not link.is_optional }
+}
+
+// The plan reuses these records, and inserts none of them.
+pub spec fn reuses_just<Id: Key + Copy + Owned>(reused: Map<Id, Id>, plan: Plan<Id>) -> Bool {
+  (every source, id in reused { plan.ids.get(source) == id })
+    and every insert in plan.inserts { not reused.has(insert.source) }
 }

@@ -157,13 +157,30 @@ pub fn plan_with<Id: Key + Copy + Owned, E>(
   claim if succeeds { rules.updates_fit_their_records(result, destination) }
   claim if succeeds { rules.keeps_unnamed_links(result, bundle, destination) }
   claim if succeeds {
+    any reused: Map<Id, Id> {
+      rules.can_import(reused, bundle, destination, keys, on_conflict)
+    }
+  }
+
+  claim every reused: Map<Id, Id> {
+    if rules.can_import(reused, bundle, destination, keys, on_conflict) {
+      if succeeds {
+        rules.reuses_just(reused, result)
+      } else {
+        fresh.supply_fell_short(destination)
+      }
+    }
+  }
+
+  claim if succeeds { fresh.draw.calls.size == result.inserts.size }
+  claim if succeeds {
     every insert in result.inserts { fresh.was_drawn_for(insert.record.kind, insert.record.id) }
   }
 
   positions = records.index_bundle(bundle)
   destination_positions = records.index_destination(destination)
   keys_by_kind = matching.keys_by_kind<Id>(keys)
-  reused = matching.find_reused(bundle, positions, destination, keys_by_kind)
+  reused = matching.find_reused(bundle, positions, destination, keys_by_kind, proof_only(keys))
   missing = rewriting.missing_links(bundle, destination, destination_positions, reused, on_conflict)
   order = ordering.insertion_order(bundle, positions, keys_by_kind, reused)
   ids = fresh.assign(bundle, order, reused, destination, next_id)
