@@ -1,33 +1,64 @@
 // Gives new records their identifiers, without trusting the supply.
 
-import ./rules { are_fresh, has_record, has_unique_ids, is_in_use }
+import ./ordering { is_workable }
+import ./rules { are_fresh, has_record, has_unique_ids, is_enough, is_in_use }
 import ./transplant { Problem, Record }
 
 // Returns `reused`, along with a fresh identifier for each record in `order`.
-pub fn assign<Id: Key + Copy + Owned, E>(
+pub fn from_list<Id: Key + Copy + Owned>(
+  bundle: [Record<Id>],
+  order: [Int],
+  reused: Map<Id, Id>,
+  destination: [Record<Id>],
+  supply: [Id],
+) -> Map<Id, Id> fails Problem<Id> {
+  proved require has_unique_ids(bundle) and is_workable(order, bundle, reused)
+  claim succeeds == is_enough(supply, order.size, destination)
+  claim if succeeds { are_assigned(result, bundle, reused, destination) }
+  claim if succeeds {
+    every i, at in order { result.get(bundle[at].id) == supply[i] }
+  }
+
+  var in_use = ids_in_use(destination), ids = copy reused
+  for step, at in order {
+    invariant are_assigned(ids, bundle, reused, destination)
+      and covers(in_use, ids, reused, destination)
+    invariant is_enough(supply, step, destination)
+    invariant every i in 0..step {
+      ids.get(bundle[order[i]].id) == supply[i] and in_use.has(supply[i])
+    }
+
+    invariant every id in in_use {
+      is_in_use(destination, id) or any i in 0..step { supply[i] == id }
+    }
+
+    ids[bundle[at].id] = checked(supply.get(step), bundle[at], edit in_use)
+  }
+
+  ids
+}
+
+// Like `from_list`, but asks `next_id` for each identifier, and stops at the first that's no good.
+pub fn from_calls<Id: Key + Copy + Owned, E>(
   bundle: [Record<Id>],
   order: [Int],
   reused: Map<Id, Id>,
   destination: [Record<Id>],
   next_id: fn(Str) -> Id? fails E,
 ) -> Map<Id, Id> fails Problem<Id> | E {
-  proved require every at in order { 0 <= at < bundle.size and not reused.has(bundle[at].id) }
-  proved require has_unique_ids(bundle)
-  claim if succeeds { are_fresh(result, reused, destination) }
-  claim if succeeds {
-    every source, _ in result { reused.has(source) or has_record(bundle, source) }
-  }
-
+  proved require has_unique_ids(bundle) and is_workable(order, bundle, reused)
+  claim if succeeds { draw.calls.size == order.size } else { supply_fell_short(destination) }
+  claim if succeeds { are_assigned(result, bundle, reused, destination) }
   claim if succeeds {
     every at in order {
       result.get(bundle[at].id) is some(id) and was_drawn_for(bundle[at].kind, id)
     }
   }
 
-  claim if succeeds { draw.calls.size == order.size } else { supply_fell_short(destination) }
-
   var in_use = ids_in_use(destination), ids = copy reused
   for step, at in order {
+    invariant are_assigned(ids, bundle, reused, destination)
+      and covers(in_use, ids, reused, destination)
     invariant draw.calls.size == step and draw<Id>.calls.size == step
     invariant every id in in_use {
       is_in_use(destination, id)
@@ -38,19 +69,21 @@ pub fn assign<Id: Key + Copy + Owned, E>(
       ids.get(bundle[order[i]].id) is some(id) and was_drawn_for(bundle[order[i]].kind, id)
     }
 
-    invariant every id: Id {
-      if is_in_use(destination, id) { in_use.has(id) }
-    }
-
-    invariant every source, id in ids { reused.has(source) or in_use.has(id) }
-
-    record = bundle[at]
-    id = draw(record.kind, next_id) else fail Problem.out_of_ids(record.id)
-    if not in_use.add(id) { fail Problem.id_in_use(id) }
-    ids[record.id] = id
+    ids[bundle[at].id] = checked(draw(bundle[at].kind, next_id), bundle[at], edit in_use)
   }
 
   ids
+}
+
+// Returns what the supply offered for this record, and marks it as in use.
+fn checked<Id: Key + Copy + Owned>(
+  take offered: Id?,
+  record: Record<Id>,
+  edit in_use: Set<Id>,
+) -> Id fails Problem<Id> {
+  id = offered else fail :out_of_ids(record.id)
+  if not in_use.add(id) { fail :id_in_use(id) }
+  id
 }
 
 // A claim can't ask about a closure's calls, so they all go through here.
@@ -83,4 +116,26 @@ fn ids_in_use<Id: Key + Copy + Owned>(destination: [Record<Id>]) -> Set<Id> {
   }
 
   in_use
+}
+
+pub spec fn are_assigned<Id: Key + Copy + Owned>(
+  ids: Map<Id, Id>,
+  bundle: [Record<Id>],
+  reused: Map<Id, Id>,
+  destination: [Record<Id>],
+) -> Bool {
+  are_fresh(ids, reused, destination)
+    and every source, _ in ids { reused.has(source) or has_record(bundle, source) }
+}
+
+// Whether `in_use` has each identifier that the destination uses or that has been handed out.
+spec fn covers<Id: Key + Copy + Owned>(
+  in_use: Set<Id>,
+  ids: Map<Id, Id>,
+  reused: Map<Id, Id>,
+  destination: [Record<Id>],
+) -> Bool {
+  (every id: Id {
+    if is_in_use(destination, id) { in_use.has(id) }
+  }) and every source, id in ids { reused.has(source) or in_use.has(id) }
 }

@@ -47,10 +47,6 @@ pub fn find_reused<Id: Key + Copy + Owned>(
     }
   }
 
-  claim if succeeds {
-    every source in bundle { is_settled(source, destination, keys, result) }
-  }
-
   claim if succeeds { is_one_to_one(result) }
 
   key_index.check_bundle(bundle, keys)
@@ -221,18 +217,17 @@ pub proof fn fresh_ids_match_nothing<Id: Key + Copy + Owned>(
   bundle: [Record<Id>],
   destination: [Record<Id>],
   keys: [NaturalKey],
-  by_kind: Map<Text, NaturalKey>,
   reused: Map<Id, Id>,
   ids: Map<Id, Id>,
 ) {
-  require is_by_kind(by_kind, keys)
-  require every source in bundle { is_settled(source, destination, by_kind, reused) }
+  require is_matching(reused, bundle, destination, keys), is_one_to_one(reused)
   require are_fresh(ids, reused, destination)
   claim reuses_by_key(ids, bundle, destination, keys)
+  claim is_one_to_one(ids)
 }
 
 // Whether `reused` pairs this record with just those of the destination that have its key.
-pub spec fn is_settled<Id: Key + Copy + Owned>(
+spec fn is_settled<Id: Key + Copy + Owned>(
   source: Record<Id>,
   destination: [Record<Id>],
   keys: Map<Text, NaturalKey>,

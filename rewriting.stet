@@ -6,7 +6,7 @@
 import ./ordering { is_workable }
 import ./records { is_index }
 import ./rules { has_link, has_unique_ids, is_insert_of, is_moved_link, is_one_to_one }
-import ./transplant { Insert, Link, OnConflict, Plan, Problem, Record, Update }
+import ./transplant { Insert, Link, OnConflict, Problem, Record, Update }
 
 // Returns the links that reused records have in the bundle and lack at the destination.
 pub fn missing_links<Id: Key + Copy + Owned>(
@@ -71,51 +71,8 @@ fn links_to_set<Id: Key + Copy + Owned>(
   updates
 }
 
-// Puts the plan together, once all else is decided.
-pub fn finished<Id: Key + Copy + Owned>(
-  bundle: [Record<Id>],
-  order: [Int],
-  reused: Map<Id, Id>,
-  take missing: List<Update<Id>>,
-  take ids: Map<Id, Id>,
-  destination: ProofOnly<[Record<Id>]>,
-  on_conflict: ProofOnly<OnConflict>,
-) -> Plan<Id> {
-  proved require has_unique_ids(bundle) and has_unique_ids(destination)
-  proved require is_workable(order, bundle, reused)
-  proved require every at, record in bundle { reused.has(record.id) or order.has(at) }
-  proved require are_missing(missing, bundle, destination, reused, on_conflict)
-  proved require rules.are_fresh(ids, reused, destination) and is_one_to_one(ids)
-  proved require every source, id in reused {
-    any record in destination {
-      record.id == id
-        and any original in bundle { original.id == source and original.kind == record.kind }
-    }
-  }
-
-  claim identical(result.ids, old ids) and result.inserts.size == order.size
-  claim rules.keeps_records(result, bundle, destination)
-  claim rules.inserts_nothing_else(result, bundle)
-  claim rules.keeps_bundle_links(result, bundle, destination)
-  claim if on_conflict is :stop { rules.keeps_destination_links(result, destination) }
-  claim rules.has_no_collision(result, destination)
-  claim rules.is_in_order(result.inserts, destination)
-  claim rules.sets_only_bundle_links(result, bundle)
-  claim rules.updates_fit_their_records(result, destination)
-  claim rules.keeps_unnamed_links(result, bundle, destination)
-  claim every insert in result.inserts {
-    any at in order { is_insert_of(insert, bundle[at]) }
-  }
-
-  (inserts, postponed) = new_records(bundle, order, reused, ids)
-  pending = postponed + missing
-  updates = moved_updates(pending, ids)
-  proof updates_agree_with_bundle(updates, pending, bundle, ids)
-  Plan { inserts, updates, ids }
-}
-
 // Returns an insert for each position in `order`, and the links that had to be postponed.
-fn new_records<Id: Key + Copy + Owned>(
+pub fn new_records<Id: Key + Copy + Owned>(
   bundle: [Record<Id>],
   order: [Int],
   reused: Map<Id, Id>,
@@ -194,7 +151,7 @@ fn new_record<Id: Key + Copy + Owned>(
   (Insert { source: source.id, record: Record { ..source, id: ids[source.id], links } }, postponed)
 }
 
-fn moved_updates<Id: Key + Copy + Owned>(
+pub fn updates<Id: Key + Copy + Owned>(
   pending: [Update<Id>],
   ids: Map<Id, Id>,
 ) -> List<Update<Id>> {
@@ -208,7 +165,7 @@ fn moved<Id: Key + Copy + Owned>(link: Link<Id>, ids: Map<Id, Id>) -> Link<Id> {
 }
 
 // No update can undo a link of the bundle, since it would have to come from that same link.
-proof fn updates_agree_with_bundle<Id: Key + Copy + Owned>(
+pub proof fn updates_agree_with_bundle<Id: Key + Copy + Owned>(
   updates: [Update<Id>],
   pending: [Update<Id>],
   bundle: [Record<Id>],
@@ -247,6 +204,7 @@ pub spec fn are_missing<Id: Key + Copy + Owned>(
   reused: Map<Id, Id>,
   on_conflict: OnConflict,
 ) -> Bool {
+  opaque
   (every source in bundle {
     every name, link in source.links {
       is_kept_if_reused(source, name, link, pending, destination, reused)

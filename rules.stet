@@ -43,6 +43,7 @@ pub spec fn is_in_order<Id: Key + Copy + Owned>(
   inserts: [Insert<Id>],
   destination: [Record<Id>],
 ) -> Bool {
+  opaque
   every i, insert in inserts {
     every _, link in insert.record.links {
       has_record(destination, link.target)
@@ -134,6 +135,7 @@ pub spec fn keeps_bundle_links<Id: Key + Copy + Owned>(
   bundle: [Record<Id>],
   destination: [Record<Id>],
 ) -> Bool {
+  opaque
   every source in bundle {
     every name, link in source.links {
       plan.ids.get(source.id) is some(id)
@@ -148,6 +150,7 @@ pub spec fn keeps_destination_links<Id: Key + Copy + Owned>(
   plan: Plan<Id>,
   destination: [Record<Id>],
 ) -> Bool {
+  opaque
   every update in plan.updates {
     every record in destination { record.id != update.id or not record.links.has(update.name) }
   }
@@ -160,6 +163,7 @@ pub spec fn keeps_records<Id: Key + Copy + Owned>(
   bundle: [Record<Id>],
   destination: [Record<Id>],
 ) -> Bool {
+  opaque
   every source in bundle {
     plan.ids.get(source.id) is some(id)
       and (has_record(destination, id)
@@ -172,6 +176,7 @@ pub spec fn inserts_nothing_else<Id: Key + Copy + Owned>(
   plan: Plan<Id>,
   bundle: [Record<Id>],
 ) -> Bool {
+  opaque
   every insert in plan.inserts {
     plan.ids.get(insert.source) == insert.record.id
       and any source in bundle { is_insert_of(insert, source) }
@@ -202,6 +207,7 @@ pub spec fn sets_only_bundle_links<Id: Key + Copy + Owned>(
   plan: Plan<Id>,
   bundle: [Record<Id>],
 ) -> Bool {
+  opaque
   (every insert in plan.inserts {
     any source in bundle {
       insert.source == source.id
@@ -222,6 +228,7 @@ pub spec fn updates_fit_their_records<Id: Key + Copy + Owned>(
   plan: Plan<Id>,
   destination: [Record<Id>],
 ) -> Bool {
+  opaque
   every update in plan.updates {
     (any record in destination {
       record.id == update.id
@@ -242,6 +249,7 @@ pub spec fn keeps_unnamed_links<Id: Key + Copy + Owned>(
   bundle: [Record<Id>],
   destination: [Record<Id>],
 ) -> Bool {
+  opaque
   every record in destination {
     every name, link in record.links {
       ends_linked(plan, destination, record.id, name, link.target) or any source in bundle {
@@ -268,6 +276,7 @@ pub spec fn can_import<Id: Key + Copy + Owned>(
   keys: [NaturalKey],
   on_conflict: OnConflict,
 ) -> Bool {
+  opaque
   is_well_formed(bundle, keys)
     and has_unique_ids(destination)
     and is_matching(reused, bundle, destination, keys)
@@ -415,4 +424,19 @@ pub spec fn requires<Id: Key + Copy + Owned>(record: Record<Id>, id: Id) -> Bool
 pub spec fn reuses_just<Id: Key + Copy + Owned>(reused: Map<Id, Id>, plan: Plan<Id>) -> Bool {
   (every source, id in reused { plan.ids.get(source) == id })
     and every insert in plan.inserts { not reused.has(insert.source) }
+}
+
+pub spec fn new_count<Id: Key + Copy + Owned>(bundle: [Record<Id>], reused: Map<Id, Id>) -> Int {
+  range_list(0, bundle.size).count(at => not reused.has(bundle[at].id))
+}
+
+// Whether the supply starts with `count` different identifiers that aren't in use.
+pub spec fn is_enough<Id: Key + Copy + Owned>(
+  supply: [Id],
+  count: Int,
+  destination: [Record<Id>],
+) -> Bool {
+  count <= supply.size and every i in 0..count {
+    not is_in_use(destination, supply[i]) and every j in 0..i { supply[j] != supply[i] }
+  }
 }

@@ -3,11 +3,8 @@
 
 pub module
 
+import ./drafting { Draft }
 import ./fresh
-import ./matching
-import ./ordering
-import ./records
-import ./rewriting
 import ./rules
 
 // An Id tells a record from all the others on its side, whatever their kinds. Where each table has
@@ -129,9 +126,28 @@ pub fn plan<Id: Key + Copy + Owned>(
   claim if succeeds { rules.sets_only_bundle_links(result, bundle) }
   claim if succeeds { rules.updates_fit_their_records(result, destination) }
   claim if succeeds { rules.keeps_unnamed_links(result, bundle, destination) }
+  claim if succeeds {
+    result.inserts.size <= supply.size
+      and every i, insert in result.inserts { insert.record.id == supply[i] }
+  }
 
-  var unused = supply.reversed()
-  plan_with(bundle, destination, _ => unused.pop(), keys, on_conflict)
+  // It accepts every good import that has enough identifiers, and no other.
+  claim if succeeds {
+    any reused: Map<Id, Id> {
+      rules.can_import(reused, bundle, destination, keys, on_conflict)
+    }
+  }
+
+  claim every reused: Map<Id, Id> {
+    if rules.can_import(reused, bundle, destination, keys, on_conflict) {
+      succeeds == rules.is_enough(supply, rules.new_count(bundle, reused), destination)
+        and (fails or rules.reuses_just(reused, result))
+    }
+  }
+
+  draft = Draft(bundle, destination, keys, on_conflict)
+  ids = fresh.from_list(bundle, draft.order, draft.reused, destination, supply)
+  draft.finished(bundle, ids, proof_only(destination), proof_only(keys), proof_only(on_conflict))
 }
 
 // Like `plan`, for a supply that's a sequence or a generator. `next_id` is given each new record's
@@ -156,6 +172,8 @@ pub fn plan_with<Id: Key + Copy + Owned, E>(
   claim if succeeds { rules.sets_only_bundle_links(result, bundle) }
   claim if succeeds { rules.updates_fit_their_records(result, destination) }
   claim if succeeds { rules.keeps_unnamed_links(result, bundle, destination) }
+
+  // It accepts every good import unless the supply falls short, and no other.
   claim if succeeds {
     any reused: Map<Id, Id> {
       rules.can_import(reused, bundle, destination, keys, on_conflict)
@@ -172,26 +190,17 @@ pub fn plan_with<Id: Key + Copy + Owned, E>(
     }
   }
 
+  // The supply is asked once for each insert, by its kind, and never for an import that's no good.
+  claim fresh.draw never called or any reused: Map<Id, Id> {
+    rules.can_import(reused, bundle, destination, keys, on_conflict)
+  }
+
   claim if succeeds { fresh.draw.calls.size == result.inserts.size }
   claim if succeeds {
     every insert in result.inserts { fresh.was_drawn_for(insert.record.kind, insert.record.id) }
   }
 
-  positions = records.index_bundle(bundle)
-  destination_positions = records.index_destination(destination)
-  keys_by_kind = matching.keys_by_kind<Id>(keys)
-  reused = matching.find_reused(bundle, positions, destination, keys_by_kind, proof_only(keys))
-  missing = rewriting.missing_links(bundle, destination, destination_positions, reused, on_conflict)
-  order = ordering.insertion_order(bundle, positions, keys_by_kind, reused)
-  ids = fresh.assign(bundle, order, reused, destination, next_id)
-  proof matching.fresh_ids_match_nothing(bundle, destination, keys, keys_by_kind, reused, ids)
-  rewriting.finished(
-    bundle,
-    order,
-    reused,
-    missing,
-    ids,
-    proof_only(destination),
-    proof_only(on_conflict),
-  )
+  draft = Draft(bundle, destination, keys, on_conflict)
+  ids = fresh.from_calls(bundle, draft.order, draft.reused, destination, next_id)
+  draft.finished(bundle, ids, proof_only(destination), proof_only(keys), proof_only(on_conflict))
 }

@@ -1,0 +1,107 @@
+// Decides all that doesn't depend on the supply, and finishes the plan once that has been drawn on.
+
+import ./matching
+import ./ordering
+import ./records
+import ./rewriting
+import ./rules { can_import }
+import ./transplant { NaturalKey, OnConflict, Plan, Problem, Record, Update }
+
+pub type Draft<Id: Key + Owned> {
+  // The destination's identifier for each record that it already has.
+  pub readonly reused: Map<Id, Id>,
+  // The positions of the new records in the bundle, in the order to insert them.
+  pub readonly order: List<Int>,
+  missing_links: List<Update<Id>>,
+}
+
+pub fn Draft.new<Id: Key + Copy + Owned>(
+  bundle: [Record<Id>],
+  destination: [Record<Id>],
+  keys: [NaturalKey],
+  on_conflict: OnConflict,
+) -> Draft<Id> fails Problem<Id> {
+  claim if succeeds { result.fits(bundle, destination, keys, on_conflict) }
+  claim if succeeds {
+    can_import(result.reused, bundle, destination, keys, on_conflict)
+  }
+
+  claim if succeeds { result.order.size == rules.new_count(bundle, result.reused) }
+  claim every reused: Map<Id, Id> {
+    if can_import(reused, bundle, destination, keys, on_conflict) {
+      succeeds
+        and result.order.size == rules.new_count(bundle, reused)
+        and every id: Id { result.reused.get(id) == reused.get(id) }
+    }
+  }
+
+  positions = records.index_bundle(bundle)
+  destination_positions = records.index_destination(destination)
+  keys_by_kind = matching.keys_by_kind<Id>(keys)
+  reused = matching.find_reused(bundle, positions, destination, keys_by_kind, proof_only(keys))
+  missing_links =
+    rewriting.missing_links(bundle, destination, destination_positions, reused, on_conflict)
+  order = ordering.insertion_order(bundle, positions, keys_by_kind, reused)
+  prove every same: Map<Id, Id> {
+    if every id: Id { reused.get(id) == same.get(id) } {
+      order.size == rules.new_count(bundle, same)
+    }
+  } by {
+    ordering.has_each_new_record_once(order, bundle, same)
+  }
+
+  Draft { reused, order, missing_links }
+}
+
+// `ids` has an identifier for each of the bundle's records.
+pub fn Draft.finished<Id: Key + Copy + Owned>(
+  take self,
+  bundle: [Record<Id>],
+  take ids: Map<Id, Id>,
+  destination: ProofOnly<[Record<Id>]>,
+  keys: ProofOnly<[NaturalKey]>,
+  on_conflict: ProofOnly<OnConflict>,
+) -> Plan<Id> {
+  proved require @fits(bundle, destination, keys, on_conflict)
+  proved require rules.are_fresh(ids, @reused, destination)
+    and rules.maps_only_the_bundle(ids, bundle)
+  claim identical(result.ids, old ids)
+  claim rules.keeps_records(result, bundle, destination)
+  claim rules.inserts_nothing_else(result, bundle)
+  claim rules.keeps_bundle_links(result, bundle, destination)
+  claim if on_conflict is :stop { rules.keeps_destination_links(result, destination) }
+  claim rules.has_no_collision(result, destination)
+  claim rules.is_in_order(result.inserts, destination)
+  claim rules.reuses_by_key(result.ids, bundle, destination, keys)
+  claim rules.is_one_to_one(result.ids)
+  claim rules.sets_only_bundle_links(result, bundle)
+  claim rules.updates_fit_their_records(result, destination)
+  claim rules.keeps_unnamed_links(result, bundle, destination)
+  claim result.inserts.size == (old @order).size and every i, at in old @order {
+    0 <= at < bundle.size and rules.is_insert_of(result.inserts[i], bundle[at])
+  }
+
+  proof matching.fresh_ids_match_nothing(bundle, destination, keys, @reused, ids)
+  (inserts, postponed) = rewriting.new_records(bundle, @order, @reused, ids)
+  pending = postponed + @missing_links
+  updates = rewriting.updates(pending, ids)
+  proof rewriting.updates_agree_with_bundle(updates, pending, bundle, ids)
+  Plan { inserts, updates, ids }
+}
+
+// Whether this is the draft for these inputs.
+pub spec fn Draft.fits<Id: Key + Copy + Owned>(
+  self,
+  bundle: [Record<Id>],
+  destination: [Record<Id>],
+  keys: [NaturalKey],
+  on_conflict: OnConflict,
+) -> Bool {
+  rules.has_unique_ids(bundle)
+    and rules.has_unique_ids(destination)
+    and rules.is_matching(@reused, bundle, destination, keys)
+    and rules.is_one_to_one(@reused)
+    and ordering.is_workable(@order, bundle, @reused)
+    and (every at, record in bundle { @reused.has(record.id) or @order.has(at) })
+    and rewriting.are_missing(@missing_links, bundle, destination, @reused, on_conflict)
+}
