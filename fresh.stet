@@ -47,7 +47,11 @@ pub fn from_calls<Id: Key + Copy + Owned, E>(
   next_id: fn(Str) -> Id? fails E,
 ) -> Map<Id, Id> fails Problem<Id> | E {
   proved require has_unique_ids(bundle) and is_workable(order, bundle, reused)
-  claim if succeeds { draw.calls.size == order.size } else { supply_fell_short(destination) }
+  claim if succeeds { draw.calls.size == order.size }
+  claim if fails {
+    supply_fell_short(destination) and 0 < draw.calls.size <= order.size
+  }
+
   claim if succeeds { are_assigned(result, bundle, reused, destination) }
   claim if succeeds {
     every at in order {

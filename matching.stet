@@ -199,7 +199,7 @@ proof fn parents_decide<Id: Key + Copy + Owned>(
 }
 
 // Two records can only match the same one if they have the same key as each other.
-proof fn matches_once<Id: Key + Copy + Owned>(
+pub proof fn matches_once<Id: Key + Copy + Owned>(
   other: Record<Id>,
   a: Record<Id>,
   b: Record<Id>,

@@ -2,39 +2,10 @@
 // it's called with, so this calls `plan` and `plan_with` with the usual kinds of identifier.
 
 import ./fresh
+import ./repeating
 import ./transplant { NaturalKey, OnConflict, Plan, Record, plan, plan_with }
 
-pub fn by_number(
-  bundle: [Record<Int>],
-  destination: [Record<Int>],
-  supply: [Int],
-  keys: [NaturalKey],
-  on_conflict: OnConflict,
-) -> Plan<Int> {
-  plan(bundle, destination, supply, keys, on_conflict)
-}
-
-pub fn by_text(
-  bundle: [Record<Text>],
-  destination: [Record<Text>],
-  supply: [Text],
-  keys: [NaturalKey],
-  on_conflict: OnConflict,
-) -> Plan<Text> {
-  plan(bundle, destination, supply, keys, on_conflict)
-}
-
 pub type Row = (Text, Int)
-
-pub fn by_table_and_number(
-  bundle: [Record<Row>],
-  destination: [Record<Row>],
-  supply: [Row],
-  keys: [NaturalKey],
-  on_conflict: OnConflict,
-) -> Plan<Row> {
-  plan(bundle, destination, supply, keys, on_conflict)
-}
 
 pub data SupplyDown {}
 
@@ -45,25 +16,50 @@ pub port AnySupply {
   row(kind: Str) -> Row? fails SupplyDown
 }
 
-pub fn by_any_numbers(
-  bundle: [Record<Int>],
-  destination: [Record<Int>],
-  keys: [NaturalKey],
-  on_conflict: OnConflict,
-) -> Plan<Int> {
-  plan_with(bundle, destination, kind => AnySupply.number(kind), keys, on_conflict)
+// Two imports of one bundle, which may each be made in any way.
+pub data Imports<Id: Owned> {
+  bundle: List<Record<Id>>,
+  destination: List<Record<Id>>,
+  keys: List<NaturalKey>,
+  first: Choices<Id>,
+  second: Choices<Id>,
 }
 
-pub fn by_any_texts(
-  bundle: [Record<Text>],
-  destination: [Record<Text>],
-  keys: [NaturalKey],
-  on_conflict: OnConflict,
-) -> Plan<Text> {
-  plan_with(bundle, destination, kind => AnySupply.text(kind), keys, on_conflict)
+// With no list, the import calls `plan_with`.
+pub data Choices<Id: Owned> { supply: List<Id>?, on_conflict: OnConflict }
+
+pub fn by_number(imports: Imports<Int>) -> Plan<Int> {
+  twice(imports, kind => AnySupply.number(kind))
 }
 
-pub fn by_any_rows(
+pub fn by_text(imports: Imports<Text>) -> Plan<Text> {
+  twice(imports, kind => AnySupply.text(kind))
+}
+
+pub fn by_table_and_number(imports: Imports<Row>) -> Plan<Row> {
+  twice(imports, kind => AnySupply.row(kind))
+}
+
+// The claims about the second import are in repeating.stet.
+fn twice<Id: Key + Copy + Owned, E>(
+  imports: Imports<Id>,
+  next_id: fn(Str) -> Id? fails E,
+) -> Plan<Id> {
+  Imports { bundle, destination, keys, first, second } = imports
+  made = if first.supply is some(supply) {
+    plan(bundle, destination, supply, keys, first.on_conflict)
+  } else {
+    plan_with(bundle, destination, next_id, keys, first.on_conflict)
+  }
+
+  if second.supply is some(supply) {
+    repeating.again_from_list(made, bundle, destination, supply, keys, second.on_conflict)
+  } else {
+    repeating.again_from_calls(made, bundle, destination, next_id, keys, second.on_conflict)
+  }
+}
+
+pub fn by_each_tables_numbers(
   bundle: [Record<Row>],
   destination: [Record<Row>],
   keys: [NaturalKey],

@@ -186,6 +186,7 @@ pub fn plan_with<Id: Key + Copy + Owned, E>(
         rules.reuses_just(reused, result)
       } else {
         fresh.supply_fell_short(destination)
+          and 0 < fresh.draw.calls.size <= rules.new_count(bundle, reused)
       }
     }
   }

@@ -1,0 +1,349 @@
+// Proves that importing a fully keyed bundle again changes nothing. Only proved.stet uses this.
+
+import ./matching
+import ./rules { has_key_of, has_link, has_record, has_unique_ids }
+import ./transplant { NaturalKey, OnConflict, Plan, Problem, Record, Update, plan, plan_with }
+
+// Carries out `first`, and returns the plan for a second import of the same bundle.
+pub fn again_from_list<Id: Key + Copy + Owned>(
+  first: Plan<Id>,
+  bundle: [Record<Id>],
+  destination: [Record<Id>],
+  supply: [Id],
+  keys: [NaturalKey],
+  on_conflict: OnConflict,
+) -> Plan<Id> fails Problem<Id> {
+  proved require follows_the_rules(first, bundle, destination, keys)
+  claim if is_fully_keyed(bundle, keys) { succeeds and changes_nothing(result, first) }
+
+  after = carried_out(first, destination)
+  proof if is_fully_keyed(bundle, keys) {
+    is_all_there(first, bundle, destination, keys, after, on_conflict)
+  }
+
+  second = plan(bundle, after, supply, keys, on_conflict)
+  proof if is_fully_keyed(bundle, keys) { has_nothing_to_do(second, first, bundle, after) }
+  second
+}
+
+pub fn again_from_calls<Id: Key + Copy + Owned, E>(
+  first: Plan<Id>,
+  bundle: [Record<Id>],
+  destination: [Record<Id>],
+  next_id: fn(Str) -> Id? fails E,
+  keys: [NaturalKey],
+  on_conflict: OnConflict,
+) -> Plan<Id> fails Problem<Id> | E {
+  proved require follows_the_rules(first, bundle, destination, keys)
+  claim if is_fully_keyed(bundle, keys) { succeeds and changes_nothing(result, first) }
+
+  after = carried_out(first, destination)
+  proof if is_fully_keyed(bundle, keys) {
+    is_all_there(first, bundle, destination, keys, after, on_conflict)
+  }
+
+  second = plan_with(bundle, after, next_id, keys, on_conflict)
+  proof if is_fully_keyed(bundle, keys) { has_nothing_to_do(second, first, bundle, after) }
+  second
+}
+
+spec fn is_fully_keyed<Id: Key + Copy + Owned>(bundle: [Record<Id>], keys: [NaturalKey]) -> Bool {
+  every record in bundle {
+    any key in keys { key.kind == record.kind }
+  }
+}
+
+spec fn changes_nothing<Id: Key + Copy + Owned>(second: Plan<Id>, first: Plan<Id>) -> Bool {
+  second.inserts.is_empty()
+    and second.updates.is_empty()
+    and every id: Id { second.ids.get(id) == first.ids.get(id) }
+}
+
+// What a caller does with a plan: it makes the inserts, and then the updates.
+fn carried_out<Id: Key + Copy + Owned>(
+  made: Plan<Id>,
+  destination: [Record<Id>],
+) -> List<Record<Id>> {
+  claim is_outcome(result, made, destination)
+
+  var records = copy destination
+  for insert in made.inserts { records.push(insert.record) }
+  records.map(record => updated(record, made.updates))
+}
+
+fn updated<Id: Key + Copy + Owned>(record: Record<Id>, updates: [Update<Id>]) -> Record<Id> {
+  claim is_updated(result, record, updates)
+
+  var links = copy record.links
+  for step, update in updates {
+    invariant every name: Text {
+      if any i in 0..step { updates[i].id == record.id and updates[i].name == name } {
+        any i in 0..step {
+          updates[i].id == record.id
+            and updates[i].name == name
+            and links.get(name) == updates[i].link
+        }
+      } else {
+        links.get(name) == record.links.get(name)
+      }
+    }
+
+    if update.id == record.id { links[update.name] = update.link }
+  }
+
+  Record { ..record, links }
+}
+
+spec fn is_outcome<Id: Key + Copy + Owned>(
+  after: [Record<Id>],
+  made: Plan<Id>,
+  destination: [Record<Id>],
+) -> Bool {
+  after.size == destination.size + made.inserts.size
+    and (every i, record in destination { is_updated(after[i], record, made.updates) })
+    and every i, insert in made.inserts {
+      is_updated(after[destination.size + i], insert.record, made.updates)
+    }
+}
+
+spec fn is_updated<Id: Key + Copy + Owned>(
+  now: Record<Id>,
+  before: Record<Id>,
+  updates: [Update<Id>],
+) -> Bool {
+  now.id == before.id
+    and now.kind == before.kind
+    and identical(now.fields, before.fields)
+    and every name: Text {
+      if any update in updates { update.id == now.id and update.name == name } {
+        any update in updates {
+          update.id == now.id and update.name == name and now.links.get(name) == update.link
+        }
+      } else {
+        now.links.get(name) == before.links.get(name)
+      }
+    }
+}
+
+// The claims of `plan` and `plan_with` that this proof starts from.
+pub spec fn follows_the_rules<Id: Key + Copy + Owned>(
+  made: Plan<Id>,
+  bundle: [Record<Id>],
+  destination: [Record<Id>],
+  keys: [NaturalKey],
+) -> Bool {
+  rules.is_well_formed(bundle, keys)
+    and has_unique_ids(destination)
+    and rules.keeps_records(made, bundle, destination)
+    and rules.inserts_nothing_else(made, bundle)
+    and rules.keeps_bundle_links(made, bundle, destination)
+    and rules.has_no_collision(made, destination)
+    and rules.reuses_by_key(made.ids, bundle, destination, keys)
+    and rules.is_one_to_one(made.ids)
+    and rules.maps_only_the_bundle(made.ids, bundle)
+    and rules.sets_only_bundle_links(made, bundle)
+}
+
+// Whether each record of the bundle has all of its links in `after`.
+spec fn has_bundle_links<Id: Key + Copy + Owned>(
+  after: [Record<Id>],
+  bundle: [Record<Id>],
+  ids: Map<Id, Id>,
+) -> Bool {
+  every source in bundle {
+    every record in after {
+      if ids.get(source.id) == record.id { has_links_of(record, source, ids) }
+    }
+  }
+}
+
+spec fn has_links_of<Id: Key + Copy + Owned>(
+  record: Record<Id>,
+  source: Record<Id>,
+  ids: Map<Id, Id>,
+) -> Bool {
+  every name, link in source.links {
+    ids.get(link.target) is some(target) and has_link(record, name, target)
+  }
+}
+
+// After the first import, its identifiers are a matching that leaves no record new.
+proof fn is_all_there<Id: Key + Copy + Owned>(
+  first: Plan<Id>,
+  bundle: [Record<Id>],
+  destination: [Record<Id>],
+  keys: [NaturalKey],
+  after: [Record<Id>],
+  on_conflict: OnConflict,
+) {
+  require follows_the_rules(first, bundle, destination, keys), is_outcome(after, first, destination)
+  require is_fully_keyed(bundle, keys)
+  claim rules.can_import(first.ids, bundle, after, keys, on_conflict)
+  claim rules.new_count(bundle, first.ids) == 0
+  claim every source in bundle { first.ids.has(source.id) }
+  claim has_bundle_links(after, bundle, first.ids)
+
+  has_each_record_once(first, bundle, destination, after)
+  prove every i, source in bundle {
+    every at, record in after {
+      if first.ids.get(source.id) == record.id { has_arrived(record, source, keys, first.ids) }
+    }
+  } by {
+    arrives(first, bundle, destination, keys, after, i, at)
+  }
+
+  prove every i, source in bundle {
+    every at, record in after {
+      every key in keys {
+        if key.kind == source.kind and has_key_of(record, source, key, first.ids) {
+          first.ids.get(source.id) == record.id
+        }
+      }
+    }
+  } by {
+    has_no_rival(first, bundle, destination, keys, after, i, at, key)
+  }
+
+  prove rules.reuses_by_key(first.ids, bundle, after, keys)
+  prove rules.is_matching(first.ids, bundle, after, keys)
+  prove rules.has_no_conflict(first.ids, bundle, after)
+  prove every members: List<Int> { not rules.is_required_loop(members, bundle, first.ids) } by {
+    prove first.ids.has(bundle[members[0]].id)
+  }
+}
+
+spec fn has_arrived<Id: Key + Copy + Owned>(
+  record: Record<Id>,
+  source: Record<Id>,
+  keys: [NaturalKey],
+  ids: Map<Id, Id>,
+) -> Bool {
+  record.kind == source.kind and has_links_of(record, source, ids) and every key in keys {
+    if key.kind == source.kind { has_key_of(record, source, key, ids) }
+  }
+}
+
+proof fn has_each_record_once<Id: Key + Copy + Owned>(
+  first: Plan<Id>,
+  bundle: [Record<Id>],
+  destination: [Record<Id>],
+  after: [Record<Id>],
+) {
+  require is_outcome(after, first, destination), has_unique_ids(destination)
+  require rules.has_no_collision(first, destination),
+    rules.keeps_records(first, bundle, destination)
+  claim has_unique_ids(after)
+  claim every source in bundle {
+    first.ids.get(source.id) is some(id) and has_record(after, id)
+  }
+
+  prove every at, record in after {
+    record.id
+      == if at < destination.size {
+        destination[at].id
+      } else {
+        first.inserts[at - destination.size].record.id
+      }
+  }
+}
+
+// A record of the bundle ends up with its links and its key, whether it was reused or inserted.
+proof fn arrives<Id: Key + Copy + Owned>(
+  first: Plan<Id>,
+  bundle: [Record<Id>],
+  destination: [Record<Id>],
+  keys: [NaturalKey],
+  after: [Record<Id>],
+  i: Int,
+  at: Int,
+) {
+  require follows_the_rules(first, bundle, destination, keys), is_outcome(after, first, destination)
+  require 0 <= i < bundle.size, 0 <= at < after.size, first.ids.get(bundle[i].id) == after[at].id
+  claim has_arrived(after[at], bundle[i], keys, first.ids)
+
+  source = bundle[i]
+  before = if at < destination.size {
+    destination[at]
+  } else {
+    first.inserts[at - destination.size].record
+  }
+
+  prove is_updated(after[at], before, first.updates)
+  prove every update in first.updates {
+    if update.id == before.id { source.links.has(update.name) }
+  }
+
+  prove every record in destination {
+    if record.id == before.id { identical(record, before) }
+  }
+
+  prove every insert in first.inserts {
+    if insert.record.id == before.id { identical(insert.record, before) }
+  }
+
+  prove has_links_of(after[at], source, first.ids)
+  if at < destination.size {
+    prove any key in keys {
+      key.kind == source.kind and has_key_of(before, source, key, first.ids)
+    }
+
+    prove every key in keys {
+      if key.kind == source.kind { has_key_of(before, source, key, first.ids) }
+    }
+  } else {
+    prove first.inserts[at - destination.size].source == source.id
+    prove rules.is_insert_of(first.inserts[at - destination.size], source)
+    prove every name, _ in before.links { source.links.has(name) }
+  }
+}
+
+// No other record has its key. One from the bundle would be its twin, and one that the plan left
+// alone would have matched the first time.
+proof fn has_no_rival<Id: Key + Copy + Owned>(
+  first: Plan<Id>,
+  bundle: [Record<Id>],
+  destination: [Record<Id>],
+  keys: [NaturalKey],
+  after: [Record<Id>],
+  i: Int,
+  at: Int,
+  key: NaturalKey,
+) {
+  require follows_the_rules(first, bundle, destination, keys), is_outcome(after, first, destination)
+  require 0 <= i < bundle.size, 0 <= at < after.size, keys.has(key), key.kind == bundle[i].kind
+  require has_key_of(after[at], bundle[i], key, first.ids)
+  claim first.ids.get(bundle[i].id) == after[at].id
+
+  if bundle.find_where(source => first.ids.get(source.id) == after[at].id) is some(j) {
+    arrives(first, bundle, destination, keys, after, j, at)
+    matching.matches_once(after[at], bundle[i], bundle[j], key, first.ids)
+    prove i == j
+  } else {
+    prove at < destination.size by {
+      prove after[at].id == first.inserts[at - destination.size].record.id
+    }
+
+    prove every update in first.updates { update.id != after[at].id }
+    prove is_updated(after[at], destination[at], first.updates)
+    prove has_key_of(destination[at], bundle[i], key, first.ids)
+  }
+}
+
+// A plan that reuses every record, each of which has its links, is empty.
+proof fn has_nothing_to_do<Id: Key + Copy + Owned>(
+  second: Plan<Id>,
+  first: Plan<Id>,
+  bundle: [Record<Id>],
+  after: [Record<Id>],
+) {
+  require has_bundle_links(after, bundle, first.ids),
+    every source in bundle { first.ids.has(source.id) }
+  require rules.reuses_just(first.ids, second), rules.maps_only_the_bundle(second.ids, bundle)
+  require rules.inserts_nothing_else(second, bundle), rules.sets_only_bundle_links(second, bundle)
+  require rules.updates_fit_their_records(second, after)
+  claim changes_nothing(second, first)
+
+  if second.inserts.size > 0 { prove first.ids.has(second.inserts[0].source) }
+  prove every id: Id { second.ids.get(id) == first.ids.get(id) }
+  if second.updates.size > 0 { prove has_record(after, second.updates[0].id) }
+}
