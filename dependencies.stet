@@ -19,6 +19,8 @@ pub fn sorted(needs: [List<Int>], starts: [Int]) -> List<Int> fails Loop {
 
   claim if fails found { is_loop(found.members, needs) }
 
+  claim terminates
+
   var order = List<Int>(), path = List<Int>()
   var marks = List.filled(needs.size, Mark.unseen), needs_met = List.filled(needs.size, 0)
   for step, start in starts {
@@ -32,6 +34,11 @@ pub fn sorted(needs: [List<Int>], starts: [Int]) -> List<Int> fails Loop {
     marks[start] = :on_path(0)
     path.push(start)
     while path.last() is some(node) {
+      decreases (
+        marks.count(mark => mark is :unseen),
+        path.size,
+        unmet_count(path, needs, needs_met),
+      )
       invariant marks.size == needs.size and needs_met.size == needs.size
       invariant marks_agree(marks, path, order)
       invariant are_met(needs_met, needs, marks)
@@ -108,6 +115,12 @@ spec fn are_met(needs_met: [Int], needs: [List<Int>], marks: [Mark]) -> Bool {
       0 <= needs[node][i] < marks.size and marks[needs[node][i]] is :in_order(_)
     }
   }
+}
+
+// How many needs the node at the end of the path has left.
+spec fn unmet_count(path: [Int], needs: [List<Int>], needs_met: [Int]) -> Int {
+  node = path.last() else return 0
+  (needs.get(node)?.size else 0) - (needs_met.get(node) else 0)
 }
 
 // Nodes that can all be sorted have no loop.

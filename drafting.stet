@@ -65,6 +65,8 @@ pub fn Draft.finished<Id: Key + Copy + Owned>(
   proved require @fits(bundle, destination, keys, on_conflict)
   proved require rules.are_fresh(ids, @reused, destination)
     and rules.maps_only_the_bundle(ids, bundle)
+  proved require every at in @order { 0 <= at < bundle.size and ids.has(bundle[at].id) }
+  claim never panics
   claim identical(result.ids, old ids)
   claim rules.keeps_records(result, bundle, destination)
   claim rules.inserts_nothing_else(result, bundle)
@@ -83,9 +85,11 @@ pub fn Draft.finished<Id: Key + Copy + Owned>(
 
   proof matching.fresh_ids_match_nothing(bundle, destination, keys, @reused, ids)
   (inserts, postponed) = rewriting.new_records(bundle, @order, @reused, ids)
+  spec (left_out, missing) = (postponed, @missing_links)
   pending = postponed + @missing_links
   updates = rewriting.updates(pending, ids)
   proof rewriting.updates_agree_with_bundle(updates, pending, bundle, ids)
+  proof rewriting.updates_leave_none_out(updates, left_out, missing, ids)
   Plan { inserts, updates, ids }
 }
 
@@ -98,6 +102,7 @@ pub spec fn Draft.fits<Id: Key + Copy + Owned>(
   on_conflict: OnConflict,
 ) -> Bool {
   rules.has_unique_ids(bundle)
+    and rules.has_no_dangling_link(bundle)
     and rules.has_unique_ids(destination)
     and rules.is_matching(@reused, bundle, destination, keys)
     and rules.is_one_to_one(@reused)

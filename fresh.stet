@@ -13,6 +13,7 @@ pub fn from_list<Id: Key + Copy + Owned>(
   supply: [Id],
 ) -> Map<Id, Id> fails Problem<Id> {
   proved require has_unique_ids(bundle) and is_workable(order, bundle, reused)
+  claim never panics
   claim succeeds == is_enough(supply, order.size, destination)
   claim if succeeds { are_assigned(result, bundle, reused, destination) }
   claim if succeeds {
@@ -47,6 +48,7 @@ pub fn from_calls<Id: Key + Copy + Owned, E>(
   next_id: fn(Str) -> Id? fails E,
 ) -> Map<Id, Id> fails Problem<Id> | E {
   proved require has_unique_ids(bundle) and is_workable(order, bundle, reused)
+  claim never panics
   claim if succeeds { draw.calls.size == order.size }
   claim if fails {
     supply_fell_short(destination) and 0 < draw.calls.size <= order.size
@@ -73,7 +75,8 @@ pub fn from_calls<Id: Key + Copy + Owned, E>(
       ids.get(bundle[order[i]].id) is some(id) and was_drawn_for(bundle[order[i]].kind, id)
     }
 
-    ids[bundle[at].id] = checked(draw(bundle[at].kind, next_id), bundle[at], edit in_use)
+    record = bundle[at]
+    ids[record.id] = checked(draw(record.kind, next_id), record, edit in_use)
   }
 
   ids

@@ -2,7 +2,7 @@
 
 import ./dependencies
 import ./key_index { KeyIndex }
-import ./records { is_index }
+import ./records { has_targets, is_index }
 import ./rules {
   are_fresh, are_twins, has_key_of, is_key_loop, is_matching, is_parent, has_record, has_unique_ids,
   is_one_to_one, reuses_by_key,
@@ -10,6 +10,7 @@ import ./rules {
 import ./transplant { NaturalKey, Problem, Record }
 
 pub fn keys_by_kind<Id: Owned>(keys: [NaturalKey]) -> Map<Text, NaturalKey> fails Problem<Id> {
+  claim never panics
   claim succeeds == rules.has_one_key_for_each_kind(keys)
   claim if succeeds { is_by_kind(result, keys) }
 
@@ -32,6 +33,7 @@ pub fn find_reused<Id: Key + Copy + Owned>(
 ) -> Map<Id, Id> fails Problem<Id> {
   proved require is_index(positions, bundle) and has_unique_ids(destination)
   proved require rules.has_no_dangling_link(bundle) and is_by_kind(keys, listed)
+  claim never panics
   claim if succeeds {
     rules.has_distinct_keys(bundle, listed) and rules.has_no_key_loop(bundle, listed)
   }
@@ -152,7 +154,7 @@ fn parent_positions<Id: Key + Copy + Owned>(
   keys: Map<Text, NaturalKey>,
   listed: ProofOnly<[NaturalKey]>,
 ) -> List<Int> {
-  proved require is_by_kind(keys, listed)
+  proved require is_by_kind(keys, listed) and has_targets(positions, record)
   claim every id: Id {
     if is_parent(id, record, listed) { positions.get(id) is some(at) and result.has(at) }
   }

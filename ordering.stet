@@ -3,7 +3,7 @@
 
 import graph { Graph }
 import ./dependencies
-import ./records { is_index }
+import ./records { has_targets, is_index }
 import ./rules { has_no_dangling_link, has_no_required_loop, is_required_loop, requires }
 import ./transplant { NaturalKey, Problem, Record }
 
@@ -65,6 +65,7 @@ fn required_needs<Id: Key + Copy + Owned>(
   reused: Map<Id, Id>,
 ) -> List<List<Int>> {
   proved require is_index(positions, bundle) and has_no_dangling_link(bundle)
+  claim never panics
   claim are_required_needs(result, bundle, reused)
 
   bundle.map(record => if reused.has(record.id) { [] } else { required_targets(record, positions) })
@@ -74,6 +75,7 @@ fn required_targets<Id: Key + Copy + Owned>(
   record: Record<Id>,
   positions: Map<Id, Int>,
 ) -> List<Int> {
+  proved require has_targets(positions, record)
   claim every _, link in record.links {
     link.is_optional
       or link.target == record.id
@@ -103,6 +105,7 @@ fn required_first<Id: Key + Copy + Owned>(
   proved require are_required_needs(required, bundle, reused)
   proved require (every at in order { 0 <= at < bundle.size })
     and every at in 0..bundle.size { order.has(at) }
+  claim never panics
   claim succeeds == has_no_required_loop(bundle, reused)
   claim if succeeds {
     dependencies.is_sorted(result, required) and every at in 0..bundle.size { result.has(at) }
@@ -130,6 +133,7 @@ fn new_only<Id: Key + Copy + Owned>(
   proved require are_required_needs(required, bundle, reused)
     and dependencies.is_sorted(order, required)
     and has_no_dangling_link(bundle)
+  claim never panics
   claim is_workable(result, bundle, reused)
   claim every at in order { reused.has(bundle[at].id) or result.has(at) }
 
@@ -165,6 +169,9 @@ fn needs_of<Id: Key + Copy + Owned>(
   positions: Map<Id, Int>,
   keys: Map<Text, NaturalKey>,
 ) -> List<Need> {
+  proved require has_targets(positions, record)
+  claim never panics
+
   record.links.filter_map((name, link) => {
     if link.target == record.id { return none }
     is_in_key = keys.get(record.kind) is some(key)
@@ -195,6 +202,7 @@ fn graph_of(needs: [List<Need>], at_least: Firmness) -> Graph {
 // Records that share a loop end up side by side. A second call, with only some of the links, then
 // moves them only among themselves, and so keeps what the first call achieved.
 fn targets_first(links: Graph, order: [Int]) -> List<Int> {
+  proved require every node in order { 0 <= node < links.node_count }
   claim every node in order { result.has(node) }
   claim every node in result { 0 <= node < links.node_count }
 

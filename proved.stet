@@ -45,6 +45,8 @@ fn twice<Id: Key + Copy + Owned, E>(
   imports: Imports<Id>,
   next_id: fn(Str) -> Id? fails E,
 ) -> Plan<Id> {
+  claim terminates
+
   Imports { bundle, destination, keys, first, second } = imports
   made = if first.supply is some(supply) {
     plan(bundle, destination, supply, keys, first.on_conflict)

@@ -7,6 +7,7 @@ import ./transplant { Problem, Record }
 // its target's identifier, since that would be some other record.
 pub fn index_bundle<Id: Key + Copy + Owned>(bundle: [Record<Id>]) -> Map<Id, Int>
     fails Problem<Id> {
+  claim never panics
   claim if succeeds { is_index(result, bundle) }
   claim succeeds == (has_unique_ids(bundle) and has_no_dangling_link(bundle))
 
@@ -28,6 +29,7 @@ pub fn index_bundle<Id: Key + Copy + Owned>(bundle: [Record<Id>]) -> Map<Id, Int
 // Returns each record's position. Links here may lead to records that the caller left out.
 pub fn index_destination<Id: Key + Copy + Owned>(destination: [Record<Id>]) -> Map<Id, Int>
     fails Problem<Id> {
+  claim never panics
   claim if succeeds { is_index(result, destination) }
   claim succeeds == has_unique_ids(destination)
 
@@ -46,4 +48,12 @@ pub spec fn is_index<Id: Key + Copy + Owned>(
 ) -> Bool {
   (every at, record in records { positions.get(record.id) == at })
     and every id, at in positions { 0 <= at < records.size and records[at].id == id }
+}
+
+// Whether `known` has the target of each of this record's links.
+pub spec fn has_targets<Id: Key + Copy + Owned, T: Owned>(
+  known: Map<Id, T>,
+  record: Record<Id>,
+) -> Bool {
+  every _, link in record.links { known.has(link.target) }
 }

@@ -4,7 +4,7 @@
 // until every record has one at the destination.
 
 import ./ordering { is_workable }
-import ./records { is_index }
+import ./records { has_targets, is_index }
 import ./rules { has_link, has_unique_ids, is_insert_of, is_moved_link, is_one_to_one }
 import ./transplant { Insert, Link, OnConflict, Problem, Record, Update }
 
@@ -17,6 +17,8 @@ pub fn missing_links<Id: Key + Copy + Owned>(
   on_conflict: OnConflict,
 ) -> List<Update<Id>> fails Problem<Id> {
   proved require is_index(destination_positions, destination)
+  proved require every _, id in reused { rules.has_record(destination, id) }
+  claim never panics
   claim if succeeds {
     are_missing(result, bundle, destination, reused, on_conflict)
   }
@@ -79,6 +81,7 @@ pub fn new_records<Id: Key + Copy + Owned>(
   ids: Map<Id, Id>,
 ) -> (List<Insert<Id>>, List<Update<Id>>) {
   proved require has_unique_ids(bundle) and is_workable(order, bundle, reused)
+  proved require every record in bundle { ids.has(record.id) and has_targets(ids, record) }
   claim are_new_and_in_order(result.0, reused, ids)
   claim result.0.size == order.size and every i, at in order {
     0 <= at < bundle.size and carries(result.0[i], bundle[at], result.1, ids)
@@ -118,6 +121,7 @@ fn new_record<Id: Key + Copy + Owned>(
   ids: Map<Id, Id>,
   arrived: Set<Id>,
 ) -> (Insert<Id>, List<Update<Id>>) {
+  proved require ids.has(source.id) and has_targets(ids, source)
   proved require every _, link in source.links {
     link.is_optional or link.target == source.id or arrived.has(link.target)
   }
@@ -155,12 +159,13 @@ pub fn updates<Id: Key + Copy + Owned>(
   pending: [Update<Id>],
   ids: Map<Id, Id>,
 ) -> List<Update<Id>> {
+  proved require every update in pending { ids.has(update.id) and ids.has(update.link.target) }
   claim are_moved(result, pending, ids)
 
   pending.map(update => Update { ..update, id: ids[update.id], link: moved(update.link, ids) })
 }
 
-fn moved<Id: Key + Copy + Owned>(link: Link<Id>, ids: Map<Id, Id>) -> Link<Id> {
+inline fn moved<Id: Key + Copy + Owned>(link: Link<Id>, ids: Map<Id, Id>) -> Link<Id> {
   Link { ..link, target: ids[link.target] }
 }
 
@@ -177,6 +182,31 @@ pub proof fn updates_agree_with_bundle<Id: Key + Copy + Owned>(
     every update in updates {
       if ids.get(source.id) == update.id { is_moved_link(update.link, source, update.name, ids) }
     }
+  }
+}
+
+pub proof fn updates_leave_none_out<Id: Key + Copy + Owned>(
+  updates: [Update<Id>],
+  postponed: [Update<Id>],
+  missing: [Update<Id>],
+  ids: Map<Id, Id>,
+) {
+  require are_moved(updates, postponed + missing, ids)
+  claim every update in postponed {
+    ids.get(update.id) is some(id) and is_pending(updates, id, update.name)
+  }
+
+  claim every update in missing {
+    ids.get(update.id) is some(id) and is_pending(updates, id, update.name)
+  }
+
+  prove every i, update in postponed {
+    ids.get(update.id) == updates[i].id and update.name == updates[i].name
+  }
+
+  prove every i, update in missing {
+    ids.get(update.id) == updates[postponed.size + i].id
+      and update.name == updates[postponed.size + i].name
   }
 }
 
