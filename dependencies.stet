@@ -4,14 +4,14 @@
 // so nothing built on it could be proved to accept a good import.
 
 // Each member needs the next, and the last needs the first.
-pub data Loop { members: List<Int> }
+internal data Loop { members: List<Int> }
 
 // How far the search has got with a node, and its position in `path` or in `order`.
 type Mark = unseen | on_path(Int) | in_order(Int)
 
 // Returns the nodes of `starts` and all that they need, in depth-first postorder. So an order that
 // already works stays as it is.
-pub fn sorted(needs: [List<Int>], starts: [Int]) -> List<Int> fails Loop {
+internal fn sorted(needs: [List<Int>], starts: [Int]) -> List<Int> fails Loop {
   proved require are_in_range(needs) and every node in starts { 0 <= node < needs.size }
   claim if succeeds {
     is_sorted(result, needs) and every node in starts { result.has(node) }
@@ -68,14 +68,14 @@ pub fn sorted(needs: [List<Int>], starts: [Int]) -> List<Int> fails Loop {
   order
 }
 
-pub spec fn are_in_range(needs: [List<Int>]) -> Bool {
+internal spec fn are_in_range(needs: [List<Int>]) -> Bool {
   every targets in needs {
     every target in targets { 0 <= target < needs.size }
   }
 }
 
 // No node is listed twice, and each comes after all that it needs.
-pub spec fn is_sorted(order: [Int], needs: [List<Int>]) -> Bool {
+internal spec fn is_sorted(order: [Int], needs: [List<Int>]) -> Bool {
   every i, node in order {
     0 <= node < needs.size
       and (every j in 0..i { order[j] != node })
@@ -86,7 +86,7 @@ pub spec fn is_sorted(order: [Int], needs: [List<Int>]) -> Bool {
 }
 
 // Each member needs a member, so none of them can come first.
-pub spec fn is_loop(members: [Int], needs: [List<Int>]) -> Bool {
+internal spec fn is_loop(members: [Int], needs: [List<Int>]) -> Bool {
   members.size > 0 and every node in members {
     0 <= node < needs.size and any target in needs[node] { members.has(target) }
   }
@@ -124,7 +124,7 @@ spec fn unmet_count(path: [Int], needs: [List<Int>], needs_met: [Int]) -> Int {
 }
 
 // Nodes that can all be sorted have no loop.
-pub proof fn has_no_loop(order: [Int], needs: [List<Int>], members: [Int]) {
+internal proof fn has_no_loop(order: [Int], needs: [List<Int>], members: [Int]) {
   require is_sorted(order, needs), every node in 0..needs.size { order.has(node) }
   claim not is_loop(members, needs)
 

@@ -7,7 +7,7 @@ import ./rewriting
 import ./rules { can_import }
 import ./transplant { NaturalKey, OnConflict, Plan, Problem, Record, Update }
 
-pub type Draft<Id: Key + Owned> {
+internal type Draft<Id: Key + Owned> {
   // The destination's identifier for each record that it already has.
   pub readonly reused: Map<Id, Id>,
   // The positions of the new records in the bundle, in the order to insert them.
@@ -15,7 +15,7 @@ pub type Draft<Id: Key + Owned> {
   missing_links: List<Update<Id>>,
 }
 
-pub fn Draft.new<Id: Key + Copy + Owned>(
+internal fn Draft.new<Id: Key + Copy + Owned>(
   bundle: [Record<Id>],
   destination: [Record<Id>],
   keys: [NaturalKey],
@@ -54,7 +54,7 @@ pub fn Draft.new<Id: Key + Copy + Owned>(
 }
 
 // `ids` has an identifier for each of the bundle's records.
-pub fn Draft.finished<Id: Key + Copy + Owned>(
+internal fn Draft.finished<Id: Key + Copy + Owned>(
   take self,
   bundle: [Record<Id>],
   take ids: Map<Id, Id>,
@@ -94,7 +94,7 @@ pub fn Draft.finished<Id: Key + Copy + Owned>(
 }
 
 // Whether this is the draft for these inputs.
-pub spec fn Draft.fits<Id: Key + Copy + Owned>(
+internal spec fn Draft.fits<Id: Key + Copy + Owned>(
   self,
   bundle: [Record<Id>],
   destination: [Record<Id>],

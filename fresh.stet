@@ -5,7 +5,7 @@ import ./rules { are_fresh, has_record, has_unique_ids, is_enough, is_in_use }
 import ./transplant { Problem, Record }
 
 // Returns `reused`, along with a fresh identifier for each record in `order`.
-pub fn from_list<Id: Key + Copy + Owned>(
+internal fn from_list<Id: Key + Copy + Owned>(
   bundle: [Record<Id>],
   order: [Int],
   reused: Map<Id, Id>,
@@ -40,7 +40,7 @@ pub fn from_list<Id: Key + Copy + Owned>(
 }
 
 // Like `from_list`, but asks `next_id` for each identifier, and stops at the first that's no good.
-pub fn from_calls<Id: Key + Copy + Owned, E>(
+internal fn from_calls<Id: Key + Copy + Owned, E>(
   bundle: [Record<Id>],
   order: [Int],
   reused: Map<Id, Id>,
@@ -97,12 +97,12 @@ fn checked<Id: Key + Copy + Owned>(
 fn draw<Id: Owned, E>(kind: Str, next_id: fn(Str) -> Id? fails E) -> Id? fails E { next_id(kind) }
 
 // Whether the supply gave `id` when it was asked for one of this kind.
-pub spec fn was_drawn_for<Id: Key + Copy + Owned>(kind: Text, id: Id) -> Bool {
+internal spec fn was_drawn_for<Id: Key + Copy + Owned>(kind: Text, id: Id) -> Bool {
   any draw<Id>(asked, _) returned answer { asked == kind and answer == id }
 }
 
 // Whether the supply failed, ran out, offered an identifier that's in use, or repeated itself.
-pub spec fn supply_fell_short<Id: Key + Copy + Owned>(destination: [Record<Id>]) -> Bool {
+internal spec fn supply_fell_short<Id: Key + Copy + Owned>(destination: [Record<Id>]) -> Bool {
   calls = draw<Id>.calls
   draw failed _
     or (any draw<Id>(_, _) returned answer { answer is none })
@@ -125,7 +125,7 @@ fn ids_in_use<Id: Key + Copy + Owned>(destination: [Record<Id>]) -> Set<Id> {
   in_use
 }
 
-pub spec fn are_assigned<Id: Key + Copy + Owned>(
+internal spec fn are_assigned<Id: Key + Copy + Owned>(
   ids: Map<Id, Id>,
   bundle: [Record<Id>],
   reused: Map<Id, Id>,

@@ -8,10 +8,10 @@ import ./transplant { NaturalKey, Problem, Record }
 data KeyValue<Id: Owned> { kind: Text, fields: List<Text>, parents: List<Id?> }
 
 // The positions of the records that have each value.
-pub type KeyIndex<Id: Key + Owned> { owners: Map<KeyValue<Id>, List<Int>> }
+internal type KeyIndex<Id: Key + Owned> { owners: Map<KeyValue<Id>, List<Int>> }
 
 // A record that lacks a part of its key is left out, and so matches nothing.
-pub fn KeyIndex.new<Id: Key + Copy + Owned>(
+internal fn KeyIndex.new<Id: Key + Copy + Owned>(
   records: [Record<Id>],
   keys: Map<Text, NaturalKey>,
 ) -> KeyIndex<Id> {
@@ -43,7 +43,7 @@ pub fn KeyIndex.new<Id: Key + Copy + Owned>(
 
 // Returns the positions of the records that have the key of `source`, whose parents `ids`
 // translates.
-pub fn KeyIndex.find<Id: Key + Copy + Owned>(
+internal fn KeyIndex.find<Id: Key + Copy + Owned>(
   self,
   source: Record<Id>,
   key: NaturalKey,
@@ -79,7 +79,7 @@ pub fn KeyIndex.find<Id: Key + Copy + Owned>(
 }
 
 // Refuses a bundle in which a key doesn't pick out one record.
-pub fn check_bundle<Id: Key + Copy + Owned>(bundle: [Record<Id>], keys: Map<Text, NaturalKey>)
+internal fn check_bundle<Id: Key + Copy + Owned>(bundle: [Record<Id>], keys: Map<Text, NaturalKey>)
     fails Problem<Id> {
   claim succeeds == are_distinct(bundle, keys)
 
@@ -138,7 +138,7 @@ fn translated<Id: Key + Copy + Owned>(take value: KeyValue<Id>, ids: Map<Id, Id>
   KeyValue { ..value, parents: value.parents.map(parent => parent.map(id => ids[id])) }
 }
 
-pub spec fn KeyIndex.covers<Id: Key + Copy + Owned>(
+internal spec fn KeyIndex.covers<Id: Key + Copy + Owned>(
   self,
   records: [Record<Id>],
   keys: Map<Text, NaturalKey>,
@@ -158,7 +158,7 @@ pub spec fn KeyIndex.covers<Id: Key + Copy + Owned>(
     }
 }
 
-pub spec fn are_distinct<Id: Key + Copy + Owned>(
+internal spec fn are_distinct<Id: Key + Copy + Owned>(
   bundle: [Record<Id>],
   keys: Map<Text, NaturalKey>,
 ) -> Bool {

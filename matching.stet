@@ -9,7 +9,7 @@ import ./rules {
 }
 import ./transplant { NaturalKey, Problem, Record }
 
-pub fn keys_by_kind<Id: Owned>(keys: [NaturalKey]) -> Map<Text, NaturalKey> fails Problem<Id> {
+internal fn keys_by_kind<Id: Owned>(keys: [NaturalKey]) -> Map<Text, NaturalKey> fails Problem<Id> {
   claim never panics
   claim succeeds == rules.has_one_key_for_each_kind(keys)
   claim if succeeds { is_by_kind(result, keys) }
@@ -24,7 +24,7 @@ pub fn keys_by_kind<Id: Owned>(keys: [NaturalKey]) -> Map<Text, NaturalKey> fail
 }
 
 // Maps the identifier of each record that can be reused to the one that it has at the destination.
-pub fn find_reused<Id: Key + Copy + Owned>(
+internal fn find_reused<Id: Key + Copy + Owned>(
   bundle: [Record<Id>],
   positions: Map<Id, Int>,
   destination: [Record<Id>],
@@ -201,7 +201,7 @@ proof fn parents_decide<Id: Key + Copy + Owned>(
 }
 
 // Two records can only match the same one if they have the same key as each other.
-pub proof fn matches_once<Id: Key + Copy + Owned>(
+internal proof fn matches_once<Id: Key + Copy + Owned>(
   other: Record<Id>,
   a: Record<Id>,
   b: Record<Id>,
@@ -215,7 +215,7 @@ pub proof fn matches_once<Id: Key + Copy + Owned>(
 }
 
 // What was settled in terms of the reused records still holds once the new ones have identifiers.
-pub proof fn fresh_ids_match_nothing<Id: Key + Copy + Owned>(
+internal proof fn fresh_ids_match_nothing<Id: Key + Copy + Owned>(
   bundle: [Record<Id>],
   destination: [Record<Id>],
   keys: [NaturalKey],
@@ -255,7 +255,7 @@ spec fn follows_from<Id: Key + Copy + Owned>(
   }
 }
 
-pub spec fn is_by_kind(by_kind: Map<Text, NaturalKey>, keys: [NaturalKey]) -> Bool {
+internal spec fn is_by_kind(by_kind: Map<Text, NaturalKey>, keys: [NaturalKey]) -> Bool {
   (every key in keys { by_kind.get(key.kind) == key })
     and every kind, key in by_kind { key.kind == kind and keys.has(key) }
 }

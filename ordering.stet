@@ -20,7 +20,7 @@ data Need { target: Int, firmness: Firmness }
 
 // Returns the new records' positions in the bundle. Each comes after the targets of its links,
 // except for an optional link on a loop in which no other link is less firm.
-pub fn insertion_order<Id: Key + Copy + Owned>(
+internal fn insertion_order<Id: Key + Copy + Owned>(
   bundle: [Record<Id>],
   positions: Map<Id, Int>,
   keys: Map<Text, NaturalKey>,
@@ -219,7 +219,7 @@ fn targets_first(links: Graph, order: [Int]) -> List<Int> {
 }
 
 // Each position is a new record's, is listed once, and comes after what its record requires.
-pub spec fn is_workable<Id: Key + Copy + Owned>(
+internal spec fn is_workable<Id: Key + Copy + Owned>(
   order: [Int],
   bundle: [Record<Id>],
   reused: Map<Id, Id>,
@@ -256,7 +256,7 @@ proof fn loops_agree<Id: Key + Copy + Owned>(
   claim dependencies.is_loop(members, needs) == is_required_loop(members, bundle, reused)
 }
 
-pub proof fn has_each_new_record_once<Id: Key + Copy + Owned>(
+internal proof fn has_each_new_record_once<Id: Key + Copy + Owned>(
   order: [Int],
   bundle: [Record<Id>],
   reused: Map<Id, Id>,

@@ -5,7 +5,7 @@ import ./transplant { Problem, Record }
 
 // Returns each record's position. A link has to stay inside the bundle, even if the destination has
 // its target's identifier, since that would be some other record.
-pub fn index_bundle<Id: Key + Copy + Owned>(bundle: [Record<Id>]) -> Map<Id, Int>
+internal fn index_bundle<Id: Key + Copy + Owned>(bundle: [Record<Id>]) -> Map<Id, Int>
     fails Problem<Id> {
   claim never panics
   claim if succeeds { is_index(result, bundle) }
@@ -27,7 +27,7 @@ pub fn index_bundle<Id: Key + Copy + Owned>(bundle: [Record<Id>]) -> Map<Id, Int
 }
 
 // Returns each record's position. Links here may lead to records that the caller left out.
-pub fn index_destination<Id: Key + Copy + Owned>(destination: [Record<Id>]) -> Map<Id, Int>
+internal fn index_destination<Id: Key + Copy + Owned>(destination: [Record<Id>]) -> Map<Id, Int>
     fails Problem<Id> {
   claim never panics
   claim if succeeds { is_index(result, destination) }
@@ -42,7 +42,7 @@ pub fn index_destination<Id: Key + Copy + Owned>(destination: [Record<Id>]) -> M
   positions
 }
 
-pub spec fn is_index<Id: Key + Copy + Owned>(
+internal spec fn is_index<Id: Key + Copy + Owned>(
   positions: Map<Id, Int>,
   records: [Record<Id>],
 ) -> Bool {
@@ -51,7 +51,7 @@ pub spec fn is_index<Id: Key + Copy + Owned>(
 }
 
 // Whether `known` has the target of each of this record's links.
-pub spec fn has_targets<Id: Key + Copy + Owned, T: Owned>(
+internal spec fn has_targets<Id: Key + Copy + Owned, T: Owned>(
   known: Map<Id, T>,
   record: Record<Id>,
 ) -> Bool {

@@ -5,7 +5,7 @@ import ./rules { has_key_of, has_link, has_record, has_unique_ids }
 import ./transplant { NaturalKey, OnConflict, Plan, Problem, Record, Update, plan, plan_with }
 
 // Carries out `first`, and returns the plan for a second import of the same bundle.
-pub fn again_from_list<Id: Key + Copy + Owned>(
+internal fn again_from_list<Id: Key + Copy + Owned>(
   first: Plan<Id>,
   bundle: [Record<Id>],
   destination: [Record<Id>],
@@ -26,7 +26,7 @@ pub fn again_from_list<Id: Key + Copy + Owned>(
   second
 }
 
-pub fn again_from_calls<Id: Key + Copy + Owned, E>(
+internal fn again_from_calls<Id: Key + Copy + Owned, E>(
   first: Plan<Id>,
   bundle: [Record<Id>],
   destination: [Record<Id>],
@@ -126,7 +126,7 @@ spec fn is_updated<Id: Key + Copy + Owned>(
 }
 
 // The claims of `plan` and `plan_with` that this proof starts from.
-pub spec fn follows_the_rules<Id: Key + Copy + Owned>(
+internal spec fn follows_the_rules<Id: Key + Copy + Owned>(
   made: Plan<Id>,
   bundle: [Record<Id>],
   destination: [Record<Id>],

@@ -9,7 +9,7 @@ import ./rules { has_link, has_unique_ids, is_insert_of, is_moved_link, is_one_t
 import ./transplant { Insert, Link, OnConflict, Problem, Record, Update }
 
 // Returns the links that reused records have in the bundle and lack at the destination.
-pub fn missing_links<Id: Key + Copy + Owned>(
+internal fn missing_links<Id: Key + Copy + Owned>(
   bundle: [Record<Id>],
   destination: [Record<Id>],
   destination_positions: Map<Id, Int>,
@@ -74,7 +74,7 @@ fn links_to_set<Id: Key + Copy + Owned>(
 }
 
 // Returns an insert for each position in `order`, and the links that had to be postponed.
-pub fn new_records<Id: Key + Copy + Owned>(
+internal fn new_records<Id: Key + Copy + Owned>(
   bundle: [Record<Id>],
   order: [Int],
   reused: Map<Id, Id>,
@@ -155,7 +155,7 @@ fn new_record<Id: Key + Copy + Owned>(
   (Insert { source: source.id, record: Record { ..source, id: ids[source.id], links } }, postponed)
 }
 
-pub fn updates<Id: Key + Copy + Owned>(
+internal fn updates<Id: Key + Copy + Owned>(
   pending: [Update<Id>],
   ids: Map<Id, Id>,
 ) -> List<Update<Id>> {
@@ -170,7 +170,7 @@ inline fn moved<Id: Key + Copy + Owned>(link: Link<Id>, ids: Map<Id, Id>) -> Lin
 }
 
 // No update can undo a link of the bundle, since it would have to come from that same link.
-pub proof fn updates_agree_with_bundle<Id: Key + Copy + Owned>(
+internal proof fn updates_agree_with_bundle<Id: Key + Copy + Owned>(
   updates: [Update<Id>],
   pending: [Update<Id>],
   bundle: [Record<Id>],
@@ -185,7 +185,7 @@ pub proof fn updates_agree_with_bundle<Id: Key + Copy + Owned>(
   }
 }
 
-pub proof fn updates_leave_none_out<Id: Key + Copy + Owned>(
+internal proof fn updates_leave_none_out<Id: Key + Copy + Owned>(
   updates: [Update<Id>],
   postponed: [Update<Id>],
   missing: [Update<Id>],
@@ -212,22 +212,29 @@ pub proof fn updates_leave_none_out<Id: Key + Copy + Owned>(
 
 // The claims above are written in terms of these definitions.
 
-pub spec fn is_link_of<Id: Key + Copy + Owned>(update: Update<Id>, source: Record<Id>) -> Bool {
+internal spec fn is_link_of<Id: Key + Copy + Owned>(
+  update: Update<Id>,
+  source: Record<Id>,
+) -> Bool {
   update.id == source.id
     and update.kind == source.kind
     and source.links.get(update.name) == update.link
 }
 
-pub spec fn is_from<Id: Key + Copy + Owned>(update: Update<Id>, bundle: [Record<Id>]) -> Bool {
+internal spec fn is_from<Id: Key + Copy + Owned>(update: Update<Id>, bundle: [Record<Id>]) -> Bool {
   any source in bundle { is_link_of(update, source) }
 }
 
-pub spec fn is_pending<Id: Key + Copy + Owned>(pending: [Update<Id>], id: Id, name: Text) -> Bool {
+internal spec fn is_pending<Id: Key + Copy + Owned>(
+  pending: [Update<Id>],
+  id: Id,
+  name: Text,
+) -> Bool {
   any update in pending { update.id == id and update.name == name }
 }
 
 // Whether `pending` is just the links that the reused records need.
-pub spec fn are_missing<Id: Key + Copy + Owned>(
+internal spec fn are_missing<Id: Key + Copy + Owned>(
   pending: [Update<Id>],
   bundle: [Record<Id>],
   destination: [Record<Id>],
@@ -248,7 +255,7 @@ pub spec fn are_missing<Id: Key + Copy + Owned>(
 }
 
 // Whether `update` is for a reused record that doesn't have that link yet.
-pub spec fn changes_existing<Id: Key + Copy + Owned>(
+internal spec fn changes_existing<Id: Key + Copy + Owned>(
   update: Update<Id>,
   destination: [Record<Id>],
   reused: Map<Id, Id>,
@@ -261,7 +268,10 @@ pub spec fn changes_existing<Id: Key + Copy + Owned>(
 }
 
 // Whether `update` is for a new record that's inserted without that link.
-pub spec fn is_left_out<Id: Key + Copy + Owned>(update: Update<Id>, inserts: [Insert<Id>]) -> Bool {
+internal spec fn is_left_out<Id: Key + Copy + Owned>(
+  update: Update<Id>,
+  inserts: [Insert<Id>],
+) -> Bool {
   any insert in inserts {
     insert.source == update.id
       and insert.record.kind == update.kind
@@ -269,7 +279,7 @@ pub spec fn is_left_out<Id: Key + Copy + Owned>(update: Update<Id>, inserts: [In
   }
 }
 
-pub spec fn is_unset<Id: Key + Copy + Owned>(
+internal spec fn is_unset<Id: Key + Copy + Owned>(
   update: Update<Id>,
   destination: [Record<Id>],
   reused: Map<Id, Id>,
@@ -279,7 +289,7 @@ pub spec fn is_unset<Id: Key + Copy + Owned>(
   }
 }
 
-pub spec fn is_kept_if_reused<Id: Key + Copy + Owned>(
+internal spec fn is_kept_if_reused<Id: Key + Copy + Owned>(
   source: Record<Id>,
   name: Text,
   link: Link<Id>,
@@ -295,7 +305,7 @@ pub spec fn is_kept_if_reused<Id: Key + Copy + Owned>(
 
 // Whether `insert` is the new form of `source`, with each of its links that isn't pending, and no
 // others.
-pub spec fn carries<Id: Key + Copy + Owned>(
+internal spec fn carries<Id: Key + Copy + Owned>(
   insert: Insert<Id>,
   source: Record<Id>,
   pending: [Update<Id>],
@@ -310,7 +320,7 @@ pub spec fn carries<Id: Key + Copy + Owned>(
     }
 }
 
-pub spec fn are_new_and_in_order<Id: Key + Copy + Owned>(
+internal spec fn are_new_and_in_order<Id: Key + Copy + Owned>(
   inserts: [Insert<Id>],
   reused: Map<Id, Id>,
   ids: Map<Id, Id>,
@@ -326,7 +336,7 @@ pub spec fn are_new_and_in_order<Id: Key + Copy + Owned>(
   }
 }
 
-pub spec fn are_moved<Id: Key + Copy + Owned>(
+internal spec fn are_moved<Id: Key + Copy + Owned>(
   updates: [Update<Id>],
   pending: [Update<Id>],
   ids: Map<Id, Id>,
