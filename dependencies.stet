@@ -18,7 +18,6 @@ internal fn sorted(needs: [List<Int>], starts: [Int]) -> List<Int> fails Loop {
   }
 
   claim if fails found { is_loop(found.members, needs) }
-
   claim terminates
 
   var order = List<Int>(), path = List<Int>()
@@ -27,8 +26,6 @@ internal fn sorted(needs: [List<Int>], starts: [Int]) -> List<Int> fails Loop {
     invariant path.is_empty() and marks.size == needs.size and needs_met.size == needs.size
     invariant marks_agree(marks, path, order)
     invariant are_met(needs_met, needs, marks)
-    invariant is_sorted(order, needs)
-    invariant every i in 0..step { marks[starts[i]] is :in_order(_) }
 
     if marks[start] is not :unseen { continue }
     marks[start] = :on_path(0)
@@ -39,10 +36,10 @@ internal fn sorted(needs: [List<Int>], starts: [Int]) -> List<Int> fails Loop {
         path.size,
         unmet_count(path, needs, needs_met),
       )
-      invariant marks.size == needs.size and needs_met.size == needs.size
       invariant marks_agree(marks, path, order)
-      invariant are_met(needs_met, needs, marks)
-      invariant is_sorted(order, needs)
+
+      // A node only joins the order once all of its needs have.
+      invariant are_met(needs_met, needs, marks) and is_sorted(order, needs)
       invariant every i in 0..step { marks[starts[i]] is :in_order(_) }
       invariant marks[start] is not :unseen
       invariant every i in 1..path.size { needs[path[i - 1]].has(path[i]) }

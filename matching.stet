@@ -4,8 +4,8 @@ import ./dependencies
 import ./key_index { KeyIndex }
 import ./records { has_targets, is_index }
 import ./rules {
-  are_fresh, are_twins, has_key_of, is_key_loop, is_matching, is_parent, has_record, has_unique_ids,
-  is_one_to_one, reuses_by_key,
+  are_fresh, are_twins, has_key_of, has_record, has_unique_ids, is_key_loop, is_matching,
+  is_one_to_one, is_parent, reuses_by_key,
 }
 import ./transplant { NaturalKey, Problem, Record }
 
@@ -24,6 +24,7 @@ internal fn keys_by_kind<Id: Owned>(keys: [NaturalKey]) -> Map<Text, NaturalKey>
 }
 
 // Maps the identifier of each record that can be reused to the one that it has at the destination.
+// `listed` is the same keys as the caller gave them, which is how rules.stet takes them.
 internal fn find_reused<Id: Key + Copy + Owned>(
   bundle: [Record<Id>],
   positions: Map<Id, Int>,

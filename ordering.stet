@@ -45,17 +45,12 @@ internal fn insertion_order<Id: Key + Copy + Owned>(
   // The firmest links come last, and so have the last word.
   for firmness in [Firmness.optional, :in_key] {
     invariant every at in order { 0 <= at < bundle.size }
-    invariant every at in 0..bundle.size { order.has(at) }
 
     order = targets_first(graph_of(needs, firmness), order)
   }
 
-  new_only(
-    required_first(bundle, required, order, proof_only(reused)),
-    bundle,
-    reused,
-    proof_only(required),
-  )
+  order = required_first(bundle, required, order, proof_only(reused))
+  new_only(order, bundle, reused, proof_only(required))
 }
 
 // For each new record, the positions of the others that it can't be inserted without.
@@ -112,13 +107,11 @@ fn required_first<Id: Key + Copy + Owned>(
   }
 
   sorted = dependencies.sorted(required, order) catch found {
-    proof loops_agree(found.members, required, bundle, reused)
     fail :required_loop(found.members.map(at => bundle[at].id))
   }
 
   prove every members: List<Int> { not is_required_loop(members, bundle, reused) } by {
     dependencies.has_no_loop(sorted, required, members)
-    loops_agree(members, required, bundle, reused)
   }
 
   sorted
@@ -139,7 +132,6 @@ fn new_only<Id: Key + Copy + Owned>(
 
   var new = List<Int>()
   for step, at in order {
-    invariant is_workable(new, bundle, reused)
     invariant every kept in new {
       any i in 0..step { order[i] == kept }
     }
@@ -147,9 +139,6 @@ fn new_only<Id: Key + Copy + Owned>(
     invariant every i in 0..step { reused.has(bundle[order[i]].id) or new.has(order[i]) }
 
     if reused.has(bundle[at].id) { continue }
-    prove every target, other in bundle {
-      if requires(bundle[at], other.id) { required[at].has(target) }
-    }
 
     prove every other in bundle {
       if requires(bundle[at], other.id) {
@@ -246,16 +235,6 @@ spec fn are_required_needs<Id: Key + Copy + Owned>(
   }
 }
 
-proof fn loops_agree<Id: Key + Copy + Owned>(
-  members: [Int],
-  needs: [List<Int>],
-  bundle: [Record<Id>],
-  reused: Map<Id, Id>,
-) {
-  require are_required_needs(needs, bundle, reused)
-  claim dependencies.is_loop(members, needs) == is_required_loop(members, bundle, reused)
-}
-
 internal proof fn has_each_new_record_once<Id: Key + Copy + Owned>(
   order: [Int],
   bundle: [Record<Id>],
@@ -267,7 +246,6 @@ internal proof fn has_each_new_record_once<Id: Key + Copy + Owned>(
   claim order.size == rules.new_count(bundle, reused)
 
   is_counted(order, bundle.size)
-  prove every at in 0..bundle.size { order.has(at) == not reused.has(bundle[at].id) }
 }
 
 proof fn is_counted(order: [Int], size: Int) {

@@ -26,6 +26,7 @@ internal fn again_from_list<Id: Key + Copy + Owned>(
   second
 }
 
+// The same, by `plan_with`.
 internal fn again_from_calls<Id: Key + Copy + Owned, E>(
   first: Plan<Id>,
   bundle: [Record<Id>],
@@ -75,19 +76,7 @@ fn updated<Id: Key + Copy + Owned>(record: Record<Id>, updates: [Update<Id>]) ->
   claim is_updated(result, record, updates)
 
   var links = copy record.links
-  for step, update in updates {
-    invariant every name: Text {
-      if any i in 0..step { updates[i].id == record.id and updates[i].name == name } {
-        any i in 0..step {
-          updates[i].id == record.id
-            and updates[i].name == name
-            and links.get(name) == updates[i].link
-        }
-      } else {
-        links.get(name) == record.links.get(name)
-      }
-    }
-
+  for update in updates {
     if update.id == record.id { links[update.name] = update.link }
   }
 
@@ -204,8 +193,6 @@ proof fn is_all_there<Id: Key + Copy + Owned>(
     has_no_rival(first, bundle, destination, keys, after, i, at, key)
   }
 
-  prove rules.reuses_by_key(first.ids, bundle, after, keys)
-  prove rules.is_matching(first.ids, bundle, after, keys)
   prove rules.has_no_conflict(first.ids, bundle, after)
   prove every members: List<Int> { not rules.is_required_loop(members, bundle, first.ids) } by {
     prove first.ids.has(bundle[members[0]].id)
@@ -235,15 +222,6 @@ proof fn has_each_record_once<Id: Key + Copy + Owned>(
   claim has_unique_ids(after)
   claim every source in bundle {
     first.ids.get(source.id) is some(id) and has_record(after, id)
-  }
-
-  prove every at, record in after {
-    record.id
-      == if at < destination.size {
-        destination[at].id
-      } else {
-        first.inserts[at - destination.size].record.id
-      }
   }
 }
 
@@ -286,14 +264,9 @@ proof fn arrives<Id: Key + Copy + Owned>(
     prove any key in keys {
       key.kind == source.kind and has_key_of(before, source, key, first.ids)
     }
-
-    prove every key in keys {
-      if key.kind == source.kind { has_key_of(before, source, key, first.ids) }
-    }
   } else {
     prove first.inserts[at - destination.size].source == source.id
     prove rules.is_insert_of(first.inserts[at - destination.size], source)
-    prove every name, _ in before.links { source.links.has(name) }
   }
 }
 
@@ -322,10 +295,6 @@ proof fn has_no_rival<Id: Key + Copy + Owned>(
     prove at < destination.size by {
       prove after[at].id == first.inserts[at - destination.size].record.id
     }
-
-    prove every update in first.updates { update.id != after[at].id }
-    prove is_updated(after[at], destination[at], first.updates)
-    prove has_key_of(destination[at], bundle[i], key, first.ids)
   }
 }
 
@@ -342,8 +311,4 @@ proof fn has_nothing_to_do<Id: Key + Copy + Owned>(
   require rules.inserts_nothing_else(second, bundle), rules.sets_only_bundle_links(second, bundle)
   require rules.updates_fit_their_records(second, after)
   claim changes_nothing(second, first)
-
-  if second.inserts.size > 0 { prove first.ids.has(second.inserts[0].source) }
-  prove every id: Id { second.ids.get(id) == first.ids.get(id) }
-  if second.updates.size > 0 { prove has_record(after, second.updates[0].id) }
 }

@@ -102,8 +102,6 @@ internal fn new_records<Id: Key + Copy + Owned>(
       0 <= order[i] < bundle.size and carries(inserts[i], bundle[order[i]], postponed, ids)
     }
 
-    invariant every update in postponed { is_from(update, bundle) and is_left_out(update, inserts) }
-
     source = bundle[at]
     prove not arrived.has(source.id)
     (insert, left_out) = new_record(source, ids, arrived)
@@ -198,15 +196,6 @@ internal proof fn updates_leave_none_out<Id: Key + Copy + Owned>(
 
   claim every update in missing {
     ids.get(update.id) is some(id) and is_pending(updates, id, update.name)
-  }
-
-  prove every i, update in postponed {
-    ids.get(update.id) == updates[i].id and update.name == updates[i].name
-  }
-
-  prove every i, update in missing {
-    ids.get(update.id) == updates[postponed.size + i].id
-      and update.name == updates[postponed.size + i].name
   }
 }
 
