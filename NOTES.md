@@ -4,6 +4,7 @@
 - **A reused record already links somewhere else.** The destination's link and the bundle's can't both survive. The import stops, unless the caller asks for the bundle's link to win.
 - **Two records in the bundle have the same natural key.** The import stops. Merging them would lose one, and creating both would make the next import ambiguous.
 - **The supply offers an identifier that's in use.** The import stops, and doesn't skip it, since a supply that's wrong once may also be wrong about records that the package wasn't shown.
+- **Each table has its own numbers.** The package never looks inside an identifier, so `plan` can't tell that its list has given `("task", 5)` to a project, and doesn't refuse that. Such a caller has to use `plan_with`. To refuse it, the package would need an identifier type of its own.
 - **A reused record's other fields differ from the bundle's.** The destination's are kept.
 
 ## Rules that must always hold
@@ -13,7 +14,9 @@
 4. A link is postponed only if it's optional and part of a loop.
 5. A record is reused exactly when one destination record has its natural key. If several have, the import stops.
 6. Importing the same fully keyed bundle again creates nothing new.
-7. The destination's records keep their fields, and their links too unless I ask to overwrite them.
+7. The destination's records keep their fields, and their links too unless I ask to overwrite them and the bundle names them.
+8. The plan sets no link that the bundle doesn't have, and each update has its record's kind.
+9. An import is refused only for a problem that it has.
 
 ## Other rules
 - A required link from a record to itself is inserted with the record, as SQL allows. An optional one is postponed.

@@ -72,16 +72,25 @@ A reused record keeps the destination's fields. An import that can't go ahead fa
 Time and memory grow about in proportion to the records and links. Importing 500,000 records twice takes about 2 seconds and 1 GB, counting the records themselves (test/large.stet).
 
 ## What's proved
-These hold for every plan that `plan` or `plan_with` returns, whatever the supply answers, with identifiers that are Ints, Texts or `(Text, Int)` pairs. rules.stet has the exact terms.
+The proofs cover `plan` and `plan_with`, whatever the supply answers, with identifiers that are Ints, Texts or `(Text, Int)` pairs. Other types run the same code, unproved. rules.stet has the exact terms.
+
+**Every plan is right:**
 - Each record of the bundle is either reused, or inserted once with its kind, its fields and its required links. Nothing else is inserted, and no two records become one.
 - Records that were linked in the bundle are linked once the plan is carried out. So are those that were linked at the destination, unless you ask to overwrite and the bundle gives that record a link of the same name.
-- The plan sets no link that the bundle doesn't have. Each update has its record's kind, and sets a link that the record didn't have.
-- No fresh identifier collides with another, with a destination record's, or with one that a destination record links to.
-- `plan_with` gives each new record an identifier that the supply gave for its kind. So if pairs start with their records' kinds, at the destination and from the supply, no table gets a number twice. That isn't so of `plan`.
-- A record is reused exactly when a destination record has its natural key, and there's no plan if several do.
+- The plan sets no link that the bundle doesn't have. Each update has its record's kind, and sets a link that the record didn't have at the destination or in its insert.
 - No insert links to a record that comes later, and only optional links are postponed.
+- No fresh identifier collides with another, with a destination record's, or with one that a destination record links to.
+- `plan` uses its list from the front. `plan_with` asks once for each insert, and gives each new record an identifier that the supply gave for its kind. So if pairs start with their records' kinds, at the destination and from the supply, `plan_with` gives no table a number twice. That isn't so of `plan`.
+- A record is reused exactly when a destination record has its natural key, and there's no plan if several do.
 
-The rest is only tested, by examples and against a slow model on generated imports (tests/model.tests):
-- Importing the same fully keyed bundle again creates nothing new, and updates nothing.
-- An import is only refused for a problem that it really has. The proofs say nothing about when a call fails.
-- A link is postponed only if it's on a loop. It isn't always the fewest links that would do.
+**A good import is accepted.** A call is refused exactly when the import has one of the problems in the table above, or your supply fails. `plan_with` doesn't call the supply if anything else is wrong. Every call ends, if the supply's calls do.
+
+**Importing the same fully keyed bundle again changes nothing.** If the first plan was carried out and nothing else has changed, the second import succeeds even with an empty supply. It has the same `ids`, no inserts and no updates (repeating.stet).
+
+**No step panics,** apart from your supply, running out of memory, and one that's only tested: the two passes in ordering.stet that choose where to break loops. They use the `graph` package, which panics beyond 2^30 records or links. They can't make a plan break the rules above.
+
+The rest is only tested, by examples and against a slow model (tests/model.tests). That runs on generated imports with their own natural keys, and up to 47 records in the bundle.
+- A link is postponed only if it's on a loop, and a link in a key only as a last resort. It isn't always the fewest links that would do.
+- A bundle that's already in a workable order keeps it, and no update is listed twice.
+- A refusal gives the right `Problem`, and names the right records.
+- Time and memory, by test/large.stet.
