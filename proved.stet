@@ -41,7 +41,7 @@ pub fn by_table_and_number(imports: Imports<Row>) -> Plan<Row> {
 }
 
 // The claims about the second import are in repeating.stet.
-fn twice<Id: Key + Copy + Owned, E>(
+fn twice<Id: Key + Copy + Owned + transplant.SuitsAnyKind, E>(
   imports: Imports<Id>,
   next_id: fn(Str) -> Id? fails E,
 ) -> Plan<Id> {

@@ -3,6 +3,7 @@
 
 pub module
 
+import uuid { Uuid }
 import ./drafting { Draft }
 import ./fresh
 import ./rules
@@ -105,9 +106,29 @@ Problem<Id: Shown + Owned> is Shown {
   }
 }
 
+// A type of identifier whose values are all as good for one kind of record as for another. A pair
+// such as ("task", 7) isn't, so call `plan_with` for those. If a type of yours is, write
+// `MyId is transplant.SuitsAnyKind`.
+pub trait SuitsAnyKind {
+  else "If an identifier can name its table, call `plan_with`, which asks for each by its kind."
+}
+
+Int is SuitsAnyKind
+i8 is SuitsAnyKind
+i16 is SuitsAnyKind
+i32 is SuitsAnyKind
+i128 is SuitsAnyKind
+u8 is SuitsAnyKind
+u16 is SuitsAnyKind
+u32 is SuitsAnyKind
+u64 is SuitsAnyKind
+Text is SuitsAnyKind
+Uuid is SuitsAnyKind
+every wrapper of SuitsAnyKind is SuitsAnyKind {}
+
 // Plans an import. New records take identifiers from the front of `supply`, one for each insert,
-// whatever their kinds. So if an identifier names its table, as ("task", 7) does, use `plan_with`.
-pub fn plan<Id: Key + Copy + Owned>(
+// whatever their kinds. So if an identifier names its table, as "task-7" does, use `plan_with`.
+pub fn plan<Id: SuitsAnyKind + Key + Copy + Owned>(
   bundle: [Record<Id>],
   destination: [Record<Id>],
   supply: [Id],

@@ -29,3 +29,7 @@ needs_plan_with() {
 }
 
 needs_plan_with 'type Id = (Text, Int)' '("project", 1)' '("task", 5)'
+needs_plan_with 'type Id = project(Int) | task(Int)' 'Id.project(1)' 'Id.task(5)'
+needs_plan_with 'data Id { kind: Text, number: Int }' \
+  'Id { kind: "project", number: 1 }' 'Id { kind: "task", number: 5 }'
+needs_plan_with 'type Id = distinct (Text, Int)' 'Id(("project", 1))' 'Id(("task", 5))'
