@@ -4,7 +4,7 @@
 - **A reused record already links somewhere else.** The destination's link and the bundle's can't both survive. The import stops, unless the caller asks for the bundle's link to win.
 - **Two records in the bundle have the same natural key.** The import stops. Merging them would lose one, and creating both would make the next import ambiguous.
 - **The supply offers an identifier that's in use.** The import stops, and doesn't skip it, since a supply that's wrong once may also be wrong about records that the package wasn't shown.
-- **Each table has its own numbers.** The package never looks inside an identifier, so `plan` can't tell that its list has given `("task", 5)` to a project, and doesn't refuse that. Such a caller has to use `plan_with`. To refuse it, the package would need an identifier type of its own.
+- **A Text identifier names its table, as `"task-5"` does.** `plan` can't tell that its list has given that to a project, and doesn't refuse it, so such a caller has to use `plan_with`. To refuse it, `plan` would have to stop taking Texts, or take a list for each kind.
 - **A reused record's other fields differ from the bundle's.** The destination's are kept.
 
 ## Rules that must always hold

@@ -42,11 +42,13 @@ Read the destination and carry out the plan in one transaction, since a plan is 
 - **Natural keys,** at most one for each kind, name the fields and the parent links that identify a record. Fields are compared exactly, so normalize their case first if it shouldn't matter. A link that may be absent, such as a top-level folder's parent, goes in `optional_parents`. A kind with no key is created anew by each import.
 - **The supply** is a list, which is used from the front, whatever the records' kinds. To draw from a sequence or a generator, call `plan_with(bundle, destination, kind => …, keys)`.
 
-**If each table has its own numbers, don't call `plan`.** The package never looks inside an identifier, so a list could give `("task", 5)` to a project, and you'd insert a second project 5. `plan_with` asks for each identifier by its record's kind:
+**If an identifier names its table, call `plan_with`.** A list could give `("task", 5)` to a project, and you'd insert a second project 5. `plan_with` asks for each identifier by its record's kind:
 
 ```stet
 plan = transplant.plan_with(bundle, destination, kind => (kind, next_number(kind)), keys)
 ```
+
+So `plan` only compiles for integers, Texts, UUIDs and distinct types over them. If any value of your own type will do for any record, say so with `MyId is transplant.SuitsAnyKind`. The package never looks inside a Text, so for one such as `"task-5"`, it's up to you to call `plan_with`.
 
 ## What you get
 | Part | What it is |
@@ -72,7 +74,7 @@ A reused record keeps the destination's fields. An import that can't go ahead fa
 Time and memory grow about in proportion to the records and links. Importing 500,000 records twice takes about 2 seconds and 1 GB, counting the records themselves (test/large.stet).
 
 ## What's proved
-The proofs cover `plan` and `plan_with`, whatever the supply answers, with identifiers that are Ints, Texts or `(Text, Int)` pairs. Other types run the same code, unproved. rules.stet has the exact terms.
+The proofs cover `plan` and `plan_with`, whatever the supply answers, with identifiers that are Ints or Texts, and `plan_with` with `(Text, Int)` pairs too. Other types run the same code, unproved. rules.stet has the exact terms.
 
 **Every plan is right:**
 - Each record of the bundle is either reused, or inserted once with its kind, its fields and its required links. Nothing else is inserted, and no two records become one.
@@ -80,7 +82,7 @@ The proofs cover `plan` and `plan_with`, whatever the supply answers, with ident
 - The plan sets no link that the bundle doesn't have. Each update has its record's kind, and sets a link that the record didn't have at the destination or in its insert.
 - No insert links to a record that comes later, and only optional links are postponed.
 - No fresh identifier collides with another, with a destination record's, or with one that a destination record links to.
-- `plan` uses its list from the front. `plan_with` asks once for each insert, and gives each new record an identifier that the supply gave for its kind. So if pairs start with their records' kinds, at the destination and from the supply, `plan_with` gives no table a number twice. That isn't so of `plan`.
+- `plan` uses its list from the front. `plan_with` asks once for each insert, and gives each new record an identifier that the supply gave for its kind. So if pairs start with their records' kinds, at the destination and from the supply, `plan_with` gives no table a number twice.
 - A record is reused exactly when a destination record has its natural key, and there's no plan if several do.
 
 **A good import is accepted.** A call is refused exactly when the import has one of the problems in the table above, or your supply fails. `plan_with` doesn't call the supply if anything else is wrong. Every call ends, if the supply's calls do.

@@ -3,7 +3,7 @@
 
 import ./fresh
 import ./repeating
-import ./transplant { NaturalKey, OnConflict, Plan, Record, plan, plan_with }
+import ./transplant { NaturalKey, OnConflict, Plan, Record, SuitsAnyKind, plan, plan_with }
 
 pub type Row = (Text, Int)
 
@@ -36,12 +36,22 @@ pub fn by_text(imports: Imports<Text>) -> Plan<Text> {
   twice(imports, kind => AnySupply.text(kind))
 }
 
-pub fn by_table_and_number(imports: Imports<Row>) -> Plan<Row> {
-  twice(imports, kind => AnySupply.row(kind))
+// Only `plan_with` takes pairs.
+pub fn by_table_and_number(
+  bundle: [Record<Row>],
+  destination: [Record<Row>],
+  keys: [NaturalKey],
+  first: OnConflict,
+  second: OnConflict,
+) -> Plan<Row> {
+  claim terminates
+
+  made = plan_with(bundle, destination, kind => AnySupply.row(kind), keys, first)
+  repeating.again_from_calls(made, bundle, destination, kind => AnySupply.row(kind), keys, second)
 }
 
 // The claims about the second import are in repeating.stet.
-fn twice<Id: Key + Copy + Owned + transplant.SuitsAnyKind, E>(
+fn twice<Id: SuitsAnyKind + Key + Copy + Owned, E>(
   imports: Imports<Id>,
   next_id: fn(Str) -> Id? fails E,
 ) -> Plan<Id> {

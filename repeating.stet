@@ -2,10 +2,12 @@
 
 import ./matching
 import ./rules { has_key_of, has_link, has_record, has_unique_ids }
-import ./transplant { NaturalKey, OnConflict, Plan, Problem, Record, Update, plan, plan_with }
+import ./transplant {
+  NaturalKey, OnConflict, Plan, Problem, Record, SuitsAnyKind, Update, plan, plan_with,
+}
 
 // Carries out `first`, and returns the plan for a second import of the same bundle.
-internal fn again_from_list<Id: Key + Copy + Owned + transplant.SuitsAnyKind>(
+internal fn again_from_list<Id: SuitsAnyKind + Key + Copy + Owned>(
   first: Plan<Id>,
   bundle: [Record<Id>],
   destination: [Record<Id>],

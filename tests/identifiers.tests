@@ -1,4 +1,5 @@
-import transplant { Problem, Record, plan, plan_with }
+import transplant { Problem, Record, SuitsAnyKind, plan, plan_with }
+import uuid { Uuid }
 
 test "records get fresh identifiers, and their links follow" {
   bundle = [
@@ -58,7 +59,8 @@ test "each table can number its own records" {
     == [row("project", 2), row("task", 1).with_link("project", ("project", 2)), row("task", 2)]
 }
 
-test "a table's number goes to that table by plan_with, and to any record by plan" {
+// test/misuse.sh shows that `plan` can't be given pairs.
+test "a table's number goes to that table" {
   bundle = [row("project", 1), row("task", 1).with_link("project", ("project", 1))]
   destination = [row("project", 5)]
   numbers = Map<Text, Int>.of_pairs([("task", 5), ("project", 6)])
@@ -66,11 +68,25 @@ test "a table's number goes to that table by plan_with, and to any record by pla
   expect by_kind.inserts.map(insert => insert.record)
     == [row("project", 6), row("task", 5).with_link("project", ("project", 6))]
 
-  // README.md warns of this.
-  from_list = plan(bundle, destination, [("task", 5), ("project", 6)])
-  expect from_list.inserts[0].record == Record<(Text, Int)>("project", ("task", 5))
-
   expect plan_with(bundle, destination, kind => (kind, 5)) fails Problem.id_in_use(("project", 5))
+}
+
+type Serial = distinct Int
+type Positive = Int where it > 0
+
+data SiteId { site: Text, number: Int }
+SiteId is SuitsAnyKind
+
+fn new_id<Id: SuitsAnyKind + Key + Copy + Owned>(source: Id, offered: Id) -> Id {
+  plan([Record("task", source)], [], [offered]).ids[source] catch _ { panic("it was refused") }
+}
+
+test "a list can hold numbers, texts, UUIDs, and a caller's type that suits any kind" {
+  expect new_id<u64>(1, 2) == 2 and new_id<i32>(1, 2) == 2 and new_id<Positive>(1, 2) == 2
+  expect new_id<Text>("a", "b") == "b"
+  expect new_id(Uuid { high: 0, low: 1 }, Uuid { high: 0, low: 2 }).low == 2
+  expect new_id(Serial(1), Serial(2)) == Serial(2)
+  expect new_id(SiteId { site: "a", number: 1 }, SiteId { site: "b", number: 1 }).site == "b"
 }
 
 data SequenceDown {}
