@@ -3,6 +3,7 @@
 
 import ./fresh
 import ./repeating
+import ./rules
 import ./transplant { NaturalKey, OnConflict, Plan, Record, SuitsAnyKind, plan, plan_with }
 
 pub type Row = (Text, Int)
@@ -77,6 +78,12 @@ pub fn by_each_tables_numbers(
   keys: [NaturalKey],
   on_conflict: OnConflict,
 ) -> Plan<Row> {
+  // `plan_with` can only claim these of `fresh.draw`. Here they're about the supply itself.
+  claim if succeeds { AnySupply.row.calls.size == result.inserts.size }
+  claim AnySupply.row never called or any reused: Map<Row, Row> {
+    rules.can_import(reused, bundle, destination, keys, on_conflict)
+  }
+
   // If each pair starts with its record's kind, no table gets a number that it has, or gets one
   // twice.
   claim if succeeds
