@@ -82,17 +82,19 @@ The proofs cover `plan` and `plan_with`, whatever the supply answers, with ident
 - The plan sets no link that the bundle doesn't have. Each update has its record's kind, and sets a link that the record didn't have at the destination or in its insert.
 - No insert links to a record that comes later, and only optional links are postponed.
 - No fresh identifier collides with another, with a destination record's, or with one that a destination record links to.
-- `plan` uses its list from the front. `plan_with` asks once for each insert, and gives each new record an identifier that the supply gave for its kind. So if pairs start with their records' kinds, at the destination and from the supply, `plan_with` gives no table a number twice.
+- `plan` uses its list from the front. `plan_with` asks once for each insert, and gives each new record an identifier that was drawn for its kind. So if pairs start with their records' kinds, at the destination and from the supply, `plan_with` gives no table a number twice.
 - A record is reused exactly when a destination record has its natural key, and there's no plan if several do.
 
 **A good import is accepted.** A call is refused exactly when the import has one of the problems in the table above, or your supply fails. `plan_with` doesn't call the supply if anything else is wrong. Every call ends, if the supply's calls do.
 
 **Importing the same fully keyed bundle again changes nothing.** If the first plan was carried out and nothing else has changed, the second import succeeds even with an empty supply. It has the same `ids`, no inserts and no updates (repeating.stet).
 
-**No step panics,** apart from your supply, running out of memory, and one that's only tested: the two passes in ordering.stet that choose where to break loops. They use the `graph` package, which panics beyond 2^30 records or links. They can't make a plan break the rules above.
+**Checking, matching, sorting and rewriting don't panic,** unless your supply does or memory runs out. That isn't proved of a whole call. It leaves out the lines that join those steps, and the two passes in ordering.stet that choose where to break loops. The passes use the `graph` package, which panics beyond 2^30 records or links. They can't make a plan break the rules above.
 
 The rest is only tested, by examples and against a slow model (tests/model.tests). That runs on generated imports with their own natural keys, and up to 47 records in the bundle.
-- A link is postponed only if it's on a loop, and a link in a key only as a last resort. It isn't always the fewest links that would do.
-- A bundle that's already in a workable order keeps it, and no update is listed twice.
+- A link is postponed only if it's on a loop, and a link in a key only if that loop has nothing but required links and key links. Where loops overlap, far more links may be postponed than need be, even those in keys.
+- A bundle that lists each record after all that it links to keeps its order. One that has a loop may be rearranged.
+- No update is listed twice.
+- `with_field`, `with_link` and `with_optional_link` build the record that you asked for, and the line that calls your supply passes on the kind and the answer unchanged.
 - A refusal gives the right `Problem`, and names the right records.
 - Time and memory, by test/large.stet.

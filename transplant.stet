@@ -26,13 +26,13 @@ pub fn Record.with_field(take self, name: Str, take value: Text) -> Record<Id> {
   self
 }
 
-// Adds a link that the record can't be inserted without.
+// Sets a link that the record can't be inserted without. It replaces any link of the same name.
 pub fn Record.with_link(take self, name: Str, take target: Id) -> Record<Id> {
   @links[name] = Link { target }
   self
 }
 
-// Adds a link that can be filled in after the record is inserted, like a column that allows null.
+// Sets a link that can be filled in after the record is inserted, like a column that allows null.
 pub fn Record.with_optional_link(take self, name: Str, take target: Id) -> Record<Id> {
   @links[name] = Link { target, is_optional: true }
   self

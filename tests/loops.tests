@@ -64,12 +64,12 @@ test "an optional link to the record itself is postponed" {
   expect result.inserts[0].record == Record("user", 10) and postponed(result) == ["boss"]
 }
 
-test "a bundle that's already in a workable order keeps it" {
+test "a bundle that lists each record after those that it links to keeps its order" {
   bundle = [Record("user", 3), Record("project", 1), Record("task", 2).with_link("owner", 3)]
   expect order_of(plan(bundle, [], supply)) == [3, 1, 2]
 }
 
-test "a link in a natural key is postponed only if nothing else on its loop can be" {
+test "a lone loop is broken at a link in a natural key only if nothing else on it can wait" {
   keys = [NaturalKey { kind: "page", optional_parents: ["book"] }]
   page = Record("page", 1).with_optional_link("book", 2)
   var bundle = [page, Record("book", 2).with_optional_link("cover", 1)]
