@@ -65,7 +65,7 @@ pub spec fn has_no_dangling_link<Id: Key + Copy + Owned>(bundle: [Record<Id>]) -
 }
 
 // Whether `other` has the same kind and natural key as `source`, given where `ids` puts its
-// parents.
+// parents. A link to its own record equals just another such link.
 pub spec fn has_key_of<Id: Key + Copy + Owned>(
   other: Record<Id>,
   source: Record<Id>,
@@ -75,12 +75,18 @@ pub spec fn has_key_of<Id: Key + Copy + Owned>(
   other.kind == source.kind
     and (every name in key.fields { other.fields.get(name) == source.fields.get(name) })
     and every name in key.parents + key.optional_parents {
-      if source.links.get(name) is some(link) {
+      if links_to_itself(source, name) or links_to_itself(other, name) {
+        links_to_itself(source, name) and links_to_itself(other, name)
+      } else if source.links.get(name) is some(link) {
         other.links.get(name) is some(found) and ids.get(link.target) == found.target
       } else {
         not other.links.has(name)
       }
     }
+}
+
+pub spec fn links_to_itself<Id: Key + Copy + Owned>(record: Record<Id>, name: Text) -> Bool {
+  has_link(record, name, record.id)
 }
 
 // A record of the bundle becomes one of the destination's exactly when that has its natural key.
@@ -323,7 +329,11 @@ pub spec fn are_twins<Id: Key + Copy + Owned>(
   a.kind == b.kind
     and (every name in key.fields { a.fields.get(name) == b.fields.get(name) })
     and every name in key.parents + key.optional_parents {
-      a.links.get(name)?.target == b.links.get(name)?.target
+      if links_to_itself(a, name) or links_to_itself(b, name) {
+        links_to_itself(a, name) and links_to_itself(b, name)
+      } else {
+        a.links.get(name)?.target == b.links.get(name)?.target
+      }
     }
 }
 
@@ -374,7 +384,7 @@ pub spec fn has_no_key_loop<Id: Key + Copy + Owned>(
   every members: List<Int> { not is_key_loop(members, bundle, keys) }
 }
 
-// Each of the records at these positions has one of them as a parent in its key.
+// Each of the records at these positions has another of them as a parent in its key.
 pub spec fn is_key_loop<Id: Key + Copy + Owned>(
   members: [Int],
   bundle: [Record<Id>],
@@ -385,12 +395,13 @@ pub spec fn is_key_loop<Id: Key + Copy + Owned>(
   }
 }
 
+// A record doesn't count as its own parent, since its key says "itself" whatever it becomes.
 pub spec fn is_parent<Id: Key + Copy + Owned>(
   id: Id,
   record: Record<Id>,
   keys: [NaturalKey],
 ) -> Bool {
-  any key in keys {
+  id != record.id and any key in keys {
     key.kind == record.kind
       and any name in key.parents + key.optional_parents { has_link(record, name, id) }
   }

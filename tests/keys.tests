@@ -76,11 +76,10 @@ test "a kind has at most one key" {
   expect plan([project(1, "Apollo")], [], supply, twice) fails :several_keys("project")
 }
 
-test "a record can't be its own ancestor" {
+test "two records can't be each other's ancestor" {
   a = named("folder", 1, "a").with_optional_link("inside", 2)
   b = named("folder", 2, "b").with_optional_link("inside", 1)
   expect plan([a, b], [], supply, keys) fails :key_loop([1, 2])
-  expect plan([a.with_optional_link("inside", 1)], [], supply, keys) fails :key_loop([1])
 }
 
 test "a reused record gains the links that it lacks" {

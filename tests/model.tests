@@ -9,6 +9,8 @@ fn find(records: [Record<Int>], id: Int) -> Record<Int> {
 
 fn target(record: Record<Int>, name: Str) -> Int? { record.links.get(name)?.target }
 
+fn links_to_itself(record: Record<Int>, name: Str) -> Bool { target(record, name) == record.id }
+
 fn key_of(w: World, record: Record<Int>) -> NaturalKey? {
   w.keys.first_where(key => key.kind == record.kind)
 }
@@ -27,6 +29,8 @@ fn has_same_fields(w: World, a: Record<Int>, b: Record<Int>) -> Bool {
 fn matches(w: World, record: Record<Int>) -> List<Int> {
   var found = w.destination.filter(other => has_same_fields(w, record, other))
   for name in key_links(w, record) {
+    found.retain(other => links_to_itself(other, name) == links_to_itself(record, name))
+    if links_to_itself(record, name) { continue }
     if target(record, name) is some(parent) {
       parents = matches(w, find(w.bundle, parent))
       found.retain(other => target(other, name) is some(id) and parents.has(id))
@@ -96,7 +100,8 @@ fn is_real(w: World, problem: Problem<Int>) -> Bool {
         or (key.parents.has(name) and not record.links.has(name))
     }
     :duplicate_key(first, second) => are_twins(w, find(w.bundle, first), find(w.bundle, second))
-    :key_loop(members) => is_loop(w, members, (record, name) => key_links(w, record).has(name))
+    :key_loop(members) => Set.of(members).size > 1
+      and is_loop(w, members, (record, name) => key_links(w, record).has(name))
     :ambiguous_key(id, candidates) =>
       candidates.size > 1 and candidates == matches(w, find(w.bundle, id))
     :link_conflict(id, name, current) => {
@@ -120,9 +125,10 @@ fn is_real(w: World, problem: Problem<Int>) -> Bool {
 }
 
 fn are_twins(w: World, a: Record<Int>, b: Record<Int>) -> Bool {
-  a.id != b.id
-    and has_same_fields(w, a, b)
-    and key_links(w, a).all(name => target(a, name) == target(b, name))
+  a.id != b.id and has_same_fields(w, a, b) and key_links(w, a).all(name => {
+    if links_to_itself(a, name) { return links_to_itself(b, name) }
+    not links_to_itself(b, name) and target(a, name) == target(b, name)
+  })
 }
 
 // Carries out a plan as a database would that checks each statement's identifiers and links.
@@ -256,6 +262,7 @@ fn cases_reused(w: World) -> List<Text> {
     key = key_of(w, record) else continue
     if is_new(w, record) { continue }
     if w.bundle.size >= 20 { cases.add("large") }
+    if key_links(w, record).any(name => links_to_itself(record, name)) { cases.add("root") }
     if key.fields.size == 2 { cases.add("two fields") }
     if key.fields.is_empty() and key_links(w, record).is_empty() { cases.add("no parts") }
     if key.parents.size > 0 and key.optional_parents.any(name => not key.parents.has(name)) {
@@ -280,6 +287,6 @@ test "so do thousands of fixed imports, which have every outcome and every sort 
   outcomes = ["refused", "partly keyed", "fully keyed", "with updates"]
   expect outcomes.all(outcome => counts[outcome] >= 500)
 
-  // Beside those, there are twelve problems and the four cases of `cases_reused`.
-  expect counts.size == outcomes.size + 12 + 4 and counts.all((_, count) => count >= 50)
+  // Beside those, there are twelve problems and the five cases of `cases_reused`.
+  expect counts.size == outcomes.size + 12 + 5 and counts.all((_, count) => count >= 50)
 }

@@ -97,11 +97,16 @@ fn some_records(keys: [NaturalKey], edit rng: Rng) -> List<Record<Int>> {
 fn key_text(record: Record<Int>, keys: [NaturalKey]) -> Text {
   key = keys.first_where(key => key.kind == record.kind) else return "{record.id}"
   fields = key.fields.map(name => record.fields.get(name) else "?")
-  parents = (key.parents + key.optional_parents).map(name => record.links.get(name)?.target else -1)
+  parents = (key.parents + key.optional_parents).map(name => {
+    link = record.links.get(name) else return "?"
+    if link.target == record.id { "itself" } else { "{link.target}" }
+  })
+
   "{record.kind} {fields} {parents}"
 }
 
 // Links mostly lead to lower identifiers, or nearly every world would have a loop that's refused.
+// Some lead to the record itself.
 fn some_record(id: Int, count: Int, keys: [NaturalKey], edit rng: Rng) -> Record<Int> {
   kind = if id == 0 { "project" } else { kinds[rng.below(kinds.size)] }
   var record = Record(kind, if is_rare_slip(count, edit rng) { 0 } else { id })
@@ -115,9 +120,12 @@ fn some_record(id: Int, count: Int, keys: [NaturalKey], edit rng: Rng) -> Record
     is_left_out = if is_needed { is_rare_slip(count, edit rng) } else { rng.below(2) == 0 }
     is_optional = rng.below(3) > 0
     is_free = (name == "also" and is_optional) or rng.below(3 * count) == 0
-    if is_left_out or (id == 0 and not is_free) { continue }
+    is_to_itself = rng.below(8) == 0
+    if is_left_out or (id == 0 and not is_free and not is_to_itself) { continue }
     target = if is_rare_slip(2 * count, edit rng) {
       count
+    } else if is_to_itself {
+      id
     } else {
       rng.below(if is_free { count } else { id })
     }
@@ -142,7 +150,12 @@ fn damaged(bundle: [Record<Int>], edit rng: Rng) -> List<Record<Int>> {
 
     for name, link in source.links {
       if rng.below(10) == 0 { continue }
-      target = if rng.below(10) == 0 { rng.below(2 * ids.size + 4) } else { ids[link.target] }
+      target = match rng.below(30) {
+        0..=2 => rng.below(2 * ids.size + 4)
+        3 => record.id
+        else => ids[link.target]
+      }
+
       record.links[name] = Link { target, is_optional: link.is_optional != (rng.below(10) == 0) }
     }
 
