@@ -7,7 +7,6 @@
 - **A Text identifier names its table, as `"task-5"` does.** `plan` can't tell that its list has given that to a project, and doesn't refuse it, so such a caller has to use `plan_with`. To refuse it, `plan` would have to stop taking Texts, or take a list for each kind.
 - **A reused record's other fields differ from the bundle's.** The destination's are kept.
 - **Loops overlap.** Each postponed link is on a loop, but many may be needless. Take a project that links to its last task, and 100 tasks that each link to the project and to the task before, all optionally. That gets 100 updates, where one would do. A link in a key can be needlessly postponed too, and until it's set, a unique index may refuse the record. Keeping the bundle's order where that postpones fewer would help, but finding the fewest is too slow in general.
-- **A root is its own parent, by a link in its key.** The import stops with `key_loop`, so the caller has to leave that link out on both sides. The alternative is to match it with a destination record that's also its own parent.
 - **A key names a kind or an optional parent that no record has.** It's accepted, since a small bundle may have none. So a misspelled kind is created anew by each import, and a misspelled optional parent lets a name match under another parent.
 - **Links from the two sides form a loop together.** If Ann's boss is Bob at the destination, and Bob's is Ann in the bundle, both links are kept. The package doesn't know which links have to form a tree.
 - **`with_link` is called twice with one name.** The second link replaces the first, as in a Map. The alternative is to panic.
@@ -17,14 +16,14 @@
 2. No fresh identifier collides with an existing one, or with another fresh one.
 3. I can insert the records in the order given, and no link ever points at a record that isn't there yet.
 4. A link is postponed only if it's optional and part of a loop.
-5. A record is reused exactly when one destination record has its natural key. If several have, the import stops.
-6. Importing the same fully keyed bundle again creates nothing new.
+5. A record is reused exactly when one destination record has its natural key, roots included, and no two records become one. If several have the key, the import stops.
+6. Importing the same fully keyed bundle again changes nothing, roots included.
 7. The destination's records keep their fields, and their links too unless I ask to overwrite them and the bundle names them.
 8. The plan sets no link that the bundle doesn't have, and each update has its record's kind.
 9. An import is refused only for a problem that it has.
 
 ## Other rules
-- A required link from a record to itself is inserted with the record, as SQL allows. An optional one is postponed.
+- A required link from a record to itself is inserted with the record, as SQL allows. An optional one is postponed, even if it's in a key.
 - An optional link that's part of a natural key is postponed only if it's on a loop of required links and key links.
 - A loop that passes through a reused record needs nothing postponed, even if all its links are required.
 - A bundle that lists each record after those that it links to is inserted in that order.

@@ -40,6 +40,7 @@ Read the destination and carry out the plan in one transaction, since a plan is 
 - **Records** have a kind, an identifier, text fields and named links. An identifier can be a number, a text or any other Map key, and must be unique on its side, across kinds. If each table has its own numbers, use pairs such as `("task", 7)`, and call `plan_with` as shown below. Only links are rewritten, so don't keep a reference in a field. For a list of links, use a record for each, as a join table does.
 - **The destination** needs all of its records, or the package can't see a match or a collision. Of their fields, only those in keys are read.
 - **Natural keys,** at most one for each kind, name the fields and the parent links that identify a record. Fields are compared exactly, so normalize their case first if it shouldn't matter. A link that may be absent, such as a top-level folder's parent, goes in `optional_parents`. A kind with no key is created anew by each import.
+- **A root may be its own parent.** A link in a key that leads to its own record counts as "itself", on both sides. It equals another such link, but not an absent link or one to any other record. So two roots with the same name have the same key, and a root and its child of that name don't. A new root is inserted with the link if that's required, and otherwise gets it by an update.
 - **The supply** is a list, which is used from the front, whatever the records' kinds. To draw from a sequence or a generator, call `plan_with(bundle, destination, kind => …, keys)`.
 
 **If an identifier names its table, call `plan_with`.** A list could give `("task", 5)` to a project, and you'd insert a second project 5. `plan_with` asks for each identifier by its record's kind:
@@ -64,7 +65,7 @@ A reused record keeps the destination's fields. An import that can't go ahead fa
 | `ambiguous_key` | A natural key matches several destination records. |
 | `link_conflict` | A reused record's link leads somewhere else at the destination. Pass `on_conflict: :overwrite` to let the bundle's win. |
 | `required_loop` | New records form a loop with no optional link. |
-| `key_loop` | A record is its own ancestor, by the links in its key. |
+| `key_loop` | Two or more records are each other's ancestors, by the links in their keys. |
 | `duplicate_key`, `incomplete_key` | Two of the bundle's records have the same key, or one lacks a part of its key. |
 | `several_keys` | A kind was given two keys. |
 | `dangling_link` | A link leads out of the bundle. Include its target, with a key so that it's reused. |
@@ -83,7 +84,7 @@ The proofs cover `plan` and `plan_with`, whatever the supply answers, with ident
 - No insert links to a record that comes later, and only optional links are postponed.
 - No fresh identifier collides with another, with a destination record's, or with one that a destination record links to.
 - `plan` uses its list from the front. `plan_with` asks once for each insert, and gives each new record an identifier that was drawn for its kind. So if pairs start with their records' kinds, at the destination and from the supply, `plan_with` gives no table a number twice.
-- A record is reused exactly when a destination record has its natural key, and there's no plan if several do.
+- A record is reused exactly when a destination record has its natural key, roots included, and there's no plan if several do.
 
 **A good import is accepted.** A call is refused exactly when the import has one of the problems in the table above, or your supply fails. `plan_with` doesn't call the supply if anything else is wrong. Every call ends, if the supply's calls do.
 

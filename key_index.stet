@@ -4,8 +4,12 @@ import ./rules { are_twins, has_key_of, is_complete }
 import ./transplant { NaturalKey, Problem, Record }
 
 // What one record has for its kind's natural key. Its parts are kept apart, so that "ab" and "c"
-// can't be mistaken for "a" and "bc". A parent is none if it's optional and the record has none.
-data KeyValue<Id: Owned> { kind: Text, fields: List<Text>, parents: List<Id?> }
+// can't be mistaken for "a" and "bc".
+data KeyValue<Id: Owned> { kind: Text, fields: List<Text>, parents: List<Parent<Id>> }
+
+// Where a link in a key leads. A root's is `itself`, so that its key doesn't depend on its own
+// identifier, and differs from that of a child with the same name.
+type Parent<Id: Owned> = absent | itself | other(Id)
 
 // The positions of the records that have each value.
 internal type KeyIndex<Id: Key + Owned> { owners: Map<KeyValue<Id>, List<Int>> }
@@ -128,14 +132,21 @@ fn key_value<Id: Key + Copy + Owned>(record: Record<Id>, key: NaturalKey) -> Key
   KeyValue {
     kind: record.kind,
     fields: key.fields.map(name => record.fields[name]),
-    parents: (key.parents + key.optional_parents).map(name => record.links.get(name)?.target),
+    parents: (key.parents + key.optional_parents).map(name => parent_of(record, name)),
   }
+}
+
+fn parent_of<Id: Key + Copy + Owned>(record: Record<Id>, name: Text) -> Parent<Id> {
+  link = record.links.get(name) else return :absent
+  if link.target == record.id { :itself } else { :other(link.target) }
 }
 
 // Returns none if a parent is new, since nothing at the destination can be within that yet.
 fn translated<Id: Key + Copy + Owned>(take value: KeyValue<Id>, ids: Map<Id, Id>) -> KeyValue<Id>? {
-  if value.parents.any(parent => parent is some(id) and not ids.has(id)) { return none }
-  KeyValue { ..value, parents: value.parents.map(parent => parent.map(id => ids[id])) }
+  if value.parents.any(parent => parent is :other(id) and not ids.has(id)) { return none }
+  parents =
+    value.parents.map(parent => if parent is :other(id) { Parent.other(ids[id]) } else { parent })
+  KeyValue { ..value, parents }
 }
 
 internal spec fn KeyIndex.covers<Id: Key + Copy + Owned>(
@@ -179,5 +190,5 @@ spec fn describes<Id: Key + Copy + Owned>(
     and value.fields.size == key.fields.size
     and value.parents.size == names.size
     and (every i, name in key.fields { record.fields.get(name) == value.fields[i] })
-    and every i, name in names { record.links.get(name)?.target == value.parents[i] }
+    and every i, name in names { parent_of(record, name) == value.parents[i] }
 }

@@ -167,9 +167,10 @@ fn parent_positions<Id: Key + Copy + Owned>(
   }
 
   key = keys.get(record.kind) else return []
-  (key.parents + key.optional_parents).filter_map(
-    name => record.links.get(name).map(link => positions[link.target])
-  )
+  (key.parents + key.optional_parents).filter_map(name => {
+    link = try record.links.get(name)
+    if link.target == record.id { none } else { positions[link.target] }
+  })
 }
 
 proof fn loops_agree<Id: Key + Copy + Owned>(

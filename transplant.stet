@@ -39,7 +39,8 @@ pub fn Record.with_optional_link(take self, name: Str, take target: Id) -> Recor
 }
 
 // Says when two records of a kind are the same thing: they have equal values in these fields, and
-// these links lead to the same records. A kind with no key is never reused.
+// these links lead to the same records. A link to its own record, as a root may have, equals just
+// another such link. A kind with no key is never reused.
 pub data NaturalKey {
   kind: Text,
   fields: List<Text> = [],
