@@ -79,3 +79,51 @@ test "a lone loop is broken at a link in a natural key only if nothing else on i
   expect postponed(plan([page, Record("book", 2).with_link("cover", 1)], [], supply, keys))
     == ["book"]
 }
+
+// Project 0 links to its last task. Each of 100 tasks links to the project and the task before.
+fn project_with_tasks() -> List<Record<Int>> {
+  var bundle: List<Record<Int>> = [Record("project", 0).with_optional_link("last", 100)]
+  for id in 1..=100 {
+    task = Record("task", id).with_optional_link("project", 0)
+    bundle.push(if id == 1 { task } else { task.with_optional_link("after", id - 1) })
+  }
+
+  bundle
+}
+
+fn long_supply() -> List<Int> { List.filled_by(102, n => 1000 + n) }
+
+test "a chain of tasks needs one update, in the order that it was made or in reverse" {
+  var bundle = project_with_tasks()
+  if each(false, true) { bundle.reverse() }
+  result = plan(bundle, [], long_supply())
+  expect result.inserts.size == 101 and postponed(result) == ["last"]
+}
+
+test "a group's order counts even if it requires a record that's listed after it" {
+  var bundle = project_with_tasks()
+  for id in 1..=100 { bundle[id].links["owner"] = Link { target: 101 } }
+  bundle.push(Record("user", 101))
+  result = plan(bundle, [], long_supply())
+  expect result.inserts.size == 102 and postponed(result) == ["last"]
+}
+
+fn named_page(id: Int) -> Record<Int> { Record("page", id).with_field("name", "page {id}") }
+
+const page_keys: List<NaturalKey> = [
+  NaturalKey { kind: "page", fields: ["name"], optional_parents: ["in"] },
+]
+
+test "no more links in keys are postponed than the bundle's order would" {
+  bundle = [
+    named_page(2).with_optional_link("in", 1),
+    named_page(0).with_link("needs", 2),
+    named_page(1).with_link("needs", 2).with_optional_link("in", 0),
+  ]
+
+  result = plan(bundle, [], supply, page_keys)
+  expect order_of(result) == [2, 0, 1]
+
+  link = Link { target: 12, is_optional: true }
+  expect result.updates == [Update { kind: "page", id: 10, name: "in", link }]
+}
