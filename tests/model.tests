@@ -1,7 +1,7 @@
 // Compares the package with a slow reading of the spec, which shares none of its code.
 
 import transplant { NaturalKey, Plan, Problem, Record, plan, plan_with }
-import ./worlds { World, world }
+import ./worlds { World, tangle, world }
 
 fn find(records: [Record<Int>], id: Int) -> Record<Int> {
   records.first_where(record => record.id == id) else panic("there's no record {id}")
@@ -44,19 +44,17 @@ fn matches(w: World, record: Record<Int>) -> List<Int> {
 
 fn is_new(w: World, record: Record<Int>) -> Bool { matches(w, record).is_empty() }
 
-// Whether one or more links that pass `follows` lead from one record of the bundle to another.
-fn leads(w: World, start: Int, goal: Int, follows: fn(Record<Int>, Str) -> Bool) -> Bool {
-  var reached = Set<Int>()
-  for _ in w.bundle {
-    for record in w.bundle {
-      if record.id != start and not reached.has(record.id) { continue }
-      for name, link in record.links {
-        if follows(record, name) { reached.add(link.target) }
-      }
+// The bundle's records that one leads to, by one or more links that pass `follows`.
+fn reached(w: World, start: Int, follows: fn(Record<Int>, Str) -> Bool) -> Set<Int> {
+  var found = Set<Int>(), pending: List<Int> = [start]
+  while pending.pop() is some(id) {
+    record = find(w.bundle, id)
+    for name, link in record.links {
+      if follows(record, name) and found.add(link.target) { pending.push(link.target) }
     }
   }
 
-  reached.has(goal)
+  found
 }
 
 fn firmness(w: World, record: Record<Int>, name: Str) -> Int {
@@ -187,13 +185,61 @@ fn check_postponed_links(w: World, result: Plan<Int>) {
     for name, link in source.links {
       if insert.record.links.has(name) { continue }
       least = firmness(w, source, name)
-      expect leads(
+      expect reached(
         w,
         link.target,
-        source.id,
         (record, other) => is_new(w, record) and firmness(w, record, other) >= least,
-      )
+      ).has(source.id)
     }
+  }
+}
+
+// The sets of new records in which each leads to every other, each in the bundle's order.
+fn groups(w: World) -> Set<List<Int>> {
+  new = w.bundle.filter(record => is_new(w, record)).map(record => record.id)
+  leads_to = Map.of(new, id => (id, reached(w, id, (record, _) => new.has(record.id))))
+  Set.of(new.map(a => new.filter(b => a == b or (leads_to[a].has(b) and leads_to[b].has(a)))))
+}
+
+// Counts the links from one member to another that pass `is_counted`: those in keys, and all.
+fn count_links(w: World, group: [Int], is_counted: fn(Record<Int>, Str) -> Bool) -> (Int, Int) {
+  var in_keys = 0, in_all = 0
+  for id in group {
+    record = find(w.bundle, id)
+    for name, link in record.links {
+      if link.target == id or not group.has(link.target) or not is_counted(record, name) {
+        continue
+      }
+
+      if key_links(w, record).has(name) { in_keys += 1 }
+      in_all += 1
+    }
+  }
+
+  (in_keys, in_all)
+}
+
+fn leads_to_later(group: [Int], record: Record<Int>, name: Str) -> Bool {
+  group.find(record.links[name].target) is some(to)
+    and group.find(record.id) is some(from)
+    and to > from
+}
+
+fn would_work(w: World, group: [Int]) -> Bool {
+  count_links(w, group, (record, name) => {
+    not record.links[name].is_optional and leads_to_later(group, record, name)
+  }) == (0, 0)
+}
+
+fn check_no_worse_than_listed(w: World, result: Plan<Int>) {
+  for group in groups(w) {
+    if not would_work(w, group) { continue }
+    listed = count_links(w, group, (record, name) => leads_to_later(group, record, name))
+    planned = count_links(w, group, (record, name) => {
+      result.updates.any(update => update.id == result.ids[record.id] and update.name == name)
+    })
+
+    expect planned.0 < listed.0 or (planned.0 == listed.0 and planned.1 <= listed.1)
   }
 }
 
@@ -229,6 +275,7 @@ fn check(w: World) -> List<Text> {
   check_records(w, result, after)
   check_destination_is_kept(w, result, after)
   check_postponed_links(w, result)
+  check_no_worse_than_listed(w, result)
   check_order_is_kept(w, result)
   check_requests(w, result)
   if w.bundle.any(record => key_of(w, record) is none) { return ["partly keyed"] }
@@ -289,4 +336,25 @@ test "so do thousands of fixed imports, which have every outcome and every sort 
 
   // Beside those, there are twelve problems and the five cases of `cases_reused`.
   expect counts.size == outcomes.size + 12 + 5 and counts.all((_, count) => count >= 50)
+}
+
+test "so does an import whose loops overlap" (seed: u32) {
+  expect not check(tangle(seed)).has("refused")
+}
+
+test "so do thousands of fixed ones, whose groups are listed both well and badly" {
+  set_time_limit(120s)
+  var counts = Map<Text, Int>()
+  for seed in 0..3000 {
+    w = tangle(u32(seed))
+    expect not check(w).has("refused")
+    large = groups(w).keys().filter(group => group.size > 2)
+    for group in large {
+      counts.increment(if would_work(w, group) { "works" } else { "fails" })
+    }
+
+    if large.size > 1 { counts.increment("several") }
+  }
+
+  expect ["works", "fails", "several"].all(case => counts[case] >= 200)
 }

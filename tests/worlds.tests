@@ -49,6 +49,44 @@ pub fn world(seed: u32) -> World {
   World { bundle, destination, supply, keys, on_conflict: OnConflict.all[rng.below(2)] }
 }
 
+const tangle_keys: List<NaturalKey> = [
+  NaturalKey { kind: "folder", fields: ["name"], optional_parents: ["in", "at"] },
+]
+
+// A good import whose loops overlap. Its records are in clusters that mostly link among themselves.
+// It's listed much as it was made, each record after those that it requires, but a few are moved.
+pub fn tangle(seed: u32) -> World {
+  var rng = random.new(u64(seed))
+  count = 2 + rng.below(20)
+  clusters = 1 + rng.below(3)
+
+  // A link in a key leads to a record that's no deeper, so that keys form no loop.
+  var depths = List.filled_by(count, n => n)
+  for _ in 0..rng.below(count) { depths.swap(rng.below(count), rng.below(count)) }
+
+  var bundle = List<Record<Int>>(), destination = List<Record<Int>>()
+  for id in 0..count {
+    var record = Record("folder", id).with_field("name", "{id}")
+
+    // If this is reused, it may split a group.
+    if rng.below(8) == 0 { destination.push(record) }
+    for name in ["in", "at", "see", "also"] {
+      // Most links lead to earlier records, or the listed order would seldom be hard to beat.
+      var targets = List.filled_by(if rng.below(3) == 0 { count } else { id }, n => n)
+      targets.retain(other => other % clusters == id % clusters or rng.below(16) == 0)
+      if name is "in" | "at" { targets.retain(other => depths[other] <= depths[id]) }
+      target = rng.choice(targets) else continue
+      record.links[name] = Link { target, is_optional: target > id or rng.below(2) == 0 }
+    }
+
+    bundle.push(record)
+  }
+
+  for _ in 0..rng.below(3) { bundle.swap(rng.below(count), rng.below(count)) }
+  supply = List.filled_by(count, n => count + n)
+  World { bundle, destination, supply, keys: tangle_keys, on_conflict: :stop }
+}
+
 // Whether to put a mistake in one of `count` places. A large import gets no more of them than a
 // small one, or it would always be refused.
 fn is_slip(count: Int, edit rng: Rng) -> Bool { rng.below(10 * max(count, 1)) == 0 }
