@@ -6,7 +6,6 @@
 - **The supply offers an identifier that's in use.** The import stops, and doesn't skip it, since a supply that's wrong once may also be wrong about records that the package wasn't shown.
 - **A Text identifier names its table, as `"task-5"` does.** `plan` can't tell that its list has given that to a project, and doesn't refuse it, so such a caller has to use `plan_with`. To refuse it, `plan` would have to stop taking Texts, or take a list for each kind.
 - **A reused record's other fields differ from the bundle's.** The destination's are kept.
-- **Loops overlap.** Each postponed link is on a loop, but many may be needless. Take a project that links to its last task, and 100 tasks that each link to the project and to the task before, all optionally. That gets 100 updates, where one would do. A link in a key can be needlessly postponed too, and until it's set, a unique index may refuse the record. Keeping the bundle's order where that postpones fewer would help, but finding the fewest is too slow in general.
 - **A key names a kind or an optional parent that no record has.** It's accepted, since a small bundle may have none. So a misspelled kind is created anew by each import, and a misspelled optional parent lets a name match under another parent.
 - **Links from the two sides form a loop together.** If Ann's boss is Bob at the destination, and Bob's is Ann in the bundle, both links are kept. The package doesn't know which links have to form a tree.
 - **`with_link` is called twice with one name.** The second link replaces the first, as in a Map. The alternative is to panic.
@@ -21,6 +20,7 @@
 7. The destination's records keep their fields, and their links too unless I ask to overwrite them and the bundle names them.
 8. The plan sets no link that the bundle doesn't have, and each update has its record's kind.
 9. An import is refused only for a problem that it has.
+10. Where my order of a group would work, the plan postpones no worse than it. README.md defines those terms.
 
 ## Other rules
 - A required link from a record to itself is inserted with the record, as SQL allows. An optional one is postponed, even if it's in a key.

@@ -72,6 +72,10 @@ A reused record keeps the destination's fields. An import that can't go ahead fa
 | `duplicate_in_bundle`, `duplicate_in_destination` | Two records have the same identifier. |
 | `out_of_ids`, `id_in_use` | The supply ran out, or offered an identifier that's in use or that it had already offered. |
 
+**A plan postpones no worse than your own order.** Call new records a *group* if each leads to every other, by links among new records. Suppose that the bundle lists each member of a group after the other members that it requires. Inserting them in that order would postpone each link to a later member. Of the links between the group's members, the plan postpones either fewer links in keys than that would, or as many of those and no more links in all. That holds for each such group, however the rest of the bundle is listed, so it helps to list records in the order that they were made.
+
+The plan may do better than your order, but it doesn't look for the fewest. Where loops overlap and your order is poor or wouldn't work, far more links may be postponed than need be, even those in keys. Until such a link is set, a unique index may refuse its record.
+
 Time and memory grow about in proportion to the records and links. Importing 500,000 records twice takes about 2 seconds and 1 GB, counting the records themselves (test/large.stet).
 
 ## What's proved
@@ -90,12 +94,13 @@ The proofs cover `plan` and `plan_with`, whatever the supply answers, with ident
 
 **Importing the same fully keyed bundle again changes nothing.** If the first plan was carried out and nothing else has changed, the second import succeeds even with an empty supply. It has the same `ids`, no inserts and no updates (repeating.stet).
 
-**Checking, matching, sorting and rewriting don't panic,** unless your supply does or memory runs out. That isn't proved of a whole call. It leaves out the lines that join those steps, and the two passes in ordering.stet that choose where to break loops. The passes use the `graph` package, which panics beyond 2^30 records or links. They can't make a plan break the rules above.
+**Checking, matching, sorting and rewriting don't panic,** unless your supply does or memory runs out. That isn't proved of a whole call. It leaves out the lines that join those steps, and the passes in ordering.stet that choose where to break loops. The passes use the `graph` package, which panics beyond 2^30 records or links. They can't make a plan break the rules above.
 
 The rest is only tested, by examples and against a slow model (tests/model.tests). That runs on generated imports with their own natural keys, and up to 47 records in the bundle.
-- A link is postponed only if it's on a loop, and a link in a key only if that loop has nothing but required links and key links. Where loops overlap, far more links may be postponed than need be, even those in keys.
+- A link is postponed only if it's on a loop, and a link in a key only if that loop has nothing but required links and key links.
+- A group postpones no worse than your order of it, if that would work.
 - A bundle that lists each record after all that it links to keeps its order. One that has a loop may be rearranged.
 - No update is listed twice.
 - `with_field`, `with_link` and `with_optional_link` build the record that you asked for, and the line that calls your supply passes on the kind and the answer unchanged.
 - A refusal gives the right `Problem`, and names the right records.
-- Time and memory, by test/large.stet.
+- Time and memory, by test/large.stet and test/large_chains.stet.

@@ -1,7 +1,7 @@
 // Decides the order in which new records are inserted. A link whose target comes later has to be
 // postponed, so this also decides where each loop is broken.
 
-import graph { Graph }
+import graph { Components, Graph }
 import ./dependencies
 import ./records { has_targets, is_index }
 import ./rules { has_no_dangling_link, has_no_required_loop, is_required_loop, requires }
@@ -20,6 +20,9 @@ data Need { target: Int, firmness: Firmness }
 
 // Returns the new records' positions in the bundle. Each comes after the targets of its links,
 // except for an optional link on a loop in which no other link is less firm.
+//
+// A *group* is new records that all lead to each other. No group postpones more than it would in
+// the bundle's own order, if that order would work.
 internal fn insertion_order<Id: Key + Copy + Owned>(
   bundle: [Record<Id>],
   positions: Map<Id, Int>,
@@ -43,12 +46,19 @@ internal fn insertion_order<Id: Key + Copy + Owned>(
   _ = required_first(bundle, required, order, proof_only(reused))
 
   // The firmest links come last, and so have the last word.
-  for firmness in [Firmness.optional, :in_key] {
-    invariant every at in order { 0 <= at < bundle.size }
+  links = graph_of(needs, :optional)
+  groups = links.strongly_connected_components()
+  order = targets_first(links, groups, order)
+  firm_links = graph_of(needs, :in_key)
+  firm_groups = firm_links.strongly_connected_components()
+  order = targets_first(firm_links, firm_groups, order)
+  order = required_first(bundle, required, order, proof_only(reused))
 
-    order = targets_first(graph_of(needs, firmness), order)
-  }
+  // Where loops overlap, those searches can do much worse than the bundle's own order.
+  order = as_listed_where_better(needs, groups, order)
+  order = key_targets_first(firm_links, firm_groups, order)
 
+  // This should move nothing. It makes the order workable whatever the last two steps did.
   order = required_first(bundle, required, order, proof_only(reused))
   new_only(order, bundle, reused, proof_only(required))
 }
@@ -190,12 +200,10 @@ fn graph_of(needs: [List<Need>], at_least: Firmness) -> Graph {
 //
 // Records that share a loop end up side by side. A second call, with only some of the links, then
 // moves them only among themselves, and so keeps what the first call achieved.
-fn targets_first(links: Graph, order: [Int]) -> List<Int> {
+fn targets_first(links: Graph, components: Components, order: [Int]) -> List<Int> {
   proved require every node in order { 0 <= node < links.node_count }
   claim every node in order { result.has(node) }
   claim every node in result { 0 <= node < links.node_count }
-
-  components = links.strongly_connected_components()
 
   // allow(slow-guard): it's one pass over the order, like the search that it guards.
   var visited = links.postorder(order).map(node => Int(node))
@@ -205,6 +213,74 @@ fn targets_first(links: Graph, order: [Int]) -> List<Int> {
   for step, node in visited { finished_at[components.labels[node]] = step }
   visited.sort_by_int(node => finished_at[components.labels[node]])
   visited
+}
+
+// Puts each group in the bundle's order, if that postpones less than `order` does. A group's
+// members have to be side by side in `order`, and they keep that place as a whole.
+fn as_listed_where_better(needs: [List<Need>], groups: Components, order: [Int]) -> List<Int> {
+  claim every at in 0..needs.size { result.has(at) }
+  claim every at in result { 0 <= at < needs.size }
+
+  var listed = List.filled_by(needs.size, at => at)
+  steps = steps_in(order)
+  listed_costs = costs(needs, groups, listed)
+  current_costs = costs(needs, groups, steps)
+
+  // The sort is stable, so members that are given the same step stay as they're listed.
+  listed.sort_by_int(at => {
+    group = groups.labels[at]
+    if listed_costs[group] < current_costs[group] { steps[groups.root_of(at)] } else { steps[at] }
+  })
+
+  listed
+}
+
+// How many of the links between a group's members point forward. The firmest are compared first,
+// so an order that wouldn't work costs more than any that would.
+data Cost { required: Int = 0, in_key: Int = 0, optional: Int = 0 }
+
+Cost is Ordered
+
+// Each group's cost, if each record is inserted at its step.
+fn costs(needs: [List<Need>], groups: Components, steps: [Int]) -> List<Cost> {
+  var totals = List.filled(groups.count, Cost {})
+  for at, record_needs in needs {
+    group = groups.labels[at]
+    for need in record_needs {
+      if groups.labels[need.target] != group or steps[need.target] < steps[at] { continue }
+      match need.firmness {
+        :required => totals[group].required += 1
+        :in_key => totals[group].in_key += 1
+        :optional => totals[group].optional += 1
+      }
+    }
+  }
+
+  totals
+}
+
+// The bundle's order may postpone a link in a key that's on no loop of firm links. This moves such
+// a link's target ahead, and keeps each firm link that points backward. So it either changes
+// nothing or postpones fewer links in keys, which `targets_first` wouldn't promise.
+fn key_targets_first(firm_links: Graph, firm_groups: Components, order: [Int]) -> List<Int> {
+  proved require every node in order { 0 <= node < firm_links.node_count }
+  claim every node in order { result.has(node) }
+  claim every node in result { 0 <= node < firm_links.node_count }
+
+  steps = steps_in(order)
+  kept = firm_links.filter_edges((from, edge) => {
+    steps[edge.target] < steps[from] or firm_groups.labels[edge.target] != firm_groups.labels[from]
+  })
+
+  // allow(slow-guard): it's one pass over the order, like the search that it guards.
+  kept.postorder(order).map(node => Int(node))
+}
+
+// Where each record comes in `order`, which lists them all.
+fn steps_in(order: [Int]) -> List<Int> {
+  var steps = List.filled(order.size, 0)
+  for step, at in order { steps[at] = step }
+  steps
 }
 
 // Each position is a new record's, is listed once, and comes after what its record requires.

@@ -91,7 +91,7 @@ fn project_with_tasks() -> List<Record<Int>> {
   bundle
 }
 
-fn long_supply() -> List<Int> { List.filled_by(102, n => 1000 + n) }
+fn long_supply() -> List<Int> { List.filled_by(200, n => 1000 + n) }
 
 test "a chain of tasks needs one update, in the order that it was made or in reverse" {
   var bundle = project_with_tasks()
@@ -126,4 +126,26 @@ test "no more links in keys are postponed than the bundle's order would" {
 
   link = Link { target: 12, is_optional: true }
   expect result.updates == [Update { kind: "page", id: 10, name: "in", link }]
+}
+
+test "each group takes the better order, whether or not that's the listed one" {
+  var bundle = project_with_tasks()
+  for n in 0..5 {
+    bundle.push(Record("seat", 200 + n).with_optional_link("left", 200 + (n + 1) % 5))
+  }
+
+  expect postponed(plan(bundle, [], long_supply())) == ["last", "left"]
+}
+
+test "a group's listed order gives way to a link in a key that needn't be postponed" {
+  // Page 3 is listed before the page that it's in, and only an optional link leads back to it.
+  bundle = [
+    named_page(3).with_optional_link("in", 2),
+    named_page(2).with_optional_link("in", 1).with_optional_link("see", 3),
+    named_page(0).with_link("needs", 2),
+    named_page(1).with_link("needs", 2).with_optional_link("in", 0),
+  ]
+
+  result = plan(bundle, [], supply, page_keys)
+  expect order_of(result) == [2, 3, 0, 1] and postponed(result) == ["in", "see"]
 }
