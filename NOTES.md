@@ -1,14 +1,7 @@
 # Notes
 
 ## Open questions
-- **A reused record already links somewhere else.** The destination's link and the bundle's can't both survive. The import stops, unless the caller asks for the bundle's link to win.
-- **Two records in the bundle have the same natural key.** The import stops. Merging them would lose one, and creating both would make the next import ambiguous.
-- **The supply offers an identifier that's in use.** The import stops, and doesn't skip it, since a supply that's wrong once may also be wrong about records that the package wasn't shown.
-- **A Text identifier names its table, as `"task-5"` does.** `plan` can't tell that its list has given that to a project, and doesn't refuse it, so such a caller has to use `plan_with`. To refuse it, `plan` would have to stop taking Texts, or take a list for each kind.
-- **A reused record's other fields differ from the bundle's.** The destination's are kept.
-- **A key names a kind or an optional parent that no record has.** It's accepted, since a small bundle may have none. So a misspelled kind is created anew by each import, and a misspelled optional parent lets a name match under another parent.
-- **Links from the two sides form a loop together.** If Ann's boss is Bob at the destination, and Bob's is Ann in the bundle, both links are kept. The package doesn't know which links have to form a tree.
-- **`with_link` is called twice with one name.** The second link replaces the first, as in a Map. The alternative is to panic.
+None.
 
 ## Rules that must always hold
 1. Records that were linked before are linked afterward.

@@ -19,3 +19,8 @@ test "each problem names the records that cause it" {
   expect message(:out_of_ids(1)) == "the supply has no identifier left for record 1"
   expect message(:id_in_use(7)) == "the supply offered the identifier 7, which is in use"
 }
+
+test "a second link of one name replaces the first" {
+  record = Record("task", 1).with_link("owner", 2).with_link("owner", 3)
+  expect record.links == Map.of_pairs([("owner", Link { target: 3 })])
+}

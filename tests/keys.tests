@@ -105,3 +105,22 @@ test "a loop of required links is no obstacle if it passes through a reused reco
   expect plan(bundle, [project(7, "Apollo")], supply, keys).inserts[0].record
     == task(100, "Fuel", 7)
 }
+
+test "a key may name a kind or an optional parent that no record has" {
+  unused = [
+    NaturalKey { kind: "porject", fields: ["name"] },
+    NaturalKey { kind: "task", fields: ["name"], optional_parents: ["porject"] },
+  ]
+
+  bundle = [project(1, "Apollo"), task(2, "Fuel", 1)]
+  destination = [project(7, "Apollo"), named("task", 8, "Fuel")]
+  expect plan(bundle, destination, supply, unused).ids == Map.of_pairs([(1, 100), (2, 8)])
+}
+
+test "links from the two sides may form a loop together" {
+  bundle = [project(1, "Apollo"), project(2, "Gemini").with_optional_link("after", 1)]
+  destination = [project(7, "Apollo").with_optional_link("after", 8), project(8, "Gemini")]
+  link = Link { target: 7, is_optional: true }
+  expect plan(bundle, destination, supply, keys).updates
+    == [Update { kind: "project", id: 8, name: "after", link }]
+}
