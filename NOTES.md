@@ -4,22 +4,29 @@
 None.
 
 ## Rules that must always hold
-1. Records that were linked before are linked afterward.
+1. Records that were linked before are linked afterward, paired ones outside the bundle included.
 2. No fresh identifier collides with an existing one, or with another fresh one.
 3. I can insert the records in the order given, and no link ever points at a record that isn't there yet.
 4. A link is postponed only if it's optional and part of a loop.
-5. A record is reused exactly when one destination record has its natural key, roots included, and no two records become one. If several have the key, the import stops.
-6. Importing the same fully keyed bundle again changes nothing, roots included.
+5. An undecided record is reused exactly when one untaken destination record has its natural key, roots included. If several have the key, the import stops.
+6. Importing the same fully keyed bundle again changes nothing, roots included, if both imports have the same pairings and call nothing new.
 7. The destination's records keep their fields, and their links too unless I ask to overwrite them and the bundle names them.
 8. The plan sets no link that the bundle doesn't have, and each update has its record's kind.
 9. An import is refused only for a problem that it has.
 10. Where my order of a group would work, the plan postpones no worse than it. README.md defines those terms.
+11. Every decision is obeyed or the import stops, and no two identifiers of the source become one record.
+12. Once a plan is carried out, importing the same bundle with that plan's map as the only decisions gives the same map and changes nothing, keyed or not.
+13. A paired record outside the bundle is in the plan's map and gets no update, and links to it are never postponed.
+14. A bad decision stops the import before the supply is asked.
+15. The list of questions is empty exactly when no key is duplicate or ambiguous.
+16. The order of my decisions never changes a plan or a list, not even the order of the plan's map.
 
 ## Other rules
 - A required link from a record to itself is inserted with the record, as SQL allows. An optional one is postponed, even if it's in a key.
-- An optional link that's part of a natural key is postponed only if it's on a loop of required links and key links.
+- An optional link that's part of a natural key is postponed only if it's on a loop of required links and key links. That goes for a record that I call new too.
 - A loop that passes through a reused record needs nothing postponed, even if all its links are required.
 - A bundle that lists each record after those that it links to is inserted in that order.
-- A destination record that lacks a part of its key matches nothing. Destination records that share a key are only a problem if the bundle has that key.
+- A destination record that lacks a part of its key matches nothing. Destination records that share a key are only a problem if they're untaken and an undecided record has that key.
 - A key with no fields and no parents matches any record of its kind, which suits a kind that has just one.
 - A reused record's link that already leads to the right record is left alone, even if only one side calls it optional.
+- If several decisions are bad, their order may decide which is reported. `paired_twice` names its two identifiers in the order of the pairings.
