@@ -1,11 +1,12 @@
 // Decides all that doesn't depend on the supply, and finishes the plan once that has been drawn on.
 
+import ./deciding
 import ./matching
 import ./ordering
 import ./records
 import ./rewriting
 import ./rules { can_import }
-import ./transplant { NaturalKey, OnConflict, Plan, Problem, Record, Update }
+import ./transplant { Decisions, NaturalKey, OnConflict, Plan, Problem, Record, Update }
 
 internal type Draft<Id: Key + Owned> {
   // The destination's identifier for each record that it already has.
@@ -20,6 +21,7 @@ internal fn Draft.new<Id: Key + Copy + Owned>(
   destination: [Record<Id>],
   keys: [NaturalKey],
   on_conflict: OnConflict,
+  decisions: Decisions<Id>,
 ) -> Draft<Id> fails Problem<Id> {
   claim if succeeds { result.fits(bundle, destination, keys, on_conflict) }
   claim if succeeds {
@@ -37,8 +39,17 @@ internal fn Draft.new<Id: Key + Copy + Owned>(
 
   positions = records.index_bundle(bundle)
   destination_positions = records.index_destination(destination)
+  taken = deciding.find_taken(decisions, bundle, positions, destination, destination_positions)
   keys_by_kind = matching.keys_by_kind<Id>(keys)
-  reused = matching.find_reused(bundle, positions, destination, keys_by_kind, proof_only(keys))
+  reused = matching.find_reused(
+    bundle,
+    positions,
+    destination,
+    keys_by_kind,
+    decisions,
+    taken,
+    proof_only(keys),
+  )
   missing_links =
     rewriting.missing_links(bundle, destination, destination_positions, reused, on_conflict)
   order = ordering.insertion_order(bundle, positions, keys_by_kind, reused)

@@ -1,7 +1,8 @@
 // Looks records up by their natural keys.
 
+import ./deciding { has_decision }
 import ./rules { are_twins, has_key_of, is_complete }
-import ./transplant { NaturalKey, Problem, Record }
+import ./transplant { Decisions, NaturalKey, Problem, Record }
 
 // What one record has for its kind's natural key. Its parts are kept apart, so that "ab" and "c"
 // can't be mistaken for "a" and "bc".
@@ -14,10 +15,11 @@ type Parent<Id: Owned> = absent | itself | other(Id)
 // The positions of the records that have each value.
 internal type KeyIndex<Id: Key + Owned> { owners: Map<KeyValue<Id>, List<Int>> }
 
-// A record that lacks a part of its key is left out, and so matches nothing.
+// A record that's taken, or lacks a part of its key, is left out, and so matches nothing.
 internal fn KeyIndex.new<Id: Key + Copy + Owned>(
   records: [Record<Id>],
   keys: Map<Text, NaturalKey>,
+  taken: Map<Id, Id>,
 ) -> KeyIndex<Id> {
   claim result.covers(records, keys)
 
@@ -37,7 +39,7 @@ internal fn KeyIndex.new<Id: Key + Copy + Owned>(
     }
 
     key = keys.get(record.kind) else continue
-    if missing_part(record, key) is none {
+    if not taken.has(record.id) and missing_part(record, key) is none {
       owners.get_or_insert(key_value(record, key), []).push(at)
     }
   }
@@ -82,9 +84,12 @@ internal fn KeyIndex.find<Id: Key + Copy + Owned>(
   @owners.get(wanted) else []
 }
 
-// Refuses a bundle in which a key doesn't pick out one record.
-internal fn check_bundle<Id: Key + Copy + Owned>(bundle: [Record<Id>], keys: Map<Text, NaturalKey>)
-    fails Problem<Id> {
+// Refuses a bundle in which a key doesn't pick out one of the undecided records.
+internal fn check_bundle<Id: Key + Copy + Owned>(
+  bundle: [Record<Id>],
+  keys: Map<Text, NaturalKey>,
+  decisions: Decisions<Id>,
+) fails Problem<Id> {
   claim succeeds == are_distinct(bundle, keys)
 
   var owners = Map<KeyValue<Id>, Id>()
@@ -107,6 +112,7 @@ internal fn check_bundle<Id: Key + Copy + Owned>(bundle: [Record<Id>], keys: Map
       }
     }
 
+    if has_decision(decisions, record.id) { continue }
     key = keys.get(record.kind) else continue
 
     // Carrying on would let a misspelled key, or a partial export, duplicate records unnoticed.

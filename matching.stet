@@ -1,5 +1,6 @@
 // Finds the bundle's records that the destination already has, parents before children.
 
+import ./deciding { has_decision }
 import ./dependencies
 import ./key_index { KeyIndex }
 import ./records { has_targets, is_index }
@@ -7,7 +8,7 @@ import ./rules {
   are_fresh, are_twins, has_key_of, has_record, has_unique_ids, is_key_loop, is_matching,
   is_one_to_one, is_parent, reuses_by_key,
 }
-import ./transplant { NaturalKey, Problem, Record }
+import ./transplant { Decisions, NaturalKey, Problem, Record }
 
 internal fn keys_by_kind<Id: Owned>(keys: [NaturalKey]) -> Map<Text, NaturalKey> fails Problem<Id> {
   claim never panics
@@ -23,13 +24,15 @@ internal fn keys_by_kind<Id: Owned>(keys: [NaturalKey]) -> Map<Text, NaturalKey>
   by_kind
 }
 
-// Maps the identifier of each record that can be reused to the one that it has at the destination.
+// Maps each identifier that's paired, or whose record is matched by its key, to the destination's.
 // `listed` is the same keys as the caller gave them, which is how rules.stet takes them.
 internal fn find_reused<Id: Key + Copy + Owned>(
   bundle: [Record<Id>],
   positions: Map<Id, Int>,
   destination: [Record<Id>],
   keys: Map<Text, NaturalKey>,
+  decisions: Decisions<Id>,
+  taken: Map<Id, Id>,
   listed: ProofOnly<[NaturalKey]>,
 ) -> Map<Id, Id> fails Problem<Id> {
   proved require is_index(positions, bundle) and has_unique_ids(destination)
@@ -52,10 +55,10 @@ internal fn find_reused<Id: Key + Copy + Owned>(
 
   claim if succeeds { is_one_to_one(result) }
 
-  key_index.check_bundle(bundle, keys)
-  index = KeyIndex.new(destination, keys)
-  order = parents_first(bundle, positions, keys, listed)
-  var reused = Map<Id, Id>()
+  key_index.check_bundle(bundle, keys, decisions)
+  index = KeyIndex.new(destination, keys, taken)
+  order = parents_first(bundle, positions, keys, decisions, listed)
+  var reused = deciding.ordered_pairings(taken, destination)
   for step, at in order {
     invariant every _, id in reused { has_record(destination, id) }
     invariant every id, _ in reused {
@@ -81,6 +84,7 @@ internal fn find_reused<Id: Key + Copy + Owned>(
       parents_decide(reused, right, at, bundle, destination, keys, listed)
     }
 
+    if has_decision(decisions, source.id) { continue }
     key = keys.get(source.kind) else continue
     match index.find(source, key, reused, proof_only(destination), proof_only(keys)) {
       [] => {}
@@ -106,6 +110,7 @@ fn parents_first<Id: Key + Copy + Owned>(
   bundle: [Record<Id>],
   positions: Map<Id, Int>,
   keys: Map<Text, NaturalKey>,
+  decisions: Decisions<Id>,
   listed: ProofOnly<[NaturalKey]>,
 ) -> List<Int> fails Problem<Id> {
   proved require is_index(positions, bundle)
@@ -133,7 +138,7 @@ fn parents_first<Id: Key + Copy + Owned>(
     }
   }
 
-  parents = bundle.map(record => parent_positions(record, positions, keys, listed))
+  parents = bundle.map(record => parent_positions(record, positions, keys, decisions, listed))
   prove are_parents(parents, bundle, listed)
   order = dependencies.sorted(parents, List.filled_by(bundle.size, at => at)) catch found {
     proof loops_agree(found.members, parents, bundle, listed)
@@ -153,6 +158,7 @@ fn parent_positions<Id: Key + Copy + Owned>(
   record: Record<Id>,
   positions: Map<Id, Int>,
   keys: Map<Text, NaturalKey>,
+  decisions: Decisions<Id>,
   listed: ProofOnly<[NaturalKey]>,
 ) -> List<Int> {
   proved require is_by_kind(keys, listed) and has_targets(positions, record)
@@ -166,6 +172,7 @@ fn parent_positions<Id: Key + Copy + Owned>(
     }
   }
 
+  if has_decision(decisions, record.id) { return [] }
   key = keys.get(record.kind) else return []
   (key.parents + key.optional_parents).filter_map(name => {
     link = try record.links.get(name)

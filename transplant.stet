@@ -40,7 +40,7 @@ pub fn Record.with_optional_link(take self, name: Str, take target: Id) -> Recor
 
 // Says when two records of a kind are the same thing: they have equal values in these fields, and
 // these links lead to the same records. A link to its own record, as a root may have, equals just
-// another such link. A kind with no key is never reused.
+// another such link. A record whose kind has no key is only reused if it's paired.
 pub data NaturalKey {
   kind: Text,
   fields: List<Text> = [],
@@ -54,9 +54,19 @@ pub data NaturalKey {
 // destination. Overwriting it unlinks the two records that the destination had linked.
 pub type OnConflict = stop | overwrite
 
+// Says which record is which, whatever the keys say. A record that's decided needs no key.
+pub data Decisions<Id: Key + Owned> {
+  // The destination's record for an identifier of the source, which the bundle needn't have. That
+  // record is *taken*, so no key matches it. An earlier plan's `ids` can be used as they are.
+  pairings: Map<Id, Id> = Map(),
+  // The bundle's records to insert, even if their keys match.
+  new: Set<Id> = Set(),
+}
+
 // To carry out a plan, make its inserts in order, and then its updates.
 pub data Plan<Id: Key + Owned> {
-  // For each identifier in the bundle, the one that its record has at the destination.
+  // For each identifier in the bundle or in a pairing, the one that its record has at the
+  // destination.
   ids: Map<Id, Id>,
   inserts: List<Insert<Id>>,
   updates: List<Update<Id>>,
@@ -68,7 +78,7 @@ pub data Insert<Id: Owned> { source: Id, record: Record<Id> }
 // Sets the link called `name` on the destination's record `id`.
 pub data Update<Id: Owned> { kind: Text, id: Id, name: Text, link: Link<Id> }
 
-// Why an import can't go ahead. Identifiers are the bundle's, unless a comment says otherwise.
+// Why an import can't go ahead. Identifiers are the source's, unless a comment says otherwise.
 pub type Problem<Id: Owned> =
   | duplicate_in_bundle(Id)
   | duplicate_in_destination(Id)  // The destination's.
@@ -82,6 +92,12 @@ pub type Problem<Id: Owned> =
   | required_loop(List<Id>)
   | out_of_ids(record: Id)
   | id_in_use(Id)  // The supply's.
+  // The rest are bad decisions. A pairing's target is the destination's.
+  | paired_with_missing(source: Id, target: Id)
+  | paired_across_kinds(source: Id, target: Id)
+  | paired_twice(first: Id, second: Id, target: Id)
+  | paired_and_new(source: Id, target: Id)
+  | new_outside_bundle(Id)
 
 Problem<Id: Shown + Owned> is Shown {
   fn text(self) -> Text {
@@ -103,6 +119,15 @@ Problem<Id: Shown + Owned> is Shown {
       :required_loop(members) => "the required links of records {members} form a loop"
       :out_of_ids(record) => "the supply has no identifier left for record {record}"
       :id_in_use(id) => "the supply offered the identifier {id}, which is in use"
+      :paired_with_missing(source, target) =>
+        "record {source} is paired with {target}, which isn't at the destination"
+      :paired_across_kinds(source, target) =>
+        "record {source} is paired with {target}, which is of another kind"
+      :paired_twice(first, second, target) =>
+        "records {first} and {second} are both paired with {target}"
+      :paired_and_new(source, target) =>
+        "record {source} is both paired with {target} and called new"
+      :new_outside_bundle(id) => "record {id} is called new, but isn't in the bundle"
     }
   }
 }
@@ -135,6 +160,7 @@ pub fn plan<Id: SuitsAnyKind + Key + Copy + Owned>(
   supply: [Id],
   keys: [NaturalKey] = [],
   on_conflict: OnConflict = :stop,
+  decisions: Decisions<Id> = Decisions {},
 ) -> Plan<Id> fails Problem<Id> {
   claim if succeeds { rules.keeps_records(result, bundle, destination) }
   claim if succeeds { rules.inserts_nothing_else(result, bundle) }
@@ -167,7 +193,7 @@ pub fn plan<Id: SuitsAnyKind + Key + Copy + Owned>(
     }
   }
 
-  draft = Draft(bundle, destination, keys, on_conflict)
+  draft = Draft(bundle, destination, keys, on_conflict, decisions)
   ids = fresh.from_list(bundle, draft.order, draft.reused, destination, supply)
   draft.finished(bundle, ids, proof_only(destination), proof_only(keys), proof_only(on_conflict))
 }
@@ -181,6 +207,7 @@ pub fn plan_with<Id: Key + Copy + Owned, E>(
   next_id: fn(Str) -> Id? fails E,
   keys: [NaturalKey] = [],
   on_conflict: OnConflict = :stop,
+  decisions: Decisions<Id> = Decisions {},
 ) -> Plan<Id> fails Problem<Id> | E {
   claim if succeeds { rules.keeps_records(result, bundle, destination) }
   claim if succeeds { rules.inserts_nothing_else(result, bundle) }
@@ -223,7 +250,7 @@ pub fn plan_with<Id: Key + Copy + Owned, E>(
     every insert in result.inserts { fresh.was_drawn_for(insert.record.kind, insert.record.id) }
   }
 
-  draft = Draft(bundle, destination, keys, on_conflict)
+  draft = Draft(bundle, destination, keys, on_conflict, decisions)
   ids = fresh.from_calls(bundle, draft.order, draft.reused, destination, next_id)
   draft.finished(bundle, ids, proof_only(destination), proof_only(keys), proof_only(on_conflict))
 }

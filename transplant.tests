@@ -18,6 +18,13 @@ test "each problem names the records that cause it" {
   expect message(:required_loop([1, 2])) == "the required links of records [1, 2] form a loop"
   expect message(:out_of_ids(1)) == "the supply has no identifier left for record 1"
   expect message(:id_in_use(7)) == "the supply offered the identifier 7, which is in use"
+  expect message(:paired_with_missing(1, 7))
+    == "record 1 is paired with 7, which isn't at the destination"
+  expect message(:paired_across_kinds(1, 7))
+    == "record 1 is paired with 7, which is of another kind"
+  expect message(:paired_twice(1, 2, 7)) == "records 1 and 2 are both paired with 7"
+  expect message(:paired_and_new(1, 7)) == "record 1 is both paired with 7 and called new"
+  expect message(:new_outside_bundle(5)) == "record 5 is called new, but isn't in the bundle"
 }
 
 test "a second link of one name replaces the first" {

@@ -119,6 +119,7 @@ fn is_real(w: World, problem: Problem<Int>) -> Bool {
       drawn = w.supply.first_items(w.bundle.count(record => is_new(w, record)))
       drawn.count(other => other == id) > if is_mentioned(w, id) { 0 } else { 1 }
     }
+    else => false  // These imports have no decisions.
   }
 }
 
@@ -299,6 +300,11 @@ fn name_of(problem: Problem<Int>) -> Text {
     :required_loop(_) => "required_loop"
     :out_of_ids(_) => "out_of_ids"
     :id_in_use(_) => "id_in_use"
+    :paired_with_missing(_, _) => "paired_with_missing"
+    :paired_across_kinds(_, _) => "paired_across_kinds"
+    :paired_twice(_, _, _) => "paired_twice"
+    :paired_and_new(_, _) => "paired_and_new"
+    :new_outside_bundle(_) => "new_outside_bundle"
   }
 }
 

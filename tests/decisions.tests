@@ -1,0 +1,90 @@
+import transplant { Decisions, Link, Problem, Record, Update, plan, plan_with }
+import ./tracker {
+  comment, decide, folder, inserted, keys, only_maps, planned, project, supply, task, user,
+}
+
+test "a decision says which namesake I mean, or that it's neither" {
+  anns = [user(7, "Ann"), user(8, "Ann")]
+  expect planned([user(1, "Ann")], anns, decide([(1, 8)])) == only_maps([(1, 8)])
+  expect inserted(planned([user(1, "Ann")], anns, decide(new: [1]))) == [user(50, "Ann")]
+}
+
+test "an undecided record is compared only with those that aren't taken or decided" {
+  bundle = [user(1, "Ann"), user(2, "Ann")]
+  anns = [user(7, "Ann"), user(8, "Ann"), user(9, "Ann")]
+  expect planned(bundle, anns[1..2], decide([(1, 8)])).ids == Map.of_pairs([(1, 8), (2, 50)])
+  expect planned(bundle, anns[..2], decide([(1, 8)])) == only_maps([(1, 8), (2, 7)])
+  expect planned(bundle, anns, decide([(1, 8)])) fails :ambiguous_key(2, [7, 9])
+}
+
+test "a renamed project's tasks are matched under its pair, even if it has no name" {
+  renamed = each(project(1, "Artemis"), Record("project", 1))
+  bundle: List<Record<Int>> = [renamed, task(2, "Fuel", 1), task(3, "Launch", 1)]
+  destination = [project(7, "Apollo"), task(8, "Fuel", 7)]
+  result = planned(bundle, destination, decide([(1, 7)]))
+  expect result.ids == Map.of_pairs([(1, 7), (2, 8), (3, 50)])
+  expect inserted(result) == [task(50, "Launch", 7)] and result.updates.is_empty()
+
+  with_namesake = planned(bundle + [project(4, "Apollo")], destination, decide([(1, 7)]))
+  expect inserted(with_namesake) == [task(50, "Launch", 7), project(51, "Apollo")]
+}
+
+test "the kept map finds records that have no key" {
+  bundle = [project(1, "Apollo"), task(2, "Fuel", 1), comment(3, 2)]
+  first = plan(bundle, [], supply, keys)
+  expect first.ids == Map.of_pairs([(1, 50), (2, 51), (3, 52)]) and first.updates.is_empty()
+  expect plan(bundle, inserted(first), [], keys, decisions: Decisions { pairings: first.ids })
+    == only_maps([(1, 50), (2, 51), (3, 52)])
+}
+
+test "a paired task that has moved is a link conflict" {
+  bundle = [project(1, "Gemini"), task(2, "Fuel", 1)]
+  destination = [project(7, "Apollo"), task(8, "Fuel", 7)]
+  expect planned(bundle, destination, decide([(2, 8)])) fails :link_conflict(2, "project", 7)
+
+  result = plan(bundle, destination, supply, keys, :overwrite, decide([(2, 8)]))
+  expect inserted(result) == [project(50, "Gemini")]
+  expect result.updates
+    == [Update { kind: "task", id: 8, name: "project", link: Link { target: 50 } }]
+}
+
+test "a decision breaks a key loop" {
+  bundle = [folder(1, "a", 2), folder(2, "b", 1)]
+  destination = [folder(7, "a", 8), folder(8, "b", 7)]
+  expect planned(bundle, destination, decide()) fails :key_loop([1, 2])
+  expect planned(bundle, destination, decide([(1, 7)])) == only_maps([(1, 7), (2, 8)])
+  expect planned(bundle, destination, decide(new: [1])) fails :required_loop([1, 2])
+}
+
+test "a bad decision is refused before the supply is asked" {
+  bundle = [user(1, "Ann"), user(2, "Bob")]
+  destination = [user(7, "Ann").with_link("boss", 99), project(8, "Apollo")]
+  (decisions, expected) = each(
+    (decide([(1, 99)]), Problem.paired_with_missing(1, 99)),
+    (decide([(5, 99)]), Problem.paired_with_missing(5, 99)),
+    (decide([(1, 8)]), Problem.paired_across_kinds(1, 8)),
+    (decide([(1, 7), (2, 7)]), Problem.paired_twice(1, 2, 7)),
+    (decide([(1, 7), (5, 7)]), Problem.paired_twice(1, 5, 7)),
+    (decide(new: [5]), Problem.new_outside_bundle(5)),
+    (decide([(1, 7)], new: [1]), Problem.paired_and_new(1, 7)),
+  )
+
+  expect refusal(() => planned(bundle, destination, decisions)) == expected
+  expect refusal(() => plan_with(bundle, destination, never_asked, keys, :stop, decisions))
+    == expected
+}
+
+fn refusal<T: Owned>(call: fn() -> T fails Problem<Int>) -> Problem<Int>? {
+  _ = call() catch problem { return problem }
+  none
+}
+
+fn never_asked(kind: Str) -> Int? { panic("the supply was asked for a {kind}") }
+
+test "the order of my pairings doesn't show in the plan's map" {
+  bundle = [user(1, "Ann"), user(2, "Bob")]
+  destination = [user(7, "Ann"), user(8, "Bob"), user(9, "Cy")]
+  forward = planned(bundle, destination, decide([(1, 8), (5, 9), (6, 7)]))
+  backward = planned(bundle, destination, decide([(6, 7), (5, 9), (1, 8)]))
+  expect forward == backward and forward.ids.keys() == backward.ids.keys()
+}

@@ -1,0 +1,48 @@
+// The records of a small project tracker, for the tests of decisions and questions.
+
+import transplant { Decisions, NaturalKey, Plan, Record, plan }
+
+pub const supply: List<Int> = [50, 51, 52]
+
+// A comment has no key.
+pub const keys: List<NaturalKey> = [
+  NaturalKey { kind: "user", fields: ["name"] },
+  NaturalKey { kind: "project", fields: ["name"] },
+  NaturalKey { kind: "task", fields: ["title"], parents: ["project"] },
+  NaturalKey { kind: "folder", fields: ["name"], parents: ["in"] },
+]
+
+pub fn user(id: Int, name: Str) -> Record<Int> { Record("user", id).with_field("name", name) }
+
+pub fn project(id: Int, name: Str) -> Record<Int> { Record("project", id).with_field("name", name) }
+
+pub fn task(id: Int, title: Str, within: Int) -> Record<Int> {
+  Record("task", id).with_field("title", title).with_link("project", within)
+}
+
+pub fn comment(id: Int, on: Int) -> Record<Int> { Record("comment", id).with_link("task", on) }
+
+pub fn folder(id: Int, name: Str, within: Int) -> Record<Int> {
+  Record("folder", id).with_field("name", name).with_link("in", within)
+}
+
+pub fn decide(pairings: List<(Int, Int)> = [], new: [Int] = []) -> Decisions<Int> {
+  Decisions { pairings: Map.of_pairs(pairings), new: Set.of(new) }
+}
+
+pub fn planned(
+  bundle: [Record<Int>],
+  destination: [Record<Int>],
+  decisions: Decisions<Int>,
+) -> Plan<Int> {
+  plan(bundle, destination, supply, keys, decisions: decisions)
+}
+
+pub fn inserted(result: Plan<Int>) -> List<Record<Int>> {
+  result.inserts.map(insert => insert.record)
+}
+
+// A plan with this map, and no inserts or updates.
+pub fn only_maps(ids: List<(Int, Int)>) -> Plan<Int> {
+  Plan { ids: Map.of_pairs(ids), inserts: [], updates: [] }
+}
