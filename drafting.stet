@@ -9,7 +9,7 @@ import ./rules { can_import }
 import ./transplant { Decisions, NaturalKey, OnConflict, Plan, Problem, Record, Update }
 
 internal type Draft<Id: Key + Owned> {
-  // The destination's identifier for each record that it already has.
+  // The destination's identifier for each record that it already has, in the bundle or not.
   pub readonly reused: Map<Id, Id>,
   // The positions of the new records in the bundle, in the order to insert them.
   pub readonly order: List<Int>,
@@ -37,7 +37,7 @@ internal fn Draft.new<Id: Key + Copy + Owned>(
     }
   }
 
-  positions = records.index_bundle(bundle)
+  positions = records.index_bundle(bundle, decisions)
   destination_positions = records.index_destination(destination)
   taken = deciding.find_taken(decisions, bundle, positions, destination, destination_positions)
   keys_by_kind = matching.keys_by_kind<Id>(keys)

@@ -3,7 +3,7 @@
 import ./deciding { has_decision }
 import ./dependencies
 import ./key_index { KeyIndex }
-import ./records { has_targets, is_index }
+import ./records { is_index }
 import ./rules {
   are_fresh, are_twins, has_key_of, has_record, has_unique_ids, is_key_loop, is_matching,
   is_one_to_one, is_parent, reuses_by_key,
@@ -36,7 +36,7 @@ internal fn find_reused<Id: Key + Copy + Owned>(
   listed: ProofOnly<[NaturalKey]>,
 ) -> Map<Id, Id> fails Problem<Id> {
   proved require is_index(positions, bundle) and has_unique_ids(destination)
-  proved require rules.has_no_dangling_link(bundle) and is_by_kind(keys, listed)
+  proved require is_by_kind(keys, listed)
   claim never panics
   claim if succeeds {
     rules.has_distinct_keys(bundle, listed) and rules.has_no_key_loop(bundle, listed)
@@ -114,7 +114,7 @@ fn parents_first<Id: Key + Copy + Owned>(
   listed: ProofOnly<[NaturalKey]>,
 ) -> List<Int> fails Problem<Id> {
   proved require is_index(positions, bundle)
-  proved require rules.has_no_dangling_link(bundle) and is_by_kind(keys, listed)
+  proved require is_by_kind(keys, listed)
   claim succeeds == rules.has_no_key_loop(bundle, listed)
   claim if succeeds {
     every i, at in result {
@@ -161,7 +161,7 @@ fn parent_positions<Id: Key + Copy + Owned>(
   decisions: Decisions<Id>,
   listed: ProofOnly<[NaturalKey]>,
 ) -> List<Int> {
-  proved require is_by_kind(keys, listed) and has_targets(positions, record)
+  proved require is_by_kind(keys, listed)
   claim every id: Id {
     if is_parent(id, record, listed) { positions.get(id) is some(at) and result.has(at) }
   }
@@ -176,7 +176,9 @@ fn parent_positions<Id: Key + Copy + Owned>(
   key = keys.get(record.kind) else return []
   (key.parents + key.optional_parents).filter_map(name => {
     link = try record.links.get(name)
-    if link.target == record.id { none } else { positions[link.target] }
+
+    // A parent outside the bundle is paired, so there's nothing to wait for.
+    if link.target == record.id { none } else { positions.get(link.target) }
   })
 }
 

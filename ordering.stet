@@ -3,7 +3,7 @@
 
 import graph { Components, Graph }
 import ./dependencies
-import ./records { has_targets, is_index }
+import ./records { is_index }
 import ./rules { has_no_dangling_link, has_no_required_loop, is_required_loop, requires }
 import ./transplant { NaturalKey, Problem, Record }
 
@@ -80,7 +80,6 @@ fn required_targets<Id: Key + Copy + Owned>(
   record: Record<Id>,
   positions: Map<Id, Int>,
 ) -> List<Int> {
-  proved require has_targets(positions, record)
   claim every _, link in record.links {
     link.is_optional
       or link.target == record.id
@@ -95,7 +94,8 @@ fn required_targets<Id: Key + Copy + Owned>(
 
   var targets = List<Int>()
   for _, link in record.links {
-    if not link.is_optional and link.target != record.id { targets.push(positions[link.target]) }
+    if link.is_optional or link.target == record.id { continue }
+    if positions.get(link.target) is some(at) { targets.push(at) }
   }
 
   targets
@@ -162,13 +162,13 @@ fn new_only<Id: Key + Copy + Owned>(
   new
 }
 
-// A link from a record to itself is left out, since no order helps or hinders it.
+// A link from a record to itself, or out of the bundle, is left out, since no order helps or
+// hinders it.
 fn needs_of<Id: Key + Copy + Owned>(
   record: Record<Id>,
   positions: Map<Id, Int>,
   keys: Map<Text, NaturalKey>,
 ) -> List<Need> {
-  proved require has_targets(positions, record)
   claim never panics
 
   record.links.filter_map((name, link) => {
@@ -183,7 +183,7 @@ fn needs_of<Id: Key + Copy + Owned>(
       :optional
     }
 
-    Need { target: positions[link.target], firmness }
+    Need { target: try positions.get(link.target), firmness }
   })
 }
 

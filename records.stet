@@ -1,12 +1,14 @@
 // Checks that the records that a caller gave make sense, and finds them by their identifiers.
 
 import ./rules { has_no_dangling_link, has_unique_ids }
-import ./transplant { Problem, Record }
+import ./transplant { Decisions, Problem, Record }
 
-// Returns each record's position. A link has to stay inside the bundle, even if the destination has
-// its target's identifier, since that would be some other record.
-internal fn index_bundle<Id: Key + Copy + Owned>(bundle: [Record<Id>]) -> Map<Id, Int>
-    fails Problem<Id> {
+// Returns each record's position. A link has to stay inside the bundle unless its target is paired,
+// even if the destination has that identifier, since that would be some other record.
+internal fn index_bundle<Id: Key + Copy + Owned>(
+  bundle: [Record<Id>],
+  decisions: Decisions<Id>,
+) -> Map<Id, Int> fails Problem<Id> {
   claim never panics
   claim if succeeds { is_index(result, bundle) }
   claim succeeds == (has_unique_ids(bundle) and has_no_dangling_link(bundle))
@@ -19,7 +21,9 @@ internal fn index_bundle<Id: Key + Copy + Owned>(bundle: [Record<Id>]) -> Map<Id
 
   for record in bundle {
     for name, link in record.links {
-      if not positions.has(link.target) { fail :dangling_link(record.id, name, link.target) }
+      if not positions.has(link.target) and not decisions.pairings.has(link.target) {
+        fail :dangling_link(record.id, name, link.target)
+      }
     }
   }
 

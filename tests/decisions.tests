@@ -35,6 +35,30 @@ test "the kept map finds records that have no key" {
   expect first.ids == Map.of_pairs([(1, 50), (2, 51), (3, 52)]) and first.updates.is_empty()
   expect plan(bundle, inserted(first), [], keys, decisions: Decisions { pairings: first.ids })
     == only_maps([(1, 50), (2, 51), (3, 52)])
+
+  later =
+    plan([comment(4, 2)], inserted(first), [60], keys, :stop, Decisions { pairings: first.ids })
+  expect inserted(later) == [comment(60, 51)] and later.updates.is_empty()
+  expect later.ids == Map.of_pairs([(1, 50), (2, 51), (3, 52), (4, 60)])
+}
+
+test "links lead to paired records outside the bundle, in keys too, and aren't postponed" {
+  bundle =
+    [task(2, "Fuel", 1), task(3, "Launch", 1)].map(record => record.with_optional_link("owner", 9))
+  destination = [user(6, "Ann"), project(7, "Apollo"), task(8, "Fuel", 7)]
+  result = planned(bundle, destination, decide([(1, 7), (9, 6)]))
+  expect result.ids == Map.of_pairs([(1, 7), (9, 6), (2, 8), (3, 50)])
+  expect inserted(result) == [task(50, "Launch", 7).with_optional_link("owner", 6)]
+
+  link = Link { target: 6, is_optional: true }
+  expect result.updates == [Update { kind: "task", id: 8, name: "owner", link }]
+  expect planned(bundle, destination, decide([(1, 7)])) fails :dangling_link(2, "owner", 9)
+}
+
+test "a pairing outside the bundle takes its record, even if nothing links to it" {
+  destination = [user(7, "Ann").with_link("boss", 99), project(8, "Apollo")]
+  result = planned([user(1, "Ann"), user(2, "Bob")], destination, decide([(5, 7)]))
+  expect result.ids == Map.of_pairs([(1, 50), (2, 51), (5, 7)]) and result.updates.is_empty()
 }
 
 test "a paired task that has moved is a link conflict" {
