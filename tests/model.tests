@@ -1,11 +1,13 @@
 // Compares the package with a slow reading of the spec, which shares none of its code.
 
-import transplant { NaturalKey, Plan, Problem, Record, plan, plan_with }
-import ./worlds { World, tangle, world }
+import transplant { Decisions, NaturalKey, Plan, Problem, Record, plan, plan_with }
+import ./worlds { World, decided_tangle, decided_world, tangle, world }
 
 fn find(records: [Record<Int>], id: Int) -> Record<Int> {
   records.first_where(record => record.id == id) else panic("there's no record {id}")
 }
+
+fn has(records: [Record<Int>], id: Int) -> Bool { records.any(record => record.id == id) }
 
 fn target(record: Record<Int>, name: Str) -> Int? { record.links.get(name)?.target }
 
@@ -25,14 +27,22 @@ fn has_same_fields(w: World, a: Record<Int>, b: Record<Int>) -> Bool {
   a.kind == b.kind and key.fields.all(name => a.fields.get(name) == b.fields.get(name))
 }
 
-// The destination's records that have this one's natural key. Its parents mustn't form a loop.
-fn matches(w: World, record: Record<Int>) -> List<Int> {
+fn is_decided(w: World, id: Int) -> Bool { w.decisions.pairings.has(id) or w.decisions.new.has(id) }
+
+// The destination's records that this identifier may become. Unless it's decided, those are the
+// untaken ones that have its natural key. Its parents mustn't form a loop.
+fn matches(w: World, source: Int) -> List<Int> {
+  if w.decisions.pairings.get(source) is some(id) { return [id] }
+  if w.decisions.new.has(source) { return [] }
+
+  record = find(w.bundle, source)
   var found = w.destination.filter(other => has_same_fields(w, record, other))
+  found.retain(other => w.decisions.pairings.all((_, taken) => taken != other.id))
   for name in key_links(w, record) {
     found.retain(other => links_to_itself(other, name) == links_to_itself(record, name))
     if links_to_itself(record, name) { continue }
     if target(record, name) is some(parent) {
-      parents = matches(w, find(w.bundle, parent))
+      parents = matches(w, parent)
       found.retain(other => target(other, name) is some(id) and parents.has(id))
     } else {
       found.retain(other => target(other, name) is none)
@@ -42,13 +52,13 @@ fn matches(w: World, record: Record<Int>) -> List<Int> {
   found.map(other => other.id)
 }
 
-fn is_new(w: World, record: Record<Int>) -> Bool { matches(w, record).is_empty() }
+fn is_new(w: World, record: Record<Int>) -> Bool { matches(w, record.id).is_empty() }
 
-// The bundle's records that one leads to, by one or more links that pass `follows`.
+// The identifiers that a record leads to, by one or more links that pass `follows`.
 fn reached(w: World, start: Int, follows: fn(Record<Int>, Str) -> Bool) -> Set<Int> {
   var found = Set<Int>(), pending: List<Int> = [start]
   while pending.pop() is some(id) {
-    record = find(w.bundle, id)
+    record = w.bundle.first_where(other => other.id == id) else continue
     for name, link in record.links {
       if follows(record, name) and found.add(link.target) { pending.push(link.target) }
     }
@@ -88,25 +98,26 @@ fn is_real(w: World, problem: Problem<Int>) -> Bool {
   match problem {
     :duplicate_in_bundle(id) => w.bundle.count(record => record.id == id) > 1
     :duplicate_in_destination(id) => w.destination.count(record => record.id == id) > 1
-    :dangling_link(id, name, to) =>
-      target(find(w.bundle, id), name) == to and w.bundle.all(record => record.id != to)
+    :dangling_link(id, name, to) => target(find(w.bundle, id), name) == to
+      and not has(w.bundle, to)
+      and not w.decisions.pairings.has(to)
     :several_keys(kind) => w.keys.count(key => key.kind == kind) > 1
     :incomplete_key(id, name) => {
       record = find(w.bundle, id)
       key = key_of(w, record) else return false
+      if is_decided(w, id) { return false }
       (key.fields.has(name) and not record.fields.has(name))
         or (key.parents.has(name) and not record.links.has(name))
     }
     :duplicate_key(first, second) => are_twins(w, find(w.bundle, first), find(w.bundle, second))
     :key_loop(members) => Set.of(members).size > 1
-      and is_loop(w, members, (record, name) => key_links(w, record).has(name))
-    :ambiguous_key(id, candidates) =>
-      candidates.size > 1 and candidates == matches(w, find(w.bundle, id))
+      and is_loop(w, members, (record, name) => is_matched_by(w, record, name))
+    :ambiguous_key(id, candidates) => candidates.size > 1 and candidates == matches(w, id)
     :link_conflict(id, name, current) => {
       record = find(w.bundle, id)
       w.on_conflict is :stop
-        and target(find(w.destination, matches(w, record)[0]), name) == current
-        and matches(w, find(w.bundle, record.links[name].target)) != [current]
+        and target(find(w.destination, matches(w, record.id)[0]), name) == current
+        and matches(w, record.links[name].target) != [current]
     }
     :required_loop(members) => members.size > 1
       and is_loop(
@@ -119,11 +130,26 @@ fn is_real(w: World, problem: Problem<Int>) -> Bool {
       drawn = w.supply.first_items(w.bundle.count(record => is_new(w, record)))
       drawn.count(other => other == id) > if is_mentioned(w, id) { 0 } else { 1 }
     }
-    else => false  // These imports have no decisions.
+    :paired_with_missing(id, to) =>
+      w.decisions.pairings.get(id) == to and not has(w.destination, to)
+    :paired_across_kinds(id, to) =>
+      w.decisions.pairings.get(id) == to and find(w.bundle, id).kind != find(w.destination, to).kind
+    :paired_twice(first, second, to) =>
+      first != second and [first, second].all(id => w.decisions.pairings.get(id) == to)
+    :paired_and_new(id, to) => w.decisions.pairings.get(id) == to and w.decisions.new.has(id)
+    :new_outside_bundle(id) => w.decisions.new.has(id) and not has(w.bundle, id)
   }
 }
 
+// Whether this record's match depends on that of another, to which this link leads.
+fn is_matched_by(w: World, record: Record<Int>, name: Str) -> Bool {
+  key_links(w, record).has(name)
+    and not links_to_itself(record, name)
+    and not is_decided(w, record.id)
+}
+
 fn are_twins(w: World, a: Record<Int>, b: Record<Int>) -> Bool {
+  if is_decided(w, a.id) or is_decided(w, b.id) { return false }
   a.id != b.id and has_same_fields(w, a, b) and key_links(w, a).all(name => {
     if links_to_itself(a, name) { return links_to_itself(b, name) }
     not links_to_itself(b, name) and target(a, name) == target(b, name)
@@ -152,7 +178,9 @@ fn carried_out(w: World, result: Plan<Int>) -> List<Record<Int>> {
 }
 
 fn check_records(w: World, result: Plan<Int>, after: [Record<Int>]) {
-  expect result.ids.size == w.bundle.size and Set.of(result.ids.values()).size == w.bundle.size
+  count = w.bundle.size + w.decisions.pairings.count((id, _) => not has(w.bundle, id))
+  expect result.ids.size == count and Set.of(result.ids.values()).size == count
+  expect w.decisions.pairings.all((id, to) => result.ids[id] == to)
   expect result.inserts.size == w.bundle.count(record => is_new(w, record))
   expect result.inserts.map(insert => insert.record.id) == w.supply[..result.inserts.size]
   for source in w.bundle {
@@ -163,7 +191,7 @@ fn check_records(w: World, result: Plan<Int>, after: [Record<Int>]) {
       expect arrived.links.size == source.links.size
       expect source.links.all((name, link) => arrived.links[name].is_optional == link.is_optional)
     } else {
-      expect matches(w, source) == [arrived.id]
+      expect matches(w, source.id) == [arrived.id]
     }
   }
 }
@@ -260,14 +288,38 @@ fn check_requests(w: World, result: Plan<Int>) {
   same = plan_with(w.bundle, w.destination, kind => {
     asked.push(kind)
     w.supply.get(asked.size - 1)
-  }, w.keys, w.on_conflict)
+  }, w.keys, w.on_conflict, w.decisions)
 
   expect same == result and asked == result.inserts.map(insert => insert.record.kind)
 }
 
+fn reversed(decisions: Decisions<Int>) -> Decisions<Int> {
+  Decisions {
+    pairings: Map.of_pairs(decisions.pairings.map((id, to) => (id, to)).reversed()),
+    new: Set.of(decisions.new.keys().reversed()),
+  }
+}
+
+fn check_order_of_decisions(w: World, result: Plan<Int>) {
+  same = plan(w.bundle, w.destination, w.supply, w.keys, w.on_conflict, reversed(w.decisions))
+  expect same == result and same.ids.keys() == result.ids.keys()
+}
+
+fn check_second_import(
+  w: World,
+  first: Plan<Int>,
+  after: [Record<Int>],
+  decisions: Decisions<Int>,
+) {
+  again = plan(w.bundle, after, [], w.keys, :stop, decisions)
+  expect again.inserts.is_empty() and again.updates.is_empty() and again.ids == first.ids
+}
+
 // Returns the sorts of case that this import was an example of.
 fn check(w: World) -> List<Text> {
-  result = plan(w.bundle, w.destination, w.supply, w.keys, w.on_conflict) catch problem {
+  result = plan(
+    w.bundle, w.destination, w.supply, w.keys, w.on_conflict, w.decisions,
+  ) catch problem {
     expect is_real(w, problem)
     return ["refused", name_of(problem)]
   }
@@ -279,10 +331,11 @@ fn check(w: World) -> List<Text> {
   check_no_worse_than_listed(w, result)
   check_order_is_kept(w, result)
   check_requests(w, result)
+  check_order_of_decisions(w, result)
+  check_second_import(w, result, after, Decisions { pairings: result.ids })
   if w.bundle.any(record => key_of(w, record) is none) { return ["partly keyed"] }
 
-  again = plan(w.bundle, after, [], w.keys)
-  expect again.inserts.is_empty() and again.updates.is_empty() and again.ids == result.ids
+  if w.decisions.new.is_empty() { check_second_import(w, result, after, w.decisions) }
   cases_reused(w) + [if result.updates.is_empty() { "fully keyed" } else { "with updates" }]
 }
 
@@ -363,4 +416,49 @@ test "so do thousands of fixed ones, whose groups are listed both well and badly
   }
 
   expect ["works", "fails", "several"].all(case => counts[case] >= 200)
+}
+
+test "so does an import with decisions" (seed: u32) {
+  _ = check(decided_world(seed))
+  expect not check(decided_tangle(seed)).has("refused")
+}
+
+// The ways in which decisions mattered to an import that was accepted.
+fn cases_decided(w: World) -> List<Text> {
+  var cases = Set<Text>()
+  for record in w.bundle {
+    if w.decisions.pairings.has(record.id) and key_of(w, record) is none { cases.add("no key") }
+    for name, link in record.links {
+      if not is_matched_by(w, record, name) { continue }
+      if w.decisions.new.has(link.target) { cases.add("new parent") }
+      if w.decisions.pairings.has(link.target) and not is_new(w, record) {
+        cases.add(if has(w.bundle, link.target) { "paired parent" } else { "outside parent" })
+      }
+    }
+  }
+
+  cases.keys()
+}
+
+test "so do thousands of fixed ones, with every sort of decision, good and bad" {
+  set_time_limit(120s)
+  var counts = Map<Text, Int>()
+  for seed in 0..20_000 {
+    w = decided_world(u32(seed))
+    var cases = check(w)
+    if not cases.has("refused") { cases += cases_decided(w) }
+    for case in cases { counts.increment(case) }
+  }
+
+  good = ["no key", "new parent", "paired parent", "outside parent"]
+  bad = [
+    "paired_with_missing", "paired_across_kinds", "paired_twice", "paired_and_new",
+    "new_outside_bundle",
+  ]
+  expect good.all(case => counts[case] >= 100) and bad.all(case => counts[case] >= 50)
+}
+
+test "so do fixed tangles whose new records are on key loops" {
+  set_time_limit(120s)
+  for seed in 0..1000 { expect not check(decided_tangle(u32(seed))).has("refused") }
 }

@@ -2,7 +2,7 @@
 // most have natural keys of their own.
 
 import random { Rng }
-import transplant { Link, NaturalKey, OnConflict, Record }
+import transplant { Decisions, Link, NaturalKey, OnConflict, Record }
 
 pub data World {
   bundle: List<Record<Int>>,
@@ -10,6 +10,7 @@ pub data World {
   supply: List<Int>,
   keys: List<NaturalKey>,
   on_conflict: OnConflict,
+  decisions: Decisions<Int> = Decisions {},
 }
 
 // A note has no key.
@@ -85,6 +86,64 @@ pub fn tangle(seed: u32) -> World {
   for _ in 0..rng.below(3) { bundle.swap(rng.below(count), rng.below(count)) }
   supply = List.filled_by(count, n => count + n)
   World { bundle, destination, supply, keys: tangle_keys, on_conflict: :stop }
+}
+
+// An import with namesakes on both sides, and decisions about none, some or most of its records.
+pub fn decided_world(seed: u32) -> World {
+  var w = world(seed), rng = random.new(u64(seed) + 1)
+  if rng.below(3) == 0 { add_namesakes(edit w.bundle, edit rng) }
+  if rng.below(3) == 0 { add_namesakes(edit w.destination, edit rng) }
+
+  eagerness = rng.below(5)
+  for source in copy w.bundle {
+    if rng.below(5) < eagerness { decide(edit w, source, edit rng) }
+  }
+
+  // These are made blindly, so they're often bad.
+  if rng.below(8) == 0 {
+    w.decisions.pairings[rng.below(w.bundle.size + 2)] = rng.below(w.destination.size + 2)
+  }
+
+  if rng.below(16) == 0 { w.decisions.new.add(rng.below(w.bundle.size + 2)) }
+  w
+}
+
+// A tangle in which some records are called new, and so may have any parent, even on a key loop.
+pub fn decided_tangle(seed: u32) -> World {
+  var w = tangle(seed), rng = random.new(u64(seed) + 1)
+  count = w.bundle.size
+  for edit record in w.bundle {
+    if rng.below(3) > 0 { continue }
+    w.decisions.new.add(record.id)
+    record.links["in"] = Link { target: rng.below(count + 1), is_optional: true }
+  }
+
+  // The last of those parents is outside the bundle.
+  w.destination.push(Record("folder", -1))
+  w.decisions.pairings[count] = -1
+  w
+}
+
+fn add_namesakes(edit records: List<Record<Int>>, edit rng: Rng) {
+  for n in 1..=1 + rng.below(3) {
+    original = rng.choice(records) else return
+    records.insert(rng.below(records.size + 1), Record { ..original, id: -n })
+  }
+}
+
+// Makes a good decision about this record. One that's paired may then be left out of the bundle.
+fn decide(edit w: World, source: Record<Int>, edit rng: Rng) {
+  taken = w.decisions.pairings.values()
+  var others = w.destination.filter(other => other.kind == source.kind and not taken.has(other.id))
+
+  // Its own copy is the likeliest to have its links and its children.
+  if rng.below(4) > 0 { others.retain(other => other.fields == source.fields) }
+  if rng.below(4) > 0 and rng.choice(others) is some(other) {
+    w.decisions.pairings[source.id] = other.id
+    if rng.below(3) == 0 { w.bundle.retain(record => record.id != source.id) }
+  } else {
+    w.decisions.new.add(source.id)
+  }
 }
 
 // Whether to put a mistake in one of `count` places. A large import gets no more of them than a
