@@ -41,15 +41,16 @@ internal fn Draft.new<Id: Key + Copy + Owned>(
   destination_positions = records.index_destination(destination)
   taken = deciding.find_taken(decisions, bundle, positions, destination, destination_positions)
   keys_by_kind = matching.keys_by_kind<Id>(keys)
-  reused = matching.find_reused(
+  reused = matching.match_records(
     bundle,
     positions,
     destination,
     keys_by_kind,
     decisions,
     taken,
+    :stop,
     proof_only(keys),
-  )
+  ).reused
   missing_links =
     rewriting.missing_links(bundle, destination, destination_positions, reused, on_conflict)
   order = ordering.insertion_order(bundle, positions, keys_by_kind, reused)

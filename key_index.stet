@@ -12,6 +12,9 @@ data KeyValue<Id: Owned> { kind: Text, fields: List<Text>, parents: List<Parent<
 // identifier, and differs from that of a child with the same name.
 type Parent<Id: Owned> = absent | itself | other(Id)
 
+// What to do about a key that's duplicate or ambiguous: fail, or carry on and find the others.
+internal type OnUnclear = stop | ask
+
 // The positions of the records that have each value.
 internal type KeyIndex<Id: Key + Owned> { owners: Map<KeyValue<Id>, List<Int>> }
 
@@ -84,15 +87,16 @@ internal fn KeyIndex.find<Id: Key + Copy + Owned>(
   @owners.get(wanted) else []
 }
 
-// Refuses a bundle in which a key doesn't pick out one of the undecided records.
-internal fn check_bundle<Id: Key + Copy + Owned>(
+// Returns the undecided records that share a key, and refuses one whose key is incomplete.
+internal fn find_twins<Id: Key + Copy + Owned>(
   bundle: [Record<Id>],
   keys: Map<Text, NaturalKey>,
   decisions: Decisions<Id>,
-) fails Problem<Id> {
+  on_unclear: OnUnclear,
+) -> Set<Id> fails Problem<Id> {
   claim succeeds == are_distinct(bundle, keys)
 
-  var owners = Map<KeyValue<Id>, Id>()
+  var owners = Map<KeyValue<Id>, Id>(), twins = Set<Id>()
   for at, record in bundle {
     invariant every i in 0..at {
       if keys.get(bundle[i].kind) is some(key) {
@@ -120,8 +124,14 @@ internal fn check_bundle<Id: Key + Copy + Owned>(
 
     // Reusing one record for both would lose one, and creating both would spoil the next import.
     value = key_value(record, key)
-    if owners.put(value, record.id) is some(first) { fail :duplicate_key(first, record.id) }
+    if owners.put(value, record.id) is some(earlier) {
+      if on_unclear is :stop { fail :duplicate_key(earlier, record.id) }
+      twins.add(earlier)
+      twins.add(record.id)
+    }
   }
+
+  twins
 }
 
 fn missing_part<Id: Key + Copy + Owned>(record: Record<Id>, key: NaturalKey) -> Text? {

@@ -2,7 +2,7 @@
 
 import ./deciding { has_decision }
 import ./dependencies
-import ./key_index { KeyIndex }
+import ./key_index { KeyIndex, OnUnclear }
 import ./records { is_index }
 import ./rules {
   are_fresh, are_twins, has_key_of, has_record, has_unique_ids, is_key_loop, is_matching,
@@ -24,17 +24,25 @@ internal fn keys_by_kind<Id: Owned>(keys: [NaturalKey]) -> Map<Text, NaturalKey>
   by_kind
 }
 
-// Maps each identifier that's paired, or whose record is matched by its key, to the destination's.
+internal data Matching<Id: Key + Owned> {
+  // The destination's identifier for each one that's paired, or that's matched by its key.
+  reused: Map<Id, Id>,
+  // The matches of each record whose key is duplicate or ambiguous, unless it waits for a parent.
+  unclear: Map<Id, List<Id>>,
+}
+
+// Planning and asking share this, so that they agree about which keys are unclear.
 // `listed` is the same keys as the caller gave them, which is how rules.stet takes them.
-internal fn find_reused<Id: Key + Copy + Owned>(
+internal fn match_records<Id: Key + Copy + Owned>(
   bundle: [Record<Id>],
   positions: Map<Id, Int>,
   destination: [Record<Id>],
   keys: Map<Text, NaturalKey>,
   decisions: Decisions<Id>,
   taken: Map<Id, Id>,
+  on_unclear: OnUnclear,
   listed: ProofOnly<[NaturalKey]>,
-) -> Map<Id, Id> fails Problem<Id> {
+) -> Matching<Id> fails Problem<Id> {
   proved require is_index(positions, bundle) and has_unique_ids(destination)
   proved require is_by_kind(keys, listed)
   claim never panics
@@ -42,23 +50,25 @@ internal fn find_reused<Id: Key + Copy + Owned>(
     rules.has_distinct_keys(bundle, listed) and rules.has_no_key_loop(bundle, listed)
   }
 
-  claim if succeeds { is_matching(result, bundle, destination, listed) }
+  claim if succeeds { is_matching(result.reused, bundle, destination, listed) }
 
   // If there's any right answer, this finds it.
   claim every right: Map<Id, Id> {
     if is_matching(right, bundle, destination, listed)
         and rules.has_distinct_keys(bundle, listed)
         and rules.has_no_key_loop(bundle, listed) {
-      succeeds and every id: Id { result.get(id) == right.get(id) }
+      succeeds and every id: Id { result.reused.get(id) == right.get(id) }
     }
   }
 
-  claim if succeeds { is_one_to_one(result) }
+  claim if succeeds { is_one_to_one(result.reused) }
 
-  key_index.check_bundle(bundle, keys, decisions)
+  twins = key_index.find_twins(bundle, keys, decisions, on_unclear)
   index = KeyIndex.new(destination, keys, taken)
-  order = parents_first(bundle, positions, keys, decisions, listed)
-  var reused = deciding.ordered_pairings(taken, destination)
+  parents = bundle.map(record => parent_positions(record, positions, keys, decisions, listed))
+  order = parents_first(bundle, parents, listed)
+  var reused = deciding.ordered_pairings(taken, destination), unclear = Map<Id, List<Id>>()
+  var open = Set<Int>()  // The positions of the records that are unclear or waiting.
   for step, at in order {
     invariant every _, id in reused { has_record(destination, id) }
     invariant every id, _ in reused {
@@ -86,35 +96,39 @@ internal fn find_reused<Id: Key + Copy + Owned>(
 
     if has_decision(decisions, source.id) { continue }
     key = keys.get(source.kind) else continue
-    match index.find(source, key, reused, proof_only(destination), proof_only(keys)) {
-      [] => {}
-      [only] => {
-        prove every earlier in bundle {
-          if reused.get(earlier.id) == destination[only].id { earlier.id == source.id }
-        } by {
-          prove is_settled(earlier, destination, keys, reused)
-          prove has_key_of(destination[only], earlier, key, reused)
-          matches_once(destination[only], source, earlier, key, reused)
-        }
+    if parents[at].any(parent => open.has(parent)) {
+      open.add(at)
+      continue
+    }
 
-        reused[source.id] = destination[only].id
+    found = index.find(source, key, reused, proof_only(destination), proof_only(keys))
+    if found.size > 1 or twins.has(source.id) {
+      matches = found.map(other => destination[other].id)
+      if on_unclear is :stop { fail :ambiguous_key(source.id, matches) }
+      unclear[source.id] = matches
+      open.add(at)
+    } else if found is [only] {
+      prove every earlier in bundle {
+        if reused.get(earlier.id) == destination[only].id { earlier.id == source.id }
+      } by {
+        prove is_settled(earlier, destination, keys, reused)
+        prove has_key_of(destination[only], earlier, key, reused)
+        matches_once(destination[only], source, earlier, key, reused)
       }
-      several => fail :ambiguous_key(source.id, several.map(other => destination[other].id))
+
+      reused[source.id] = destination[only].id
     }
   }
 
-  reused
+  Matching { reused, unclear }
 }
 
 fn parents_first<Id: Key + Copy + Owned>(
   bundle: [Record<Id>],
-  positions: Map<Id, Int>,
-  keys: Map<Text, NaturalKey>,
-  decisions: Decisions<Id>,
+  parents: [List<Int>],
   listed: ProofOnly<[NaturalKey]>,
 ) -> List<Int> fails Problem<Id> {
-  proved require is_index(positions, bundle)
-  proved require is_by_kind(keys, listed)
+  proved require are_parents(parents, bundle, listed)
   claim succeeds == rules.has_no_key_loop(bundle, listed)
   claim if succeeds {
     every i, at in result {
@@ -138,8 +152,6 @@ fn parents_first<Id: Key + Copy + Owned>(
     }
   }
 
-  parents = bundle.map(record => parent_positions(record, positions, keys, decisions, listed))
-  prove are_parents(parents, bundle, listed)
   order = dependencies.sorted(parents, List.filled_by(bundle.size, at => at)) catch found {
     proof loops_agree(found.members, parents, bundle, listed)
     fail :key_loop(found.members.map(at => bundle[at].id))

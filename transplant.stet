@@ -4,8 +4,11 @@
 pub module
 
 import uuid { Uuid }
+import ./deciding
 import ./drafting { Draft }
 import ./fresh
+import ./matching
+import ./records
 import ./rules
 
 // An Id tells a record from all the others on its side, whatever their kinds. Where each table has
@@ -77,6 +80,10 @@ pub data Insert<Id: Owned> { source: Id, record: Record<Id> }
 
 // Sets the link called `name` on the destination's record `id`.
 pub data Update<Id: Owned> { kind: Text, id: Id, name: Text, link: Link<Id> }
+
+// An undecided record of the bundle whose key is ambiguous, or is another undecided record's too.
+// `matches` are the destination's untaken records that have that key, in the destination's order.
+pub data Question<Id: Owned> { record: Id, matches: List<Id> }
 
 // Why an import can't go ahead. Identifiers are the source's, unless a comment says otherwise.
 pub type Problem<Id: Owned> =
@@ -253,4 +260,34 @@ pub fn plan_with<Id: Key + Copy + Owned, E>(
   draft = Draft(bundle, destination, keys, on_conflict, decisions)
   ids = fresh.from_calls(bundle, draft.order, draft.reused, destination, next_id)
   draft.finished(bundle, ids, proof_only(destination), proof_only(keys), proof_only(on_conflict))
+}
+
+// Lists the records that need a decision, in the bundle's order. A record waits, unlisted, while a
+// parent in its key is listed or waiting, so ask again after deciding. Once the list is empty, no
+// key is duplicate or ambiguous, but a link conflict or a required loop may still stop the import.
+pub fn questions<Id: Key + Copy + Owned>(
+  bundle: [Record<Id>],
+  destination: [Record<Id>],
+  keys: [NaturalKey],
+  decisions: Decisions<Id> = Decisions {},
+) -> List<Question<Id>> fails Problem<Id> {
+  // These checks are in the same order as a draft's, so that both report the same problem.
+  positions = records.index_bundle(bundle, decisions)
+  destination_positions = records.index_destination(destination)
+  taken = deciding.find_taken(decisions, bundle, positions, destination, destination_positions)
+  keys_by_kind = matching.keys_by_kind<Id>(keys)
+  found = matching.match_records(
+    bundle,
+    positions,
+    destination,
+    keys_by_kind,
+    decisions,
+    taken,
+    :ask,
+    proof_only(keys),
+  )
+  bundle.filter_map(record => Question {
+    record: record.id,
+    matches: try found.unclear.get(record.id),
+  })
 }

@@ -1,4 +1,4 @@
-import transplant { Decisions, Link, Problem, Record, Update, plan, plan_with }
+import transplant { Decisions, Link, Problem, Record, Update, plan, plan_with, questions }
 import ./tracker {
   comment, decide, folder, inserted, keys, only_maps, planned, project, supply, task, user,
 }
@@ -80,7 +80,7 @@ test "a decision breaks a key loop" {
   expect planned(bundle, destination, decide(new: [1])) fails :required_loop([1, 2])
 }
 
-test "a bad decision is refused before the supply is asked" {
+test "a bad decision is refused by asking and by planning, before the supply is asked" {
   bundle = [user(1, "Ann"), user(2, "Bob")]
   destination = [user(7, "Ann").with_link("boss", 99), project(8, "Apollo")]
   (decisions, expected) = each(
@@ -93,6 +93,7 @@ test "a bad decision is refused before the supply is asked" {
     (decide([(1, 7)], new: [1]), Problem.paired_and_new(1, 7)),
   )
 
+  expect refusal(() => questions(bundle, destination, keys, decisions)) == expected
   expect refusal(() => planned(bundle, destination, decisions)) == expected
   expect refusal(() => plan_with(bundle, destination, never_asked, keys, :stop, decisions))
     == expected
