@@ -1,6 +1,8 @@
 // Compares the package with a slow reading of the spec, which shares none of its code.
 
-import transplant { Decisions, NaturalKey, Plan, Problem, Record, plan, plan_with }
+import transplant {
+  Decisions, NaturalKey, Plan, Problem, Question, Record, plan, plan_with, questions,
+}
 import ./worlds { World, decided_tangle, decided_world, tangle, world }
 
 fn find(records: [Record<Int>], id: Int) -> Record<Int> {
@@ -315,15 +317,59 @@ fn check_second_import(
   expect again.inserts.is_empty() and again.updates.is_empty() and again.ids == first.ids
 }
 
+fn is_unclear(w: World, record: Record<Int>) -> Bool {
+  matches(w, record.id).size > 1 or w.bundle.any(other => are_twins(w, record, other))
+}
+
+fn is_waiting(w: World, record: Record<Int>) -> Bool {
+  record.links.any((name, link) => {
+    if not is_matched_by(w, record, name) or is_decided(w, link.target) { return false }
+    parent = find(w.bundle, link.target)
+    is_waiting(w, parent) or is_unclear(w, parent)
+  })
+}
+
+fn stops_asking(problem: Problem<Int>) -> Bool {
+  not is_about_unclear_key(problem)
+    and problem is not (:link_conflict(_, _, _)
+      | :required_loop(_)
+      | :out_of_ids(_)
+      | :id_in_use(_))
+}
+
+fn is_about_unclear_key(problem: Problem<Int>) -> Bool {
+  problem is :duplicate_key(_, _) | :ambiguous_key(_, _)
+}
+
+// `refusal` is why planning stopped, if it did.
+fn check_questions(w: World, refusal: Problem<Int>?) {
+  listed = questions(w.bundle, w.destination, w.keys, w.decisions) catch problem {
+    expect is_real(w, problem) and stops_asking(problem)
+
+    // Planning may have met a duplicate key first.
+    expect refusal == problem or refusal is some(:duplicate_key(_, _))
+    return
+  }
+
+  expect not (refusal is some(problem) and stops_asking(problem))
+  expect (listed.size > 0) == (refusal is some(problem) and is_about_unclear_key(problem))
+
+  due = w.bundle.filter(record => is_unclear(w, record) and not is_waiting(w, record))
+  expect listed == due.map(record => Question { record: record.id, matches: matches(w, record.id) })
+  expect listed == questions(w.bundle, w.destination, w.keys, reversed(w.decisions))
+}
+
 // Returns the sorts of case that this import was an example of.
 fn check(w: World) -> List<Text> {
   result = plan(
     w.bundle, w.destination, w.supply, w.keys, w.on_conflict, w.decisions,
   ) catch problem {
     expect is_real(w, problem)
+    check_questions(w, problem)
     return ["refused", name_of(problem)]
   }
 
+  check_questions(w, none)
   after = carried_out(w, result)
   check_records(w, result, after)
   check_destination_is_kept(w, result, after)
@@ -440,12 +486,22 @@ fn cases_decided(w: World) -> List<Text> {
   cases.keys()
 }
 
-test "so do thousands of fixed ones, with every sort of decision, good and bad" {
+fn cases_asked(w: World) -> List<Text> {
+  listed = questions(w.bundle, w.destination, w.keys, w.decisions) catch _ { return [] }
+  var cases = Set.of(listed.map(question => "asked with {question.matches.size}"))
+  if w.bundle.any(record => is_unclear(w, record) and is_waiting(w, record)) {
+    cases.add("waiting")
+  }
+
+  cases.keys()
+}
+
+test "so do thousands of fixed ones, with every sort of decision and question" {
   set_time_limit(120s)
   var counts = Map<Text, Int>()
   for seed in 0..20_000 {
     w = decided_world(u32(seed))
-    var cases = check(w)
+    var cases = check(w) + cases_asked(w)
     if not cases.has("refused") { cases += cases_decided(w) }
     for case in cases { counts.increment(case) }
   }
@@ -456,6 +512,9 @@ test "so do thousands of fixed ones, with every sort of decision, good and bad" 
     "new_outside_bundle",
   ]
   expect good.all(case => counts[case] >= 100) and bad.all(case => counts[case] >= 50)
+
+  asked = ["asked with 0", "asked with 1", "asked with 2", "waiting"]
+  expect asked.all(case => counts[case] >= 100)
 }
 
 test "so do fixed tangles whose new records are on key loops" {
