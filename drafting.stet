@@ -23,14 +23,17 @@ internal fn Draft.new<Id: Key + Copy + Owned>(
   on_conflict: OnConflict,
   decisions: Decisions<Id>,
 ) -> Draft<Id> fails Problem<Id> {
-  claim if succeeds { result.fits(bundle, destination, keys, on_conflict) }
   claim if succeeds {
-    can_import(result.reused, bundle, destination, keys, on_conflict)
+    result.fits(bundle, destination, keys, on_conflict, decisions)
+  }
+
+  claim if succeeds {
+    can_import(result.reused, bundle, destination, keys, on_conflict, decisions)
   }
 
   claim if succeeds { result.order.size == rules.new_count(bundle, result.reused) }
   claim every reused: Map<Id, Id> {
-    if can_import(reused, bundle, destination, keys, on_conflict) {
+    if can_import(reused, bundle, destination, keys, on_conflict, decisions) {
       succeeds
         and result.order.size == rules.new_count(bundle, reused)
         and every id: Id { result.reused.get(id) == reused.get(id) }
@@ -65,7 +68,7 @@ internal fn Draft.new<Id: Key + Copy + Owned>(
   Draft { reused, order, missing_links }
 }
 
-// `ids` has an identifier for each of the bundle's records.
+// `ids` has an identifier for each of the bundle's records, and each pairing.
 internal fn Draft.finished<Id: Key + Copy + Owned>(
   take self,
   bundle: [Record<Id>],
@@ -73,20 +76,22 @@ internal fn Draft.finished<Id: Key + Copy + Owned>(
   destination: ProofOnly<[Record<Id>]>,
   keys: ProofOnly<[NaturalKey]>,
   on_conflict: ProofOnly<OnConflict>,
+  decisions: ProofOnly<Decisions<Id>>,
 ) -> Plan<Id> {
-  proved require @fits(bundle, destination, keys, on_conflict)
+  proved require @fits(bundle, destination, keys, on_conflict, decisions)
   proved require rules.are_fresh(ids, @reused, destination)
-    and rules.maps_only_the_bundle(ids, bundle)
+    and rules.maps_nothing_else(ids, bundle, decisions.pairings)
   proved require every at in @order { 0 <= at < bundle.size and ids.has(bundle[at].id) }
   claim never panics
   claim identical(result.ids, old ids)
+  claim rules.obeys(result, decisions)
   claim rules.keeps_records(result, bundle, destination)
   claim rules.inserts_nothing_else(result, bundle)
   claim rules.keeps_bundle_links(result, bundle, destination)
   claim if on_conflict is :stop { rules.keeps_destination_links(result, destination) }
   claim rules.has_no_collision(result, destination)
   claim rules.is_in_order(result.inserts, destination)
-  claim rules.reuses_by_key(result.ids, bundle, destination, keys)
+  claim rules.reuses_by_key(result.ids, bundle, destination, keys, decisions)
   claim rules.is_one_to_one(result.ids)
   claim rules.sets_only_bundle_links(result, bundle)
   claim rules.updates_fit_their_records(result, destination)
@@ -95,7 +100,7 @@ internal fn Draft.finished<Id: Key + Copy + Owned>(
     0 <= at < bundle.size and rules.is_insert_of(result.inserts[i], bundle[at])
   }
 
-  proof matching.fresh_ids_match_nothing(bundle, destination, keys, @reused, ids)
+  proof matching.fresh_ids_match_nothing(bundle, destination, keys, @reused, ids, decisions)
   (inserts, postponed) = rewriting.new_records(bundle, @order, @reused, ids)
   spec (left_out, missing) = (postponed, @missing_links)
   pending = postponed + @missing_links
@@ -112,11 +117,13 @@ internal spec fn Draft.fits<Id: Key + Copy + Owned>(
   destination: [Record<Id>],
   keys: [NaturalKey],
   on_conflict: OnConflict,
+  decisions: Decisions<Id>,
 ) -> Bool {
   rules.has_unique_ids(bundle)
-    and rules.has_no_dangling_link(bundle)
+    and rules.has_no_dangling_link(bundle, decisions.pairings)
     and rules.has_unique_ids(destination)
-    and rules.is_matching(@reused, bundle, destination, keys)
+    and rules.are_good(decisions, bundle, destination)
+    and rules.is_matching(@reused, bundle, destination, keys, decisions)
     and rules.is_one_to_one(@reused)
     and ordering.is_workable(@order, bundle, @reused)
     and (every at, record in bundle { @reused.has(record.id) or @order.has(at) })

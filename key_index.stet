@@ -1,7 +1,7 @@
 // Looks records up by their natural keys.
 
 import ./deciding { has_decision }
-import ./rules { are_twins, has_key_of, is_complete }
+import ./rules { are_twins, has_key_of, is_complete, is_decided }
 import ./transplant { Decisions, NaturalKey, Problem, Record }
 
 // What one record has for its kind's natural key. Its parts are kept apart, so that "ab" and "c"
@@ -24,19 +24,24 @@ internal fn KeyIndex.new<Id: Key + Copy + Owned>(
   keys: Map<Text, NaturalKey>,
   taken: Map<Id, Id>,
 ) -> KeyIndex<Id> {
-  claim result.covers(records, keys)
+  claim result.covers(records, keys, taken)
 
   var owners = Map<KeyValue<Id>, List<Int>>()
   for at, record in records {
     invariant every value, found in owners {
       every i in found {
-        0 <= i < at and keys.get(records[i].kind) is some(key) and describes(value, records[i], key)
+        0 <= i < at
+          and not taken.has(records[i].id)
+          and keys.get(records[i].kind) is some(key)
+          and describes(value, records[i], key)
       }
     }
 
     invariant every _, found in owners { found.size < 2 or found[0] != found[1] }
     invariant every i in 0..at {
-      if keys.get(records[i].kind) is some(key) and is_complete(records[i], key) {
+      if keys.get(records[i].kind) is some(key)
+          and is_complete(records[i], key)
+          and not taken.has(records[i].id) {
         any value, found in owners { describes(value, records[i], key) and found.has(i) }
       }
     }
@@ -59,16 +64,19 @@ internal fn KeyIndex.find<Id: Key + Copy + Owned>(
   ids: Map<Id, Id>,
   records: ProofOnly<[Record<Id>]>,
   keys: ProofOnly<Map<Text, NaturalKey>>,
+  taken: ProofOnly<Map<Id, Id>>,
 ) -> List<Int> {
-  proved require @covers(records, keys)
+  proved require @covers(records, keys, taken)
     and keys.get(source.kind) == key
     and is_complete(source, key)
   claim every at in result {
-    0 <= at < records.size and has_key_of(records[at], source, key, ids)
+    0 <= at < records.size
+      and not taken.has(records[at].id)
+      and has_key_of(records[at], source, key, ids)
   }
 
   claim every at, other in records {
-    if has_key_of(other, source, key, ids) { result.has(at) }
+    if has_key_of(other, source, key, ids) and not taken.has(other.id) { result.has(at) }
   }
 
   claim result.size < 2 or result[0] != result[1]
@@ -94,27 +102,28 @@ internal fn find_twins<Id: Key + Copy + Owned>(
   decisions: Decisions<Id>,
   on_unclear: OnUnclear,
 ) -> Set<Id> fails Problem<Id> {
-  claim succeeds == are_distinct(bundle, keys)
+  claim if succeeds { are_complete(bundle, keys, decisions) }
+  claim (succeeds and result.is_empty()) == are_distinct(bundle, keys, decisions)
+  claim if succeeds and on_unclear is :stop { result.is_empty() }
 
   var owners = Map<KeyValue<Id>, Id>(), twins = Set<Id>()
   for at, record in bundle {
     invariant every i in 0..at {
-      if keys.get(bundle[i].kind) is some(key) {
+      if keys.get(bundle[i].kind) is some(key) and not is_decided(decisions, bundle[i].id) {
         is_complete(bundle[i], key) and any value, _ in owners { describes(value, bundle[i], key) }
       }
     }
 
     invariant every value, _ in owners {
       any i in 0..at {
-        keys.get(bundle[i].kind) is some(key) and describes(value, bundle[i], key)
+        keys.get(bundle[i].kind) is some(key)
+          and not is_decided(decisions, bundle[i].id)
+          and describes(value, bundle[i], key)
       }
     }
 
-    invariant every i in 0..at {
-      every j in 0..i {
-        if keys.get(bundle[i].kind) is some(key) { not are_twins(bundle[i], bundle[j], key) }
-      }
-    }
+    invariant on_unclear is :ask or twins.is_empty()
+    invariant twins.is_empty() == every i in 0..at { is_distinct(i, bundle, keys, decisions) }
 
     if has_decision(decisions, record.id) { continue }
     key = keys.get(record.kind) else continue
@@ -124,6 +133,17 @@ internal fn find_twins<Id: Key + Copy + Owned>(
 
     // Reusing one record for both would lose one, and creating both would spoil the next import.
     value = key_value(record, key)
+    prove every other in bundle {
+      describes(value, other, key) == are_twins(record, other, key)
+    }
+
+    prove every known, _ in owners {
+      every other in bundle {
+        if describes(known, other, key) and describes(value, other, key) { known == value }
+      }
+    }
+
+    prove owners.has(value) != is_distinct(at, bundle, keys, decisions)
     if owners.put(value, record.id) is some(earlier) {
       if on_unclear is :stop { fail :duplicate_key(earlier, record.id) }
       twins.add(earlier)
@@ -169,29 +189,57 @@ internal spec fn KeyIndex.covers<Id: Key + Copy + Owned>(
   self,
   records: [Record<Id>],
   keys: Map<Text, NaturalKey>,
+  taken: Map<Id, Id>,
 ) -> Bool {
   (every value, found in @owners {
     every i in found {
       0 <= i < records.size
+        and not taken.has(records[i].id)
         and keys.get(records[i].kind) is some(key)
         and describes(value, records[i], key)
     }
   })
     and (every _, found in @owners { found.size < 2 or found[0] != found[1] })
     and every i, record in records {
-      if keys.get(record.kind) is some(key) and is_complete(record, key) {
+      if keys.get(record.kind) is some(key)
+          and is_complete(record, key)
+          and not taken.has(record.id) {
         any value, found in @owners { describes(value, record, key) and found.has(i) }
       }
     }
 }
 
+internal spec fn are_complete<Id: Key + Copy + Owned>(
+  bundle: [Record<Id>],
+  keys: Map<Text, NaturalKey>,
+  decisions: Decisions<Id>,
+) -> Bool {
+  every record in bundle {
+    if keys.get(record.kind) is some(key) {
+      is_decided(decisions, record.id) or is_complete(record, key)
+    }
+  }
+}
+
 internal spec fn are_distinct<Id: Key + Copy + Owned>(
   bundle: [Record<Id>],
   keys: Map<Text, NaturalKey>,
+  decisions: Decisions<Id>,
 ) -> Bool {
-  every i, record in bundle {
-    if keys.get(record.kind) is some(key) {
-      is_complete(record, key) and every j in 0..i { not are_twins(record, bundle[j], key) }
+  every i in 0..bundle.size { is_distinct(i, bundle, keys, decisions) }
+}
+
+// If the record at this position is matched by a key, it has all of it, and no earlier twin.
+internal spec fn is_distinct<Id: Key + Copy + Owned>(
+  at: Int,
+  bundle: [Record<Id>],
+  keys: Map<Text, NaturalKey>,
+  decisions: Decisions<Id>,
+) -> Bool {
+  record = bundle.get(at) else return false
+  if keys.get(record.kind) is some(key) and not is_decided(decisions, record.id) {
+    is_complete(record, key) and every j in 0..at {
+      is_decided(decisions, bundle[j].id) or not are_twins(record, bundle[j], key)
     }
   }
 }

@@ -5,8 +5,8 @@ import ./dependencies
 import ./key_index { KeyIndex, OnUnclear }
 import ./records { is_index }
 import ./rules {
-  are_fresh, are_twins, has_key_of, has_record, has_unique_ids, is_key_loop, is_matching,
-  is_one_to_one, is_parent, reuses_by_key,
+  are_fresh, are_twins, has_key_of, has_record, has_unique_ids, is_decided, is_key_loop,
+  is_matching, is_one_to_one, is_parent, is_taken, reuses_by_key,
 }
 import ./transplant { Decisions, NaturalKey, Problem, Record }
 
@@ -44,42 +44,61 @@ internal fn match_records<Id: Key + Copy + Owned>(
   listed: ProofOnly<[NaturalKey]>,
 ) -> Matching<Id> fails Problem<Id> {
   proved require is_index(positions, bundle) and has_unique_ids(destination)
-  proved require is_by_kind(keys, listed)
+  proved require rules.has_no_dangling_link(bundle, decisions.pairings) and is_by_kind(keys, listed)
+  proved require rules.are_good(decisions, bundle, destination)
+  proved require deciding.is_inverse(taken, decisions.pairings)
   claim never panics
-  claim if succeeds {
-    rules.has_distinct_keys(bundle, listed) and rules.has_no_key_loop(bundle, listed)
+  claim if succeeds and on_unclear is :stop {
+    rules.has_distinct_keys(bundle, listed, decisions)
+      and rules.has_no_key_loop(bundle, listed, decisions)
   }
 
-  claim if succeeds { is_matching(result.reused, bundle, destination, listed) }
+  claim if succeeds and on_unclear is :stop {
+    is_matching(result.reused, bundle, destination, listed, decisions)
+  }
 
   // If there's any right answer, this finds it.
   claim every right: Map<Id, Id> {
-    if is_matching(right, bundle, destination, listed)
-        and rules.has_distinct_keys(bundle, listed)
-        and rules.has_no_key_loop(bundle, listed) {
+    if is_matching(right, bundle, destination, listed, decisions)
+        and rules.has_distinct_keys(bundle, listed, decisions)
+        and rules.has_no_key_loop(bundle, listed, decisions) {
       succeeds and every id: Id { result.reused.get(id) == right.get(id) }
     }
   }
 
-  claim if succeeds { is_one_to_one(result.reused) }
+  claim if succeeds and on_unclear is :stop { is_one_to_one(result.reused) }
 
+  prove every id: Id { taken.has(id) == is_taken(decisions, id) }
   twins = key_index.find_twins(bundle, keys, decisions, on_unclear)
+  prove twins.is_empty() == rules.has_distinct_keys(bundle, listed, decisions)
   index = KeyIndex.new(destination, keys, taken)
   parents = bundle.map(record => parent_positions(record, positions, keys, decisions, listed))
-  order = parents_first(bundle, parents, listed)
-  var reused = deciding.ordered_pairings(taken, destination), unclear = Map<Id, List<Id>>()
+  prove are_parents(parents, bundle, listed, decisions)
+  order = parents_first(bundle, parents, listed, proof_only(decisions))
+  var reused = deciding.ordered_pairings(taken, destination, proof_only(decisions.pairings))
+  var unclear = Map<Id, List<Id>>()
   var open = Set<Int>()  // The positions of the records that are unclear or waiting.
   for step, at in order {
+    invariant open.is_empty() == unclear.is_empty() and (on_unclear is :ask or unclear.is_empty())
     invariant every _, id in reused { has_record(destination, id) }
-    invariant every id, _ in reused {
-      any i in 0..step { bundle[order[i]].id == id }
+    invariant every id: Id {
+      if is_decided(decisions, id) { reused.get(id) == decisions.pairings.get(id) }
     }
 
-    invariant every i in 0..step { is_settled(bundle[order[i]], destination, keys, reused) }
-    invariant is_one_to_one(reused)
+    invariant every id, _ in reused {
+      decisions.pairings.has(id) or any i in 0..step { bundle[order[i]].id == id }
+    }
+
+    invariant if unclear.is_empty() {
+      every i in 0..step {
+        is_settled(bundle[order[i]], destination, keys, reused, decisions)
+      }
+    }
+
+    invariant if unclear.is_empty() and twins.is_empty() { is_one_to_one(reused) }
     invariant every right: Map<Id, Id> {
-      if is_matching(right, bundle, destination, listed) {
-        every i in 0..step {
+      if twins.is_empty() and is_matching(right, bundle, destination, listed, decisions) {
+        unclear.is_empty() and every i in 0..step {
           reused.get(bundle[order[i]].id) == right.get(bundle[order[i]].id)
         }
       }
@@ -87,11 +106,11 @@ internal fn match_records<Id: Key + Copy + Owned>(
 
     source = bundle[at]
     prove every right: Map<Id, Id> {
-      if is_matching(right, bundle, destination, listed) {
-        follows_from(reused, right, source, destination, keys)
+      if twins.is_empty() and is_matching(right, bundle, destination, listed, decisions) {
+        follows_from(reused, right, source, destination, keys, decisions)
       }
     } by {
-      parents_decide(reused, right, at, bundle, destination, keys, listed)
+      parents_decide(reused, right, at, bundle, destination, keys, listed, decisions)
     }
 
     if has_decision(decisions, source.id) { continue }
@@ -101,23 +120,56 @@ internal fn match_records<Id: Key + Copy + Owned>(
       continue
     }
 
-    found = index.find(source, key, reused, proof_only(destination), proof_only(keys))
+    found =
+      index.find(source, key, reused, proof_only(destination), proof_only(keys), proof_only(taken))
+    prove every right: Map<Id, Id> {
+      if twins.is_empty() and is_matching(right, bundle, destination, listed, decisions) {
+        found.size <= 1
+          and right.get(source.id)
+            == if found is [only] { some(destination[only].id) } else { none }
+      }
+    } by {
+      prove every other in destination {
+        (right.get(source.id) == other.id)
+          == (not taken.has(other.id) and has_key_of(other, source, key, reused))
+      }
+
+      finds_the_right_one(found, right, source.id, destination)
+    }
+
     if found.size > 1 or twins.has(source.id) {
       matches = found.map(other => destination[other].id)
       if on_unclear is :stop { fail :ambiguous_key(source.id, matches) }
       unclear[source.id] = matches
       open.add(at)
     } else if found is [only] {
-      prove every earlier in bundle {
-        if reused.get(earlier.id) == destination[only].id { earlier.id == source.id }
-      } by {
-        prove is_settled(earlier, destination, keys, reused)
-        prove has_key_of(destination[only], earlier, key, reused)
-        matches_once(destination[only], source, earlier, key, reused)
+      proof if unclear.is_empty() and twins.is_empty() {
+        is_not_reused_yet(only, at, key, bundle, destination, keys, reused, decisions)
       }
 
+      spec earlier = reused
       reused[source.id] = destination[only].id
+      prove every i in 0..step + 1 {
+        has_same_matches(bundle[order[i]], destination, keys, earlier, reused, decisions)
+      } by {
+        prove not is_parent(source.id, bundle[order[i]], listed, decisions)
+        only_parents_matter(bundle[order[i]], destination, keys, listed, earlier, reused, decisions)
+      }
     }
+  }
+
+  proof if unclear.is_empty() {
+    all_are_settled(bundle, destination, keys, listed, reused, decisions)
+  }
+
+  prove every right: Map<Id, Id> {
+    if twins.is_empty() and is_matching(right, bundle, destination, listed, decisions) {
+      every id: Id { reused.get(id) == right.get(id) }
+    }
+  } by {
+    prove every source in bundle { reused.get(source.id) == right.get(source.id) }
+    prove every id, target in right { reused.get(id) == target }
+    prove every id, target in reused { right.get(id) == target }
   }
 
   Matching { reused, unclear }
@@ -127,9 +179,10 @@ fn parents_first<Id: Key + Copy + Owned>(
   bundle: [Record<Id>],
   parents: [List<Int>],
   listed: ProofOnly<[NaturalKey]>,
+  decisions: ProofOnly<Decisions<Id>>,
 ) -> List<Int> fails Problem<Id> {
-  proved require are_parents(parents, bundle, listed)
-  claim succeeds == rules.has_no_key_loop(bundle, listed)
+  proved require are_parents(parents, bundle, listed, decisions)
+  claim succeeds == rules.has_no_key_loop(bundle, listed, decisions)
   claim if succeeds {
     every i, at in result {
       0 <= at < bundle.size and every j in 0..i { result[j] != at }
@@ -145,7 +198,7 @@ fn parents_first<Id: Key + Copy + Owned>(
   claim if succeeds {
     every i, at in result {
       every id: Id {
-        if is_parent(id, bundle[at], listed) {
+        if is_parent(id, bundle[at], listed, decisions) and has_record(bundle, id) {
           any j in 0..i { bundle[result[j]].id == id }
         }
       }
@@ -153,14 +206,14 @@ fn parents_first<Id: Key + Copy + Owned>(
   }
 
   order = dependencies.sorted(parents, List.filled_by(bundle.size, at => at)) catch found {
-    proof loops_agree(found.members, parents, bundle, listed)
+    proof loops_agree(found.members, parents, bundle, listed, decisions)
     fail :key_loop(found.members.map(at => bundle[at].id))
   }
 
   prove every at in 0..bundle.size { order.has(at) }
-  prove every members: List<Int> { not is_key_loop(members, bundle, listed) } by {
+  prove every members: List<Int> { not is_key_loop(members, bundle, listed, decisions) } by {
     dependencies.has_no_loop(order, parents, members)
-    loops_agree(members, parents, bundle, listed)
+    loops_agree(members, parents, bundle, listed, decisions)
   }
 
   order
@@ -175,12 +228,12 @@ fn parent_positions<Id: Key + Copy + Owned>(
 ) -> List<Int> {
   proved require is_by_kind(keys, listed)
   claim every id: Id {
-    if is_parent(id, record, listed) { positions.get(id) is some(at) and result.has(at) }
+    if is_parent(id, record, listed, decisions) and positions.get(id) is some(at) { result.has(at) }
   }
 
   claim every at in result {
     any _, link in record.links {
-      is_parent(link.target, record, listed) and positions.get(link.target) == at
+      is_parent(link.target, record, listed, decisions) and positions.get(link.target) == at
     }
   }
 
@@ -199,9 +252,10 @@ proof fn loops_agree<Id: Key + Copy + Owned>(
   parents: [List<Int>],
   bundle: [Record<Id>],
   keys: [NaturalKey],
+  decisions: Decisions<Id>,
 ) {
-  require are_parents(parents, bundle, keys)
-  claim dependencies.is_loop(members, parents) == is_key_loop(members, bundle, keys)
+  require are_parents(parents, bundle, keys, decisions)
+  claim dependencies.is_loop(members, parents) == is_key_loop(members, bundle, keys, decisions)
 }
 
 // What a record matches depends only on what its parents matched.
@@ -213,14 +267,103 @@ proof fn parents_decide<Id: Key + Copy + Owned>(
   destination: [Record<Id>],
   keys: Map<Text, NaturalKey>,
   listed: [NaturalKey],
+  decisions: Decisions<Id>,
 ) {
   require 0 <= at < bundle.size
-  require is_by_kind(keys, listed), is_matching(right, bundle, destination, listed)
+  require is_by_kind(keys, listed), is_matching(right, bundle, destination, listed, decisions)
   require every id: Id {
-    if is_parent(id, bundle[at], listed) { reused.get(id) == right.get(id) }
+    if is_parent(id, bundle[at], listed, decisions) { reused.get(id) == right.get(id) }
   }
 
-  claim follows_from(reused, right, bundle[at], destination, keys)
+  claim follows_from(reused, right, bundle[at], destination, keys, decisions)
+}
+
+proof fn only_parents_matter<Id: Key + Copy + Owned>(
+  source: Record<Id>,
+  destination: [Record<Id>],
+  keys: Map<Text, NaturalKey>,
+  listed: [NaturalKey],
+  a: Map<Id, Id>,
+  b: Map<Id, Id>,
+  decisions: Decisions<Id>,
+) {
+  require is_by_kind(keys, listed)
+  require every id: Id {
+    if is_parent(id, source, listed, decisions) { a.get(id) == b.get(id) }
+  }
+
+  claim has_same_matches(source, destination, keys, a, b, decisions)
+}
+
+// If `found` is just what `right` maps a record to, it has one position at most.
+proof fn finds_the_right_one<Id: Key + Copy + Owned>(
+  found: [Int],
+  right: Map<Id, Id>,
+  source: Id,
+  destination: [Record<Id>],
+) {
+  require has_unique_ids(destination), every _, id in right { has_record(destination, id) }
+  require every at in found {
+    0 <= at < destination.size and right.get(source) == destination[at].id
+  }
+
+  require every at, other in destination {
+    if right.get(source) == other.id { found.has(at) }
+  }
+
+  require found.size < 2 or found[0] != found[1]
+  claim found.size <= 1
+  claim right.get(source) == if found is [only] { some(destination[only].id) } else { none }
+}
+
+// Nothing else has become a record's match. A pairing would have taken it, and any other record
+// that matched it would be a twin.
+proof fn is_not_reused_yet<Id: Key + Copy + Owned>(
+  only: Int,
+  at: Int,
+  key: NaturalKey,
+  bundle: [Record<Id>],
+  destination: [Record<Id>],
+  keys: Map<Text, NaturalKey>,
+  reused: Map<Id, Id>,
+  decisions: Decisions<Id>,
+) {
+  require 0 <= only < destination.size, 0 <= at < bundle.size, keys.get(bundle[at].kind) == key
+  require key_index.are_distinct(bundle, keys, decisions), is_one_to_one(reused)
+  require not is_decided(decisions, bundle[at].id), not is_taken(decisions, destination[only].id)
+  require has_key_of(destination[only], bundle[at], key, reused)
+  require every source, id in reused {
+    decisions.pairings.get(source) == id
+      or (not is_decided(decisions, source) and any earlier in bundle {
+        earlier.id == source and is_settled(earlier, destination, keys, reused, decisions)
+      })
+  }
+
+  claim every source, id in reused { id != destination[only].id or source == bundle[at].id }
+
+  prove every i, earlier in bundle {
+    if not is_decided(decisions, earlier.id)
+        and has_key_of(destination[only], earlier, key, reused) {
+      i == at
+    }
+  } by {
+    matches_once(destination[only], bundle[at], earlier, key, reused)
+    prove key_index.is_distinct(i, bundle, keys, decisions)
+    prove key_index.is_distinct(at, bundle, keys, decisions)
+  }
+}
+
+proof fn all_are_settled<Id: Key + Copy + Owned>(
+  bundle: [Record<Id>],
+  destination: [Record<Id>],
+  keys: Map<Text, NaturalKey>,
+  listed: [NaturalKey],
+  reused: Map<Id, Id>,
+  decisions: Decisions<Id>,
+) {
+  require is_by_kind(keys, listed)
+  require every source in bundle { is_settled(source, destination, keys, reused, decisions) }
+  claim reuses_by_key(reused, bundle, destination, listed, decisions)
 }
 
 // Two records can only match the same one if they have the same key as each other.
@@ -244,37 +387,59 @@ internal proof fn fresh_ids_match_nothing<Id: Key + Copy + Owned>(
   keys: [NaturalKey],
   reused: Map<Id, Id>,
   ids: Map<Id, Id>,
+  decisions: Decisions<Id>,
 ) {
-  require is_matching(reused, bundle, destination, keys), is_one_to_one(reused)
+  require is_matching(reused, bundle, destination, keys, decisions), is_one_to_one(reused)
   require are_fresh(ids, reused, destination)
-  claim reuses_by_key(ids, bundle, destination, keys)
+  claim reuses_by_key(ids, bundle, destination, keys, decisions)
   claim is_one_to_one(ids)
 }
 
-// Whether `reused` pairs this record with just those of the destination that have its key.
+// Unless this record is decided, `reused` maps it to just the untaken ones that have its key.
 spec fn is_settled<Id: Key + Copy + Owned>(
   source: Record<Id>,
   destination: [Record<Id>],
   keys: Map<Text, NaturalKey>,
   reused: Map<Id, Id>,
+  decisions: Decisions<Id>,
 ) -> Bool {
-  every other in destination {
+  is_decided(decisions, source.id) or every other in destination {
     (reused.get(source.id) == other.id)
-      == (keys.get(source.kind) is some(key) and has_key_of(other, source, key, reused))
+      == (not is_taken(decisions, other.id)
+        and keys.get(source.kind) is some(key)
+        and has_key_of(other, source, key, reused))
   }
 }
 
-// Whether `right` pairs this record with just those that have its key, going by `reused`.
+// The same of `right`, with the record's parents still going by `reused`.
 spec fn follows_from<Id: Key + Copy + Owned>(
   reused: Map<Id, Id>,
   right: Map<Id, Id>,
   source: Record<Id>,
   destination: [Record<Id>],
   keys: Map<Text, NaturalKey>,
+  decisions: Decisions<Id>,
 ) -> Bool {
-  every other in destination {
+  is_decided(decisions, source.id) or every other in destination {
     (right.get(source.id) == other.id)
-      == (keys.get(source.kind) is some(key) and has_key_of(other, source, key, reused))
+      == (not is_taken(decisions, other.id)
+        and keys.get(source.kind) is some(key)
+        and has_key_of(other, source, key, reused))
+  }
+}
+
+// Unless this record is decided, the same records have its key by either Map.
+spec fn has_same_matches<Id: Key + Copy + Owned>(
+  source: Record<Id>,
+  destination: [Record<Id>],
+  keys: Map<Text, NaturalKey>,
+  a: Map<Id, Id>,
+  b: Map<Id, Id>,
+  decisions: Decisions<Id>,
+) -> Bool {
+  key = keys.get(source.kind) else return true
+  is_decided(decisions, source.id) or every other in destination {
+    has_key_of(other, source, key, a) == has_key_of(other, source, key, b)
   }
 }
 
@@ -287,10 +452,13 @@ spec fn are_parents<Id: Key + Copy + Owned>(
   parents: [List<Int>],
   bundle: [Record<Id>],
   keys: [NaturalKey],
+  decisions: Decisions<Id>,
 ) -> Bool {
   parents.size == bundle.size
     and dependencies.are_in_range(parents)
     and every at, record in bundle {
-      every target, other in bundle { parents[at].has(target) == is_parent(other.id, record, keys) }
+      every target, other in bundle {
+        parents[at].has(target) == is_parent(other.id, record, keys, decisions)
+      }
     }
 }

@@ -29,7 +29,7 @@ internal fn insertion_order<Id: Key + Copy + Owned>(
   keys: Map<Text, NaturalKey>,
   reused: Map<Id, Id>,
 ) -> List<Int> fails Problem<Id> {
-  proved require is_index(positions, bundle) and has_no_dangling_link(bundle)
+  proved require is_index(positions, bundle) and has_no_dangling_link(bundle, reused)
   claim succeeds == has_no_required_loop(bundle, reused)
   claim if succeeds { is_workable(result, bundle, reused) }
   claim if succeeds {
@@ -69,7 +69,7 @@ fn required_needs<Id: Key + Copy + Owned>(
   positions: Map<Id, Int>,
   reused: Map<Id, Id>,
 ) -> List<List<Int>> {
-  proved require is_index(positions, bundle) and has_no_dangling_link(bundle)
+  proved require is_index(positions, bundle)
   claim never panics
   claim are_required_needs(result, bundle, reused)
 
@@ -83,7 +83,7 @@ fn required_targets<Id: Key + Copy + Owned>(
   claim every _, link in record.links {
     link.is_optional
       or link.target == record.id
-      or (positions.get(link.target) is some(at) and result.has(at))
+      or if positions.get(link.target) is some(at) { result.has(at) }
   }
 
   claim every at in result {
@@ -135,7 +135,7 @@ fn new_only<Id: Key + Copy + Owned>(
 ) -> List<Int> {
   proved require are_required_needs(required, bundle, reused)
     and dependencies.is_sorted(order, required)
-    and has_no_dangling_link(bundle)
+    and has_no_dangling_link(bundle, reused)
   claim never panics
   claim is_workable(result, bundle, reused)
   claim every at in order { reused.has(bundle[at].id) or result.has(at) }

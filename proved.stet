@@ -4,7 +4,9 @@
 import ./fresh
 import ./repeating
 import ./rules
-import ./transplant { NaturalKey, OnConflict, Plan, Record, SuitsAnyKind, plan, plan_with }
+import ./transplant {
+  Decisions, NaturalKey, OnConflict, Plan, Record, SuitsAnyKind, plan, plan_with,
+}
 
 pub type Row = (Text, Int)
 
@@ -18,7 +20,7 @@ pub port AnySupply {
 }
 
 // Two imports of one bundle, which may each be made in any way.
-pub data Imports<Id: Owned> {
+pub data Imports<Id: Key + Owned> {
   bundle: List<Record<Id>>,
   destination: List<Record<Id>>,
   keys: List<NaturalKey>,
@@ -27,7 +29,11 @@ pub data Imports<Id: Owned> {
 }
 
 // With no list, the import calls `plan_with`.
-pub data Choices<Id: Owned> { supply: List<Id>?, on_conflict: OnConflict }
+pub data Choices<Id: Key + Owned> {
+  supply: List<Id>?,
+  on_conflict: OnConflict,
+  decisions: Decisions<Id>,
+}
 
 pub fn by_number(imports: Imports<Int>) -> Plan<Int> {
   twice(imports, kind => AnySupply.number(kind))
@@ -44,11 +50,22 @@ pub fn by_table_and_number(
   keys: [NaturalKey],
   first: OnConflict,
   second: OnConflict,
+  decisions: Decisions<Row>,
+  again: Decisions<Row>,
 ) -> Plan<Row> {
   claim terminates
 
-  made = plan_with(bundle, destination, kind => AnySupply.row(kind), keys, first)
-  repeating.again_from_calls(made, bundle, destination, kind => AnySupply.row(kind), keys, second)
+  made = plan_with(bundle, destination, kind => AnySupply.row(kind), keys, first, decisions)
+  repeating.again_from_calls(
+    made,
+    bundle,
+    destination,
+    kind => AnySupply.row(kind),
+    keys,
+    second,
+    proof_only(decisions),
+    again,
+  )
 }
 
 // The claims about the second import are in repeating.stet.
@@ -60,15 +77,33 @@ fn twice<Id: SuitsAnyKind + Key + Copy + Owned, E>(
 
   Imports { bundle, destination, keys, first, second } = imports
   made = if first.supply is some(supply) {
-    plan(bundle, destination, supply, keys, first.on_conflict)
+    plan(bundle, destination, supply, keys, first.on_conflict, first.decisions)
   } else {
-    plan_with(bundle, destination, next_id, keys, first.on_conflict)
+    plan_with(bundle, destination, next_id, keys, first.on_conflict, first.decisions)
   }
 
   if second.supply is some(supply) {
-    repeating.again_from_list(made, bundle, destination, supply, keys, second.on_conflict)
+    repeating.again_from_list(
+      made,
+      bundle,
+      destination,
+      supply,
+      keys,
+      second.on_conflict,
+      proof_only(first.decisions),
+      second.decisions,
+    )
   } else {
-    repeating.again_from_calls(made, bundle, destination, next_id, keys, second.on_conflict)
+    repeating.again_from_calls(
+      made,
+      bundle,
+      destination,
+      next_id,
+      keys,
+      second.on_conflict,
+      proof_only(first.decisions),
+      second.decisions,
+    )
   }
 }
 
@@ -77,11 +112,12 @@ pub fn by_each_tables_numbers(
   destination: [Record<Row>],
   keys: [NaturalKey],
   on_conflict: OnConflict,
+  decisions: Decisions<Row>,
 ) -> Plan<Row> {
   // `plan_with` can only claim these of `fresh.draw`. Here they're about the supply itself.
   claim if succeeds { AnySupply.row.calls.size == result.inserts.size }
   claim AnySupply.row never called or any reused: Map<Row, Row> {
-    rules.can_import(reused, bundle, destination, keys, on_conflict)
+    rules.can_import(reused, bundle, destination, keys, on_conflict, decisions)
   }
 
   // If each pair starts with its record's kind, no table gets a number that it has, or gets one
@@ -95,7 +131,7 @@ pub fn by_each_tables_numbers(
     }
   }
 
-  plan_with(bundle, destination, kind => AnySupply.row(kind), keys, on_conflict)
+  plan_with(bundle, destination, kind => AnySupply.row(kind), keys, on_conflict, decisions)
 }
 
 spec fn supply_kept_to_kinds() -> Bool {

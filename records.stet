@@ -11,7 +11,7 @@ internal fn index_bundle<Id: Key + Copy + Owned>(
 ) -> Map<Id, Int> fails Problem<Id> {
   claim never panics
   claim if succeeds { is_index(result, bundle) }
-  claim succeeds == (has_unique_ids(bundle) and has_no_dangling_link(bundle))
+  claim succeeds == (has_unique_ids(bundle) and has_no_dangling_link(bundle, decisions.pairings))
 
   var positions = Map<Id, Int>()
   for at, record in bundle {

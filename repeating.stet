@@ -1,12 +1,13 @@
 // Proves that importing a fully keyed bundle again changes nothing. Only proved.stet uses this.
 
 import ./matching
-import ./rules { has_key_of, has_link, has_record, has_unique_ids }
+import ./rules { has_key_of, has_link, has_record, has_unique_ids, is_decided, is_taken }
 import ./transplant {
-  NaturalKey, OnConflict, Plan, Problem, Record, SuitsAnyKind, Update, plan, plan_with,
+  Decisions, NaturalKey, OnConflict, Plan, Problem, Record, SuitsAnyKind, Update, plan, plan_with,
 }
 
-// Carries out `first`, and returns the plan for a second import of the same bundle.
+// Carries out `first`, and returns the plan for a second import of the same bundle. The first was
+// made with `decisions`, and the second is made with `again`.
 internal fn again_from_list<Id: SuitsAnyKind + Key + Copy + Owned>(
   first: Plan<Id>,
   bundle: [Record<Id>],
@@ -14,17 +15,24 @@ internal fn again_from_list<Id: SuitsAnyKind + Key + Copy + Owned>(
   supply: [Id],
   keys: [NaturalKey],
   on_conflict: OnConflict,
+  decisions: ProofOnly<Decisions<Id>>,
+  again: Decisions<Id>,
 ) -> Plan<Id> fails Problem<Id> {
-  proved require follows_the_rules(first, bundle, destination, keys)
-  claim if is_fully_keyed(bundle, keys) { succeeds and changes_nothing(result, first) }
-
-  after = carried_out(first, destination)
-  proof if is_fully_keyed(bundle, keys) {
-    is_all_there(first, bundle, destination, keys, after, on_conflict)
+  proved require follows_the_rules(first, bundle, destination, keys, decisions)
+  claim if is_fully_keyed(bundle, keys) and identical(again, decisions) and again.new.is_empty() {
+    succeeds and changes_nothing(result, first)
   }
 
-  second = plan(bundle, after, supply, keys, on_conflict)
-  proof if is_fully_keyed(bundle, keys) { has_nothing_to_do(second, first, bundle, after) }
+  after = carried_out(first, destination)
+  proof if finds_all(again, first, bundle, keys, decisions) {
+    is_all_there(first, bundle, destination, keys, after, on_conflict, decisions, again)
+  }
+
+  second = plan(bundle, after, supply, keys, on_conflict, again)
+  proof if finds_all(again, first, bundle, keys, decisions) {
+    has_nothing_to_do(second, first, bundle, after, again)
+  }
+
   second
 }
 
@@ -36,17 +44,24 @@ internal fn again_from_calls<Id: Key + Copy + Owned, E>(
   next_id: fn(Str) -> Id? fails E,
   keys: [NaturalKey],
   on_conflict: OnConflict,
+  decisions: ProofOnly<Decisions<Id>>,
+  again: Decisions<Id>,
 ) -> Plan<Id> fails Problem<Id> | E {
-  proved require follows_the_rules(first, bundle, destination, keys)
-  claim if is_fully_keyed(bundle, keys) { succeeds and changes_nothing(result, first) }
-
-  after = carried_out(first, destination)
-  proof if is_fully_keyed(bundle, keys) {
-    is_all_there(first, bundle, destination, keys, after, on_conflict)
+  proved require follows_the_rules(first, bundle, destination, keys, decisions)
+  claim if is_fully_keyed(bundle, keys) and identical(again, decisions) and again.new.is_empty() {
+    succeeds and changes_nothing(result, first)
   }
 
-  second = plan_with(bundle, after, next_id, keys, on_conflict)
-  proof if is_fully_keyed(bundle, keys) { has_nothing_to_do(second, first, bundle, after) }
+  after = carried_out(first, destination)
+  proof if finds_all(again, first, bundle, keys, decisions) {
+    is_all_there(first, bundle, destination, keys, after, on_conflict, decisions, again)
+  }
+
+  second = plan_with(bundle, after, next_id, keys, on_conflict, again)
+  proof if finds_all(again, first, bundle, keys, decisions) {
+    has_nothing_to_do(second, first, bundle, after, again)
+  }
+
   second
 }
 
@@ -54,6 +69,24 @@ spec fn is_fully_keyed<Id: Key + Copy + Owned>(bundle: [Record<Id>], keys: [Natu
   every record in bundle {
     any key in keys { key.kind == record.kind }
   }
+}
+
+// Whether `again` is a part of the first plan's map that has all that was decided or has no key.
+spec fn finds_all<Id: Key + Copy + Owned>(
+  again: Decisions<Id>,
+  first: Plan<Id>,
+  bundle: [Record<Id>],
+  keys: [NaturalKey],
+  decisions: Decisions<Id>,
+) -> Bool {
+  again.new.is_empty()
+    and (every source, id in again.pairings { first.ids.get(source) == id })
+    and (every source: Id {
+      if is_decided(decisions, source) { again.pairings.has(source) }
+    })
+    and every record in bundle {
+      again.pairings.has(record.id) or any key in keys { key.kind == record.kind }
+    }
 }
 
 spec fn changes_nothing<Id: Key + Copy + Owned>(second: Plan<Id>, first: Plan<Id>) -> Bool {
@@ -122,16 +155,19 @@ internal spec fn follows_the_rules<Id: Key + Copy + Owned>(
   bundle: [Record<Id>],
   destination: [Record<Id>],
   keys: [NaturalKey],
+  decisions: Decisions<Id>,
 ) -> Bool {
-  rules.is_well_formed(bundle, keys)
+  rules.is_well_formed(bundle, keys, decisions)
     and has_unique_ids(destination)
+    and rules.are_good(decisions, bundle, destination)
+    and rules.obeys(made, decisions)
     and rules.keeps_records(made, bundle, destination)
     and rules.inserts_nothing_else(made, bundle)
     and rules.keeps_bundle_links(made, bundle, destination)
     and rules.has_no_collision(made, destination)
-    and rules.reuses_by_key(made.ids, bundle, destination, keys)
+    and rules.reuses_by_key(made.ids, bundle, destination, keys, decisions)
     and rules.is_one_to_one(made.ids)
-    and rules.maps_only_the_bundle(made.ids, bundle)
+    and rules.maps_nothing_else(made.ids, bundle, decisions.pairings)
     and rules.sets_only_bundle_links(made, bundle)
 }
 
@@ -166,10 +202,13 @@ proof fn is_all_there<Id: Key + Copy + Owned>(
   keys: [NaturalKey],
   after: [Record<Id>],
   on_conflict: OnConflict,
+  decisions: Decisions<Id>,
+  again: Decisions<Id>,
 ) {
-  require follows_the_rules(first, bundle, destination, keys), is_outcome(after, first, destination)
-  require is_fully_keyed(bundle, keys)
-  claim rules.can_import(first.ids, bundle, after, keys, on_conflict)
+  require follows_the_rules(first, bundle, destination, keys, decisions),
+    is_outcome(after, first, destination)
+  require finds_all(again, first, bundle, keys, decisions)
+  claim rules.can_import(first.ids, bundle, after, keys, on_conflict, again)
   claim rules.new_count(bundle, first.ids) == 0
   claim every source in bundle { first.ids.has(source.id) }
   claim has_bundle_links(after, bundle, first.ids)
@@ -177,24 +216,36 @@ proof fn is_all_there<Id: Key + Copy + Owned>(
   has_each_record_once(first, bundle, destination, after)
   prove every i, source in bundle {
     every at, record in after {
-      if first.ids.get(source.id) == record.id { has_arrived(record, source, keys, first.ids) }
+      if first.ids.get(source.id) == record.id {
+        has_arrived(record, source, keys, first.ids, decisions)
+      }
     }
   } by {
-    arrives(first, bundle, destination, keys, after, i, at)
+    arrives(first, bundle, destination, keys, after, i, at, decisions)
   }
 
   prove every i, source in bundle {
     every at, record in after {
       every key in keys {
-        if key.kind == source.kind and has_key_of(record, source, key, first.ids) {
+        if key.kind == source.kind
+            and has_key_of(record, source, key, first.ids)
+            and not is_decided(again, source.id)
+            and not is_taken(again, record.id) {
           first.ids.get(source.id) == record.id
         }
       }
     }
   } by {
-    has_no_rival(first, bundle, destination, keys, after, i, at, key)
+    has_no_rival(first, bundle, destination, keys, after, i, at, key, decisions, again)
   }
 
+  prove every members: List<Int> { not rules.is_key_loop(members, bundle, keys, again) } by {
+    prove not rules.is_key_loop(members, bundle, keys, decisions)
+  }
+
+  prove rules.is_well_formed(bundle, keys, again)
+  prove rules.are_good(again, bundle, after)
+  prove rules.is_matching(first.ids, bundle, after, keys, again)
   prove rules.has_no_conflict(first.ids, bundle, after)
   prove every members: List<Int> { not rules.is_required_loop(members, bundle, first.ids) } by {
     prove first.ids.has(bundle[members[0]].id)
@@ -206,9 +257,12 @@ spec fn has_arrived<Id: Key + Copy + Owned>(
   source: Record<Id>,
   keys: [NaturalKey],
   ids: Map<Id, Id>,
+  decisions: Decisions<Id>,
 ) -> Bool {
   record.kind == source.kind and has_links_of(record, source, ids) and every key in keys {
-    if key.kind == source.kind { has_key_of(record, source, key, ids) }
+    if key.kind == source.kind and not is_decided(decisions, source.id) {
+      has_key_of(record, source, key, ids)
+    }
   }
 }
 
@@ -227,7 +281,7 @@ proof fn has_each_record_once<Id: Key + Copy + Owned>(
   }
 }
 
-// A record of the bundle ends up with its links and its key, whether it was reused or inserted.
+// A record of the bundle ends up with its links, and with its key too unless it was decided.
 proof fn arrives<Id: Key + Copy + Owned>(
   first: Plan<Id>,
   bundle: [Record<Id>],
@@ -236,10 +290,12 @@ proof fn arrives<Id: Key + Copy + Owned>(
   after: [Record<Id>],
   i: Int,
   at: Int,
+  decisions: Decisions<Id>,
 ) {
-  require follows_the_rules(first, bundle, destination, keys), is_outcome(after, first, destination)
+  require follows_the_rules(first, bundle, destination, keys, decisions),
+    is_outcome(after, first, destination)
   require 0 <= i < bundle.size, 0 <= at < after.size, first.ids.get(bundle[i].id) == after[at].id
-  claim has_arrived(after[at], bundle[i], keys, first.ids)
+  claim has_arrived(after[at], bundle[i], keys, first.ids, decisions)
 
   source = bundle[i]
   before = if at < destination.size {
@@ -263,7 +319,7 @@ proof fn arrives<Id: Key + Copy + Owned>(
 
   prove has_links_of(after[at], source, first.ids)
   if at < destination.size {
-    prove any key in keys {
+    prove is_decided(decisions, source.id) or any key in keys {
       key.kind == source.kind and has_key_of(before, source, key, first.ids)
     }
   } else {
@@ -272,8 +328,8 @@ proof fn arrives<Id: Key + Copy + Owned>(
   }
 }
 
-// No other record has its key. One from the bundle would be its twin, and one that the plan left
-// alone would have matched the first time.
+// No other untaken record has its key. One from the bundle would be its twin, and one that the plan
+// left alone would have matched the first time.
 proof fn has_no_rival<Id: Key + Copy + Owned>(
   first: Plan<Id>,
   bundle: [Record<Id>],
@@ -283,14 +339,19 @@ proof fn has_no_rival<Id: Key + Copy + Owned>(
   i: Int,
   at: Int,
   key: NaturalKey,
+  decisions: Decisions<Id>,
+  again: Decisions<Id>,
 ) {
-  require follows_the_rules(first, bundle, destination, keys), is_outcome(after, first, destination)
+  require follows_the_rules(first, bundle, destination, keys, decisions),
+    is_outcome(after, first, destination)
   require 0 <= i < bundle.size, 0 <= at < after.size, keys.has(key), key.kind == bundle[i].kind
   require has_key_of(after[at], bundle[i], key, first.ids)
+  require finds_all(again, first, bundle, keys, decisions)
+  require not is_decided(again, bundle[i].id), not is_taken(again, after[at].id)
   claim first.ids.get(bundle[i].id) == after[at].id
 
   if bundle.find_where(source => first.ids.get(source.id) == after[at].id) is some(j) {
-    arrives(first, bundle, destination, keys, after, j, at)
+    arrives(first, bundle, destination, keys, after, j, at, decisions)
     matching.matches_once(after[at], bundle[i], bundle[j], key, first.ids)
     prove i == j
   } else {
@@ -306,10 +367,13 @@ proof fn has_nothing_to_do<Id: Key + Copy + Owned>(
   first: Plan<Id>,
   bundle: [Record<Id>],
   after: [Record<Id>],
+  again: Decisions<Id>,
 ) {
   require has_bundle_links(after, bundle, first.ids),
     every source in bundle { first.ids.has(source.id) }
-  require rules.reuses_just(first.ids, second), rules.maps_only_the_bundle(second.ids, bundle)
+  require rules.reuses_just(first.ids, second),
+    rules.maps_nothing_else(second.ids, bundle, again.pairings)
+  require every source, _ in again.pairings { first.ids.has(source) }
   require rules.inserts_nothing_else(second, bundle), rules.sets_only_bundle_links(second, bundle)
   require rules.updates_fit_their_records(second, after)
   claim changes_nothing(second, first)

@@ -11,6 +11,24 @@ test "a plan is carried out, and the second import is empty" {
   ]
 
   empty = Plan { ids: first.ids, inserts: [], updates: [] }
-  expect again_from_list(first, bundle, destination, [], keys, :stop) == empty
-  expect again_from_calls(first, bundle, destination, _ => 9, keys, :stop) == empty
+  expect again_from_list(
+    first,
+    bundle,
+    destination,
+    [],
+    keys,
+    :stop,
+    proof_only(Decisions {}),
+    Decisions {},
+  ) == empty
+  expect again_from_calls(
+    first,
+    bundle,
+    destination,
+    _ => 9,
+    keys,
+    :stop,
+    proof_only(Decisions {}),
+    Decisions {},
+  ) == empty
 }

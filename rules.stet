@@ -1,7 +1,7 @@
 // The terms in which the package's claims are written. None of this is compiled, and none of it
 // calls the code that it describes.
 
-import ./transplant { Insert, Link, NaturalKey, OnConflict, Plan, Record }
+import ./transplant { Decisions, Insert, Link, NaturalKey, OnConflict, Plan, Record }
 
 // Whether the destination has a record with this identifier, or a link to one.
 pub spec fn is_in_use<Id: Key + Copy + Owned>(destination: [Record<Id>], id: Id) -> Bool {
@@ -58,9 +58,12 @@ pub spec fn has_unique_ids<Id: Key + Copy + Owned>(records: [Record<Id>]) -> Boo
   }
 }
 
-pub spec fn has_no_dangling_link<Id: Key + Copy + Owned>(bundle: [Record<Id>]) -> Bool {
+pub spec fn has_no_dangling_link<Id: Key + Copy + Owned>(
+  bundle: [Record<Id>],
+  paired: Map<Id, Id>,
+) -> Bool {
   every record in bundle {
-    every _, link in record.links { has_record(bundle, link.target) }
+    every _, link in record.links { has_record(bundle, link.target) or paired.has(link.target) }
   }
 }
 
@@ -89,19 +92,37 @@ pub spec fn links_to_itself<Id: Key + Copy + Owned>(record: Record<Id>, name: Te
   has_link(record, name, record.id)
 }
 
-// A record of the bundle becomes one of the destination's exactly when that has its natural key.
-// It can't become two, so this also says that no key matches several.
+pub spec fn is_decided<Id: Key + Copy + Owned>(decisions: Decisions<Id>, source: Id) -> Bool {
+  decisions.pairings.has(source) or decisions.new.has(source)
+}
+
+pub spec fn is_taken<Id: Key + Copy + Owned>(decisions: Decisions<Id>, id: Id) -> Bool {
+  any _, target in decisions.pairings { target == id }
+}
+
+// Each pairing is in the plan's map and isn't inserted, and each record that's called new is.
+pub spec fn obeys<Id: Key + Copy + Owned>(plan: Plan<Id>, decisions: Decisions<Id>) -> Bool {
+  opaque
+  reuses_just(decisions.pairings, plan) and every source in decisions.new {
+    any insert in plan.inserts { insert.source == source }
+  }
+}
+
+// An undecided record becomes one of the destination's exactly when that's untaken and has its
+// natural key. It can't become two, so this also says that no key matches several.
 pub spec fn reuses_by_key<Id: Key + Copy + Owned>(
   ids: Map<Id, Id>,
   bundle: [Record<Id>],
   destination: [Record<Id>],
   keys: [NaturalKey],
+  decisions: Decisions<Id>,
 ) -> Bool {
   every source in bundle {
-    every other in destination {
-      (ids.get(source.id) == other.id) == any key in keys {
-        key.kind == source.kind and has_key_of(other, source, key, ids)
-      }
+    is_decided(decisions, source.id) or every other in destination {
+      (ids.get(source.id) == other.id)
+        == (not is_taken(decisions, other.id) and any key in keys {
+          key.kind == source.kind and has_key_of(other, source, key, ids)
+        })
     }
   }
 }
@@ -265,11 +286,12 @@ pub spec fn keeps_unnamed_links<Id: Key + Copy + Owned>(
   }
 }
 
-pub spec fn maps_only_the_bundle<Id: Key + Copy + Owned>(
+pub spec fn maps_nothing_else<Id: Key + Copy + Owned>(
   ids: Map<Id, Id>,
   bundle: [Record<Id>],
+  paired: Map<Id, Id>,
 ) -> Bool {
-  every source, _ in ids { has_record(bundle, source) }
+  every source, _ in ids { has_record(bundle, source) or paired.has(source) }
 }
 
 // The rest says which imports have to be accepted.
@@ -281,11 +303,13 @@ pub spec fn can_import<Id: Key + Copy + Owned>(
   destination: [Record<Id>],
   keys: [NaturalKey],
   on_conflict: OnConflict,
+  decisions: Decisions<Id>,
 ) -> Bool {
   opaque
-  is_well_formed(bundle, keys)
+  is_well_formed(bundle, keys, decisions)
     and has_unique_ids(destination)
-    and is_matching(reused, bundle, destination, keys)
+    and are_good(decisions, bundle, destination)
+    and is_matching(reused, bundle, destination, keys, decisions)
     and (on_conflict is :overwrite or has_no_conflict(reused, bundle, destination))
     and has_no_required_loop(bundle, reused)
 }
@@ -293,12 +317,35 @@ pub spec fn can_import<Id: Key + Copy + Owned>(
 pub spec fn is_well_formed<Id: Key + Copy + Owned>(
   bundle: [Record<Id>],
   keys: [NaturalKey],
+  decisions: Decisions<Id>,
 ) -> Bool {
   has_unique_ids(bundle)
-    and has_no_dangling_link(bundle)
+    and has_no_dangling_link(bundle, decisions.pairings)
     and has_one_key_for_each_kind(keys)
-    and has_distinct_keys(bundle, keys)
-    and has_no_key_loop(bundle, keys)
+    and has_distinct_keys(bundle, keys, decisions)
+    and has_no_key_loop(bundle, keys, decisions)
+}
+
+pub spec fn are_good<Id: Key + Copy + Owned>(
+  decisions: Decisions<Id>,
+  bundle: [Record<Id>],
+  destination: [Record<Id>],
+) -> Bool {
+  is_one_to_one(decisions.pairings)
+    and (every id in decisions.new { has_record(bundle, id) and not decisions.pairings.has(id) })
+    and every source, id in decisions.pairings { can_pair(source, id, bundle, destination) }
+}
+
+// The destination has the record `id`, and it has the kind of `source`, if that's in the bundle.
+pub spec fn can_pair<Id: Key + Copy + Owned>(
+  source: Id,
+  id: Id,
+  bundle: [Record<Id>],
+  destination: [Record<Id>],
+) -> Bool {
+  any other in destination {
+    other.id == id and every record in bundle { record.id != source or record.kind == other.kind }
+  }
 }
 
 pub spec fn has_one_key_for_each_kind(keys: [NaturalKey]) -> Bool {
@@ -307,15 +354,19 @@ pub spec fn has_one_key_for_each_kind(keys: [NaturalKey]) -> Bool {
   }
 }
 
-// Each record of a kind that has a key has all of its parts, and differs from the others in them.
+// Each undecided record of a kind that has a key has all of its parts, and differs in them from the
+// other undecided ones.
 pub spec fn has_distinct_keys<Id: Key + Copy + Owned>(
   bundle: [Record<Id>],
   keys: [NaturalKey],
+  decisions: Decisions<Id>,
 ) -> Bool {
   every i, record in bundle {
     every key in keys {
-      if key.kind == record.kind {
-        is_complete(record, key) and every j in 0..i { not are_twins(record, bundle[j], key) }
+      if key.kind == record.kind and not is_decided(decisions, record.id) {
+        is_complete(record, key) and every j in 0..i {
+          is_decided(decisions, bundle[j].id) or not are_twins(record, bundle[j], key)
+        }
       }
     }
   }
@@ -342,16 +393,20 @@ pub spec fn is_complete<Id: Key + Copy + Owned>(record: Record<Id>, key: Natural
     and every name in key.parents { record.links.has(name) }
 }
 
-// Whether `reused` pairs each record with the destination's that has its key, and has nothing else.
-// There's no such Map if a key matches several.
+// Whether `reused` has the pairings, maps each undecided record to the untaken one that has its
+// key, and has nothing else. There's no such Map if a key matches several.
 pub spec fn is_matching<Id: Key + Copy + Owned>(
   reused: Map<Id, Id>,
   bundle: [Record<Id>],
   destination: [Record<Id>],
   keys: [NaturalKey],
+  decisions: Decisions<Id>,
 ) -> Bool {
-  reuses_by_key(reused, bundle, destination, keys)
-    and every source, id in reused { has_record(bundle, source) and has_record(destination, id) }
+  reuses_by_key(reused, bundle, destination, keys, decisions)
+    and (every source, id in decisions.pairings { reused.get(source) == id })
+    and (every source in decisions.new { not reused.has(source) })
+    and maps_nothing_else(reused, bundle, decisions.pairings)
+    and every _, id in reused { has_record(destination, id) }
 }
 
 // Where a reused record has a link on both sides, they lead to the same record.
@@ -380,8 +435,9 @@ pub spec fn links_agree<Id: Key + Copy + Owned>(
 pub spec fn has_no_key_loop<Id: Key + Copy + Owned>(
   bundle: [Record<Id>],
   keys: [NaturalKey],
+  decisions: Decisions<Id>,
 ) -> Bool {
-  every members: List<Int> { not is_key_loop(members, bundle, keys) }
+  every members: List<Int> { not is_key_loop(members, bundle, keys, decisions) }
 }
 
 // Each of the records at these positions has another of them as a parent in its key.
@@ -389,19 +445,22 @@ pub spec fn is_key_loop<Id: Key + Copy + Owned>(
   members: [Int],
   bundle: [Record<Id>],
   keys: [NaturalKey],
+  decisions: Decisions<Id>,
 ) -> Bool {
   members.size > 0 and (every at in members { 0 <= at < bundle.size }) and every at in members {
-    any other in members { is_parent(bundle[other].id, bundle[at], keys) }
+    any other in members { is_parent(bundle[other].id, bundle[at], keys, decisions) }
   }
 }
 
-// A record doesn't count as its own parent, since its key says "itself" whatever it becomes.
+// A record doesn't count as its own parent, since its key says "itself" whatever it becomes. One
+// that's decided has no parents, since it isn't matched by its key.
 pub spec fn is_parent<Id: Key + Copy + Owned>(
   id: Id,
   record: Record<Id>,
   keys: [NaturalKey],
+  decisions: Decisions<Id>,
 ) -> Bool {
-  id != record.id and any key in keys {
+  id != record.id and not is_decided(decisions, record.id) and any key in keys {
     key.kind == record.kind
       and any name in key.parents + key.optional_parents { has_link(record, name, id) }
   }

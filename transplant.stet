@@ -169,15 +169,22 @@ pub fn plan<Id: SuitsAnyKind + Key + Copy + Owned>(
   on_conflict: OnConflict = :stop,
   decisions: Decisions<Id> = Decisions {},
 ) -> Plan<Id> fails Problem<Id> {
+  claim if succeeds { rules.obeys(result, decisions) }
   claim if succeeds { rules.keeps_records(result, bundle, destination) }
   claim if succeeds { rules.inserts_nothing_else(result, bundle) }
   claim if succeeds { rules.keeps_bundle_links(result, bundle, destination) }
   claim if succeeds and on_conflict is :stop { rules.keeps_destination_links(result, destination) }
   claim if succeeds { rules.has_no_collision(result, destination) }
   claim if succeeds { rules.is_in_order(result.inserts, destination) }
-  claim if succeeds { rules.reuses_by_key(result.ids, bundle, destination, keys) }
+  claim if succeeds {
+    rules.reuses_by_key(result.ids, bundle, destination, keys, decisions)
+  }
+
   claim if succeeds { rules.is_one_to_one(result.ids) }
-  claim if succeeds { rules.maps_only_the_bundle(result.ids, bundle) }
+  claim if succeeds {
+    rules.maps_nothing_else(result.ids, bundle, decisions.pairings)
+  }
+
   claim if succeeds { rules.sets_only_bundle_links(result, bundle) }
   claim if succeeds { rules.updates_fit_their_records(result, destination) }
   claim if succeeds { rules.keeps_unnamed_links(result, bundle, destination) }
@@ -189,12 +196,12 @@ pub fn plan<Id: SuitsAnyKind + Key + Copy + Owned>(
   // It accepts every good import that has enough identifiers, and no other.
   claim if succeeds {
     any reused: Map<Id, Id> {
-      rules.can_import(reused, bundle, destination, keys, on_conflict)
+      rules.can_import(reused, bundle, destination, keys, on_conflict, decisions)
     }
   }
 
   claim every reused: Map<Id, Id> {
-    if rules.can_import(reused, bundle, destination, keys, on_conflict) {
+    if rules.can_import(reused, bundle, destination, keys, on_conflict, decisions) {
       succeeds == rules.is_enough(supply, rules.new_count(bundle, reused), destination)
         and (fails or rules.reuses_just(reused, result))
     }
@@ -202,7 +209,14 @@ pub fn plan<Id: SuitsAnyKind + Key + Copy + Owned>(
 
   draft = Draft(bundle, destination, keys, on_conflict, decisions)
   ids = fresh.from_list(bundle, draft.order, draft.reused, destination, supply)
-  draft.finished(bundle, ids, proof_only(destination), proof_only(keys), proof_only(on_conflict))
+  draft.finished(
+    bundle,
+    ids,
+    proof_only(destination),
+    proof_only(keys),
+    proof_only(on_conflict),
+    proof_only(decisions),
+  )
 }
 
 // Like `plan`, for a supply that's a sequence or a generator. `next_id` is given each new record's
@@ -216,15 +230,22 @@ pub fn plan_with<Id: Key + Copy + Owned, E>(
   on_conflict: OnConflict = :stop,
   decisions: Decisions<Id> = Decisions {},
 ) -> Plan<Id> fails Problem<Id> | E {
+  claim if succeeds { rules.obeys(result, decisions) }
   claim if succeeds { rules.keeps_records(result, bundle, destination) }
   claim if succeeds { rules.inserts_nothing_else(result, bundle) }
   claim if succeeds { rules.keeps_bundle_links(result, bundle, destination) }
   claim if succeeds and on_conflict is :stop { rules.keeps_destination_links(result, destination) }
   claim if succeeds { rules.has_no_collision(result, destination) }
   claim if succeeds { rules.is_in_order(result.inserts, destination) }
-  claim if succeeds { rules.reuses_by_key(result.ids, bundle, destination, keys) }
+  claim if succeeds {
+    rules.reuses_by_key(result.ids, bundle, destination, keys, decisions)
+  }
+
   claim if succeeds { rules.is_one_to_one(result.ids) }
-  claim if succeeds { rules.maps_only_the_bundle(result.ids, bundle) }
+  claim if succeeds {
+    rules.maps_nothing_else(result.ids, bundle, decisions.pairings)
+  }
+
   claim if succeeds { rules.sets_only_bundle_links(result, bundle) }
   claim if succeeds { rules.updates_fit_their_records(result, destination) }
   claim if succeeds { rules.keeps_unnamed_links(result, bundle, destination) }
@@ -232,12 +253,12 @@ pub fn plan_with<Id: Key + Copy + Owned, E>(
   // It accepts every good import unless the supply falls short, and no other.
   claim if succeeds {
     any reused: Map<Id, Id> {
-      rules.can_import(reused, bundle, destination, keys, on_conflict)
+      rules.can_import(reused, bundle, destination, keys, on_conflict, decisions)
     }
   }
 
   claim every reused: Map<Id, Id> {
-    if rules.can_import(reused, bundle, destination, keys, on_conflict) {
+    if rules.can_import(reused, bundle, destination, keys, on_conflict, decisions) {
       if succeeds {
         rules.reuses_just(reused, result)
       } else {
@@ -249,7 +270,7 @@ pub fn plan_with<Id: Key + Copy + Owned, E>(
 
   // The supply is asked once for each insert, by its kind, and never for an import that's no good.
   claim fresh.draw never called or any reused: Map<Id, Id> {
-    rules.can_import(reused, bundle, destination, keys, on_conflict)
+    rules.can_import(reused, bundle, destination, keys, on_conflict, decisions)
   }
 
   claim if succeeds { fresh.draw.calls.size == result.inserts.size }
@@ -259,7 +280,14 @@ pub fn plan_with<Id: Key + Copy + Owned, E>(
 
   draft = Draft(bundle, destination, keys, on_conflict, decisions)
   ids = fresh.from_calls(bundle, draft.order, draft.reused, destination, next_id)
-  draft.finished(bundle, ids, proof_only(destination), proof_only(keys), proof_only(on_conflict))
+  draft.finished(
+    bundle,
+    ids,
+    proof_only(destination),
+    proof_only(keys),
+    proof_only(on_conflict),
+    proof_only(decisions),
+  )
 }
 
 // Lists the records that need a decision, in the bundle's order. A record waits, unlisted, while a
