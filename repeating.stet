@@ -1,4 +1,5 @@
-// Proves that importing a fully keyed bundle again changes nothing. Only proved.stet uses this.
+// Proves that importing a bundle again changes nothing, if it's fully keyed or the first plan's map
+// was kept. Only proved.stet uses this.
 
 import ./matching
 import ./rules { has_key_of, has_link, has_record, has_unique_ids, is_decided, is_taken }
@@ -19,7 +20,10 @@ internal fn again_from_list<Id: SuitsAnyKind + Key + Copy + Owned>(
   again: Decisions<Id>,
 ) -> Plan<Id> fails Problem<Id> {
   proved require follows_the_rules(first, bundle, destination, keys, decisions)
-  claim if is_fully_keyed(bundle, keys) and identical(again, decisions) and again.new.is_empty() {
+  claim if has_only_pairings(again, first.ids) { succeeds and changes_nothing(result, first) }
+  claim if is_fully_keyed(bundle, keys)
+      and decisions.new.size == 0
+      and identical(again, decisions) {
     succeeds and changes_nothing(result, first)
   }
 
@@ -48,7 +52,10 @@ internal fn again_from_calls<Id: Key + Copy + Owned, E>(
   again: Decisions<Id>,
 ) -> Plan<Id> fails Problem<Id> | E {
   proved require follows_the_rules(first, bundle, destination, keys, decisions)
-  claim if is_fully_keyed(bundle, keys) and identical(again, decisions) and again.new.is_empty() {
+  claim if has_only_pairings(again, first.ids) { succeeds and changes_nothing(result, first) }
+  claim if is_fully_keyed(bundle, keys)
+      and decisions.new.size == 0
+      and identical(again, decisions) {
     succeeds and changes_nothing(result, first)
   }
 
@@ -71,6 +78,13 @@ spec fn is_fully_keyed<Id: Key + Copy + Owned>(bundle: [Record<Id>], keys: [Natu
   }
 }
 
+spec fn has_only_pairings<Id: Key + Copy + Owned>(
+  decisions: Decisions<Id>,
+  ids: Map<Id, Id>,
+) -> Bool {
+  decisions.new.size == 0 and every id: Id { decisions.pairings.get(id) == ids.get(id) }
+}
+
 // Whether `again` is a part of the first plan's map that has all that was decided or has no key.
 spec fn finds_all<Id: Key + Copy + Owned>(
   again: Decisions<Id>,
@@ -79,7 +93,7 @@ spec fn finds_all<Id: Key + Copy + Owned>(
   keys: [NaturalKey],
   decisions: Decisions<Id>,
 ) -> Bool {
-  again.new.is_empty()
+  again.new.size == 0
     and (every source, id in again.pairings { first.ids.get(source) == id })
     and (every source: Id {
       if is_decided(decisions, source) { again.pairings.has(source) }

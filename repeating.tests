@@ -31,4 +31,18 @@ test "a plan is carried out, and the second import is empty" {
     proof_only(Decisions {}),
     Decisions {},
   ) == empty
+
+  // With the kept map, it needs no keys.
+  unkeyed = plan(bundle, destination, [8, 9])
+  kept = Decisions { pairings: unkeyed.ids }
+  expect again_from_list(
+    unkeyed,
+    bundle,
+    destination,
+    [],
+    [],
+    :stop,
+    proof_only(Decisions {}),
+    kept,
+  ) == Plan { ids: unkeyed.ids, inserts: [], updates: [] }
 }
