@@ -96,6 +96,8 @@ internal fn Draft.finished<Id: Key + Copy + Owned>(
   claim rules.sets_only_bundle_links(result, bundle)
   claim rules.updates_fit_their_records(result, destination)
   claim rules.keeps_unnamed_links(result, bundle, destination)
+  claim rules.updates_no_outsider(result, bundle, decisions.pairings)
+  claim rules.postpones_no_link_to(decisions.pairings, result.inserts, bundle)
   claim result.inserts.size == (old @order).size and every i, at in old @order {
     0 <= at < bundle.size and rules.is_insert_of(result.inserts[i], bundle[at])
   }

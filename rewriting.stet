@@ -83,6 +83,7 @@ internal fn new_records<Id: Key + Copy + Owned>(
   proved require has_unique_ids(bundle) and is_workable(order, bundle, reused)
   proved require every record in bundle { ids.has(record.id) and has_targets(ids, record) }
   claim are_new_and_in_order(result.0, reused, ids)
+  claim rules.postpones_no_link_to(reused, result.0, bundle)
   claim result.0.size == order.size and every i, at in order {
     0 <= at < bundle.size and carries(result.0[i], bundle[at], result.1, ids)
   }
@@ -97,6 +98,7 @@ internal fn new_records<Id: Key + Copy + Owned>(
       reused.has(source) or any insert in inserts { insert.source == source }
     }
 
+    invariant rules.postpones_no_link_to(reused, inserts, bundle)
     invariant are_new_and_in_order(inserts, reused, ids)
     invariant inserts.size == step and every i in 0..step {
       0 <= order[i] < bundle.size and carries(inserts[i], bundle[order[i]], postponed, ids)
@@ -127,6 +129,10 @@ fn new_record<Id: Key + Copy + Owned>(
   claim carries(result.0, source, result.1, ids)
   claim every update in result.1 {
     is_link_of(update, source) and not result.0.record.links.has(update.name)
+  }
+
+  claim every name, link in source.links {
+    if arrived.has(link.target) { result.0.record.links.has(name) }
   }
 
   claim every name, link in result.0.record.links {

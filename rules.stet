@@ -294,6 +294,34 @@ pub spec fn maps_nothing_else<Id: Key + Copy + Owned>(
   every source, _ in ids { has_record(bundle, source) or paired.has(source) }
 }
 
+// Of the records that are taken, only those whose pairs are in the bundle get updates.
+pub spec fn updates_no_outsider<Id: Key + Copy + Owned>(
+  plan: Plan<Id>,
+  bundle: [Record<Id>],
+  paired: Map<Id, Id>,
+) -> Bool {
+  opaque
+  every update in plan.updates {
+    every source, id in paired { update.id != id or has_record(bundle, source) }
+  }
+}
+
+// A link to one of these identifiers goes in with its record.
+pub spec fn postpones_no_link_to<Id: Key + Copy + Owned>(
+  known: Map<Id, Id>,
+  inserts: [Insert<Id>],
+  bundle: [Record<Id>],
+) -> Bool {
+  opaque
+  every insert in inserts {
+    every source in bundle {
+      insert.source != source.id or every name, link in source.links {
+        if known.has(link.target) { insert.record.links.has(name) }
+      }
+    }
+  }
+}
+
 // The rest says which imports have to be accepted.
 
 // Whether nothing but the supply can stop an import in which `reused` are the records that match.

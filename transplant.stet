@@ -189,6 +189,14 @@ pub fn plan<Id: SuitsAnyKind + Key + Copy + Owned>(
   claim if succeeds { rules.updates_fit_their_records(result, destination) }
   claim if succeeds { rules.keeps_unnamed_links(result, bundle, destination) }
   claim if succeeds {
+    rules.updates_no_outsider(result, bundle, decisions.pairings)
+  }
+
+  claim if succeeds {
+    rules.postpones_no_link_to(decisions.pairings, result.inserts, bundle)
+  }
+
+  claim if succeeds {
     result.inserts.size <= supply.size
       and every i, insert in result.inserts { insert.record.id == supply[i] }
   }
@@ -249,6 +257,13 @@ pub fn plan_with<Id: Key + Copy + Owned, E>(
   claim if succeeds { rules.sets_only_bundle_links(result, bundle) }
   claim if succeeds { rules.updates_fit_their_records(result, destination) }
   claim if succeeds { rules.keeps_unnamed_links(result, bundle, destination) }
+  claim if succeeds {
+    rules.updates_no_outsider(result, bundle, decisions.pairings)
+  }
+
+  claim if succeeds {
+    rules.postpones_no_link_to(decisions.pairings, result.inserts, bundle)
+  }
 
   // It accepts every good import unless the supply falls short, and no other.
   claim if succeeds {
