@@ -103,8 +103,14 @@ internal fn find_twins<Id: Key + Copy + Owned>(
   on_unclear: OnUnclear,
 ) -> Set<Id> fails Problem<Id> {
   claim if succeeds { are_complete(bundle, keys, decisions) }
+  claim if on_unclear is :ask and are_complete(bundle, keys, decisions) { succeeds }
   claim (succeeds and result.is_empty()) == are_distinct(bundle, keys, decisions)
   claim if succeeds and on_unclear is :stop { result.is_empty() }
+  claim if succeeds {
+    result.is_empty() or any record in bundle {
+      result.has(record.id) and keys.has(record.kind) and not is_decided(decisions, record.id)
+    }
+  }
 
   var owners = Map<KeyValue<Id>, Id>(), twins = Set<Id>()
   for at, record in bundle {
@@ -123,6 +129,10 @@ internal fn find_twins<Id: Key + Copy + Owned>(
     }
 
     invariant on_unclear is :ask or twins.is_empty()
+    invariant twins.is_empty() or any twin in bundle {
+      twins.has(twin.id) and keys.has(twin.kind) and not is_decided(decisions, twin.id)
+    }
+
     invariant twins.is_empty() == every i in 0..at { is_distinct(i, bundle, keys, decisions) }
 
     if has_decision(decisions, record.id) { continue }

@@ -48,13 +48,20 @@ internal fn match_records<Id: Key + Copy + Owned>(
   proved require rules.are_good(decisions, bundle, destination)
   proved require deciding.is_inverse(taken, decisions.pairings)
   claim never panics
-  claim if succeeds and on_unclear is :stop {
-    rules.has_distinct_keys(bundle, listed, decisions)
-      and rules.has_no_key_loop(bundle, listed, decisions)
+
+  spec can_match = rules.has_complete_keys(bundle, listed, decisions)
+    and rules.has_no_key_loop(bundle, listed, decisions)
+
+  claim if succeeds { can_match } else { on_unclear is :stop or not can_match }
+  claim if succeeds and on_unclear is :stop { result.unclear.is_empty() }
+  claim if succeeds {
+    every id, _ in result.unclear { has_record(bundle, id) }
   }
 
-  claim if succeeds and on_unclear is :stop {
-    is_matching(result.reused, bundle, destination, listed, decisions)
+  claim if succeeds and result.unclear.is_empty() {
+    rules.has_distinct_keys(bundle, listed, decisions)
+      and is_matching(result.reused, bundle, destination, listed, decisions)
+      and is_one_to_one(result.reused)
   }
 
   // If there's any right answer, this finds it.
@@ -62,11 +69,11 @@ internal fn match_records<Id: Key + Copy + Owned>(
     if is_matching(right, bundle, destination, listed, decisions)
         and rules.has_distinct_keys(bundle, listed, decisions)
         and rules.has_no_key_loop(bundle, listed, decisions) {
-      succeeds and every id: Id { result.reused.get(id) == right.get(id) }
+      succeeds
+        and result.unclear.is_empty()
+        and every id: Id { result.reused.get(id) == right.get(id) }
     }
   }
-
-  claim if succeeds and on_unclear is :stop { is_one_to_one(result.reused) }
 
   prove every id: Id { taken.has(id) == is_taken(decisions, id) }
   twins = key_index.find_twins(bundle, keys, decisions, on_unclear)
@@ -80,6 +87,16 @@ internal fn match_records<Id: Key + Copy + Owned>(
   var open = Set<Int>()  // The positions of the records that are unclear or waiting.
   for step, at in order {
     invariant open.is_empty() == unclear.is_empty() and (on_unclear is :ask or unclear.is_empty())
+    invariant every id, _ in unclear { has_record(bundle, id) }
+    invariant if unclear.is_empty() {
+      every i in 0..step {
+        record = bundle[order[i]]
+        not (twins.has(record.id)
+          and keys.has(record.kind)
+          and not is_decided(decisions, record.id))
+      }
+    }
+
     invariant every _, id in reused { has_record(destination, id) }
     invariant every id: Id {
       if is_decided(decisions, id) { reused.get(id) == decisions.pairings.get(id) }
@@ -158,6 +175,7 @@ internal fn match_records<Id: Key + Copy + Owned>(
     }
   }
 
+  prove if unclear.is_empty() { twins.is_empty() }
   proof if unclear.is_empty() {
     all_are_settled(bundle, destination, keys, listed, reused, decisions)
   }

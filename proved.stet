@@ -1,11 +1,12 @@
 // This file is only here for its proofs. A generic function's claims are proved for the types that
-// it's called with, so this calls `plan` and `plan_with` with the usual kinds of identifier.
+// it's called with, so this plans and asks with the usual kinds of identifier.
 
 import ./fresh
 import ./repeating
 import ./rules
 import ./transplant {
-  Decisions, NaturalKey, OnConflict, Plan, Record, SuitsAnyKind, plan, plan_with,
+  Decisions, NaturalKey, OnConflict, Plan, Question, Record, SuitsAnyKind, plan, plan_with,
+  questions,
 }
 
 pub type Row = (Text, Int)
@@ -66,6 +67,16 @@ pub fn by_table_and_number(
     proof_only(decisions),
     again,
   )
+}
+
+pub fn ask_by_number(imports: Imports<Int>) -> List<Question<Int>> { ask(imports) }
+pub fn ask_by_text(imports: Imports<Text>) -> List<Question<Text>> { ask(imports) }
+pub fn ask_by_table_and_number(imports: Imports<Row>) -> List<Question<Row>> { ask(imports) }
+
+fn ask<Id: Key + Copy + Owned>(imports: Imports<Id>) -> List<Question<Id>> {
+  claim terminates
+
+  questions(imports.bundle, imports.destination, imports.keys, imports.first.decisions)
 }
 
 // The claims about the second import are in repeating.stet.

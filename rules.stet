@@ -538,3 +538,42 @@ pub spec fn is_enough<Id: Key + Copy + Owned>(
     not is_in_use(destination, supply[i]) and every j in 0..i { supply[j] != supply[i] }
   }
 }
+
+// Whether the open questions can be listed.
+pub spec fn can_ask<Id: Key + Copy + Owned>(
+  bundle: [Record<Id>],
+  destination: [Record<Id>],
+  keys: [NaturalKey],
+  decisions: Decisions<Id>,
+) -> Bool {
+  has_unique_ids(bundle)
+    and has_unique_ids(destination)
+    and are_good(decisions, bundle, destination)
+    and has_no_dangling_link(bundle, decisions.pairings)
+    and has_one_key_for_each_kind(keys)
+    and has_complete_keys(bundle, keys, decisions)
+    and has_no_key_loop(bundle, keys, decisions)
+}
+
+pub spec fn has_complete_keys<Id: Key + Copy + Owned>(
+  bundle: [Record<Id>],
+  keys: [NaturalKey],
+  decisions: Decisions<Id>,
+) -> Bool {
+  every record in bundle {
+    every key in keys {
+      if key.kind == record.kind { is_decided(decisions, record.id) or is_complete(record, key) }
+    }
+  }
+}
+
+// No key is duplicate or ambiguous.
+pub spec fn has_clear_keys<Id: Key + Copy + Owned>(
+  bundle: [Record<Id>],
+  destination: [Record<Id>],
+  keys: [NaturalKey],
+  decisions: Decisions<Id>,
+) -> Bool {
+  has_distinct_keys(bundle, keys, decisions)
+    and any reused: Map<Id, Id> { is_matching(reused, bundle, destination, keys, decisions) }
+}

@@ -314,6 +314,12 @@ pub fn questions<Id: Key + Copy + Owned>(
   keys: [NaturalKey],
   decisions: Decisions<Id> = Decisions {},
 ) -> List<Question<Id>> fails Problem<Id> {
+  claim never panics
+  claim succeeds == rules.can_ask(bundle, destination, keys, decisions)
+  claim if succeeds {
+    result.is_empty() == rules.has_clear_keys(bundle, destination, keys, decisions)
+  }
+
   // These checks are in the same order as a draft's, so that both report the same problem.
   positions = records.index_bundle(bundle, decisions)
   destination_positions = records.index_destination(destination)
