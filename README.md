@@ -39,7 +39,7 @@ Read the destination and carry out the plan in one transaction, since a plan is 
 ## What you give it
 - **Records** have a kind, an identifier, text fields and named links. An identifier can be a number, a text or any other Map key, and must be unique on its side, across kinds. If each table has its own numbers, use pairs such as `("task", 7)`, and call `plan_with` as shown below. Only links are rewritten, so don't keep a reference in a field. For a list of links, use a record for each, as a join table does. A second `with_link` of one name silently replaces the first.
 - **The destination** needs all of its records, or the package can't see a match or a collision. Of their fields, only those in keys are read.
-- **Natural keys,** at most one for each kind, name the fields and the parent links that identify a record. Fields are compared exactly, so normalize their case first if it shouldn't matter. A link that may be absent, such as a top-level folder's parent, goes in `optional_parents`. A kind with no key is created anew by each import. A key may name a kind or an optional parent that no record has, so a misspelled one isn't refused, and can duplicate records or match them under the wrong parent.
+- **Natural keys,** at most one for each kind, name the fields and the parent links that identify a record. Fields are compared exactly, so normalize their case first if it shouldn't matter. A link that may be absent, such as a top-level folder's parent, goes in `optional_parents`. A kind with no key is created anew by each import, unless you pair its records. A key may name a kind or an optional parent that no record has, so a misspelled one isn't refused, and can duplicate records or match them under the wrong parent.
 - **A root may be its own parent.** A link in a key that leads to its own record counts as "itself", on both sides. It equals another such link, but not an absent link or one to any other record. So two roots with the same name have the same key, and a root and its child of that name don't. A new root is inserted with the link if that's required, and otherwise gets it by an update.
 - **The supply** is a list, which is used from the front, whatever the records' kinds. To draw from a sequence or a generator, call `plan_with(bundle, destination, kind => …, keys)`.
 
@@ -56,7 +56,7 @@ So `plan` only compiles for integers, Texts, UUIDs and distinct types over them.
 |-|-|
 | `plan.inserts` | The new records, in the order to insert them, each with its old identifier as `source`. |
 | `plan.updates` | Links to set afterward: optional ones that were postponed to break a loop, and those that a reused record lacks. |
-| `plan.ids` | The destination's identifier for each of the bundle's. |
+| `plan.ids` | The destination's identifier for each of the bundle's, and for each that you paired. |
 
 A reused record keeps the destination's fields. Links from the two sides may form a loop together: if Ann's boss is Bob at the destination, and Bob's is Ann in the bundle, both links are kept.
 
@@ -64,45 +64,114 @@ An import that can't go ahead fails with a `Problem`, which prints as a message:
 
 | Problem | Why |
 |-|-|
-| `ambiguous_key` | A natural key matches several destination records. |
+| `ambiguous_key` | A natural key matches several untaken destination records. |
 | `link_conflict` | A reused record's link leads somewhere else at the destination. Pass `on_conflict: :overwrite` to let the bundle's win. |
 | `required_loop` | New records form a loop with no optional link. |
-| `key_loop` | Two or more records are each other's ancestors, by the links in their keys. |
-| `duplicate_key`, `incomplete_key` | Two of the bundle's records have the same key, or one lacks a part of its key. |
+| `key_loop` | Two or more undecided records are each other's ancestors, by the links in their keys. |
+| `duplicate_key`, `incomplete_key` | Two of the bundle's undecided records have the same key, or one lacks a part of its key. |
 | `several_keys` | A kind was given two keys. |
-| `dangling_link` | A link leads out of the bundle. Include its target, with a key so that it's reused. |
+| `dangling_link` | A link leads out of the bundle. Pair its target, or include it, with a key so that it's reused. |
 | `duplicate_in_bundle`, `duplicate_in_destination` | Two records have the same identifier. |
+| `paired_with_missing` | A pairing names a record that the destination doesn't have, even if something there links to it. |
+| `paired_across_kinds` | A record of the bundle is paired with one of another kind. |
+| `paired_twice` | Two identifiers are paired with one record. |
+| `paired_and_new`, `new_outside_bundle` | An identifier that you called new is also paired, or isn't in the bundle. |
 | `out_of_ids`, `id_in_use` | The supply ran out, or offered an identifier that's in use or that it had already offered. |
 
 **A plan postpones no worse than your own order.** Call new records a *group* if each leads to every other, by links among new records. Suppose that the bundle lists each member of a group after the other members that it requires. Inserting them in that order would postpone each link to a later member. Of the links between the group's members, the plan postpones either fewer links in keys than that would, or as many of those and no more links in all. That holds for each such group, however the rest of the bundle is listed, so it helps to list records in the order that they were made.
 
 The plan may do better than your order, but it doesn't look for the fewest. Where loops overlap and your order is poor or wouldn't work, far more links may be postponed than need be, even those in keys. Until such a link is set, a unique index may refuse its record.
 
-Time and memory grow about in proportion to the records and links. Importing 500,000 records twice takes about 2 seconds and 1 GB, counting the records themselves (test/large.stet).
+Time and memory grow about in proportion to the records, links and decisions, and to the answer when you ask for questions. Importing 500,000 records twice takes about 2 seconds and 1 GB, counting the records themselves (test/large.stet).
+
+## Deciding which record is which
+Where keys can't tell, you can. This program (demo/decide.stet) asks what's unclear, decides, imports, and imports again with the kept map:
+
+```stet
+import my/transplant { Decisions, NaturalKey, Record }
+
+fn main() {
+  keys = [NaturalKey { kind: "user", fields: ["name"] }]
+  bundle = [Record("user", 1).with_field("name", "Ann"), Record("comment", 2).with_link("by", 1)]
+  anns = [Record("user", 7).with_field("name", "Ann"), Record("user", 8).with_field("name", "Ann")]
+  var database = Map.of(anns, record => (record.id, record))
+
+  // An answer can raise questions about the record's children, so ask until there are none.
+  var decisions = Decisions<Int> {}, taken = Set<Int>()
+  loop {
+    questions = transplant.questions(bundle, database.values(), keys, decisions)
+    if questions.is_empty() { break }
+    for question in questions {
+      // A real program would let a person choose. Two records can't be given the same match.
+      Console.print("is {question.record} one of {question.matches}?")
+      if question.matches.last_where(id => not taken.has(id)) is some(chosen) {
+        decisions.pairings[question.record] = chosen
+        taken.add(chosen)
+      } else {
+        decisions.new.add(question.record)
+      }
+    }
+  }
+
+  plan = transplant.plan(bundle, database.values(), [50, 51], keys, decisions: decisions)
+  for insert in plan.inserts { database[insert.record.id] = insert.record }
+  for update in plan.updates { database[update.id].links[update.name] = update.link }
+  Console.print("Ann is {plan.ids[1]}, and her comment is {plan.ids[2]}")
+
+  // The comment has no key, so without the map it would be inserted again.
+  kept = Decisions { pairings: plan.ids }
+  again = transplant.plan(bundle, database.values(), [], keys, decisions: kept)
+  Console.print("{again.inserts.size} inserts and {again.updates.size} updates")
+}
+```
+
+It prints:
+
+    is 1 one of [7, 8]?
+    Ann is 8, and her comment is 50
+    0 inserts and 0 updates
+
+`plan`, `plan_with` and `questions` all take `Decisions`, whose order never changes a plan or a list.
+- **A pairing** says that an identifier of the source is a given destination record. That's reused like any other: it keeps its fields and gains the links that it lacks, and a link conflict stops or overwrites as usual. `pairings` is a Map, so setting an identifier again replaces its pairing.
+- **New** says to insert a record whatever its key matches, in each import in which you say so.
+- **A decided record needs no key,** and isn't matched by one. Its undecided children are matched under whatever it became.
+- **A destination record in a pairing is *taken*.** An undecided record's key is compared only with records that aren't taken.
+- **You may pair an identifier that the bundle lacks,** to import tasks without their project or users. Links to it lead to its destination record, in keys too, and are never postponed. That record is taken even if nothing links to it, and gets no update. The package doesn't know such an identifier's kind, so it can't refuse a pairing with the wrong kind.
+- **Keep `plan.ids`,** and hand it back as the next import's `pairings`. That finds records that have no key, or that were renamed. First take out any whose destination record has since been deleted, or that you now call new, or the import is refused.
+
+**Decisions can leave two records with one key.** That happens if you call a record new when its key matches, or if its only match is taken, or if a paired record gains or changes a link in its key. A unique index may then refuse the plan, and a later import without the kept map may stop with `ambiguous_key`.
+
+**`questions` lists** every undecided record whose key matches several untaken records, or is also another undecided record's. They come in the bundle's order, each with its untaken `matches` in the destination's order, which for a shared key may be one or none. A record waits, unlisted, while a parent in its key, other than itself, is listed or waiting. So the list is empty exactly when no key is duplicate or ambiguous. Asking is refused, as planning is, for a bad decision, a duplicate identifier, a dangling link, several keys for a kind, an incomplete key or a key loop. It ignores link conflicts and required loops, so planning may still stop for those.
 
 ## What's proved
-The proofs cover `plan` and `plan_with`, whatever the supply answers, with identifiers that are Ints or Texts, and `plan_with` with `(Text, Int)` pairs too. Other types run the same code, unproved. rules.stet has the exact terms.
+The proofs cover `plan`, `plan_with` and `questions`, whatever you decide and whatever the supply answers, with identifiers that are Ints or Texts, and the last two with `(Text, Int)` pairs too. Other types run the same code, unproved. rules.stet has the exact terms.
 
 **Every plan is right:**
-- Each record of the bundle is either reused, or inserted once with its kind, its fields and its required links. Nothing else is inserted, and no two records become one.
-- Records that were linked in the bundle are linked once the plan is carried out. So are those that were linked at the destination, unless you ask to overwrite and the bundle gives that record a link of the same name.
+- Each record of the bundle is either reused, or inserted once with its kind, its fields and its required links. Nothing else is inserted, and no two identifiers of the source become one record.
+- Every decision is obeyed. `plan.ids` has every pairing and the bundle's records, and nothing else.
+- A paired record outside the bundle gets no update, and no link to a paired record is postponed.
+- Records that were linked in the bundle are linked once the plan is carried out, paired ones outside the bundle included. So are those that were linked at the destination, unless you ask to overwrite and the bundle gives that record a link of the same name.
 - The plan sets no link that the bundle doesn't have. Each update has its record's kind, and sets a link that the record didn't have at the destination or in its insert.
 - No insert links to a record that comes later, and only optional links are postponed.
 - No fresh identifier collides with another, with a destination record's, or with one that a destination record links to.
 - `plan` uses its list from the front. `plan_with` asks once for each insert, and gives each new record an identifier that was drawn for its kind. So if pairs start with their records' kinds, at the destination and from the supply, `plan_with` gives no table a number twice.
-- A record is reused exactly when a destination record has its natural key, roots included, and there's no plan if several do.
+- An undecided record is reused exactly when an untaken destination record has its natural key, roots included, and there's no plan if several do.
 
 **A good import is accepted.** A call is refused exactly when the import has one of the problems in the table above, or your supply fails. `plan_with` doesn't call the supply if anything else is wrong. Every call ends, if the supply's calls do.
 
-**Importing the same fully keyed bundle again changes nothing.** If the first plan was carried out and nothing else has changed, the second import succeeds even with an empty supply. It has the same `ids`, no inserts and no updates (repeating.stet).
+**Importing the same bundle again changes nothing,** if the first plan's map is your only decisions. A fully keyed bundle doesn't need the map, if both imports have no decisions, or just the same pairings. If the first plan was carried out and nothing else has changed, the second import succeeds even with an empty supply. It has the same `ids`, no inserts and no updates (repeating.stet).
+
+**The list of questions is empty exactly when no key is duplicate or ambiguous.** Asking is refused exactly when the import has one of the problems that are named for it above. It always ends, and doesn't panic unless memory runs out. What a list that isn't empty holds is only tested.
 
 **Checking, matching, sorting and rewriting don't panic,** unless your supply does or memory runs out. That isn't proved of a whole call. It leaves out the lines that join those steps, and the passes in ordering.stet that choose where to break loops. The passes use the `graph` package, which panics beyond 2^30 records or links. They can't make a plan break the rules above.
 
-The rest is only tested, by examples and against a slow model (tests/model.tests). That runs on generated imports with their own natural keys, and up to 47 records in the bundle.
+The rest is only tested, by examples and against a slow model (tests/model.tests). That runs on generated imports with their own natural keys and decisions, and up to 50 records in the bundle.
 - A link is postponed only if it's on a loop, and a link in a key only if that loop has nothing but required links and key links.
 - A group postpones no worse than your order of it, if that would work.
 - A bundle that lists each record after all that it links to keeps its order. One that has a loop may be rearranged.
 - No update is listed twice.
+- `questions` lists the right records with the right matches, in the right orders.
+- The order of your decisions changes no plan or list.
 - `with_field`, `with_link` and `with_optional_link` build the record that you asked for, and the line that calls your supply passes on the kind and the answer unchanged.
 - A refusal gives the right `Problem`, and names the right records.
-- Time and memory, by test/large.stet and test/large_chains.stet.
+- Time and memory, by test/large.stet, test/large_chains.stet and test/large_decisions.stet.
