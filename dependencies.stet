@@ -25,7 +25,6 @@ internal fn sorted(needs: [List<Int>], starts: [Int]) -> List<Int> fails Loop {
   for step, start in starts {
     invariant path.is_empty() and marks.size == needs.size and needs_met.size == needs.size
     invariant marks_agree(marks, path, order)
-    invariant are_met(needs_met, needs, marks)
 
     if marks[start] is not :unseen { continue }
     marks[start] = :on_path(0)

@@ -128,7 +128,6 @@ internal fn find_twins<Id: Key + Copy + Owned>(
       }
     }
 
-    invariant on_unclear is :ask or twins.is_empty()
     invariant twins.is_empty() or any twin in bundle {
       twins.has(twin.id) and keys.has(twin.kind) and not is_decided(decisions, twin.id)
     }

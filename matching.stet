@@ -224,14 +224,11 @@ fn parents_first<Id: Key + Copy + Owned>(
   }
 
   order = dependencies.sorted(parents, List.filled_by(bundle.size, at => at)) catch found {
-    proof loops_agree(found.members, parents, bundle, listed, decisions)
     fail :key_loop(found.members.map(at => bundle[at].id))
   }
 
-  prove every at in 0..bundle.size { order.has(at) }
   prove every members: List<Int> { not is_key_loop(members, bundle, listed, decisions) } by {
     dependencies.has_no_loop(order, parents, members)
-    loops_agree(members, parents, bundle, listed, decisions)
   }
 
   order
@@ -263,17 +260,6 @@ fn parent_positions<Id: Key + Copy + Owned>(
     // A parent outside the bundle is paired, so there's nothing to wait for.
     if link.target == record.id { none } else { positions.get(link.target) }
   })
-}
-
-proof fn loops_agree<Id: Key + Copy + Owned>(
-  members: [Int],
-  parents: [List<Int>],
-  bundle: [Record<Id>],
-  keys: [NaturalKey],
-  decisions: Decisions<Id>,
-) {
-  require are_parents(parents, bundle, keys, decisions)
-  claim dependencies.is_loop(members, parents) == is_key_loop(members, bundle, keys, decisions)
 }
 
 // What a record matches depends only on what its parents matched.
@@ -365,9 +351,8 @@ proof fn is_not_reused_yet<Id: Key + Copy + Owned>(
       i == at
     }
   } by {
+    // This is why the two would be twins.
     matches_once(destination[only], bundle[at], earlier, key, reused)
-    prove key_index.is_distinct(i, bundle, keys, decisions)
-    prove key_index.is_distinct(at, bundle, keys, decisions)
   }
 }
 

@@ -367,7 +367,6 @@ proof fn has_no_rival<Id: Key + Copy + Owned>(
   if bundle.find_where(source => first.ids.get(source.id) == after[at].id) is some(j) {
     arrives(first, bundle, destination, keys, after, j, at, decisions)
     matching.matches_once(after[at], bundle[i], bundle[j], key, first.ids)
-    prove i == j
   } else {
     prove at < destination.size by {
       prove after[at].id == first.inserts[at - destination.size].record.id
