@@ -1,11 +1,12 @@
 # Notes
 
 ## Open questions
-None.
+- Should a new record keep an identifier that no destination record has, but that one links to? The ticket's words say yes. But the record would inherit that link, and a stray child with the key of one of its own would make the second import ambiguous. So rules 2 and 6 win, and it gets an identifier from the supply.
+- If the supply offers an identifier that a new record keeps, should that offer be skipped? For now the import stops with `id_in_use`, since asking again would break rule 18. So a sequence that goes on from the destination's last number is refused if the bundle's numbers straddle that one.
 
 ## Rules that must always hold
 1. Records that were linked before are linked afterward, paired ones outside the bundle included.
-2. No fresh identifier collides with an existing one, or with another fresh one.
+2. No new record's identifier, fresh or kept, collides with an existing one or with another new record's.
 3. I can insert the records in the order given, and no link ever points at a record that isn't there yet.
 4. A link is postponed only if it's optional and part of a loop.
 5. An undecided record is reused exactly when one untaken destination record has its natural key, roots included. If several have the key, the import stops.
@@ -20,6 +21,8 @@ None.
 14. A bad decision stops the import before the supply is asked.
 15. The list of questions is empty exactly when no key is duplicate or ambiguous.
 16. The order of my decisions never changes a plan or a list, not even the order of the plan's map.
+17. Asking to keep identifiers never changes which records are reused, the order of the inserts, or which links are postponed.
+18. The supply is asked once for each new record that doesn't keep its identifier, and for no other.
 
 ## Other rules
 - A required link from a record to itself is inserted with the record, as SQL allows. An optional one is postponed, even if it's in a key.
