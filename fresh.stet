@@ -54,6 +54,10 @@ internal fn from_calls<Id: Key + Copy + Owned, E>(
     supply_fell_short(destination) and 0 < draw.calls.size <= order.size
   }
 
+  // This follows from the last claim, but names no calls. Without it, the proof of a second import
+  // has to assume that its claims return.
+  claim succeeds or order.size > 0
+
   claim if succeeds { are_assigned(result, bundle, reused, destination) }
   claim if succeeds {
     every at in order {
