@@ -4,13 +4,14 @@ import ./ordering { is_workable }
 import ./rules { are_fresh, has_record, has_unique_ids, is_enough, is_in_use }
 import ./transplant { Problem, Record }
 
-// Returns `reused`, along with a fresh identifier for each record in `order`.
+// Returns `reused`, along with an identifier for each record in `order`, which is its own or fresh.
 internal fn from_list<Id: Key + Copy + Owned>(
   bundle: [Record<Id>],
   order: [Int],
   reused: Map<Id, Id>,
   destination: [Record<Id>],
   supply: [Id],
+  keep_ids: Bool,
 ) -> Map<Id, Id> fails Problem<Id> {
   proved require has_unique_ids(bundle) and is_workable(order, bundle, reused)
   claim never panics
@@ -21,12 +22,13 @@ internal fn from_list<Id: Key + Copy + Owned>(
   }
 
   var in_use = ids_in_use(destination), ids = copy reused
-  for step, at in order {
+  renumbered = if keep_ids { keep_own_ids(bundle, order, edit ids, edit in_use) } else { order }
+  for step, at in renumbered {
     invariant are_assigned(ids, bundle, reused, destination)
       and covers(in_use, ids, reused, destination)
     invariant is_enough(supply, step, destination)
     invariant every i in 0..step {
-      ids.get(bundle[order[i]].id) == supply[i] and in_use.has(supply[i])
+      ids.get(bundle[renumbered[i]].id) == supply[i] and in_use.has(supply[i])
     }
 
     invariant every id in in_use {
@@ -46,6 +48,7 @@ internal fn from_calls<Id: Key + Copy + Owned, E>(
   reused: Map<Id, Id>,
   destination: [Record<Id>],
   next_id: fn(Str) -> Id? fails E,
+  keep_ids: Bool,
 ) -> Map<Id, Id> fails Problem<Id> | E {
   proved require has_unique_ids(bundle) and is_workable(order, bundle, reused)
   claim never panics
@@ -66,7 +69,8 @@ internal fn from_calls<Id: Key + Copy + Owned, E>(
   }
 
   var in_use = ids_in_use(destination), ids = copy reused
-  for step, at in order {
+  renumbered = if keep_ids { keep_own_ids(bundle, order, edit ids, edit in_use) } else { order }
+  for step, at in renumbered {
     invariant are_assigned(ids, bundle, reused, destination)
       and covers(in_use, ids, reused, destination)
     invariant draw.calls.size == step and draw<Id>.calls.size == step
@@ -76,7 +80,8 @@ internal fn from_calls<Id: Key + Copy + Owned, E>(
     }
 
     invariant every i in 0..step {
-      ids.get(bundle[order[i]].id) is some(id) and was_drawn_for(bundle[order[i]].kind, id)
+      ids.get(bundle[renumbered[i]].id) is some(id)
+        and was_drawn_for(bundle[renumbered[i]].kind, id)
     }
 
     record = bundle[at]
@@ -84,6 +89,23 @@ internal fn from_calls<Id: Key + Copy + Owned, E>(
   }
 
   ids
+}
+
+// Gives each record its own identifier if that's free, and returns the others' positions. It comes
+// before the supply is asked, so that can't give away an identifier that a later record keeps.
+fn keep_own_ids<Id: Key + Copy + Owned>(
+  bundle: [Record<Id>],
+  order: [Int],
+  edit ids: Map<Id, Id>,
+  edit in_use: Set<Id>,
+) -> List<Int> {
+  var renumbered = List<Int>()
+  for at in order {
+    id = bundle[at].id
+    if in_use.add(id) { ids[id] = id } else { renumbered.push(at) }
+  }
+
+  renumbered
 }
 
 // Returns what the supply offered for this record, and marks it as in use.

@@ -161,6 +161,9 @@ every wrapper of SuitsAnyKind is SuitsAnyKind {}
 
 // Plans an import. New records take identifiers from the front of `supply`, one for each insert,
 // whatever their kinds. So if an identifier names its table, as "task-7" does, use `plan_with`.
+//
+// With `keep_ids`, a new record keeps its own identifier and takes none, unless the destination has
+// that one or links to it. The supply mustn't offer one that's kept.
 pub fn plan<Id: SuitsAnyKind + Key + Copy + Owned>(
   bundle: [Record<Id>],
   destination: [Record<Id>],
@@ -168,6 +171,7 @@ pub fn plan<Id: SuitsAnyKind + Key + Copy + Owned>(
   keys: [NaturalKey] = [],
   on_conflict: OnConflict = :stop,
   decisions: Decisions<Id> = Decisions {},
+  keep_ids: Bool = false,
 ) -> Plan<Id> fails Problem<Id> {
   claim if succeeds { rules.obeys(result, decisions) }
   claim if succeeds { rules.keeps_records(result, bundle, destination) }
@@ -216,7 +220,7 @@ pub fn plan<Id: SuitsAnyKind + Key + Copy + Owned>(
   }
 
   draft = Draft(bundle, destination, keys, on_conflict, decisions)
-  ids = fresh.from_list(bundle, draft.order, draft.reused, destination, supply)
+  ids = fresh.from_list(bundle, draft.order, draft.reused, destination, supply, keep_ids)
   draft.finished(
     bundle,
     ids,
@@ -227,9 +231,10 @@ pub fn plan<Id: SuitsAnyKind + Key + Copy + Owned>(
   )
 }
 
-// Like `plan`, for a supply that's a sequence or a generator. `next_id` is given each new record's
-// kind, in the order of the inserts, and returns none if it has run out. It's called only after all
-// else has been checked, so an import that's refused for another reason uses up no identifiers.
+// Like `plan`, for a supply that's a sequence or a generator. `next_id` is given the kind of each
+// new record that doesn't keep its identifier, in the order of the inserts, and returns none if it
+// has run out. It's called only after all else has been checked, so an import that's refused for
+// another reason uses up no identifiers.
 pub fn plan_with<Id: Key + Copy + Owned, E>(
   bundle: [Record<Id>],
   destination: [Record<Id>],
@@ -237,6 +242,7 @@ pub fn plan_with<Id: Key + Copy + Owned, E>(
   keys: [NaturalKey] = [],
   on_conflict: OnConflict = :stop,
   decisions: Decisions<Id> = Decisions {},
+  keep_ids: Bool = false,
 ) -> Plan<Id> fails Problem<Id> | E {
   claim if succeeds { rules.obeys(result, decisions) }
   claim if succeeds { rules.keeps_records(result, bundle, destination) }
@@ -294,7 +300,7 @@ pub fn plan_with<Id: Key + Copy + Owned, E>(
   }
 
   draft = Draft(bundle, destination, keys, on_conflict, decisions)
-  ids = fresh.from_calls(bundle, draft.order, draft.reused, destination, next_id)
+  ids = fresh.from_calls(bundle, draft.order, draft.reused, destination, next_id, keep_ids)
   draft.finished(
     bundle,
     ids,
