@@ -3,7 +3,11 @@
 import transplant {
   Decisions, NaturalKey, Plan, Problem, Question, Record, plan, plan_with, questions,
 }
-import ./worlds { World, decided_tangle, decided_world, tangle, world }
+import ./worlds { World, decided_tangle, decided_world, keeping, tangle, world }
+
+fn planned(w: World) -> Plan<Int> {
+  plan(w.bundle, w.destination, w.supply, w.keys, w.on_conflict, w.decisions, w.keep_ids)
+}
 
 fn find(records: [Record<Int>], id: Int) -> Record<Int> {
   records.first_where(record => record.id == id) else panic("there's no record {id}")
@@ -83,6 +87,14 @@ fn is_mentioned(w: World, id: Int) -> Bool {
   w.destination.any(record => record.id == id or record.links.any((_, link) => link.target == id))
 }
 
+fn keeps_id(w: World, id: Int) -> Bool {
+  w.keep_ids and has(w.bundle, id) and is_new(w, find(w.bundle, id)) and not is_mentioned(w, id)
+}
+
+fn needs_id(w: World, record: Record<Int>) -> Bool {
+  is_new(w, record) and not keeps_id(w, record.id)
+}
+
 fn is_loop(w: World, members: [Int], follows: fn(Record<Int>, Str) -> Bool) -> Bool {
   for at, id in members {
     record = find(w.bundle, id)
@@ -127,10 +139,11 @@ fn is_real(w: World, problem: Problem<Int>) -> Bool {
         members,
         (record, name) => is_new(w, record) and not record.links[name].is_optional,
       )
-    :out_of_ids(_) => w.bundle.count(record => is_new(w, record)) > w.supply.size
+    :out_of_ids(id) => needs_id(w, find(w.bundle, id))
+      and w.bundle.count(record => needs_id(w, record)) > w.supply.size
     :id_in_use(id) => {
-      drawn = w.supply.first_items(w.bundle.count(record => is_new(w, record)))
-      drawn.count(other => other == id) > if is_mentioned(w, id) { 0 } else { 1 }
+      drawn = w.supply.first_items(w.bundle.count(record => needs_id(w, record)))
+      drawn.count(other => other == id) > if is_mentioned(w, id) or keeps_id(w, id) { 0 } else { 1 }
     }
     :paired_with_missing(id, to) =>
       w.decisions.pairings.get(id) == to and not has(w.destination, to)
@@ -179,14 +192,22 @@ fn carried_out(w: World, result: Plan<Int>) -> List<Record<Int>> {
   stored.values()
 }
 
+// The inserted records that should have identifiers from the supply.
+fn renumbered(w: World, result: Plan<Int>) -> List<Record<Int>> {
+  result.inserts.filter(insert => not keeps_id(w, insert.source)).map(insert => insert.record)
+}
+
 fn check_records(w: World, result: Plan<Int>, after: [Record<Int>]) {
   count = w.bundle.size + w.decisions.pairings.count((id, _) => not has(w.bundle, id))
   expect result.ids.size == count and Set.of(result.ids.values()).size == count
   expect w.decisions.pairings.all((id, to) => result.ids[id] == to)
   expect result.inserts.size == w.bundle.count(record => is_new(w, record))
-  expect result.inserts.map(insert => insert.record.id) == w.supply[..result.inserts.size]
+
+  drawn = renumbered(w, result).map(record => record.id)
+  expect drawn == w.supply[..drawn.size]
   for source in w.bundle {
     arrived = find(after, result.ids[source.id])
+    if keeps_id(w, source.id) { expect arrived.id == source.id }
     expect source.links.all((name, link) => target(arrived, name) == result.ids[link.target])
     if is_new(w, source) {
       expect arrived.kind == source.kind and arrived.fields == source.fields
@@ -284,15 +305,23 @@ fn check_order_is_kept(w: World, result: Plan<Int>) {
     == w.bundle.filter(record => is_new(w, record)).map(record => record.id)
 }
 
-// `plan_with` gives the same plan, and asks for one identifier for each insert, by its kind.
+// `plan_with` gives the same plan, and asks once for each insert that needs an identifier, by kind.
 fn check_requests(w: World, result: Plan<Int>) {
   var asked = List<Text>()
-  same = plan_with(w.bundle, w.destination, kind => {
-    asked.push(kind)
-    w.supply.get(asked.size - 1)
-  }, w.keys, w.on_conflict, w.decisions)
+  same = plan_with(
+    w.bundle,
+    w.destination,
+    kind => {
+      asked.push(kind)
+      w.supply.get(asked.size - 1)
+    },
+    w.keys,
+    w.on_conflict,
+    w.decisions,
+    w.keep_ids,
+  )
 
-  expect same == result and asked == result.inserts.map(insert => insert.record.kind)
+  expect same == result and asked == renumbered(w, result).map(record => record.kind)
 }
 
 fn reversed(decisions: Decisions<Int>) -> Decisions<Int> {
@@ -303,7 +332,7 @@ fn reversed(decisions: Decisions<Int>) -> Decisions<Int> {
 }
 
 fn check_order_of_decisions(w: World, result: Plan<Int>) {
-  same = plan(w.bundle, w.destination, w.supply, w.keys, w.on_conflict, reversed(w.decisions))
+  same = planned(World { ..w, decisions: reversed(w.decisions) })
   expect same == result and same.ids.keys() == result.ids.keys()
 }
 
@@ -313,7 +342,7 @@ fn check_second_import(
   after: [Record<Int>],
   decisions: Decisions<Int>,
 ) {
-  again = plan(w.bundle, after, [], w.keys, :stop, decisions)
+  again = plan(w.bundle, after, [], w.keys, :stop, decisions, w.keep_ids)
   expect again.inserts.is_empty() and again.updates.is_empty() and again.ids == first.ids
 }
 
@@ -361,9 +390,7 @@ fn check_questions(w: World, refusal: Problem<Int>?) {
 
 // Returns the sorts of case that this import was an example of.
 fn check(w: World) -> List<Text> {
-  result = plan(
-    w.bundle, w.destination, w.supply, w.keys, w.on_conflict, w.decisions,
-  ) catch problem {
+  result = planned(w) catch problem {
     expect is_real(w, problem)
     check_questions(w, problem)
     return ["refused", name_of(problem)]
@@ -520,4 +547,59 @@ test "so do thousands of fixed ones, with every sort of decision and question" {
 test "so do fixed tangles whose new records are on key loops" {
   set_time_limit(120s)
   for seed in 0..1000 { expect not check(decided_tangle(u32(seed))).has("refused") }
+}
+
+// A plan's steps in the source's identifiers, which leaves out how new records are numbered.
+fn steps(result: Plan<Int>) -> List<Text> {
+  sources = Map.of_pairs(result.ids.map((source, id) => (id, source)))
+  result.inserts.map(insert => "insert {insert.source} with {insert.record.links.keys()}")
+    + result.updates.map(update => "set {update.name} of {sources[update.id]}")
+}
+
+// Checks an import that keeps identifiers, and compares it with one that doesn't and has an ample
+// supply. Returns the sort of case that it was an example of.
+fn check_keeping(w: World) -> Text {
+  _ = check(w)
+  ample = List.filled_by(w.bundle.size, n => 1000 + n)
+  usual = planned(World { ..w, supply: ample, keep_ids: false }) catch problem {
+    expect planned(w) fails problem
+    return "refused either way"
+  }
+
+  in_need = usual.inserts.map(insert => insert.source).filter(id => not keeps_id(w, id))
+  result = planned(w) catch problem {
+    if problem is :id_in_use(id) {
+      return if keeps_id(w, id) { "offered kept" } else { "in use" }
+    }
+
+    expect problem == :out_of_ids(in_need[w.supply.size])
+    return "ran out"
+  }
+
+  expect steps(result) == steps(usual)
+  expect usual.ids.all((source, id) => not has(w.destination, id) or result.ids[source] == id)
+  if result.inserts.is_empty() { return "none new" }
+  if in_need.is_empty() { return "all kept" }
+  if in_need.any(id => not has(w.destination, id)) { return "only linked to" }
+  if in_need.size < result.inserts.size { "some kept" } else { "none kept" }
+}
+
+test "keeping identifiers follows the rules, and changes nothing else" (seed: u32) {
+  for w in [world(seed), decided_world(seed), decided_tangle(seed)] {
+    _ = check_keeping(keeping(w, seed))
+  }
+}
+
+test "so it does in thousands of fixed imports, with every sort of overlap and supply" {
+  set_time_limit(120s)
+  var counts = Map<Text, Int>()
+  for n in 0..3000 {
+    seed = u32(n)
+    for w in [world(seed), decided_world(seed), decided_tangle(seed)] {
+      counts.increment(check_keeping(keeping(w, seed)))
+    }
+  }
+
+  // `check_keeping` tells nine sorts apart.
+  expect counts.size == 9 and counts.all((_, count) => count >= 50)
 }

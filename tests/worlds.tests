@@ -11,6 +11,7 @@ pub data World {
   keys: List<NaturalKey>,
   on_conflict: OnConflict,
   decisions: Decisions<Int> = Decisions {},
+  keep_ids: Bool = false,
 }
 
 // A note has no key.
@@ -122,6 +123,22 @@ pub fn decided_tangle(seed: u32) -> World {
   w.destination.push(Record("folder", -1))
   w.decisions.pairings[count] = -1
   w
+}
+
+// Asks to keep identifiers. The destination's are moved down, so that all, some or none of them
+// overlap with the bundle's. The supply is often short, or offers one of the bundle's.
+pub fn keeping(take w: World, seed: u32) -> World {
+  var rng = random.new(u64(seed) + 2)
+  shift = rng.below(w.bundle.size + 3)
+  for edit record in w.destination {
+    record.id -= shift
+    for _, edit link in record.links { link.target -= shift }
+  }
+
+  for _, edit target in w.decisions.pairings { target -= shift }
+  if rng.below(4) == 0 { w.supply.truncate(rng.below(4)) }
+  if rng.below(4) == 0 and rng.choice(w.bundle) is some(record) { w.supply.insert(0, record.id) }
+  World { ..w, keep_ids: true }
 }
 
 fn add_namesakes(edit records: List<Record<Int>>, edit rng: Rng) {
