@@ -1,6 +1,7 @@
 // Decides all that doesn't depend on the supply, and finishes the plan once that has been drawn on.
 
 import ./deciding
+import ./fresh
 import ./matching
 import ./ordering
 import ./records
@@ -31,12 +32,9 @@ internal fn Draft.new<Id: Key + Copy + Owned>(
     can_import(result.reused, bundle, destination, keys, on_conflict, decisions)
   }
 
-  claim if succeeds { result.order.size == rules.new_count(bundle, result.reused) }
   claim every reused: Map<Id, Id> {
     if can_import(reused, bundle, destination, keys, on_conflict, decisions) {
-      succeeds
-        and result.order.size == rules.new_count(bundle, reused)
-        and every id: Id { result.reused.get(id) == reused.get(id) }
+      succeeds and every id: Id { result.reused.get(id) == reused.get(id) }
     }
   }
 
@@ -57,14 +55,6 @@ internal fn Draft.new<Id: Key + Copy + Owned>(
   missing_links =
     rewriting.missing_links(bundle, destination, destination_positions, reused, on_conflict)
   order = ordering.insertion_order(bundle, positions, keys_by_kind, reused)
-  prove every same: Map<Id, Id> {
-    if every id: Id { reused.get(id) == same.get(id) } {
-      order.size == rules.new_count(bundle, same)
-    }
-  } by {
-    ordering.has_each_new_record_once(order, bundle, same)
-  }
-
   Draft { reused, order, missing_links }
 }
 
@@ -100,6 +90,12 @@ internal fn Draft.finished<Id: Key + Copy + Owned>(
   claim rules.postpones_no_link_to(decisions.pairings, result.inserts, bundle)
   claim result.inserts.size == (old @order).size and every i, at in old @order {
     0 <= at < bundle.size and rules.is_insert_of(result.inserts[i], bundle[at])
+  }
+
+  claim every keep_ids: Bool {
+    fresh.draw_in_turn(result.inserts, bundle, old @order, destination, keep_ids)
+  } by {
+    fresh.inserts_draw_in_turn(result.inserts, bundle, old @order, destination, keep_ids)
   }
 
   proof matching.fresh_ids_match_nothing(bundle, destination, keys, @reused, ids, decisions)

@@ -310,26 +310,3 @@ spec fn are_required_needs<Id: Key + Copy + Owned>(
     }
   }
 }
-
-internal proof fn has_each_new_record_once<Id: Key + Copy + Owned>(
-  order: [Int],
-  bundle: [Record<Id>],
-  reused: Map<Id, Id>,
-) {
-  require order.all_distinct(at => at)
-  require every at in order { 0 <= at < bundle.size and not reused.has(bundle[at].id) }
-  require every at, record in bundle { reused.has(record.id) or order.has(at) }
-  claim order.size == rules.new_count(bundle, reused)
-
-  is_counted(order, bundle.size)
-}
-
-proof fn is_counted(order: [Int], size: Int) {
-  require order.all_distinct(at => at), every at in order { 0 <= at < size }
-  claim range_list(0, size).count(at => order.has(at)) == order.size
-
-  listed = range_list(0, size).filter(at => order.has(at))
-  prove every at in order { range_list(0, size)[at] == at and listed.has(at) }
-  pigeonhole(order, at => at, listed)
-  pigeonhole(listed, at => at, order)
-}

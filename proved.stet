@@ -34,6 +34,7 @@ pub data Choices<Id: Key + Owned> {
   supply: List<Id>?,
   on_conflict: OnConflict,
   decisions: Decisions<Id>,
+  keep_ids: Bool,
 }
 
 pub fn by_number(imports: Imports<Int>) -> Plan<Int> {
@@ -53,10 +54,13 @@ pub fn by_table_and_number(
   second: OnConflict,
   decisions: Decisions<Row>,
   again: Decisions<Row>,
+  keep_ids: Bool,
+  keep_ids_again: Bool,
 ) -> Plan<Row> {
   claim terminates
 
-  made = plan_with(bundle, destination, kind => AnySupply.row(kind), keys, first, decisions)
+  made =
+    plan_with(bundle, destination, kind => AnySupply.row(kind), keys, first, decisions, keep_ids)
   repeating.again_from_calls(
     made,
     bundle,
@@ -66,6 +70,7 @@ pub fn by_table_and_number(
     second,
     proof_only(decisions),
     again,
+    keep_ids_again,
   )
 }
 
@@ -88,9 +93,11 @@ fn twice<Id: SuitsAnyKind + Key + Copy + Owned, E>(
 
   Imports { bundle, destination, keys, first, second } = imports
   made = if first.supply is some(supply) {
-    plan(bundle, destination, supply, keys, first.on_conflict, first.decisions)
+    plan(bundle, destination, supply, keys, first.on_conflict, first.decisions, first.keep_ids)
   } else {
-    plan_with(bundle, destination, next_id, keys, first.on_conflict, first.decisions)
+    plan_with(
+      bundle, destination, next_id, keys, first.on_conflict, first.decisions, first.keep_ids,
+    )
   }
 
   if second.supply is some(supply) {
@@ -103,6 +110,7 @@ fn twice<Id: SuitsAnyKind + Key + Copy + Owned, E>(
       second.on_conflict,
       proof_only(first.decisions),
       second.decisions,
+      second.keep_ids,
     )
   } else {
     repeating.again_from_calls(
@@ -114,6 +122,7 @@ fn twice<Id: SuitsAnyKind + Key + Copy + Owned, E>(
       second.on_conflict,
       proof_only(first.decisions),
       second.decisions,
+      second.keep_ids,
     )
   }
 }
@@ -124,9 +133,13 @@ pub fn by_each_tables_numbers(
   keys: [NaturalKey],
   on_conflict: OnConflict,
   decisions: Decisions<Row>,
+  keep_ids: Bool,
 ) -> Plan<Row> {
   // `plan_with` can only claim these of `fresh.draw`. Here they're about the supply itself.
-  claim if succeeds { AnySupply.row.calls.size == result.inserts.size }
+  claim if succeeds {
+    AnySupply.row.calls.size == rules.renumbered(result.inserts, destination, keep_ids).size
+  }
+
   claim AnySupply.row never called or any reused: Map<Row, Row> {
     rules.can_import(reused, bundle, destination, keys, on_conflict, decisions)
   }
@@ -135,6 +148,7 @@ pub fn by_each_tables_numbers(
   // twice.
   claim if succeeds
       and supply_kept_to_kinds()
+      and (not keep_ids or every record in bundle { record.id.0 == record.kind })
       and (every record in destination { record.id.0 == record.kind }) {
     every i, insert in result.inserts {
       (every record in destination { not is_same_row(record, insert.record) })
@@ -142,7 +156,15 @@ pub fn by_each_tables_numbers(
     }
   }
 
-  plan_with(bundle, destination, kind => AnySupply.row(kind), keys, on_conflict, decisions)
+  plan_with(
+    bundle,
+    destination,
+    kind => AnySupply.row(kind),
+    keys,
+    on_conflict,
+    decisions,
+    keep_ids,
+  )
 }
 
 spec fn supply_kept_to_kinds() -> Bool {

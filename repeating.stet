@@ -18,6 +18,7 @@ internal fn again_from_list<Id: SuitsAnyKind + Key + Copy + Owned>(
   on_conflict: OnConflict,
   decisions: ProofOnly<Decisions<Id>>,
   again: Decisions<Id>,
+  keep_ids: Bool,
 ) -> Plan<Id> fails Problem<Id> {
   proved require follows_the_rules(first, bundle, destination, keys, decisions)
   claim if has_only_pairings(again, first.ids) { succeeds and changes_nothing(result, first) }
@@ -32,7 +33,7 @@ internal fn again_from_list<Id: SuitsAnyKind + Key + Copy + Owned>(
     is_all_there(first, bundle, destination, keys, after, on_conflict, decisions, again)
   }
 
-  second = plan(bundle, after, supply, keys, on_conflict, again)
+  second = plan(bundle, after, supply, keys, on_conflict, again, keep_ids)
   proof if finds_all(again, first, bundle, keys, decisions) {
     has_nothing_to_do(second, first, bundle, after, again)
   }
@@ -50,6 +51,7 @@ internal fn again_from_calls<Id: Key + Copy + Owned, E>(
   on_conflict: OnConflict,
   decisions: ProofOnly<Decisions<Id>>,
   again: Decisions<Id>,
+  keep_ids: Bool,
 ) -> Plan<Id> fails Problem<Id> | E {
   proved require follows_the_rules(first, bundle, destination, keys, decisions)
   claim if has_only_pairings(again, first.ids) { succeeds and changes_nothing(result, first) }
@@ -64,7 +66,7 @@ internal fn again_from_calls<Id: Key + Copy + Owned, E>(
     is_all_there(first, bundle, destination, keys, after, on_conflict, decisions, again)
   }
 
-  second = plan_with(bundle, after, next_id, keys, on_conflict, again)
+  second = plan_with(bundle, after, next_id, keys, on_conflict, again, keep_ids)
   proof if finds_all(again, first, bundle, keys, decisions) {
     has_nothing_to_do(second, first, bundle, after, again)
   }
@@ -223,7 +225,7 @@ proof fn is_all_there<Id: Key + Copy + Owned>(
     is_outcome(after, first, destination)
   require finds_all(again, first, bundle, keys, decisions)
   claim rules.can_import(first.ids, bundle, after, keys, on_conflict, again)
-  claim rules.new_count(bundle, first.ids) == 0
+  claim every keep_ids: Bool { rules.needed_count(bundle, first.ids, after, keep_ids) == 0 }
   claim every source in bundle { first.ids.has(source.id) }
   claim has_bundle_links(after, bundle, first.ids)
 

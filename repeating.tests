@@ -10,6 +10,7 @@ test "a plan is carried out, and the second import is empty" {
     Record("task", 8).with_link("project", 7),
   ]
 
+  keep_ids = each(false, true)
   empty = Plan { ids: first.ids, inserts: [], updates: [] }
   expect again_from_list(
     first,
@@ -20,6 +21,7 @@ test "a plan is carried out, and the second import is empty" {
     :stop,
     proof_only(Decisions {}),
     Decisions {},
+    keep_ids,
   ) == empty
   expect again_from_calls(
     first,
@@ -30,6 +32,7 @@ test "a plan is carried out, and the second import is empty" {
     :stop,
     proof_only(Decisions {}),
     Decisions {},
+    keep_ids,
   ) == empty
 
   // With the kept map, it needs no keys.
@@ -44,5 +47,6 @@ test "a plan is carried out, and the second import is empty" {
     :stop,
     proof_only(Decisions {}),
     kept,
+    keep_ids,
   ) == Plan { ids: unkeyed.ids, inserts: [], updates: [] }
 }

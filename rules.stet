@@ -34,6 +34,34 @@ pub spec fn are_fresh<Id: Key + Copy + Owned>(
     }
 }
 
+// Whether a new record keeps `id`, which is its identifier in the bundle.
+pub spec fn keeps_id<Id: Key + Copy + Owned>(
+  id: Id,
+  destination: [Record<Id>],
+  keep_ids: Bool,
+) -> Bool {
+  keep_ids and not is_in_use(destination, id)
+}
+
+pub spec fn keeps_own_ids<Id: Key + Copy + Owned>(
+  inserts: [Insert<Id>],
+  destination: [Record<Id>],
+  keep_ids: Bool,
+) -> Bool {
+  every insert in inserts {
+    if keeps_id(insert.source, destination, keep_ids) { insert.record.id == insert.source }
+  }
+}
+
+// The inserts whose identifiers have to come from the supply.
+pub spec fn renumbered<Id: Key + Copy + Owned>(
+  inserts: [Insert<Id>],
+  destination: [Record<Id>],
+  keep_ids: Bool,
+) -> [Insert<Id>] {
+  inserts.filter(insert => not keeps_id(insert.source, destination, keep_ids))
+}
+
 pub spec fn has_record<Id: Key + Copy + Owned>(records: [Record<Id>], id: Id) -> Bool {
   any record in records { record.id == id }
 }
@@ -524,18 +552,42 @@ pub spec fn reuses_just<Id: Key + Copy + Owned>(reused: Map<Id, Id>, plan: Plan<
     and every insert in plan.inserts { not reused.has(insert.source) }
 }
 
-pub spec fn new_count<Id: Key + Copy + Owned>(bundle: [Record<Id>], reused: Map<Id, Id>) -> Int {
-  range_list(0, bundle.size).count(at => not reused.has(bundle[at].id))
+// How many identifiers the supply has to give.
+pub spec fn needed_count<Id: Key + Copy + Owned>(
+  bundle: [Record<Id>],
+  reused: Map<Id, Id>,
+  destination: [Record<Id>],
+  keep_ids: Bool,
+) -> Int {
+  range_list(0, bundle.size).count(
+    at => not reused.has(bundle[at].id) and not keeps_id(bundle[at].id, destination, keep_ids)
+  )
 }
 
-// Whether the supply starts with `count` different identifiers that aren't in use.
+// Whether the supply may offer `id`: the destination doesn't use it, and no new record keeps it.
+pub spec fn is_free<Id: Key + Copy + Owned>(
+  id: Id,
+  bundle: [Record<Id>],
+  reused: Map<Id, Id>,
+  destination: [Record<Id>],
+  keep_ids: Bool,
+) -> Bool {
+  not is_in_use(destination, id)
+    and not (keep_ids and has_record(bundle, id) and not reused.has(id))
+}
+
+// Whether the supply starts with as many different identifiers as are needed, and those are free.
 pub spec fn is_enough<Id: Key + Copy + Owned>(
   supply: [Id],
-  count: Int,
+  bundle: [Record<Id>],
+  reused: Map<Id, Id>,
   destination: [Record<Id>],
+  keep_ids: Bool,
 ) -> Bool {
+  count = needed_count(bundle, reused, destination, keep_ids)
   count <= supply.size and every i in 0..count {
-    not is_in_use(destination, supply[i]) and every j in 0..i { supply[j] != supply[i] }
+    is_free(supply[i], bundle, reused, destination, keep_ids)
+      and every j in 0..i { supply[j] != supply[i] }
   }
 }
 

@@ -200,9 +200,11 @@ pub fn plan<Id: SuitsAnyKind + Key + Copy + Owned>(
     rules.postpones_no_link_to(decisions.pairings, result.inserts, bundle)
   }
 
+  claim if succeeds { rules.keeps_own_ids(result.inserts, destination, keep_ids) }
   claim if succeeds {
-    result.inserts.size <= supply.size
-      and every i, insert in result.inserts { insert.record.id == supply[i] }
+    every i, insert in rules.renumbered(result.inserts, destination, keep_ids) {
+      supply.get(i) == insert.record.id
+    }
   }
 
   // It accepts every good import that has enough identifiers, and no other.
@@ -214,7 +216,7 @@ pub fn plan<Id: SuitsAnyKind + Key + Copy + Owned>(
 
   claim every reused: Map<Id, Id> {
     if rules.can_import(reused, bundle, destination, keys, on_conflict, decisions) {
-      succeeds == rules.is_enough(supply, rules.new_count(bundle, reused), destination)
+      succeeds == rules.is_enough(supply, bundle, reused, destination, keep_ids)
         and (fails or rules.reuses_just(reused, result))
     }
   }
@@ -283,20 +285,36 @@ pub fn plan_with<Id: Key + Copy + Owned, E>(
       if succeeds {
         rules.reuses_just(reused, result)
       } else {
-        fresh.supply_fell_short(destination)
-          and 0 < fresh.draw.calls.size <= rules.new_count(bundle, reused)
+        rules.needed_count(bundle, reused, destination, keep_ids) > 0
       }
     }
   }
 
-  // The supply is asked once for each insert, by its kind, and never for an import that's no good.
+  // This is apart from the last claim, which repeating.stet can only rely on if it names no calls.
+  claim every reused: Map<Id, Id> {
+    if fails and rules.can_import(reused, bundle, destination, keys, on_conflict, decisions) {
+      fresh.supply_fell_short(bundle, reused, destination, keep_ids)
+        and 0 < fresh.draw.calls.size <= rules.needed_count(bundle, reused, destination, keep_ids)
+    }
+  }
+
+  claim if succeeds { rules.keeps_own_ids(result.inserts, destination, keep_ids) }
+
+  // The supply is asked once for each insert that doesn't keep its identifier, by its kind, and
+  // never for an import that's no good.
   claim fresh.draw never called or any reused: Map<Id, Id> {
     rules.can_import(reused, bundle, destination, keys, on_conflict, decisions)
   }
 
-  claim if succeeds { fresh.draw.calls.size == result.inserts.size }
   claim if succeeds {
-    every insert in result.inserts { fresh.was_drawn_for(insert.record.kind, insert.record.id) }
+    fresh.draw.calls.size == rules.renumbered(result.inserts, destination, keep_ids).size
+  }
+
+  claim if succeeds {
+    every insert in result.inserts {
+      rules.keeps_id(insert.source, destination, keep_ids)
+        or fresh.was_drawn_for(insert.record.kind, insert.record.id)
+    }
   }
 
   draft = Draft(bundle, destination, keys, on_conflict, decisions)
