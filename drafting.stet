@@ -74,6 +74,7 @@ internal fn Draft.finished<Id: Key + Copy + Owned>(
   proved require every at in @order { 0 <= at < bundle.size and ids.has(bundle[at].id) }
   claim never panics
   claim identical(result.ids, old ids)
+  claim (old self).shapes(result, bundle, destination)
   claim rules.obeys(result, decisions)
   claim rules.keeps_records(result, bundle, destination)
   claim rules.inserts_nothing_else(result, bundle)
@@ -126,4 +127,30 @@ internal spec fn Draft.fits<Id: Key + Copy + Owned>(
     and ordering.is_workable(@order, bundle, @reused)
     and (every at, record in bundle { @reused.has(record.id) or @order.has(at) })
     and rewriting.are_missing(@missing_links, bundle, destination, @reused, on_conflict)
+}
+
+// Whether this draft settles which records the plan reuses, its order and what it postpones.
+internal spec fn Draft.shapes<Id: Key + Copy + Owned>(
+  self,
+  plan: Plan<Id>,
+  bundle: [Record<Id>],
+  destination: [Record<Id>],
+) -> Bool {
+  opaque
+  fresh.follow(plan.inserts, @order, bundle)
+    and rules.reuse_the_same(plan.ids, @reused, destination)
+    and every i, insert in plan.inserts {
+      rewriting.has_just_ready_links(insert, i, bundle, @order, @reused)
+    }
+}
+
+internal proof fn shapes_alike<Id: Key + Copy + Owned>(
+  draft: Draft<Id>,
+  a: Plan<Id>,
+  b: Plan<Id>,
+  bundle: [Record<Id>],
+  destination: [Record<Id>],
+) {
+  require draft.shapes(a, bundle, destination), draft.shapes(b, bundle, destination)
+  claim rules.have_the_same_steps(a, b, destination)
 }

@@ -84,6 +84,7 @@ internal fn new_records<Id: Key + Copy + Owned>(
   proved require every record in bundle { ids.has(record.id) and has_targets(ids, record) }
   claim are_new_and_in_order(result.0, reused, ids)
   claim rules.postpones_no_link_to(reused, result.0, bundle)
+  claim every i, insert in result.0 { has_just_ready_links(insert, i, bundle, order, reused) }
   claim result.0.size == order.size and every i, at in order {
     0 <= at < bundle.size and carries(result.0[i], bundle[at], result.1, ids)
   }
@@ -99,6 +100,7 @@ internal fn new_records<Id: Key + Copy + Owned>(
     }
 
     invariant rules.postpones_no_link_to(reused, inserts, bundle)
+    invariant every i, insert in inserts { has_just_ready_links(insert, i, bundle, order, reused) }
     invariant are_new_and_in_order(inserts, reused, ids)
     invariant inserts.size == step and every i in 0..step {
       0 <= order[i] < bundle.size and carries(inserts[i], bundle[order[i]], postponed, ids)
@@ -107,6 +109,7 @@ internal fn new_records<Id: Key + Copy + Owned>(
     source = bundle[at]
     prove not arrived.has(source.id)
     (insert, left_out) = new_record(source, ids, arrived)
+    prove has_just_ready_links(insert, step, bundle, order, reused)
     inserts.push(insert)
     postponed.append(left_out)
     arrived.add(source.id)
@@ -138,7 +141,8 @@ fn new_record<Id: Key + Copy + Owned>(
   claim every name, link in result.0.record.links {
     source.links.get(name) is some(original)
       and ids.get(original.target) == link.target
-      and (arrived.has(original.target) or original.target == source.id)
+      and (arrived.has(original.target)
+        or (original.target == source.id and not original.is_optional))
   }
 
   var links = Map<Text, Link<Id>>(), postponed = List<Update<Id>>()
@@ -328,6 +332,24 @@ internal spec fn are_new_and_in_order<Id: Key + Copy + Owned>(
         (any source, _ in reused { ids.get(source) == link.target })
           or any j in 0..i + 1 { inserts[j].record.id == link.target }
       }
+  }
+}
+
+// The insert at this step has just the links that are required, or whose targets are already there.
+internal spec fn has_just_ready_links<Id: Key + Copy + Owned>(
+  insert: Insert<Id>,
+  step: Int,
+  bundle: [Record<Id>],
+  order: [Int],
+  reused: Map<Id, Id>,
+) -> Bool {
+  opaque
+  0 <= step < order.size and (every at in order { 0 <= at < bundle.size }) and every name: Text {
+    insert.record.links.has(name)
+      == (bundle[order[step]].links.get(name) is some(link)
+        and (not link.is_optional
+          or reused.has(link.target)
+          or any i in 0..step { bundle[order[i]].id == link.target }))
   }
 }
 

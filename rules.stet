@@ -350,6 +350,32 @@ pub spec fn postpones_no_link_to<Id: Key + Copy + Owned>(
   }
 }
 
+// Whether two plans reuse the same records, insert the rest in the same order, and leave the same
+// links out of those inserts.
+pub spec fn have_the_same_steps<Id: Key + Copy + Owned>(
+  a: Plan<Id>,
+  b: Plan<Id>,
+  destination: [Record<Id>],
+) -> Bool {
+  reuse_the_same(a.ids, b.ids, destination)
+    and a.inserts.size == b.inserts.size
+    and every i, insert in a.inserts {
+      insert.source == b.inserts[i].source and every name: Text {
+        insert.record.links.has(name) == b.inserts[i].record.links.has(name)
+      }
+    }
+}
+
+pub spec fn reuse_the_same<Id: Key + Copy + Owned>(
+  a: Map<Id, Id>,
+  b: Map<Id, Id>,
+  destination: [Record<Id>],
+) -> Bool {
+  every record in destination {
+    every source: Id { (a.get(source) == record.id) == (b.get(source) == record.id) }
+  }
+}
+
 // The rest says which imports have to be accepted.
 
 // Whether nothing but the supply can stop an import in which `reused` are the records that match.

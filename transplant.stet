@@ -221,6 +221,11 @@ pub fn plan<Id: SuitsAnyKind + Key + Copy + Owned>(
     }
   }
 
+  // Its steps depend on neither the supply nor `keep_ids`.
+  claim if succeeds and Draft(bundle, destination, keys, on_conflict, decisions) returns drafted {
+    drafted.shapes(result, bundle, destination)
+  }
+
   draft = Draft(bundle, destination, keys, on_conflict, decisions)
   ids = fresh.from_list(bundle, draft.order, draft.reused, destination, supply, keep_ids)
   draft.finished(
@@ -315,6 +320,11 @@ pub fn plan_with<Id: Key + Copy + Owned, E>(
       rules.keeps_id(insert.source, destination, keep_ids)
         or fresh.was_drawn_for(insert.record.kind, insert.record.id)
     }
+  }
+
+  // Its steps depend on neither the supply nor `keep_ids`.
+  claim if succeeds and Draft(bundle, destination, keys, on_conflict, decisions) returns drafted {
+    drafted.shapes(result, bundle, destination)
   }
 
   draft = Draft(bundle, destination, keys, on_conflict, decisions)
