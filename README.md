@@ -51,6 +51,14 @@ plan = transplant.plan_with(bundle, destination, kind => (kind, next_number(kind
 
 So `plan` only compiles for integers, Texts, UUIDs and distinct types over them. If any value of your own type will do for any record, say so with `MyId is transplant.SuitsAnyKind`. The package never looks inside a Text, so for one such as `"task-5"`, it's up to you to call `plan_with`.
 
+**To let new records keep their own identifiers,** pass `keep_ids: true` to `plan` or `plan_with`:
+
+```stet
+plan = transplant.plan(bundle, destination, supply, keys, keep_ids: true)
+```
+
+A new record then draws on the supply only if a destination record of any kind has its identifier, or links to it. Having the same identifier never makes two records the same one. An offer of a kept identifier stops the import with `id_in_use`, so move a sequence past the numbers of both sides first, which also keeps it from handing one out later.
+
 ## What you get
 | Part | What it is |
 |-|-|
@@ -76,7 +84,7 @@ An import that can't go ahead fails with a `Problem`, which prints as a message:
 | `paired_across_kinds` | A record of the bundle is paired with one of another kind. |
 | `paired_twice` | Two identifiers are paired with one record. |
 | `paired_and_new`, `new_outside_bundle` | An identifier that you called new is also paired, or isn't in the bundle. |
-| `out_of_ids`, `id_in_use` | The supply ran out, or offered an identifier that's in use or that it had already offered. |
+| `out_of_ids`, `id_in_use` | The supply ran out, or offered an identifier that's in use, that a new record keeps, or that it had already offered. |
 
 **A plan postpones no worse than your own order.** Call new records a *group* if each leads to every other, by links among new records. Suppose that the bundle lists each member of a group after the other members that it requires. Inserting them in that order would postpone each link to a later member. Of the links between the group's members, the plan postpones either fewer links in keys than that would, or as many of those and no more links in all. That holds for each such group, however the rest of the bundle is listed, so it helps to list records in the order that they were made.
 
@@ -144,7 +152,7 @@ It prints:
 **`questions` lists** every undecided record whose key matches several untaken records, or is also another undecided record's. They come in the bundle's order, each with its untaken `matches` in the destination's order, which for a shared key may be one or none. A record waits, unlisted, while a parent in its key, other than itself, is listed or waiting. So the list is empty exactly when no key is duplicate or ambiguous. Asking is refused, as planning is, for a bad decision, a duplicate identifier, a dangling link, several keys for a kind, an incomplete key or a key loop. It ignores link conflicts and required loops, so planning may still stop for those.
 
 ## What's proved
-The proofs cover `plan`, `plan_with` and `questions`, whatever you decide and whatever the supply answers, with identifiers that are Ints or Texts, and the last two with `(Text, Int)` pairs too. Other types run the same code, unproved. rules.stet has the exact terms.
+The proofs cover `plan`, `plan_with` and `questions`, whatever you decide and whatever the supply answers, with or without `keep_ids`, with identifiers that are Ints or Texts, and the last two with `(Text, Int)` pairs too. Other types run the same code, unproved. rules.stet has the exact terms.
 
 **Every plan is right:**
 - Each record of the bundle is either reused, or inserted once with its kind, its fields and its required links. Nothing else is inserted, and no two identifiers of the source become one record.
@@ -153,9 +161,12 @@ The proofs cover `plan`, `plan_with` and `questions`, whatever you decide and wh
 - Records that were linked in the bundle are linked once the plan is carried out, paired ones outside the bundle included. So are those that were linked at the destination, unless you ask to overwrite and the bundle gives that record a link of the same name.
 - The plan sets no link that the bundle doesn't have. Each update has its record's kind, and sets a link that the record didn't have at the destination or in its insert.
 - No insert links to a record that comes later, and only optional links are postponed.
-- No fresh identifier collides with another, with a destination record's, or with one that a destination record links to.
-- `plan` uses its list from the front. `plan_with` asks once for each insert, and gives each new record an identifier that was drawn for its kind. So if pairs start with their records' kinds, at the destination and from the supply, `plan_with` gives no table a number twice.
+- No new record's identifier, fresh or kept, collides with another's, with a destination record's, or with one that a destination record links to.
+- With `keep_ids`, each new record keeps its identifier unless the destination has it or links to it.
+- Just the other new records draw on the supply. `plan` gives them its list from the front, in the order of their inserts. `plan_with` asks once for each, and gives it an identifier that was drawn for its kind. So if pairs start with their records' kinds, at the destination, from the supply and in a bundle whose identifiers you keep, `plan_with` gives no table a number twice.
 - An undecided record is reused exactly when an untaken destination record has its natural key, roots included, and there's no plan if several do.
+
+**Keeping identifiers changes only the numbering.** If an import has a plan both with `keep_ids` and without, the two reuse the same records, insert the rest in the same order, and postpone the same links.
 
 **A good import is accepted.** A call is refused exactly when the import has one of the problems in the table above, or your supply fails. `plan_with` doesn't call the supply if anything else is wrong. Every call ends, if the supply's calls do.
 
@@ -169,9 +180,10 @@ The rest is only tested, by examples and against a slow model (tests/model.tests
 - A link is postponed only if it's on a loop, and a link in a key only if that loop has nothing but required links and key links.
 - A group postpones no worse than your order of it, if that would work.
 - A bundle that lists each record after all that it links to keeps its order. One that has a loop may be rearranged.
-- No update is listed twice.
+- No update is listed twice, and `keep_ids` doesn't change the updates' order.
+- `plan_with` asks in the order of the inserts.
 - `questions` lists the right records with the right matches, in the right orders.
 - The order of your decisions changes no plan or list.
 - `with_field`, `with_link` and `with_optional_link` build the record that you asked for, and the line that calls your supply passes on the kind and the answer unchanged.
 - A refusal gives the right `Problem`, and names the right records.
-- Time and memory, by test/large.stet, test/large_chains.stet and test/large_decisions.stet.
+- Time and memory, by test/large.stet, test/large_chains.stet, test/large_decisions.stet and test/large_keeping.stet.
