@@ -99,8 +99,6 @@ internal fn new_records<Id: Key + Copy + Owned>(
       reused.has(source) or any insert in inserts { insert.source == source }
     }
 
-    invariant rules.postpones_no_link_to(reused, inserts, bundle)
-    invariant every i, insert in inserts { has_just_ready_links(insert, i, bundle, order, reused) }
     invariant are_new_and_in_order(inserts, reused, ids)
     invariant inserts.size == step and every i in 0..step {
       0 <= order[i] < bundle.size and carries(inserts[i], bundle[order[i]], postponed, ids)
