@@ -2,7 +2,7 @@
 
 ## Open questions
 - Should a new record keep an identifier that no destination record has, but that one links to? The ticket's words say yes. But the record would inherit that link, and a stray child with the key of one of its own would make the second import ambiguous. So rules 2 and 6 win, and it gets an identifier from the supply.
-- If the supply offers an identifier that a new record keeps, should that offer be skipped? For now the import stops with `id_in_use`, since asking again would break rule 18. So a sequence that goes on from the destination's last number is refused if the bundle's numbers straddle that one.
+- If the supply offers an identifier that a new record keeps, should that offer be skipped? For now the import stops with `id_in_use`, since asking again would break rule 18. So a sequence that goes on from the destination's last number may be refused if the bundle's numbers straddle that one.
 
 ## Rules that must always hold
 1. Records that were linked before are linked afterward, paired ones outside the bundle included.
