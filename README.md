@@ -152,31 +152,35 @@ It prints:
 **`questions` lists** every undecided record whose key matches several untaken records, or is also another undecided record's. They come in the bundle's order, each with its untaken `matches` in the destination's order, which for a shared key may be one or none. A record waits, unlisted, while a parent in its key, other than itself, is listed or waiting. So the list is empty exactly when no key is duplicate or ambiguous. Asking is refused, as planning is, for a bad decision, a duplicate identifier, a dangling link, several keys for a kind, an incomplete key or a key loop. It ignores link conflicts and required loops, so planning may still stop for those.
 
 ## What's proved
-The proofs cover `plan`, `plan_with` and `questions`, whatever you decide and whatever the supply answers, with or without `keep_ids`, with identifiers that are Ints or Texts, and the last two with `(Text, Int)` pairs too. Other types run the same code, unproved. rules.stet has the exact terms.
+The proofs cover `plan`, `plan_with` and `questions`, for any decisions and any supply, with or without `keep_ids`. They're for identifiers that are Ints, Texts or `(Text, Int)` pairs. Other types, such as UUIDs, run the same code, unproved. rules.stet has the exact terms.
 
 **Every plan is right:**
 - Each record of the bundle is either reused, or inserted once with its kind, its fields and its required links. Nothing else is inserted, and no two identifiers of the source become one record.
 - Every decision is obeyed. `plan.ids` has every pairing and the bundle's records, and nothing else.
 - A paired record outside the bundle gets no update, and no link to a paired record is postponed.
-- Records that were linked in the bundle are linked once the plan is carried out, paired ones outside the bundle included. So are those that were linked at the destination, unless you ask to overwrite and the bundle gives that record a link of the same name.
+- Records that were linked in the bundle are linked once the plan is carried out, paired ones outside the bundle included.
+- The destination's records keep their links, except where you ask to overwrite and the bundle gives that record a link of the same name.
 - The plan sets no link that the bundle doesn't have. Each update has its record's kind, and sets a link that the record didn't have at the destination or in its insert.
 - No insert links to a record that comes later, and only optional links are postponed.
 - No new record's identifier, fresh or kept, collides with another's, with a destination record's, or with one that a destination record links to.
 - With `keep_ids`, each new record keeps its identifier unless the destination has it or links to it.
-- Just the other new records draw on the supply. `plan` gives them its list from the front, in the order of their inserts. `plan_with` asks once for each, and gives it an identifier that was drawn for its kind. So if pairs start with their records' kinds, at the destination, from the supply and in a bundle whose identifiers you keep, `plan_with` gives no table a number twice.
+- Each new record that doesn't keep its identifier takes one from the supply, and no other record does. `plan` hands out its list from the front, in the order of the inserts. `plan_with` asks once for each, by its kind.
+- With pairs, `plan_with` gives no table a number twice, as long as each pair starts with its record's kind. That has to be so of the destination's pairs and the supply's, and with `keep_ids` of the bundle's too.
 - An undecided record is reused exactly when an untaken destination record has its natural key, roots included, and there's no plan if several do.
 
-**Keeping identifiers changes only the numbering.** If an import has a plan both with `keep_ids` and without, the two reuse the same records, insert the rest in the same order, and postpone the same links.
+**Keeping identifiers changes only the numbering.** If an import has a plan both with `keep_ids` and without, the two reuse the same records, insert the rest in the same order, and postpone the same links. A supply that's good for one may be refused for the other.
 
-**A good import is accepted.** A call is refused exactly when the import has one of the problems in the table above, or your supply fails. `plan_with` doesn't call the supply if anything else is wrong. Every call ends, if the supply's calls do.
+**A good import is accepted.** Planning is refused exactly when the import has one of the problems in the table above, or your supply fails. `plan_with` calls the supply only once everything else has passed. Every call ends, if the supply's calls do.
 
-**Importing the same bundle again changes nothing,** if the first plan's map is your only decisions. A fully keyed bundle doesn't need the map, if both imports have no decisions, or just the same pairings. If the first plan was carried out and nothing else has changed, the second import succeeds even with an empty supply. It has the same `ids`, no inserts and no updates (repeating.stet).
+**Importing the same bundle again changes nothing,** if the first plan was carried out and nothing else has changed. The second import succeeds even with an empty supply, and has the same `ids`, no inserts and no updates (repeating.stet). That's proved in two cases:
+- The second import's only decisions are the first plan's `ids`, as its pairings.
+- Every kind in the bundle has a natural key, and both imports have the same pairings, if any, and call nothing new.
 
-**The list of questions is empty exactly when no key is duplicate or ambiguous.** Asking is refused exactly when the import has one of the problems that are named for it above. It always ends, and doesn't panic unless memory runs out. What a list that isn't empty holds is only tested.
+**The list of questions is empty exactly when no key is duplicate or ambiguous.** `questions` is refused exactly when the import has one of the problems that are named for it above. It doesn't panic unless memory runs out.
 
-**Checking, matching, sorting and rewriting don't panic,** unless your supply does or memory runs out. That isn't proved of a whole call. It leaves out the lines that join those steps, and the passes in ordering.stet that choose where to break loops. The passes use the `graph` package, which panics beyond 2^30 records or links. They can't make a plan break the rules above.
+**Planning is only partly proved not to panic.** Its steps that check, match, sort and rewrite records don't, unless your supply panics or memory runs out. The code that joins those steps isn't covered. Nor is the code that chooses where to break loops, which panics beyond 2^30 records or links. Any plan that you do get follows the rules above.
 
-The rest is only tested, by examples and against a slow model (tests/model.tests). That runs on generated imports with their own natural keys and decisions, and up to 50 records in the bundle.
+**The rest is only tested,** by examples, and against a slow model on generated imports of up to 50 records (tests/model.tests):
 - A link is postponed only if it's on a loop, and a link in a key only if that loop has nothing but required links and key links.
 - A group postpones no worse than your order of it, if that would work.
 - A bundle that lists each record after all that it links to keeps its order. One that has a loop may be rearranged.
@@ -184,6 +188,7 @@ The rest is only tested, by examples and against a slow model (tests/model.tests
 - `plan_with` asks in the order of the inserts.
 - `questions` lists the right records with the right matches, in the right orders.
 - The order of your decisions changes no plan or list.
-- `with_field`, `with_link` and `with_optional_link` build the record that you asked for, and the line that calls your supply passes on the kind and the answer unchanged.
+- `with_field`, `with_link` and `with_optional_link` build the record that you asked for.
+- The one line by which `plan_with` calls your supply passes on the kind and the answer unchanged. What's proved of that supply relies on this.
 - A refusal gives the right `Problem`, and names the right records.
-- Time and memory, by test/large.stet, test/large_chains.stet, test/large_decisions.stet and test/large_keeping.stet.
+- Imports of 500,000 records work (test/large*.stet). Those tests don't measure time or memory, so the figures above were taken by hand.
