@@ -79,6 +79,7 @@ internal fn Draft.finished<Id: Key + Copy + Owned>(
   claim rules.keeps_records(result, bundle, destination)
   claim rules.inserts_nothing_else(result, bundle)
   claim rules.keeps_bundle_links(result, bundle, destination)
+  claim rules.leaves_just_bundle_parents(result, bundle, destination, keys)
   claim if on_conflict is :stop { rules.keeps_destination_links(result, destination) }
   claim rules.has_no_collision(result, destination)
   claim rules.is_in_order(result.inserts, destination)

@@ -200,6 +200,40 @@ pub spec fn keeps_bundle_links<Id: Key + Copy + Owned>(
   }
 }
 
+pub spec fn is_optional_parent(name: Text, kind: Text, keys: [NaturalKey]) -> Bool {
+  any key in keys { key.kind == kind and key.optional_parents.has(name) }
+}
+
+// Whether the record `id` is left with a link of this name, wherever that leads.
+pub spec fn ends_with_link<Id: Key + Copy + Owned>(
+  plan: Plan<Id>,
+  destination: [Record<Id>],
+  id: Id,
+  name: Text,
+) -> Bool {
+  (any record in destination { record.id == id and record.links.has(name) })
+    or (any insert in plan.inserts { insert.record.id == id and insert.record.links.has(name) })
+    or any update in plan.updates { update.id == id and update.name == name }
+}
+
+// Of the optional parents in its key, each record is left with just those that the bundle gives it.
+pub spec fn leaves_just_bundle_parents<Id: Key + Copy + Owned>(
+  plan: Plan<Id>,
+  bundle: [Record<Id>],
+  destination: [Record<Id>],
+  keys: [NaturalKey],
+) -> Bool {
+  opaque
+  every source in bundle {
+    every name: Text {
+      if is_optional_parent(name, source.kind, keys) {
+        plan.ids.get(source.id) is some(id)
+          and ends_with_link(plan, destination, id, name) == source.links.has(name)
+      }
+    }
+  }
+}
+
 // No update touches a link that the destination already has.
 pub spec fn keeps_destination_links<Id: Key + Copy + Owned>(
   plan: Plan<Id>,

@@ -177,6 +177,7 @@ pub fn plan<Id: SuitsAnyKind + Key + Copy + Owned>(
   claim if succeeds { rules.keeps_records(result, bundle, destination) }
   claim if succeeds { rules.inserts_nothing_else(result, bundle) }
   claim if succeeds { rules.keeps_bundle_links(result, bundle, destination) }
+  claim if succeeds { rules.leaves_just_bundle_parents(result, bundle, destination, keys) }
   claim if succeeds and on_conflict is :stop { rules.keeps_destination_links(result, destination) }
   claim if succeeds { rules.has_no_collision(result, destination) }
   claim if succeeds { rules.is_in_order(result.inserts, destination) }
@@ -255,6 +256,7 @@ pub fn plan_with<Id: Key + Copy + Owned, E>(
   claim if succeeds { rules.keeps_records(result, bundle, destination) }
   claim if succeeds { rules.inserts_nothing_else(result, bundle) }
   claim if succeeds { rules.keeps_bundle_links(result, bundle, destination) }
+  claim if succeeds { rules.leaves_just_bundle_parents(result, bundle, destination, keys) }
   claim if succeeds and on_conflict is :stop { rules.keeps_destination_links(result, destination) }
   claim if succeeds { rules.has_no_collision(result, destination) }
   claim if succeeds { rules.is_in_order(result.inserts, destination) }

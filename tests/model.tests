@@ -28,6 +28,11 @@ fn key_links(w: World, record: Record<Int>) -> List<Text> {
   key.parents + key.optional_parents
 }
 
+fn optional_parents(w: World, record: Record<Int>) -> List<Text> {
+  key = key_of(w, record) else return []
+  key.optional_parents
+}
+
 fn has_same_fields(w: World, a: Record<Int>, b: Record<Int>) -> Bool {
   key = key_of(w, a) else return false
   a.kind == b.kind and key.fields.all(name => a.fields.get(name) == b.fields.get(name))
@@ -209,6 +214,10 @@ fn check_records(w: World, result: Plan<Int>, after: [Record<Int>]) {
     arrived = find(after, result.ids[source.id])
     if keeps_id(w, source.id) { expect arrived.id == source.id }
     expect source.links.all((name, link) => target(arrived, name) == result.ids[link.target])
+    for name in optional_parents(w, source) {
+      expect arrived.links.has(name) == source.links.has(name)
+    }
+
     if is_new(w, source) {
       expect arrived.kind == source.kind and arrived.fields == source.fields
       expect arrived.links.size == source.links.size
