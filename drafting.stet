@@ -1,5 +1,6 @@
 // Decides all that doesn't depend on the supply, and finishes the plan once that has been drawn on.
 
+import ./clearing
 import ./deciding
 import ./fresh
 import ./matching
@@ -7,7 +8,7 @@ import ./ordering
 import ./records
 import ./rewriting
 import ./rules { can_import }
-import ./transplant { Decisions, NaturalKey, OnConflict, Plan, Problem, Record, Update }
+import ./transplant { Clear, Decisions, NaturalKey, OnConflict, Plan, Problem, Record, Update }
 
 internal type Draft<Id: Key + Owned> {
   // The destination's identifier for each record that it already has, in the bundle or not.
@@ -15,6 +16,7 @@ internal type Draft<Id: Key + Owned> {
   // The positions of the new records in the bundle, in the order to insert them.
   pub readonly order: List<Int>,
   missing_links: List<Update<Id>>,
+  clears: List<Clear<Id>>,
 }
 
 internal fn Draft.new<Id: Key + Copy + Owned>(
@@ -54,8 +56,17 @@ internal fn Draft.new<Id: Key + Copy + Owned>(
   ).reused
   missing_links =
     rewriting.missing_links(bundle, destination, destination_positions, reused, on_conflict)
+  clears = clearing.extra_parents(
+    bundle,
+    destination,
+    destination_positions,
+    keys_by_kind,
+    decisions.pairings,
+    on_conflict,
+    proof_only(keys),
+  )
   order = ordering.insertion_order(bundle, positions, keys_by_kind, reused)
-  Draft { reused, order, missing_links }
+  Draft { reused, order, missing_links, clears }
 }
 
 // `ids` has an identifier for each of the bundle's records, and each pairing.
@@ -87,7 +98,11 @@ internal fn Draft.finished<Id: Key + Copy + Owned>(
   claim rules.is_one_to_one(result.ids)
   claim rules.sets_only_bundle_links(result, bundle)
   claim rules.updates_fit_their_records(result, destination)
-  claim rules.keeps_unnamed_links(result, bundle, destination)
+  claim rules.keeps_unnamed_links(result, bundle, destination, keys)
+  claim rules.clears_once(result.clears)
+  claim rules.clears_only_extra_parents(
+    result.clears, bundle, destination, keys, decisions.pairings,
+  )
   claim rules.updates_no_outsider(result, bundle, decisions.pairings)
   claim rules.postpones_no_link_to(decisions.pairings, result.inserts, bundle)
   claim result.inserts.size == (old @order).size and every i, at in old @order {
@@ -107,7 +122,7 @@ internal fn Draft.finished<Id: Key + Copy + Owned>(
   updates = rewriting.updates(pending, ids)
   proof rewriting.updates_agree_with_bundle(updates, pending, bundle, ids)
   proof rewriting.updates_leave_none_out(updates, left_out, missing, ids)
-  Plan { inserts, updates, ids }
+  Plan { clears: @clears, inserts, updates, ids }
 }
 
 // Whether this is the draft for these inputs.
@@ -123,11 +138,15 @@ internal spec fn Draft.fits<Id: Key + Copy + Owned>(
     and rules.has_no_dangling_link(bundle, decisions.pairings)
     and rules.has_unique_ids(destination)
     and rules.are_good(decisions, bundle, destination)
+    and rules.has_one_key_for_each_kind(keys)
     and rules.is_matching(@reused, bundle, destination, keys, decisions)
     and rules.is_one_to_one(@reused)
     and ordering.is_workable(@order, bundle, @reused)
     and (every at, record in bundle { @reused.has(record.id) or @order.has(at) })
     and rewriting.are_missing(@missing_links, bundle, destination, @reused, on_conflict)
+    and clearing.are_extra(@clears, bundle, destination, keys, decisions.pairings)
+    and rules.clears_once(@clears)
+    and (on_conflict is :overwrite or @clears.is_empty())
 }
 
 // Whether this draft settles which records the plan reuses, its order and what it postpones.

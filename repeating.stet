@@ -4,7 +4,8 @@
 import ./matching
 import ./rules { has_key_of, has_link, has_record, has_unique_ids, is_decided, is_taken }
 import ./transplant {
-  Decisions, NaturalKey, OnConflict, Plan, Problem, Record, SuitsAnyKind, Update, plan, plan_with,
+  Clear, Decisions, NaturalKey, OnConflict, Plan, Problem, Record, SuitsAnyKind, Update, plan,
+  plan_with,
 }
 
 // Carries out `first`, and returns the plan for a second import of the same bundle. The first was
@@ -35,7 +36,7 @@ internal fn again_from_list<Id: SuitsAnyKind + Key + Copy + Owned>(
 
   second = plan(bundle, after, supply, keys, on_conflict, again, keep_ids)
   proof if finds_all(again, first, bundle, keys, decisions) {
-    has_nothing_to_do(second, first, bundle, after, again)
+    has_nothing_to_do(second, first, bundle, after, keys, again)
   }
 
   second
@@ -68,7 +69,7 @@ internal fn again_from_calls<Id: Key + Copy + Owned, E>(
 
   second = plan_with(bundle, after, next_id, keys, on_conflict, again, keep_ids)
   proof if finds_all(again, first, bundle, keys, decisions) {
-    has_nothing_to_do(second, first, bundle, after, again)
+    has_nothing_to_do(second, first, bundle, after, keys, again)
   }
 
   second
@@ -106,27 +107,35 @@ spec fn finds_all<Id: Key + Copy + Owned>(
 }
 
 spec fn changes_nothing<Id: Key + Copy + Owned>(second: Plan<Id>, first: Plan<Id>) -> Bool {
-  second.inserts.is_empty()
+  second.clears.is_empty()
+    and second.inserts.is_empty()
     and second.updates.is_empty()
     and every id: Id { second.ids.get(id) == first.ids.get(id) }
 }
 
-// What a caller does with a plan: it makes the inserts, and then the updates.
+// What a caller does with a plan: it makes the clears, the inserts, and then the updates.
 fn carried_out<Id: Key + Copy + Owned>(
   made: Plan<Id>,
   destination: [Record<Id>],
 ) -> List<Record<Id>> {
   claim is_outcome(result, made, destination)
 
-  var records = copy destination
-  for insert in made.inserts { records.push(insert.record) }
-  records.map(record => updated(record, made.updates))
+  destination.map(record => updated(record, made.clears, made.updates))
+    + made.inserts.map(insert => updated(insert.record, [], made.updates))
 }
 
-fn updated<Id: Key + Copy + Owned>(record: Record<Id>, updates: [Update<Id>]) -> Record<Id> {
-  claim is_updated(result, record, updates)
+fn updated<Id: Key + Copy + Owned>(
+  record: Record<Id>,
+  clears: [Clear<Id>],
+  updates: [Update<Id>],
+) -> Record<Id> {
+  claim is_updated(result, record, clears, updates)
 
   var links = copy record.links
+  for clear in clears {
+    if clear.id == record.id { _ = links.swap_remove(clear.name) }
+  }
+
   for update in updates {
     if update.id == record.id { links[update.name] = update.link }
   }
@@ -140,15 +149,16 @@ spec fn is_outcome<Id: Key + Copy + Owned>(
   destination: [Record<Id>],
 ) -> Bool {
   after.size == destination.size + made.inserts.size
-    and (every i, record in destination { is_updated(after[i], record, made.updates) })
+    and (every i, record in destination { is_updated(after[i], record, made.clears, made.updates) })
     and every i, insert in made.inserts {
-      is_updated(after[destination.size + i], insert.record, made.updates)
+      is_updated(after[destination.size + i], insert.record, [], made.updates)
     }
 }
 
 spec fn is_updated<Id: Key + Copy + Owned>(
   now: Record<Id>,
   before: Record<Id>,
+  clears: [Clear<Id>],
   updates: [Update<Id>],
 ) -> Bool {
   now.id == before.id
@@ -159,6 +169,8 @@ spec fn is_updated<Id: Key + Copy + Owned>(
         any update in updates {
           update.id == now.id and update.name == name and now.links.get(name) == update.link
         }
+      } else if rules.is_cleared(clears, now.id, name) {
+        not now.links.has(name)
       } else {
         now.links.get(name) == before.links.get(name)
       }
@@ -185,6 +197,8 @@ internal spec fn follows_the_rules<Id: Key + Copy + Owned>(
     and rules.is_one_to_one(made.ids)
     and rules.maps_nothing_else(made.ids, bundle, decisions.pairings)
     and rules.sets_only_bundle_links(made, bundle)
+    and rules.leaves_just_bundle_parents(made, bundle, destination, keys)
+    and rules.clears_only_extra_parents(made.clears, bundle, destination, keys, decisions.pairings)
 }
 
 // Whether each record of the bundle has all of its links in `after`.
@@ -228,6 +242,7 @@ proof fn is_all_there<Id: Key + Copy + Owned>(
   claim every keep_ids: Bool { rules.needed_count(bundle, first.ids, after, keep_ids) == 0 }
   claim every source in bundle { first.ids.has(source.id) }
   claim has_bundle_links(after, bundle, first.ids)
+  claim rules.has_no_extra_parent(again.pairings, bundle, after, keys)
 
   has_each_record_once(first, bundle, destination, after)
   prove every i, source in bundle {
@@ -275,11 +290,14 @@ spec fn has_arrived<Id: Key + Copy + Owned>(
   ids: Map<Id, Id>,
   decisions: Decisions<Id>,
 ) -> Bool {
-  record.kind == source.kind and has_links_of(record, source, ids) and every key in keys {
-    if key.kind == source.kind and not is_decided(decisions, source.id) {
-      has_key_of(record, source, key, ids)
+  record.kind == source.kind
+    and has_links_of(record, source, ids)
+    and (every name, _ in record.links { not rules.is_extra_parent(name, record, source, keys) })
+    and every key in keys {
+      if key.kind == source.kind and not is_decided(decisions, source.id) {
+        has_key_of(record, source, key, ids)
+      }
     }
-  }
 }
 
 proof fn has_each_record_once<Id: Key + Copy + Owned>(
@@ -320,7 +338,7 @@ proof fn arrives<Id: Key + Copy + Owned>(
     first.inserts[at - destination.size].record
   }
 
-  prove is_updated(after[at], before, first.updates)
+  prove is_updated(after[at], before, first.clears, first.updates)
   prove every update in first.updates {
     if update.id == before.id { source.links.has(update.name) }
   }
@@ -370,9 +388,30 @@ proof fn has_no_rival<Id: Key + Copy + Owned>(
     arrives(first, bundle, destination, keys, after, j, at, decisions)
     matching.matches_once(after[at], bundle[i], bundle[j], key, first.ids)
   } else {
-    prove at < destination.size by {
-      prove after[at].id == first.inserts[at - destination.size].record.id
-    }
+    is_left_alone(first, bundle, destination, keys, after, at, decisions)
+  }
+}
+
+// A record that isn't one of the bundle's is just as it was.
+proof fn is_left_alone<Id: Key + Copy + Owned>(
+  first: Plan<Id>,
+  bundle: [Record<Id>],
+  destination: [Record<Id>],
+  keys: [NaturalKey],
+  after: [Record<Id>],
+  at: Int,
+  decisions: Decisions<Id>,
+) {
+  require is_outcome(after, first, destination), rules.obeys(first, decisions)
+  require rules.inserts_nothing_else(first, bundle), rules.sets_only_bundle_links(first, bundle)
+  require rules.clears_only_extra_parents(
+    first.clears, bundle, destination, keys, decisions.pairings,
+  )
+  require 0 <= at < after.size, every source in bundle { first.ids.get(source.id) != after[at].id }
+  claim at < destination.size and is_updated(after[at], destination[at], [], [])
+
+  if at >= destination.size {
+    prove after[at].id == first.inserts[at - destination.size].record.id
   }
 }
 
@@ -382,6 +421,7 @@ proof fn has_nothing_to_do<Id: Key + Copy + Owned>(
   first: Plan<Id>,
   bundle: [Record<Id>],
   after: [Record<Id>],
+  keys: [NaturalKey],
   again: Decisions<Id>,
 ) {
   require has_bundle_links(after, bundle, first.ids),
@@ -391,5 +431,7 @@ proof fn has_nothing_to_do<Id: Key + Copy + Owned>(
   require every source, _ in again.pairings { first.ids.has(source) }
   require rules.inserts_nothing_else(second, bundle), rules.sets_only_bundle_links(second, bundle)
   require rules.updates_fit_their_records(second, after)
+  require rules.has_no_extra_parent(again.pairings, bundle, after, keys)
+  require rules.clears_only_extra_parents(second.clears, bundle, after, keys, again.pairings)
   claim changes_nothing(second, first)
 }

@@ -1,7 +1,7 @@
 // The terms in which the package's claims are written. None of this is compiled, and none of it
 // calls the code that it describes.
 
-import ./transplant { Decisions, Insert, Link, NaturalKey, OnConflict, Plan, Record }
+import ./transplant { Clear, Decisions, Insert, Link, NaturalKey, OnConflict, Plan, Record }
 
 // Whether the destination has a record with this identifier, or a link to one.
 pub spec fn is_in_use<Id: Key + Copy + Owned>(destination: [Record<Id>], id: Id) -> Bool {
@@ -165,8 +165,12 @@ pub spec fn has_link<Id: Key + Copy + Owned>(record: Record<Id>, name: Text, tar
   record.links.get(name) is some(link) and link.target == target
 }
 
-// Whether the record `id` is left linked to `target` once the plan has been carried out: something
-// sets that link, and no update sets it to anything else.
+pub spec fn is_cleared<Id: Key + Copy + Owned>(clears: [Clear<Id>], id: Id, name: Text) -> Bool {
+  any clear in clears { clear.id == id and clear.name == name }
+}
+
+// Whether the record `id` is left linked to `target` once the plan has been carried out: that link
+// stays or is set, and no update sets it to anything else.
 pub spec fn ends_linked<Id: Key + Copy + Owned>(
   plan: Plan<Id>,
   destination: [Record<Id>],
@@ -175,12 +179,13 @@ pub spec fn ends_linked<Id: Key + Copy + Owned>(
   target: Id,
 ) -> Bool {
   was_there = any record in destination { record.id == id and has_link(record, name, target) }
+  stays = was_there and not is_cleared(plan.clears, id, name)
   is_inserted = any insert in plan.inserts {
     insert.record.id == id and has_link(insert.record, name, target)
   }
 
   is_updated = any update in plan.updates { update.id == id and update.name == name }
-  (was_there or is_inserted or is_updated) and every update in plan.updates {
+  (stays or is_inserted or is_updated) and every update in plan.updates {
     if update.id == id and update.name == name { update.link.target == target }
   }
 }
@@ -211,7 +216,8 @@ pub spec fn ends_with_link<Id: Key + Copy + Owned>(
   id: Id,
   name: Text,
 ) -> Bool {
-  (any record in destination { record.id == id and record.links.has(name) })
+  was_there = any record in destination { record.id == id and record.links.has(name) }
+  (was_there and not is_cleared(plan.clears, id, name))
     or (any insert in plan.inserts { insert.record.id == id and insert.record.links.has(name) })
     or any update in plan.updates { update.id == id and update.name == name }
 }
@@ -234,13 +240,52 @@ pub spec fn leaves_just_bundle_parents<Id: Key + Copy + Owned>(
   }
 }
 
-// No update touches a link that the destination already has.
+// Whether `record` has this optional parent of its key, and `source` lacks it.
+pub spec fn is_extra_parent<Id: Key + Copy + Owned>(
+  name: Text,
+  record: Record<Id>,
+  source: Record<Id>,
+  keys: [NaturalKey],
+) -> Bool {
+  is_optional_parent(name, source.kind, keys)
+    and record.links.has(name)
+    and not source.links.has(name)
+}
+
+// Each clear has its record's kind, and removes an extra parent of a paired record of the bundle.
+pub spec fn clears_only_extra_parents<Id: Key + Copy + Owned>(
+  clears: [Clear<Id>],
+  bundle: [Record<Id>],
+  destination: [Record<Id>],
+  keys: [NaturalKey],
+  paired: Map<Id, Id>,
+) -> Bool {
+  opaque
+  every clear in clears {
+    any source in bundle {
+      paired.get(source.id) == clear.id and any record in destination {
+        record.id == clear.id
+          and record.kind == clear.kind
+          and is_extra_parent(clear.name, record, source, keys)
+      }
+    }
+  }
+}
+
+pub spec fn clears_once<Id: Key + Copy + Owned>(clears: [Clear<Id>]) -> Bool {
+  opaque
+  every i, clear in clears {
+    every j in 0..i { clears[j].id != clear.id or clears[j].name != clear.name }
+  }
+}
+
+// No clear or update touches a link that the destination already has.
 pub spec fn keeps_destination_links<Id: Key + Copy + Owned>(
   plan: Plan<Id>,
   destination: [Record<Id>],
 ) -> Bool {
   opaque
-  every update in plan.updates {
+  plan.clears.is_empty() and every update in plan.updates {
     every record in destination { record.id != update.id or not record.links.has(update.name) }
   }
 }
@@ -332,17 +377,20 @@ pub spec fn updates_fit_their_records<Id: Key + Copy + Owned>(
   }
 }
 
-// Even with `:overwrite`, a link at the destination is only lost if the bundle names it.
+// Even with `:overwrite`, a link at the destination is only lost if the bundle has its record, and
+// either gives it a link of that name, or its key names that optional parent.
 pub spec fn keeps_unnamed_links<Id: Key + Copy + Owned>(
   plan: Plan<Id>,
   bundle: [Record<Id>],
   destination: [Record<Id>],
+  keys: [NaturalKey],
 ) -> Bool {
   opaque
   every record in destination {
     every name, link in record.links {
       ends_linked(plan, destination, record.id, name, link.target) or any source in bundle {
-        plan.ids.get(source.id) == record.id and source.links.has(name)
+        plan.ids.get(source.id) == record.id
+          and (source.links.has(name) or is_optional_parent(name, source.kind, keys))
       }
     }
   }
@@ -426,7 +474,9 @@ pub spec fn can_import<Id: Key + Copy + Owned>(
     and has_unique_ids(destination)
     and are_good(decisions, bundle, destination)
     and is_matching(reused, bundle, destination, keys, decisions)
-    and (on_conflict is :overwrite or has_no_conflict(reused, bundle, destination))
+    and (on_conflict is :overwrite
+      or (has_no_conflict(reused, bundle, destination)
+        and has_no_extra_parent(decisions.pairings, bundle, destination, keys)))
     and has_no_required_loop(bundle, reused)
 }
 
@@ -545,6 +595,21 @@ pub spec fn links_agree<Id: Key + Copy + Owned>(
 ) -> Bool {
   every name, link in source.links {
     if record.links.get(name) is some(current) { reused.get(link.target) == current.target }
+  }
+}
+
+// A paired record has no optional parent of its key that the bundle doesn't give it.
+pub spec fn has_no_extra_parent<Id: Key + Copy + Owned>(
+  paired: Map<Id, Id>,
+  bundle: [Record<Id>],
+  destination: [Record<Id>],
+  keys: [NaturalKey],
+) -> Bool {
+  every source in bundle {
+    every record in destination {
+      paired.get(source.id) != record.id
+        or every name, _ in record.links { not is_extra_parent(name, record, source, keys) }
+    }
   }
 }
 

@@ -49,12 +49,13 @@ pub data NaturalKey {
   fields: List<Text> = [],
   parents: List<Text> = [],
   // Links that a record may lack, as a top-level folder does. It then matches those that lack it
-  // too.
+  // too, and pairing it with one that has the link is a conflict.
   optional_parents: List<Text> = [],
 }
 
 // What to do when a reused record's link leads to one record in the bundle, and to another at the
-// destination. Overwriting it unlinks the two records that the destination had linked.
+// destination, or when a paired record has an optional parent of its key only at the destination.
+// Overwriting it unlinks the two records that the destination had linked.
 pub type OnConflict = stop | overwrite
 
 // Says which record is which, whatever the keys say. A record that's decided needs no key.
@@ -66,14 +67,19 @@ pub data Decisions<Id: Key + Owned> {
   new: Set<Id> = Set(),
 }
 
-// To carry out a plan, make its inserts in order, and then its updates.
+// To carry out a plan, make its clears, then its inserts in order, and then its updates.
 pub data Plan<Id: Key + Owned> {
   // For each identifier in the bundle or in a pairing, the one that its record has at the
   // destination.
   ids: Map<Id, Id>,
+  // This is empty unless the caller asked to overwrite.
+  clears: List<Clear<Id>> = [],
   inserts: List<Insert<Id>>,
   updates: List<Update<Id>>,
 }
+
+// Removes the link called `name` from the destination's record `id`.
+pub data Clear<Id: Owned> { kind: Text, id: Id, name: Text }
 
 // A new record, which is ready for the destination. `source` was its identifier in the bundle.
 pub data Insert<Id: Owned> { source: Id, record: Record<Id> }
@@ -177,7 +183,10 @@ pub fn plan<Id: SuitsAnyKind + Key + Copy + Owned>(
   claim if succeeds { rules.keeps_records(result, bundle, destination) }
   claim if succeeds { rules.inserts_nothing_else(result, bundle) }
   claim if succeeds { rules.keeps_bundle_links(result, bundle, destination) }
-  claim if succeeds { rules.leaves_just_bundle_parents(result, bundle, destination, keys) }
+  claim if succeeds {
+    rules.leaves_just_bundle_parents(result, bundle, destination, keys)
+  }
+
   claim if succeeds and on_conflict is :stop { rules.keeps_destination_links(result, destination) }
   claim if succeeds { rules.has_no_collision(result, destination) }
   claim if succeeds { rules.is_in_order(result.inserts, destination) }
@@ -192,7 +201,12 @@ pub fn plan<Id: SuitsAnyKind + Key + Copy + Owned>(
 
   claim if succeeds { rules.sets_only_bundle_links(result, bundle) }
   claim if succeeds { rules.updates_fit_their_records(result, destination) }
-  claim if succeeds { rules.keeps_unnamed_links(result, bundle, destination) }
+  claim if succeeds { rules.keeps_unnamed_links(result, bundle, destination, keys) }
+  claim if succeeds { rules.clears_once(result.clears) }
+  claim if succeeds {
+    rules.clears_only_extra_parents(result.clears, bundle, destination, keys, decisions.pairings)
+  }
+
   claim if succeeds {
     rules.updates_no_outsider(result, bundle, decisions.pairings)
   }
@@ -256,7 +270,10 @@ pub fn plan_with<Id: Key + Copy + Owned, E>(
   claim if succeeds { rules.keeps_records(result, bundle, destination) }
   claim if succeeds { rules.inserts_nothing_else(result, bundle) }
   claim if succeeds { rules.keeps_bundle_links(result, bundle, destination) }
-  claim if succeeds { rules.leaves_just_bundle_parents(result, bundle, destination, keys) }
+  claim if succeeds {
+    rules.leaves_just_bundle_parents(result, bundle, destination, keys)
+  }
+
   claim if succeeds and on_conflict is :stop { rules.keeps_destination_links(result, destination) }
   claim if succeeds { rules.has_no_collision(result, destination) }
   claim if succeeds { rules.is_in_order(result.inserts, destination) }
@@ -271,7 +288,12 @@ pub fn plan_with<Id: Key + Copy + Owned, E>(
 
   claim if succeeds { rules.sets_only_bundle_links(result, bundle) }
   claim if succeeds { rules.updates_fit_their_records(result, destination) }
-  claim if succeeds { rules.keeps_unnamed_links(result, bundle, destination) }
+  claim if succeeds { rules.keeps_unnamed_links(result, bundle, destination, keys) }
+  claim if succeeds { rules.clears_once(result.clears) }
+  claim if succeeds {
+    rules.clears_only_extra_parents(result.clears, bundle, destination, keys, decisions.pairings)
+  }
+
   claim if succeeds {
     rules.updates_no_outsider(result, bundle, decisions.pairings)
   }

@@ -26,6 +26,7 @@ fn main() {
   }
 
   plan = transplant.plan(bundle, database.values(), [50, 51], keys, decisions: decisions)
+  for clear in plan.clears { _ = database[clear.id].links.swap_remove(clear.name) }
   for insert in plan.inserts { database[insert.record.id] = insert.record }
   for update in plan.updates { database[update.id].links[update.name] = update.link }
   Console.print("Ann is {plan.ids[1]}, and her comment is {plan.ids[2]}")

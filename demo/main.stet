@@ -12,6 +12,11 @@ const keys: List<NaturalKey> = [
 // A real program would run these as statements, in the transaction in which it read the records.
 fn carry_out(plan: Plan<Int>, edit database: Map<Int, Record<Int>>) {
   Console.print("{plan.ids.size - plan.inserts.size} reused, {plan.inserts.size} new")
+  for clear in plan.clears {
+    Console.print("  clear {clear.kind} {clear.id}, {clear.name}")
+    _ = database[clear.id].links.swap_remove(clear.name)
+  }
+
   for insert in plan.inserts {
     record = insert.record
     var line = "  insert {record.kind} {record.id} (was {insert.source})"

@@ -16,6 +16,7 @@ pub fn folder(id: Int, name: Str, within: Int) -> Record<Int> {
 
 pub fn carried_out(result: Plan<Int>, destination: [Record<Int>]) -> List<Record<Int>> {
   var stored = Map.of(destination, record => (record.id, record))
+  for clear in result.clears { _ = stored[clear.id].links.swap_remove(clear.name) }
   for insert in result.inserts { stored[insert.record.id] = insert.record }
   for update in result.updates { stored[update.id].links[update.name] = update.link }
   stored.values()

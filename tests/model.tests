@@ -136,7 +136,11 @@ fn is_real(w: World, problem: Problem<Int>) -> Bool {
       record = find(w.bundle, id)
       w.on_conflict is :stop
         and target(find(w.destination, matches(w, record.id)[0]), name) == current
-        and matches(w, record.links[name].target) != [current]
+        and if target(record, name) is some(to) {
+          matches(w, to) != [current]
+        } else {
+          w.decisions.pairings.has(id) and optional_parents(w, record).has(name)
+        }
     }
     :required_loop(members) => members.size > 1
       and is_loop(
@@ -179,6 +183,11 @@ fn are_twins(w: World, a: Record<Int>, b: Record<Int>) -> Bool {
 // Carries out a plan as a database would that checks each statement's identifiers and links.
 fn carried_out(w: World, result: Plan<Int>) -> List<Record<Int>> {
   var stored = Map.of(w.destination, record => (record.id, record))
+  for clear in result.clears {
+    expect stored[clear.id].kind == clear.kind and stored[clear.id].links.has(clear.name)
+    _ = stored[clear.id].links.swap_remove(clear.name)
+  }
+
   for insert in result.inserts {
     record = insert.record
     expect not stored.has(record.id) and not is_mentioned(w, record.id)
@@ -236,6 +245,14 @@ fn check_destination_is_kept(w: World, result: Plan<Int>, after: [Record<Int>]) 
       if before.links.get(name) == link { continue }
       expect w.bundle.any(source => result.ids[source.id] == before.id and source.links.has(name))
       expect w.on_conflict is :overwrite or not before.links.has(name)
+    }
+
+    for name, _ in before.links {
+      if now.links.has(name) { continue }
+      expect w.on_conflict is :overwrite
+      expect w.bundle.any(source => {
+        w.decisions.pairings.get(source.id) == before.id and optional_parents(w, source).has(name)
+      })
     }
   }
 }
@@ -352,7 +369,7 @@ fn check_second_import(
   decisions: Decisions<Int>,
 ) {
   again = plan(w.bundle, after, [], w.keys, :stop, decisions, w.keep_ids)
-  expect again.inserts.is_empty() and again.updates.is_empty() and again.ids == first.ids
+  expect again == Plan { ids: first.ids, clears: [], inserts: [], updates: [] }
 }
 
 fn is_unclear(w: World, record: Record<Int>) -> Bool {

@@ -42,7 +42,7 @@ pub fn inserted(result: Plan<Int>) -> List<Record<Int>> {
   result.inserts.map(insert => insert.record)
 }
 
-// A plan with this map, and no inserts or updates.
+// A plan with this map, and nothing to clear, insert or update.
 pub fn only_maps(ids: List<(Int, Int)>) -> Plan<Int> {
   Plan { ids: Map.of_pairs(ids), inserts: [], updates: [] }
 }
