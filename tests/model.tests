@@ -3,7 +3,7 @@
 import transplant {
   Decisions, NaturalKey, Plan, Problem, Question, Record, plan, plan_with, questions,
 }
-import ./worlds { World, decided_tangle, decided_world, keeping, tangle, world }
+import ./worlds { World, decided_tangle, decided_world, keeping, moved_tangle, tangle, world }
 
 fn planned(w: World) -> Plan<Int> {
   plan(w.bundle, w.destination, w.supply, w.keys, w.on_conflict, w.decisions, w.keep_ids)
@@ -575,10 +575,46 @@ test "so do fixed tangles whose new records are on key loops" {
   for seed in 0..1000 { expect not check(decided_tangle(u32(seed))).has("refused") }
 }
 
+test "so does an import by a kept map, after links have moved" (seed: u32) {
+  _ = check(moved_tangle(seed))
+  _ = check_keeping(keeping(moved_tangle(seed), seed))
+}
+
+// What became of the parents that paired records have lost.
+fn cases_cleared(w: World) -> List<Text> {
+  result = planned(w) catch problem {
+    is_lost = problem is :link_conflict(id, name, _) and not find(w.bundle, id).links.has(name)
+    return if is_lost { ["stopped"] } else { [] }
+  }
+
+  var cases = List<Text>()
+  for clear in result.clears {
+    parent = find(w.destination, clear.id).links[clear.name].target
+    if parent == clear.id { cases.push("itself") }
+    cases.push(if has(w.destination, parent) { "present" } else { "missing" })
+    if result.clears.count(other => other.id == clear.id) > 1 { cases.push("both parents") }
+  }
+
+  cases
+}
+
+test "so do thousands of fixed ones, which lose every sort of parent" {
+  set_time_limit(120s)
+  var counts = Map<Text, Int>()
+  for seed in 0..3000 {
+    w = moved_tangle(u32(seed))
+    for case in check(w) + cases_cleared(w) { counts.increment(case) }
+  }
+
+  cases = ["stopped", "itself", "present", "missing", "both parents"]
+  for case in cases { expect counts[case] >= 50 }
+}
+
 // A plan's steps in the source's identifiers, which leaves out how new records are numbered.
 fn steps(result: Plan<Int>) -> List<Text> {
   sources = Map.of_pairs(result.ids.map((source, id) => (id, source)))
-  result.inserts.map(insert => "insert {insert.source} with {insert.record.links.keys()}")
+  result.clears.map(clear => "clear {clear.name} of {sources[clear.id]}")
+    + result.inserts.map(insert => "insert {insert.source} with {insert.record.links.keys()}")
     + result.updates.map(update => "set {update.name} of {sources[update.id]}")
 }
 

@@ -125,6 +125,35 @@ pub fn decided_tangle(seed: u32) -> World {
   w
 }
 
+// A tangle that was mostly imported before, with the kept map. Since then, its links have been
+// added, moved and removed. A few paired records are left out of the bundle.
+pub fn moved_tangle(seed: u32) -> World {
+  var w = tangle(seed), rng = random.new(u64(seed) + 1)
+  count = w.bundle.size
+  w.destination.clear()
+  for source in copy w.bundle {
+    if rng.below(4) == 0 { continue }
+    var record = Record { ..source, id: count - 1 - source.id }
+    for _, edit link in record.links { link.target = count - 1 - link.target }
+    for name in ["in", "at", "see", "also"] {
+      if rng.below(2 * count) > 0 { continue }
+      record.links[name] = Link { target: rng.below(count), is_optional: rng.below(4) > 0 }
+    }
+
+    record.links.retain((_, _) => rng.below(10) > 0)
+    w.decisions.pairings[source.id] = record.id
+    w.destination.push(record)
+    if rng.below(8) == 0 { w.bundle.retain(other => other.id != source.id) }
+  }
+
+  for edit source in w.bundle {
+    if rng.below(3 * count) == 0 { source.links.clear() }
+  }
+
+  if rng.below(4) == 0 { w.keys[0].optional_parents.push("in") }
+  World { ..w, on_conflict: OnConflict.all[rng.below(2)] }
+}
+
 // Asks to keep identifiers. The destination's are moved down, so that all, some or none of them
 // overlap with the bundle's. The supply is often short, or offers one of the bundle's.
 pub fn keeping(take w: World, seed: u32) -> World {
