@@ -102,6 +102,13 @@ test "the supply can't offer an identifier that an earlier or a later record kee
   expect plan_with(apollo, destination, _ => kept, keep_ids: true) fails Problem.id_in_use(kept)
 }
 
+test "that refusal doesn't just blame the destination" {
+  bundle = [Record("comment", 1), Record("comment", 2)]
+  expect keeping(bundle, bundle[..1], [2, 3]) fails :id_in_use(2)
+  expect "{Problem.id_in_use(2)}"
+    == "the supply offered the identifier 2, which the destination uses or a new record already has"
+}
+
 test "the supply may offer the identifier that a reused record left behind" {
   expect keeping(apollo, [project(3, "Apollo")], [1]).ids == Map.of_pairs([(1, 3), (2, 2), (3, 1)])
 }
