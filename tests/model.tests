@@ -414,10 +414,17 @@ fn check_questions(w: World, refusal: Problem<Int>?) {
   expect listed == questions(w.bundle, w.destination, w.keys, reversed(w.decisions))
 }
 
+// The message has to send the user to where the identifier really is.
+fn check_refused_offer(w: World, id: Int) {
+  holder = if is_mentioned(w, id) { "the destination" } else { "a new record" }
+  expect "{Problem.id_in_use(id)}".contains(holder)
+}
+
 // Returns the sorts of case that this import was an example of.
 fn check(w: World) -> List<Text> {
   result = planned(w) catch problem {
     expect is_real(w, problem)
+    if problem is :id_in_use(id) { check_refused_offer(w, id) }
     check_questions(w, problem)
     return ["refused", name_of(problem)]
   }
