@@ -131,7 +131,7 @@ Problem<Id: Shown + Owned> is Shown {
         "record {record} is already at the destination, with a different {name}: {current}"
       :required_loop(members) => "the required links of records {members} form a loop"
       :out_of_ids(record) => "the supply has no identifier left for record {record}"
-      :id_in_use(id) => "the supply offered the identifier {id}, which is in use"
+      :id_in_use(id) => "the supply offered the identifier {id}, which the destination uses or a new record already has"
       :paired_with_missing(source, target) =>
         "record {source} is paired with {target}, which isn't at the destination"
       :paired_across_kinds(source, target) =>

@@ -17,7 +17,8 @@ test "each problem names the records that cause it" {
     == "record 1 is already at the destination, with a different owner: 7"
   expect message(:required_loop([1, 2])) == "the required links of records [1, 2] form a loop"
   expect message(:out_of_ids(1)) == "the supply has no identifier left for record 1"
-  expect message(:id_in_use(7)) == "the supply offered the identifier 7, which is in use"
+  expect message(:id_in_use(7))
+    == "the supply offered the identifier 7, which the destination uses or a new record already has"
   expect message(:paired_with_missing(1, 7))
     == "record 1 is paired with 7, which isn't at the destination"
   expect message(:paired_across_kinds(1, 7))
