@@ -1,5 +1,5 @@
 # transplant
-Copying a project between two installations goes wrong when their identifiers overlap. This package rewrites a bundle of linked records for a new destination. It reuses the records that are already there, gives the rest fresh identifiers, and returns a plan of inserts and updates for you to carry out. It reads and writes nothing itself.
+Copying a project between two installations goes wrong when their identifiers overlap. This package rewrites a bundle of linked records for a new destination. It reuses the records that are already there, gives the rest fresh identifiers, and returns a plan for you to carry out. It reads and writes nothing itself.
 
 Add it to a program with `stet add DIR my/transplant`, where DIR is this folder.
 
@@ -21,6 +21,7 @@ fn main() {
   ]
 
   plan = transplant.plan(bundle, destination, [50, 51, 52], keys)
+  for clear in plan.clears { Console.print("clear {clear.name} of {clear.id}") }
   for insert in plan.inserts { Console.print("insert {insert.record.kind} {insert.record.id}") }
   for update in plan.updates {
     Console.print("set {update.name} of {update.id} to {update.link.target}")
@@ -62,9 +63,20 @@ A new record then draws on the supply only if a destination record of any kind h
 ## What you get
 | Part | What it is |
 |-|-|
+| `plan.clears` | Links to remove first, each by its record's `kind` and `id` at the destination, and its `name`. There are none unless you ask to overwrite. |
 | `plan.inserts` | The new records, in the order to insert them, each with its old identifier as `source`. |
-| `plan.updates` | Links to set afterward: optional ones that were postponed to break a loop, and those that a reused record lacks. |
+| `plan.updates` | Links to set afterward: optional ones that were postponed to break a loop, those that a reused record lacks, and those that you overwrite. |
 | `plan.ids` | The destination's identifier for each of the bundle's, and for each that you paired. |
+
+Carry out all three lists, in this order:
+
+```stet
+for clear in plan.clears { _ = database[clear.id].links.swap_remove(clear.name) }
+for insert in plan.inserts { database[insert.record.id] = insert.record }
+for update in plan.updates { database[update.id].links[update.name] = update.link }
+```
+
+A program that asks to overwrite and skips the clears leaves moved records under their old parents.
 
 A reused record keeps the destination's fields. Links from the two sides may form a loop together: if Ann's boss is Bob at the destination, and Bob's is Ann in the bundle, both links are kept.
 
@@ -73,7 +85,7 @@ An import that can't go ahead fails with a `Problem`, which prints as a message:
 | Problem | Why |
 |-|-|
 | `ambiguous_key` | A natural key matches several untaken destination records. |
-| `link_conflict` | A reused record's link leads somewhere else at the destination. Pass `on_conflict: :overwrite` to let the bundle's win. |
+| `link_conflict` | A reused record's link leads somewhere else at the destination, or a paired record has an optional parent of its key there and not in the bundle. Pass `on_conflict: :overwrite` to let the bundle's win. |
 | `required_loop` | New records form a loop with no optional link. |
 | `key_loop` | Two or more undecided records are each other's ancestors, by the links in their keys. |
 | `duplicate_key`, `incomplete_key` | Two of the bundle's undecided records have the same key, or one lacks a part of its key. |
@@ -142,13 +154,15 @@ It prints:
 
 `plan`, `plan_with` and `questions` all take `Decisions`, whose order never changes a plan or a list.
 - **A pairing** says that an identifier of the source is a given destination record. That's reused like any other: it keeps its fields and gains the links that it lacks, and a link conflict stops or overwrites as usual. `pairings` is a Map, so setting an identifier again replaces its pairing.
+- **A move to the top level is a link conflict.** That's when a paired record of the bundle lacks a link in its key's `optional_parents`, and its destination record has that link, wherever it leads. With `:overwrite`, the link is listed in `plan.clears`. No other link is ever cleared, since a bundle may simply not carry it.
+- **Leave a paired record out of the bundle to keep its links unchanged.** That settles a link conflict in the destination's favor.
 - **New** says to insert a record whatever its key matches, in each import in which you say so.
 - **A decided record needs no key,** and isn't matched by one. Its undecided children are matched under whatever it became.
 - **A destination record in a pairing is *taken*.** An undecided record's key is compared only with records that aren't taken.
-- **You may pair an identifier that the bundle lacks,** to import tasks without their project or users. Links to it lead to its destination record, in keys too, and are never postponed. That record is taken even if nothing links to it, and gets no update. The package doesn't know such an identifier's kind, so it can't refuse a pairing with the wrong kind.
+- **You may pair an identifier that the bundle lacks,** to import tasks without their project or users. Links to it lead to its destination record, in keys too, and are never postponed. That record is taken even if nothing links to it, and gets no clear or update. The package doesn't know such an identifier's kind, so it can't refuse a pairing with the wrong kind.
 - **Keep `plan.ids`,** and hand it back as the next import's `pairings`. That finds records that have no key, or that were renamed. First take out any whose destination record has since been deleted, or that you now call new, or the import is refused.
 
-**Decisions can leave two records with one key.** That happens if you call a record new when its key matches, or if its only match is taken, or if a paired record gains or changes a link in its key. A unique index may then refuse the plan, and a later import without the kept map may stop with `ambiguous_key`.
+**Decisions can leave two records with one key.** That happens if you call a record new when its key matches, or if its only match is taken, or if a paired record gains, changes or loses a link in its key. A unique index may then refuse the plan, and a later import without the kept map may stop with `ambiguous_key`.
 
 **`questions` lists** every undecided record whose key matches several untaken records, or is also another undecided record's. They come in the bundle's order, each with its untaken `matches` in the destination's order, which for a shared key may be one or none. A record waits, unlisted, while a parent in its key, other than itself, is listed or waiting. So the list is empty exactly when no key is duplicate or ambiguous. Asking is refused, as planning is, for a bad decision, a duplicate identifier, a dangling link, several keys for a kind, an incomplete key or a key loop. It ignores link conflicts and required loops, so planning may still stop for those.
 
@@ -158,9 +172,11 @@ The proofs cover `plan`, `plan_with` and `questions`, for any decisions and any 
 **Every plan is right:**
 - Each record of the bundle is either reused, or inserted once with its kind, its fields and its required links. Nothing else is inserted, and no two identifiers of the source become one record.
 - Every decision is obeyed. `plan.ids` has every pairing and the bundle's records, and nothing else.
-- A paired record outside the bundle gets no update, and no link to a paired record is postponed.
+- A paired record outside the bundle gets no clear or update, and no link to a paired record is postponed.
 - Records that were linked in the bundle are linked once the plan is carried out, paired ones outside the bundle included.
-- The destination's records keep their links, except where you ask to overwrite and the bundle gives that record a link of the same name.
+- Once the plan is carried out, each record of the bundle has exactly the optional parents in its key that the bundle gives it.
+- The destination loses a link only if you ask to overwrite, and the bundle has that record, and either gives it a link of that name or its key names that optional parent.
+- Each clear is listed once and has its record's kind. It removes an optional parent that a paired record has at the destination and lacks in the bundle.
 - The plan sets no link that the bundle doesn't have. Each update has its record's kind, and sets a link that the record didn't have at the destination or in its insert.
 - No insert links to a record that comes later, and only optional links are postponed.
 - No new record's identifier, fresh or kept, collides with another's, with a destination record's, or with one that a destination record links to.
@@ -173,7 +189,7 @@ The proofs cover `plan`, `plan_with` and `questions`, for any decisions and any 
 
 **A good import is accepted.** Planning is refused exactly when the import has one of the problems in the table above, or your supply fails. `plan_with` calls the supply only once everything else has passed. Every call ends, if the supply's calls do.
 
-**Importing the same bundle again changes nothing,** if the first plan was carried out and nothing else has changed. The second import succeeds even with an empty supply, and has the same `ids`, no inserts and no updates (repeating.stet). That's proved in two cases:
+**Importing the same bundle again changes nothing,** if the first plan was carried out and nothing else has changed. The second import succeeds even with an empty supply, and has the same `ids` and no clears, inserts or updates (repeating.stet). That's proved in two cases:
 - The second import's only decisions are the first plan's `ids`, as its pairings.
 - Every kind in the bundle has a natural key, and both imports have the same pairings, if any, and call nothing new.
 
@@ -185,7 +201,7 @@ The proofs cover `plan`, `plan_with` and `questions`, for any decisions and any 
 - A link is postponed only if it's on a loop, and a link in a key only if that loop has nothing but required links and key links.
 - A group postpones no worse than your order of it, if that would work.
 - A bundle that lists each record after all that it links to keeps its order. One that has a loop may be rearranged.
-- No update is listed twice, and `keep_ids` doesn't change the updates' order.
+- No update is listed twice, and `keep_ids` doesn't change the order of the clears or the updates.
 - `plan_with` asks in the order of the inserts.
 - `questions` lists the right records with the right matches, in the right orders.
 - The order of your decisions changes no plan or list.
