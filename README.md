@@ -160,7 +160,9 @@ It prints:
 - **A decided record needs no key,** and isn't matched by one. Its undecided children are matched under whatever it became.
 - **A destination record in a pairing is *taken*.** An undecided record's key is compared only with records that aren't taken.
 - **You may pair an identifier that the bundle lacks,** to import tasks without their project or users. Links to it lead to its destination record, in keys too, and are never postponed. That record is taken even if nothing links to it, and gets no clear or update. The package doesn't know such an identifier's kind, so it can't refuse a pairing with the wrong kind.
-- **Keep `plan.ids`,** and hand it back as the next import's `pairings`. That finds records that have no key, or that were renamed. First take out any whose destination record has since been deleted, or that you now call new, or the import is refused.
+- **Keep `plan.ids`,** and hand it back as the next import's `pairings`. That finds records that have no key, or that were renamed. First take out any that you now call new, or the import is refused.
+
+**Drop a pairing as soon as its record is deleted on either side,** before its identifier or its key is used again. The package can't tell an identifier that's used again from a record that was renamed, so it obeys the pairing. If the source deletes project 1, "Apollo", and gives 1 to "Payroll", then with the kept map Payroll is never created, and its tasks go into Apollo, with no warning. The same happens if the destination gives a deleted record's identifier to another. If the source makes Apollo again as project 2, the old pairing still takes its match, and a second Apollo is inserted.
 
 **Decisions can leave two records with one key.** That happens if you call a record new when its key matches, or if its only match is taken, or if a paired record gains, changes or loses a link in its key. A unique index may then refuse the plan, and a later import without the kept map may stop with `ambiguous_key`.
 

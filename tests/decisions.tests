@@ -42,6 +42,14 @@ test "the kept map finds records that have no key" {
   expect later.ids == Map.of_pairs([(1, 50), (2, 51), (3, 52), (4, 60)])
 }
 
+test "a pairing is obeyed until I drop it, even if its identifier has been used again" {
+  bundle = [project(1, "Payroll"), task(2, "Salaries", 1)]
+  destination = [project(7, "Apollo")]
+  expect inserted(planned(bundle, destination, decide([(1, 7)]))) == [task(50, "Salaries", 7)]
+  expect inserted(planned(bundle, destination, decide()))
+    == [project(50, "Payroll"), task(51, "Salaries", 50)]
+}
+
 test "links lead to paired records outside the bundle, in keys too, and aren't postponed" {
   bundle =
     [task(2, "Fuel", 1), task(3, "Launch", 1)].map(record => record.with_optional_link("owner", 9))
