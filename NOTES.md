@@ -30,7 +30,7 @@
 - An optional link that's part of a natural key is postponed only if it's on a loop of required links and key links. That goes for a record that I call new too.
 - A loop that passes through a reused record needs nothing postponed, even if all its links are required.
 - A bundle that lists each record after those that it links to is inserted in that order.
-- A destination record that lacks a part of its key matches nothing. Destination records that share a key are only a problem if they're untaken and an undecided record has that key.
+- Destination records that share a key are only a problem if they're untaken and an undecided record has that key.
 - A key with no fields and no parents matches any record of its kind, which suits a kind that has just one.
 - A reused record's link that already leads to the right record is left alone, even if only one side calls it optional.
 - A link in `optional_parents` can be cleared even if the destination doesn't call it optional, or the key lists it in `parents` too.

@@ -39,7 +39,7 @@ Read the destination and carry out the plan in one transaction, since a plan is 
 
 ## What you give it
 - **Records** have a kind, an identifier, text fields and named links. An identifier can be a number, a text or any other Map key, and must be unique on its side, across kinds. If each table has its own numbers, use pairs such as `("task", 7)`, and call `plan_with` as shown below. Only links are rewritten, so don't keep a reference in a field. For a list of links, use a record for each, as a join table does. A second `with_link` of one name silently replaces the first.
-- **The destination** needs all of its records, or the package can't see a match or a collision. Of their fields, only those in keys are read.
+- **The destination** needs all of its records, or the package can't see a match or a collision. Of their fields, only those in keys are read. **One that lacks a part of its key matches nothing, and isn't refused,** since it may rightly lack it. So check how you read them: if the destination's Ann has the field `Name`, and the key says `name`, a second Ann is inserted.
 - **Natural keys,** at most one for each kind, name the fields and the parent links that identify a record. Fields are compared exactly, so normalize their case first if it shouldn't matter. A link that may be absent, such as a top-level folder's parent, goes in `optional_parents`. A kind with no key is created anew by each import, unless you pair its records. A key may name a kind or an optional parent that no record has, so a misspelled one isn't refused, and can duplicate records or match them under the wrong parent.
 - **A root may be its own parent.** A link in a key that leads to its own record counts as "itself", on both sides. It equals another such link, but not an absent link or one to any other record. So two roots with the same name have the same key, and a root and its child of that name don't. A new root is inserted with the link if that's required, and otherwise gets it by an update.
 - **The supply** is a list, which is used from the front, whatever the records' kinds. To draw from a sequence or a generator, call `plan_with(bundle, destination, kind => …, keys)`.

@@ -71,6 +71,11 @@ test "an incomplete key is refused in the bundle, and matches nothing at the des
   expect plan([project(1, "")], [Record("project", 7)], supply, keys).ids[1] == 100
 }
 
+test "a destination record whose field is spelled differently matches nothing" {
+  destination = [Record("project", 7).with_field("Name", "Apollo")]
+  expect plan([project(1, "Apollo")], destination, supply, keys).ids[1] == 100
+}
+
 test "a kind has at most one key" {
   twice = [NaturalKey { kind: "project", fields: ["name"] }, NaturalKey { kind: "project" }]
   expect plan([project(1, "Apollo")], [], supply, twice) fails :several_keys("project")
