@@ -24,6 +24,7 @@
 17. Asking to keep identifiers never changes which records are reused, the order of the inserts, or which links are postponed.
 18. The supply is asked once for each new record that doesn't keep its identifier, and for no other.
 19. Once a plan is carried out, each record of the bundle has exactly the optional parents in its key that the bundle gives it.
+20. A plan that's cut short anywhere, and finished as README.md says, leaves what the whole plan would have, apart from the new records' identifiers.
 
 ## Other rules
 - A required link from a record to itself is inserted with the record, as SQL allows. An optional one is postponed, even if it's in a key.

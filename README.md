@@ -35,7 +35,7 @@ Ann is reused, and the project's link to its pinned task waits until the task ex
     insert task 51
     set pinned of 50 to 51
 
-Read the destination and carry out the plan in one transaction, since a plan is only right for the records that it was made from. demo/main.stet carries one out, and then imports the same bundle again.
+Read the destination and carry out the plan in one transaction, since a plan is only right for the records that it was made from. Without transactions, see [Finishing a plan that was cut short](#finishing-a-plan-that-was-cut-short). demo/main.stet carries a plan out, and then imports the same bundle again.
 
 ## What you give it
 - **Records** have a kind, an identifier, text fields and named links. An identifier can be a number, a text or any other Map key, and must be unique on its side, across kinds. If each table has its own numbers, use pairs such as `("task", 7)`, and call `plan_with` as shown below. Only links are rewritten, so don't keep a reference in a field. For a list of links, use a record for each, as a join table does. A second `with_link` of one name silently replaces the first.
@@ -168,6 +168,24 @@ It prints:
 
 **`questions` lists** every undecided record whose key matches several untaken records, or is also another undecided record's. They come in the bundle's order, each with its untaken `matches` in the destination's order, which for a shared key may be one or none. A record waits, unlisted, while a parent in its key, other than itself, is listed or waiting. So the list is empty exactly when no key is duplicate or ambiguous. Asking is refused, as planning is, for a bad decision, a duplicate identifier, a dangling link, several keys for a kind, an incomplete key or a key loop. It ignores link conflicts and required loops, so planning may still stop for those.
 
+## Finishing a plan that was cut short
+Don't simply import again. A record that has no key, or is still waiting for a link in its key, would be inserted twice, along with all that's under it.
+
+Save `plan.ids` before you carry out the first step. To finish, read the destination again, and import the same bundle with the same keys and options. Pair each identifier in the saved map whose record is there, and call the rest new:
+
+```stet
+var rest = Decisions<Int> {}
+for source, id in saved_ids {
+  if database.has(id) { rest.pairings[source] = id } else { rest.new.add(source) }
+}
+
+plan = transplant.plan(bundle, database.values(), unused_ids, keys, on_conflict, rest, keep_ids)
+```
+
+Wherever the first plan was cut short, carrying this one out leaves what the whole first plan would have, apart from the new records' identifiers. So keep this plan's `ids` in place of the first's.
+
+Each clear, insert and update has to be made whole or not at all, and nothing else may change the destination meanwhile. If another record were given one of the first plan's identifiers, you'd pair with that stranger. The supply has to be unused, as always, so leave out the identifiers that were inserted.
+
 ## What's proved
 The proofs cover `plan`, `plan_with` and `questions`, for any decisions and any supply, with or without `keep_ids`. They're for identifiers that are Ints, Texts or `(Text, Int)` pairs. Other types, such as UUIDs, run the same code, unproved. rules.stet has the exact terms.
 
@@ -204,6 +222,7 @@ The proofs cover `plan`, `plan_with` and `questions`, for any decisions and any 
 - A group postpones no worse than your order of it, if that would work.
 - A bundle that lists each record after all that it links to keeps its order. One that has a loop may be rearranged.
 - No update is listed twice, and `keep_ids` doesn't change the order of the clears or the updates.
+- A plan that's cut short anywhere, and finished as above, leaves what the whole plan would have.
 - `plan_with` asks in the order of the inserts.
 - `questions` lists the right records with the right matches, in the right orders.
 - The order of your decisions changes no plan or list.

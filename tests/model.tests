@@ -672,3 +672,70 @@ test "so it does in thousands of fixed imports, with every sort of overlap and s
   // `check_keeping` tells nine sorts apart.
   expect counts.size == 9 and counts.all((_, count) => count >= 50)
 }
+
+fn step_count(result: Plan<Int>) -> Int {
+  result.clears.size + result.inserts.size + result.updates.size
+}
+
+fn first_steps(take result: Plan<Int>, count: Int) -> Plan<Int> {
+  result.clears.truncate(count)
+  result.inserts.truncate(count - result.clears.size)
+  result.updates.truncate(count - result.clears.size - result.inserts.size)
+  result
+}
+
+// The import that README.md says to make, once `done` is all that was carried out of a plan.
+fn finishing(w: World, done: Plan<Int>) -> World {
+  destination = carried_out(w, done)
+  var decisions = Decisions<Int> {}
+  for source, id in done.ids {
+    if has(destination, id) { decisions.pairings[source] = id } else { decisions.new.add(source) }
+  }
+
+  World { ..w, destination, decisions, supply: List.filled_by(w.bundle.size, n => 1000 + n) }
+}
+
+// What a plan leaves, with each record of the bundle under the identifier that `ids` gives it.
+fn outcome(w: World, result: Plan<Int>, ids: Map<Int, Int>) -> Map<Int, Record<Int>> {
+  renamed = Map.of_pairs(result.ids.map((source, id) => (id, ids[source])))
+  var records = carried_out(w, result)
+  for edit record in records {
+    record.id = renamed.get(record.id) else record.id
+    for _, edit link in record.links { link.target = renamed.get(link.target) else link.target }
+  }
+
+  by_id = Map.of(records, record => (record.id, record))
+  expect by_id.size == records.size
+  by_id
+}
+
+// Cuts a plan short at each of its steps, and finishes it. Returns the plan, if there is one.
+fn check_finishing(w: World) -> Plan<Int>? {
+  first = planned(w) catch _ { return none }
+  whole = outcome(w, first, first.ids)
+  for count in 0..=step_count(first) {
+    again = finishing(w, first_steps(first, count))
+    expect outcome(again, planned(again), first.ids) == whole
+  }
+
+  first
+}
+
+fn each_sort_of_world(seed: u32) -> List<World> {
+  worlds = [world(seed), decided_world(seed), decided_tangle(seed), moved_tangle(seed)]
+  worlds + worlds.map(w => keeping(w, seed))
+}
+
+test "a plan that's cut short anywhere and finished leaves what it would have" (seed: u32) {
+  set_time_limit(120s)
+  for w in each_sort_of_world(seed) { _ = check_finishing(w) }
+}
+
+test "so do thousands of fixed ones, cut among their clears, inserts and updates" {
+  set_time_limit(120s)
+  plans =
+    List.filled_by(400, seed => u32(seed)).flat_map(each_sort_of_world).filter_map(check_finishing)
+  expect plans.size >= 2000
+  expect plans.count(result => result.clears.size > 1) >= 20
+  expect plans.count(result => result.inserts.size > 1 and result.updates.size > 1) >= 500
+}
