@@ -213,6 +213,8 @@ The proofs cover `plan`, `plan_with` and `questions`, for any decisions and any 
 - The second import's only decisions are the first plan's `ids`, as its pairings.
 - Every kind in the bundle has a natural key, and both imports have the same pairings, if any, and call nothing new.
 
+**A plan that's cut short can be finished** as shown above, wherever it stopped between two steps, if nothing else has changed. Only the supply can stop that import. Carrying it out leaves the same records, fields and links as the whole plan would have, apart from the new records' identifiers (finishing.stet).
+
 **The list of questions is empty exactly when no key is duplicate or ambiguous.** `questions` is refused exactly when the import has one of the problems that are named for it above. It doesn't panic unless memory runs out.
 
 **Planning is only partly proved not to panic.** Its steps that check, match, sort and rewrite records don't, unless your supply panics or memory runs out. The code that joins those steps isn't covered. Nor is the code that chooses where to break loops, which panics beyond 2^30 records or links. Any plan that you do get follows the rules above.
@@ -222,7 +224,6 @@ The proofs cover `plan`, `plan_with` and `questions`, for any decisions and any 
 - A group postpones no worse than your order of it, if that would work.
 - A bundle that lists each record after all that it links to keeps its order. One that has a loop may be rearranged.
 - No update is listed twice, and `keep_ids` doesn't change the order of the clears or the updates.
-- A plan that's cut short anywhere, and finished as above, leaves what the whole plan would have.
 - `plan_with` asks in the order of the inserts.
 - `questions` lists the right records with the right matches, in the right orders.
 - The order of your decisions changes no plan or list.

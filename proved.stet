@@ -2,6 +2,7 @@
 // it's called with, so this plans and asks with the usual kinds of identifier.
 
 import ./drafting { Draft }
+import ./finishing
 import ./fresh
 import ./repeating
 import ./rules
@@ -126,6 +127,76 @@ fn twice<Id: SuitsAnyKind + Key + Copy + Owned, E>(
       second.keep_ids,
     )
   }
+}
+
+pub fn finish_by_number(imports: Imports<Int>, count: Size) {
+  _ = finish_from_lists(imports, count)
+  _ = finish_from_calls(imports, count, kind => AnySupply.number(kind))
+}
+
+pub fn finish_by_text(imports: Imports<Text>, count: Size) {
+  _ = finish_from_lists(imports, count)
+  _ = finish_from_calls(imports, count, kind => AnySupply.text(kind))
+}
+
+pub fn finish_by_table_and_number(imports: Imports<Row>, count: Size) {
+  _ = finish_from_calls(imports, count, kind => AnySupply.row(kind))
+}
+
+// Cuts the first import short after `count` steps, and finishes it from the second one's supply.
+// The claims about that are in finishing.stet.
+fn finish_from_lists<Id: SuitsAnyKind + Key + Copy + Owned>(
+  imports: Imports<Id>,
+  count: Size,
+) -> List<Record<Id>>? {
+  Imports { bundle, destination, keys, first, second } = imports
+  Choices { on_conflict, decisions, keep_ids, .. } = first
+  made = plan(bundle, destination, try first.supply, keys, on_conflict, decisions, keep_ids)
+  cut = finishing.cut_short(
+    made,
+    count,
+    proof_only(bundle),
+    destination,
+    proof_only(keys),
+    proof_only(on_conflict),
+    proof_only(decisions),
+  )
+  rest = plan(bundle, cut.partial, try second.supply, keys, on_conflict, cut.rest, keep_ids)
+  cut.finished(
+    rest,
+    proof_only(made.ids),
+    proof_only(bundle),
+    proof_only(destination),
+    proof_only(keys),
+  )
+}
+
+// The same, by `plan_with`.
+fn finish_from_calls<Id: Key + Copy + Owned, E>(
+  imports: Imports<Id>,
+  count: Size,
+  next_id: fn(Str) -> Id? fails E,
+) -> List<Record<Id>> {
+  Imports { bundle, destination, keys, first, .. } = imports
+  Choices { on_conflict, decisions, keep_ids, .. } = first
+  made = plan_with(bundle, destination, next_id, keys, on_conflict, decisions, keep_ids)
+  cut = finishing.cut_short(
+    made,
+    count,
+    proof_only(bundle),
+    destination,
+    proof_only(keys),
+    proof_only(on_conflict),
+    proof_only(decisions),
+  )
+  rest = plan_with(bundle, cut.partial, next_id, keys, on_conflict, cut.rest, keep_ids)
+  cut.finished(
+    rest,
+    proof_only(made.ids),
+    proof_only(bundle),
+    proof_only(destination),
+    proof_only(keys),
+  )
 }
 
 pub fn compare_by_number(imports: Imports<Int>) {

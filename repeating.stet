@@ -1,5 +1,5 @@
 // Proves that importing a bundle again changes nothing, if it's fully keyed or the first plan's map
-// was kept. Only proved.stet uses this.
+// was kept. Only other proofs use this.
 
 import ./matching
 import ./rules { has_key_of, has_link, has_record, has_unique_ids, is_decided, is_taken }
@@ -114,7 +114,7 @@ spec fn changes_nothing<Id: Key + Copy + Owned>(second: Plan<Id>, first: Plan<Id
 }
 
 // What a caller does with a plan: it makes the clears, the inserts, and then the updates.
-fn carried_out<Id: Key + Copy + Owned>(
+internal fn carried_out<Id: Key + Copy + Owned>(
   made: Plan<Id>,
   destination: [Record<Id>],
 ) -> List<Record<Id>> {
@@ -143,7 +143,7 @@ fn updated<Id: Key + Copy + Owned>(
   Record { ..record, links }
 }
 
-spec fn is_outcome<Id: Key + Copy + Owned>(
+internal spec fn is_outcome<Id: Key + Copy + Owned>(
   after: [Record<Id>],
   made: Plan<Id>,
   destination: [Record<Id>],
@@ -155,7 +155,7 @@ spec fn is_outcome<Id: Key + Copy + Owned>(
     }
 }
 
-spec fn is_updated<Id: Key + Copy + Owned>(
+internal spec fn is_updated<Id: Key + Copy + Owned>(
   now: Record<Id>,
   before: Record<Id>,
   clears: [Clear<Id>],
@@ -283,7 +283,7 @@ proof fn is_all_there<Id: Key + Copy + Owned>(
   }
 }
 
-spec fn has_arrived<Id: Key + Copy + Owned>(
+internal spec fn has_arrived<Id: Key + Copy + Owned>(
   record: Record<Id>,
   source: Record<Id>,
   keys: [NaturalKey],
@@ -300,7 +300,7 @@ spec fn has_arrived<Id: Key + Copy + Owned>(
     }
 }
 
-proof fn has_each_record_once<Id: Key + Copy + Owned>(
+internal proof fn has_each_record_once<Id: Key + Copy + Owned>(
   first: Plan<Id>,
   bundle: [Record<Id>],
   destination: [Record<Id>],
@@ -316,7 +316,7 @@ proof fn has_each_record_once<Id: Key + Copy + Owned>(
 }
 
 // A record of the bundle ends up with its links, and with its key too unless it was decided.
-proof fn arrives<Id: Key + Copy + Owned>(
+internal proof fn arrives<Id: Key + Copy + Owned>(
   first: Plan<Id>,
   bundle: [Record<Id>],
   destination: [Record<Id>],
@@ -393,7 +393,7 @@ proof fn has_no_rival<Id: Key + Copy + Owned>(
 }
 
 // A record that isn't one of the bundle's is just as it was.
-proof fn is_left_alone<Id: Key + Copy + Owned>(
+internal proof fn is_left_alone<Id: Key + Copy + Owned>(
   first: Plan<Id>,
   bundle: [Record<Id>],
   destination: [Record<Id>],
