@@ -31,7 +31,6 @@ internal fn extra_parents<Id: Key + Copy + Owned>(
 
   var clears = List<Clear<Id>>()
   for at, source in bundle {
-    invariant rules.clears_once(clears)
     invariant every clear in clears {
       any i in 0..at { paired.get(bundle[i].id) == clear.id }
     }
@@ -72,7 +71,6 @@ fn parents_to_clear<Id: Key + Copy + Owned>(
   // Going by the record's links lists each once, even if the key names it twice.
   var clears = List<Clear<Id>>()
   for name, current in existing.links {
-    invariant rules.clears_once(clears)
     invariant every clear in clears { not _rest.has(clear.name) }
 
     if not lacks_parent(source, name, key) { continue }

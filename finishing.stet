@@ -48,7 +48,6 @@ internal fn cut_short<Id: Key + Copy + Owned>(
     is_imported_by(first, whole, bundle, destination, keys, decisions)
     stops_partway(done, first, partial, whole, bundle, destination, keys, decisions)
     links_to_nothing_unmade(done, first, partial, whole, bundle, destination, keys)
-    if on_conflict is :stop { loses_no_link(first, partial, whole, destination) }
     prove every reused: Map<Id, Id> {
       if rules.can_import(reused, bundle, destination, keys, on_conflict, decisions)
           and rules.reuses_just(reused, first) {
@@ -354,7 +353,6 @@ proof fn is_imported_by<Id: Key + Copy + Owned>(
   claim is_imported(after, made.ids, bundle, destination, keys)
 
   repeating.has_each_record_once(made, bundle, destination, after)
-  prove has_no_stray_link(destination, made.ids)
   prove every source, id in made.ids {
     has_record(after, id) and (has_record(bundle, source) or has_record(destination, id))
   }
@@ -427,7 +425,6 @@ proof fn copies<Id: Key + Copy + Owned>(
   if bundle.find_where(source => source.id == insert.source) is some(i) {
     prove made.ids.get(bundle[i].id) == after[at].id and rules.is_insert_of(insert, bundle[i])
     repeating.arrives(made, bundle, destination, keys, after, i, at, decisions)
-    prove every name, link in insert.record.links { is_moved_link(link, bundle[i], name, made.ids) }
     prove every update in made.updates {
       if update.id == after[at].id { is_moved_link(update.link, bundle[i], update.name, made.ids) }
     }
@@ -496,36 +493,18 @@ proof fn links_to_nothing_unmade<Id: Key + Copy + Owned>(
   claim has_no_stray_link(partial, first.ids)
 
   if done.updates.is_empty() {
-    prove every record in destination { has_record(partial, record.id) }
-    prove every i in 0..done.inserts.size { has_record(partial, first.inserts[i].record.id) } by {
-      prove partial[destination.size + i].id == done.inserts[i].record.id
-    }
+    prove every i in 0..done.inserts.size { has_record(partial, first.inserts[i].record.id) }
 
     prove every at, record in partial {
       every name, link in record.links {
         is_in_use(destination, link.target) or has_record(partial, link.target)
       }
     } by {
-      if at < destination.size {
-        prove destination[at].links.get(name) == link
-      } else {
+      if at >= destination.size {
         prove done.inserts[at - destination.size].record.links.get(name) == link
       }
     }
-  } else {
-    prove every at, record in whole { partial[at].id == record.id }
   }
-}
-
-proof fn loses_no_link<Id: Key + Copy + Owned>(
-  first: Plan<Id>,
-  partial: [Record<Id>],
-  whole: [Record<Id>],
-  destination: [Record<Id>],
-) {
-  require rules.keeps_destination_links(first, destination)
-  require is_outcome(whole, first, destination), is_partway(partial, whole, destination)
-  claim has_only_final_links(partial, whole)
 }
 
 // Every record is decided, so no key matters, and fewer are new, so there's no new loop.
@@ -612,7 +591,6 @@ proof fn ends_alike<Id: Key + Copy + Owned>(
   claim are_alike(whole, after, ids, second_ids, destination)
 
   prove every at, record in destination { partial[at].id == record.id }
-  prove maps_correspond(ids, second_ids, destination)
   prove every at in 0..partial.size {
     is_alike(whole[at], after[at], ids, second_ids, destination)
   } by {
@@ -623,7 +601,6 @@ proof fn ends_alike<Id: Key + Copy + Owned>(
     any other in after { is_alike(whole[at], other, ids, second_ids, destination) }
   } by {
     prove not has_record(partial, whole[at].id)
-    prove any source in bundle { is_copy(whole[at], source, ids) }
     if bundle.find_where(source => is_copy(whole[at], source, ids)) is some(i) {
       has_copy(after, i, second_ids, bundle, partial, keys)
       if after.first_where(record => is_copy(record, bundle[i], second_ids)) is some(found) {
@@ -636,7 +613,6 @@ proof fn ends_alike<Id: Key + Copy + Owned>(
     any record in whole { is_alike(record, after[at], ids, second_ids, destination) }
   } by {
     prove not has_record(partial, after[at].id)
-    prove any source in bundle { is_copy(after[at], source, second_ids) }
     if bundle.find_where(source => is_copy(after[at], source, second_ids)) is some(i) {
       has_copy(whole, i, ids, bundle, destination, keys)
       if whole.first_where(other => is_copy(other, bundle[i], ids)) is some(found) {

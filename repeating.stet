@@ -409,10 +409,6 @@ internal proof fn is_left_alone<Id: Key + Copy + Owned>(
   )
   require 0 <= at < after.size, every source in bundle { first.ids.get(source.id) != after[at].id }
   claim at < destination.size and is_updated(after[at], destination[at], [], [])
-
-  if at >= destination.size {
-    prove after[at].id == first.inserts[at - destination.size].record.id
-  }
 }
 
 // A plan that reuses every record, each of which has its links, is empty.
