@@ -1,8 +1,7 @@
 # Notes
 
 ## Open questions
-- Should a new record keep an identifier that no destination record has, but that one links to? The ticket's words say yes. But the record would inherit that link, and a stray child with the key of one of its own would make the second import ambiguous. So rules 2 and 6 win, and it gets an identifier from the supply.
-- If the supply offers an identifier that a new record keeps, should that offer be skipped? For now the import stops with `id_in_use`, since asking again would break rule 18. So a sequence that goes on from the destination's last number may be refused if the bundle's numbers straddle that one.
+- Does a program that takes a plan apart by `Plan { ids, inserts, updates }` have to compile as it is? Stet refuses a pattern that leaves out any field, even a private one, so it has to add `clears` or `..`. Programs that read a plan's fields, compare plans or build them need no change.
 
 ## Rules that must always hold
 1. Records that were linked before are linked afterward, paired ones outside the bundle included.
@@ -17,7 +16,7 @@
 10. Where my order of a group would work, the plan postpones no worse than it. README.md defines those terms.
 11. Every decision is obeyed or the import stops, and no two identifiers of the source become one record.
 12. Once a plan is carried out, importing the same bundle with that plan's map as the only decisions gives the same map and changes and clears nothing, keyed or not.
-13. A paired record outside the bundle is in the plan's map and gets no update, and links to it are never postponed.
+13. A paired record outside the bundle is in the plan's map and gets no clear or update, and links to it are never postponed.
 14. A bad decision stops the import before the supply is asked.
 15. The list of questions is empty exactly when no key is duplicate or ambiguous.
 16. The order of my decisions never changes a plan or a list, not even the order of the plan's map.

@@ -1,4 +1,5 @@
 # Reviews
+The owner has ruled on gaps 1 to 14. Gap 9 is fixed, README.md now has advice for 1, 3, 8, 11, 13 and 14, and all the other behavior stays.
 
 ## 2027-01-08, at 9135d8e
 **No bug found.** I tried these from programs that add the package with `stet add`:
