@@ -1,7 +1,7 @@
 // A paired record may lack an optional parent of its key that it has at the destination.
 
 import transplant {
-  Clear, Link, NaturalKey, OnConflict, Plan, Record, Update, plan, plan_with, questions,
+  Clear, Insert, Link, NaturalKey, OnConflict, Plan, Record, Update, plan, plan_with, questions,
 }
 import ./folders { carried_out, folder, keys, top_folder }
 import ./tracker { decide, inserted, only_maps, project, supply, task, user }
@@ -50,6 +50,41 @@ test "two folders that are turned inside out don't end up in each other" {
   expect result == Plan { ..only_maps(kept), clears: [parent_of(8)], updates: [update] }
   expect carried_out(result, in_trash) == [folder(7, "trash", 8), top_folder(8, "docs")]
   expect by_kept_map(bundle, in_trash, :stop) fails :link_conflict(2, "in", 7)
+}
+
+test "a link that leads elsewhere is reported before a lost parent that's listed earlier" {
+  bundle = [top_folder(2, "docs"), folder(1, "trash", 2)]
+  destination = [folder(7, "trash", 7), folder(8, "docs", 7)]
+  expect by_kept_map(bundle, destination, :stop) fails :link_conflict(1, "in", 7)
+}
+
+test "the clears come in the bundle's order" {
+  bundle = [top_folder(2, "docs"), top_folder(1, "trash")]
+  destination = [folder(7, "trash", 7), folder(8, "docs", 7)]
+  expect by_kept_map(bundle, destination, :overwrite)
+    == Plan { ..only_maps(kept), clears: [parent_of(8), parent_of(7)] }
+}
+
+test "one plan may clear, insert and update, with or without keeping identifiers" {
+  (keep_ids, offered, archive) = each((false, supply, 50), (true, List<Int>(), 3))
+  bundle = [folder(1, "trash", 3), top_folder(2, "docs"), folder(3, "archive", 2)]
+  link = Link { target: archive, is_optional: true }
+  expect plan(bundle, in_trash, offered, keys, :overwrite, decide(kept), keep_ids) == Plan {
+    ids: Map.of_pairs(kept + [(3, archive)]),
+    clears: [parent_of(8)],
+    inserts: [Insert { source: 3, record: folder(archive, "archive", 8) }],
+    updates: [Update { kind: "folder", id: 7, name: "in", link }],
+  }
+}
+
+test "postponed links are set before those of reused records" {
+  bundle = [user(1, "Ann"), project(2, "Apollo").with_optional_link("owner", 1), folder(3, "/", 3)]
+  result = plan(bundle, [user(7, "Ann"), project(8, "Apollo")], supply, keys)
+  expect inserted(result) == [top_folder(50, "/")] and result.clears.is_empty()
+  expect result.updates == [
+    Update { kind: "folder", id: 50, name: "in", link: Link { target: 50, is_optional: true } },
+    Update { kind: "project", id: 8, name: "owner", link: Link { target: 7, is_optional: true } },
+  ]
 }
 
 test "a parent is cleared wherever it leads" {

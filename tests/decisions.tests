@@ -69,6 +69,11 @@ test "a pairing outside the bundle takes its record, even if nothing links to it
   expect result.ids == Map.of_pairs([(1, 50), (2, 51), (5, 7)]) and result.updates.is_empty()
 }
 
+test "a pairing outside the bundle has no kind, so it isn't refused for the wrong one" {
+  result = planned([task(2, "Fuel", 1)], [user(7, "Ann")], decide([(1, 7)]))
+  expect inserted(result) == [task(50, "Fuel", 7)]
+}
+
 test "a paired task that has moved is a link conflict" {
   bundle = [project(1, "Gemini"), task(2, "Fuel", 1)]
   destination = [project(7, "Apollo"), task(8, "Fuel", 7)]
@@ -76,6 +81,16 @@ test "a paired task that has moved is a link conflict" {
 
   result = plan(bundle, destination, supply, keys, :overwrite, decide([(2, 8)]))
   expect inserted(result) == [project(50, "Gemini")]
+  expect result.updates
+    == [Update { kind: "task", id: 8, name: "project", link: Link { target: 50 } }]
+}
+
+test "a new task shares its key with a paired one until the update that moves that away" {
+  bundle = [project(1, "Apollo"), project(2, "Gemini"), task(3, "Fuel", 2), task(4, "Fuel", 1)]
+  destination = [project(7, "Apollo"), task(8, "Fuel", 7)]
+  result = plan(bundle, destination, supply, keys, :overwrite, decide([(3, 8)]))
+  expect inserted(result) == [project(50, "Gemini"), task(51, "Fuel", 7)]
+  expect result.clears.is_empty()
   expect result.updates
     == [Update { kind: "task", id: 8, name: "project", link: Link { target: 50 } }]
 }

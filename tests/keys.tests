@@ -1,4 +1,5 @@
 import transplant { Link, NaturalKey, Record, Update, plan }
+import ./tracker { only_maps, user }
 
 const supply: List<Int> = [100, 101, 102]
 
@@ -74,6 +75,14 @@ test "an incomplete key is refused in the bundle, and matches nothing at the des
 test "a destination record whose field is spelled differently matches nothing" {
   destination = [Record("project", 7).with_field("Name", "Apollo")]
   expect plan([project(1, "Apollo")], destination, supply, keys).ids[1] == 100
+}
+
+test "a key with no parts matches any record of its kind" {
+  no_parts = [NaturalKey { kind: "user" }]
+  expect plan([user(1, "Ann")], [user(7, "Bob")], supply, no_parts) == only_maps([(1, 7)])
+
+  others = [user(7, "Bob"), user(8, "Cy")]
+  expect plan([user(1, "Ann")], others, supply, no_parts) fails :ambiguous_key(1, [7, 8])
 }
 
 test "a kind has at most one key" {

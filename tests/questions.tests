@@ -91,3 +91,10 @@ test "asking is refused as planning is, even if there are questions too" {
   waiting = Record("task", 5).with_link("project", 3)
   expect asked(twins + [waiting], []) fails :incomplete_key(5, "title")
 }
+
+test "planning stops at twins, and asking looks past them to an incomplete key" {
+  untitled = Record("task", 3).with_link("project", 4)
+  bundle = [user(1, "Ann"), user(2, "Ann"), untitled, project(4, "Apollo")]
+  expect planned(bundle, [], decide()) fails :duplicate_key(1, 2)
+  expect asked(bundle, []) fails :incomplete_key(3, "title")
+}
