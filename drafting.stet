@@ -30,10 +30,6 @@ internal fn Draft.new<Id: Key + Copy + Owned>(
     result.fits(bundle, destination, keys, on_conflict, decisions)
   }
 
-  claim if succeeds {
-    can_import(result.reused, bundle, destination, keys, on_conflict, decisions)
-  }
-
   claim every reused: Map<Id, Id> {
     if can_import(reused, bundle, destination, keys, on_conflict, decisions) {
       succeeds and every id: Id { result.reused.get(id) == reused.get(id) }
@@ -86,25 +82,7 @@ internal fn Draft.finished<Id: Key + Copy + Owned>(
   claim never panics
   claim identical(result.ids, old ids)
   claim (old self).shapes(result, bundle, destination)
-  claim rules.obeys(result, decisions)
-  claim rules.keeps_records(result, bundle, destination)
-  claim rules.inserts_nothing_else(result, bundle)
-  claim rules.keeps_bundle_links(result, bundle, destination)
-  claim rules.leaves_just_bundle_parents(result, bundle, destination, keys)
-  claim if on_conflict is :stop { rules.keeps_destination_links(result, destination) }
-  claim rules.has_no_collision(result, destination)
-  claim rules.is_in_order(result.inserts, destination)
-  claim rules.reuses_by_key(result.ids, bundle, destination, keys, decisions)
-  claim rules.is_one_to_one(result.ids)
-  claim rules.sets_only_bundle_links(result, bundle)
-  claim rules.updates_fit_their_records(result, destination)
-  claim rules.keeps_unnamed_links(result, bundle, destination, keys)
-  claim rules.clears_once(result.clears)
-  claim rules.clears_only_extra_parents(
-    result.clears, bundle, destination, keys, decisions.pairings,
-  )
-  claim rules.updates_no_outsider(result, bundle, decisions.pairings)
-  claim rules.postpones_no_link_to(decisions.pairings, result.inserts, bundle)
+  claim rules.is_right(result, bundle, destination, keys, on_conflict, decisions)
   claim result.inserts.size == (old @order).size and every i, at in old @order {
     0 <= at < bundle.size and rules.is_insert_of(result.inserts[i], bundle[at])
   }
@@ -122,7 +100,11 @@ internal fn Draft.finished<Id: Key + Copy + Owned>(
   updates = rewriting.updates(pending, ids)
   proof rewriting.updates_agree_with_bundle(updates, pending, bundle, ids)
   proof rewriting.updates_leave_none_out(updates, left_out, missing, ids)
-  Plan { clears: @clears, inserts, updates, ids }
+  plan = Plan { clears: @clears, inserts, updates, ids }
+  prove rules.keeps_bundle_links(plan, bundle, destination)
+  prove rules.leaves_just_bundle_parents(plan, bundle, destination, keys)
+  prove rules.keeps_unnamed_links(plan, bundle, destination, keys)
+  plan
 }
 
 // Whether this is the draft for these inputs.
@@ -134,7 +116,8 @@ internal spec fn Draft.fits<Id: Key + Copy + Owned>(
   on_conflict: OnConflict,
   decisions: Decisions<Id>,
 ) -> Bool {
-  rules.has_unique_ids(bundle)
+  can_import(@reused, bundle, destination, keys, on_conflict, decisions)
+    and rules.has_unique_ids(bundle)
     and rules.has_no_dangling_link(bundle, decisions.pairings)
     and rules.has_unique_ids(destination)
     and rules.are_good(decisions, bundle, destination)

@@ -1,8 +1,8 @@
 // Proves that a plan that's cut short can be finished as README.md says. Only proved.stet uses
 // this.
 
-import ./repeating { carried_out, follows_the_rules, is_outcome, is_updated }
-import ./rules { has_link, has_record, has_unique_ids, is_in_use, is_moved_link }
+import ./repeating { carried_out, is_outcome, is_updated }
+import ./rules { has_link, has_record, has_unique_ids, is_in_use, is_moved_link, is_right }
 import ./transplant { Decisions, NaturalKey, OnConflict, Plan, Record }
 
 internal data Interruption<Id: Key + Owned> {
@@ -24,14 +24,7 @@ internal fn cut_short<Id: Key + Copy + Owned>(
   on_conflict: ProofOnly<OnConflict>,
   decisions: ProofOnly<Decisions<Id>>,
 ) -> Interruption<Id> {
-  proved require follows_the_rules(first, bundle, destination, keys, decisions)
-  proved require rules.updates_fit_their_records(first, destination)
-  proved require rules.is_in_order(first.inserts, destination)
-  proved require on_conflict is :overwrite or rules.keeps_destination_links(first, destination)
-  proved require any reused: Map<Id, Id> {
-    rules.can_import(reused, bundle, destination, keys, on_conflict, decisions)
-      and rules.reuses_just(reused, first)
-  }
+  proved require is_right(first, bundle, destination, keys, on_conflict, decisions)
 
   // Nothing but the supply can stop the import that finishes it.
   claim rules.can_import(
@@ -45,7 +38,7 @@ internal fn cut_short<Id: Key + Copy + Owned>(
   partial = carried_out(done, destination)
   rest = finishing_decisions(first.ids, partial)
   proof {
-    is_imported_by(first, whole, bundle, destination, keys, decisions)
+    is_imported_by(first, whole, bundle, destination, keys, on_conflict, decisions)
     stops_partway(done, first, partial, whole, bundle, destination, keys, decisions)
     links_to_nothing_unmade(done, first, partial, whole, bundle, destination, keys)
     prove every reused: Map<Id, Id> {
@@ -71,15 +64,15 @@ internal fn Interruption.finished<Id: Key + Copy + Owned>(
   bundle: ProofOnly<[Record<Id>]>,
   destination: ProofOnly<[Record<Id>]>,
   keys: ProofOnly<[NaturalKey]>,
+  on_conflict: ProofOnly<OnConflict>,
 ) -> List<Record<Id>> {
   proved require @fits(ids, bundle, destination, keys)
-  proved require follows_the_rules(second, bundle, @partial, keys, @rest)
-  proved require rules.updates_fit_their_records(second, @partial)
+  proved require is_right(second, bundle, @partial, keys, on_conflict, @rest)
   claim are_alike(@whole, result, ids, second.ids, destination)
 
   after = carried_out(second, @partial)
   proof {
-    is_imported_by(second, after, bundle, @partial, keys, @rest)
+    is_imported_by(second, after, bundle, @partial, keys, on_conflict, @rest)
     keeps_made_ids(second, ids, @partial, @rest, bundle)
     ends_alike(@whole, after, ids, second.ids, @partial, bundle, destination, keys)
   }
@@ -346,10 +339,11 @@ proof fn is_imported_by<Id: Key + Copy + Owned>(
   bundle: [Record<Id>],
   destination: [Record<Id>],
   keys: [NaturalKey],
+  on_conflict: OnConflict,
   decisions: Decisions<Id>,
 ) {
-  require follows_the_rules(made, bundle, destination, keys, decisions)
-  require rules.updates_fit_their_records(made, destination), is_outcome(after, made, destination)
+  require is_right(made, bundle, destination, keys, on_conflict, decisions)
+  require is_outcome(after, made, destination)
   claim is_imported(after, made.ids, bundle, destination, keys)
 
   repeating.has_each_record_once(made, bundle, destination, after)
@@ -361,7 +355,7 @@ proof fn is_imported_by<Id: Key + Copy + Owned>(
     is_revised(after[at], before, made.ids, bundle, keys)
   } by {
     if bundle.find_where(source => made.ids.get(source.id) == before.id) is some(i) {
-      merges(made, after, i, at, bundle, destination, keys, decisions)
+      merges(made, after, i, at, bundle, destination, keys, on_conflict, decisions)
     } else {
       repeating.is_left_alone(made, bundle, destination, keys, after, at, decisions)
     }
@@ -370,7 +364,7 @@ proof fn is_imported_by<Id: Key + Copy + Owned>(
   prove every at in destination.size..after.size {
     any source in bundle { is_copy(after[at], source, made.ids) }
   } by {
-    copies(made, after, at, bundle, destination, keys, decisions)
+    copies(made, after, at, bundle, destination, keys, on_conflict, decisions)
   }
 }
 
@@ -382,17 +376,18 @@ proof fn merges<Id: Key + Copy + Owned>(
   bundle: [Record<Id>],
   destination: [Record<Id>],
   keys: [NaturalKey],
+  on_conflict: OnConflict,
   decisions: Decisions<Id>,
 ) {
-  require follows_the_rules(made, bundle, destination, keys, decisions)
-  require rules.updates_fit_their_records(made, destination), is_outcome(after, made, destination)
+  require is_right(made, bundle, destination, keys, on_conflict, decisions)
+  require is_outcome(after, made, destination)
   require 0 <= i < bundle.size, 0 <= at < destination.size
   require made.ids.get(bundle[i].id) == destination[at].id
   claim is_merged(after[at], destination[at], bundle[i], made.ids, keys)
 
   (source, before) = (bundle[i], destination[at])
   prove is_updated(after[at], before, made.clears, made.updates)
-  repeating.arrives(made, bundle, destination, keys, after, i, at, decisions)
+  repeating.arrives(made, bundle, destination, keys, after, i, at, on_conflict, decisions)
   prove every update in made.updates {
     if update.id == before.id { is_moved_link(update.link, source, update.name, made.ids) }
   }
@@ -413,9 +408,10 @@ proof fn copies<Id: Key + Copy + Owned>(
   bundle: [Record<Id>],
   destination: [Record<Id>],
   keys: [NaturalKey],
+  on_conflict: OnConflict,
   decisions: Decisions<Id>,
 ) {
-  require follows_the_rules(made, bundle, destination, keys, decisions)
+  require is_right(made, bundle, destination, keys, on_conflict, decisions)
   require is_outcome(after, made, destination), destination.size <= at < after.size
   claim any source in bundle { is_copy(after[at], source, made.ids) }
 
@@ -424,7 +420,7 @@ proof fn copies<Id: Key + Copy + Owned>(
   prove has_record(bundle, insert.source)
   if bundle.find_where(source => source.id == insert.source) is some(i) {
     prove made.ids.get(bundle[i].id) == after[at].id and rules.is_insert_of(insert, bundle[i])
-    repeating.arrives(made, bundle, destination, keys, after, i, at, decisions)
+    repeating.arrives(made, bundle, destination, keys, after, i, at, on_conflict, decisions)
     prove every update in made.updates {
       if update.id == after[at].id { is_moved_link(update.link, bundle[i], update.name, made.ids) }
     }

@@ -34,6 +34,7 @@ test "a plan is cut short after each of its steps, and finished" {
       proof_only(bundle),
       proof_only(destination),
       proof_only(keys),
+      proof_only(OnConflict.overwrite),
     ) == cut.whole
   }
 }

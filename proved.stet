@@ -69,8 +69,9 @@ pub fn by_table_and_number(
     destination,
     kind => AnySupply.row(kind),
     keys,
-    second,
+    proof_only(first),
     proof_only(decisions),
+    second,
     again,
     keep_ids_again,
   )
@@ -109,8 +110,9 @@ fn twice<Id: SuitsAnyKind + Key + Copy + Owned, E>(
       destination,
       supply,
       keys,
-      second.on_conflict,
+      proof_only(first.on_conflict),
       proof_only(first.decisions),
+      second.on_conflict,
       second.decisions,
       second.keep_ids,
     )
@@ -121,8 +123,9 @@ fn twice<Id: SuitsAnyKind + Key + Copy + Owned, E>(
       destination,
       next_id,
       keys,
-      second.on_conflict,
+      proof_only(first.on_conflict),
       proof_only(first.decisions),
+      second.on_conflict,
       second.decisions,
       second.keep_ids,
     )
@@ -168,6 +171,7 @@ fn finish_from_lists<Id: SuitsAnyKind + Key + Copy + Owned>(
     proof_only(bundle),
     proof_only(destination),
     proof_only(keys),
+    proof_only(on_conflict),
   )
 }
 
@@ -196,6 +200,7 @@ fn finish_from_calls<Id: Key + Copy + Owned, E>(
     proof_only(bundle),
     proof_only(destination),
     proof_only(keys),
+    proof_only(on_conflict),
   )
 }
 

@@ -2,26 +2,27 @@
 // was kept. Only other proofs use this.
 
 import ./matching
-import ./rules { has_key_of, has_link, has_record, has_unique_ids, is_decided, is_taken }
+import ./rules { has_key_of, has_link, has_record, has_unique_ids, is_decided, is_right, is_taken }
 import ./transplant {
   Clear, Decisions, NaturalKey, OnConflict, Plan, Problem, Record, SuitsAnyKind, Update, plan,
   plan_with,
 }
 
 // Carries out `first`, and returns the plan for a second import of the same bundle. The first was
-// made with `decisions`, and the second is made with `again`.
+// made with `on_conflict` and `decisions`, and the second is made with the arguments after those.
 internal fn again_from_list<Id: SuitsAnyKind + Key + Copy + Owned>(
   first: Plan<Id>,
   bundle: [Record<Id>],
   destination: [Record<Id>],
   supply: [Id],
   keys: [NaturalKey],
-  on_conflict: OnConflict,
+  on_conflict: ProofOnly<OnConflict>,
   decisions: ProofOnly<Decisions<Id>>,
+  on_conflict_again: OnConflict,
   again: Decisions<Id>,
   keep_ids: Bool,
 ) -> Plan<Id> fails Problem<Id> {
-  proved require follows_the_rules(first, bundle, destination, keys, decisions)
+  proved require is_right(first, bundle, destination, keys, on_conflict, decisions)
   claim if has_only_pairings(again, first.ids) { succeeds and changes_nothing(result, first) }
   claim if is_fully_keyed(bundle, keys)
       and decisions.new.size == 0
@@ -31,10 +32,12 @@ internal fn again_from_list<Id: SuitsAnyKind + Key + Copy + Owned>(
 
   after = carried_out(first, destination)
   proof if finds_all(again, first, bundle, keys, decisions) {
-    is_all_there(first, bundle, destination, keys, after, on_conflict, decisions, again)
+    is_all_there(
+      first, bundle, destination, keys, after, on_conflict, decisions, on_conflict_again, again,
+    )
   }
 
-  second = plan(bundle, after, supply, keys, on_conflict, again, keep_ids)
+  second = plan(bundle, after, supply, keys, on_conflict_again, again, keep_ids)
   proof if finds_all(again, first, bundle, keys, decisions) {
     has_nothing_to_do(second, first, bundle, after, keys, again)
   }
@@ -49,12 +52,13 @@ internal fn again_from_calls<Id: Key + Copy + Owned, E>(
   destination: [Record<Id>],
   next_id: fn(Str) -> Id? fails E,
   keys: [NaturalKey],
-  on_conflict: OnConflict,
+  on_conflict: ProofOnly<OnConflict>,
   decisions: ProofOnly<Decisions<Id>>,
+  on_conflict_again: OnConflict,
   again: Decisions<Id>,
   keep_ids: Bool,
 ) -> Plan<Id> fails Problem<Id> | E {
-  proved require follows_the_rules(first, bundle, destination, keys, decisions)
+  proved require is_right(first, bundle, destination, keys, on_conflict, decisions)
   claim if has_only_pairings(again, first.ids) { succeeds and changes_nothing(result, first) }
   claim if is_fully_keyed(bundle, keys)
       and decisions.new.size == 0
@@ -64,10 +68,12 @@ internal fn again_from_calls<Id: Key + Copy + Owned, E>(
 
   after = carried_out(first, destination)
   proof if finds_all(again, first, bundle, keys, decisions) {
-    is_all_there(first, bundle, destination, keys, after, on_conflict, decisions, again)
+    is_all_there(
+      first, bundle, destination, keys, after, on_conflict, decisions, on_conflict_again, again,
+    )
   }
 
-  second = plan_with(bundle, after, next_id, keys, on_conflict, again, keep_ids)
+  second = plan_with(bundle, after, next_id, keys, on_conflict_again, again, keep_ids)
   proof if finds_all(again, first, bundle, keys, decisions) {
     has_nothing_to_do(second, first, bundle, after, keys, again)
   }
@@ -177,30 +183,6 @@ internal spec fn is_updated<Id: Key + Copy + Owned>(
     }
 }
 
-// The claims of `plan` and `plan_with` that this proof starts from.
-internal spec fn follows_the_rules<Id: Key + Copy + Owned>(
-  made: Plan<Id>,
-  bundle: [Record<Id>],
-  destination: [Record<Id>],
-  keys: [NaturalKey],
-  decisions: Decisions<Id>,
-) -> Bool {
-  rules.is_well_formed(bundle, keys, decisions)
-    and has_unique_ids(destination)
-    and rules.are_good(decisions, bundle, destination)
-    and rules.obeys(made, decisions)
-    and rules.keeps_records(made, bundle, destination)
-    and rules.inserts_nothing_else(made, bundle)
-    and rules.keeps_bundle_links(made, bundle, destination)
-    and rules.has_no_collision(made, destination)
-    and rules.reuses_by_key(made.ids, bundle, destination, keys, decisions)
-    and rules.is_one_to_one(made.ids)
-    and rules.maps_nothing_else(made.ids, bundle, decisions.pairings)
-    and rules.sets_only_bundle_links(made, bundle)
-    and rules.leaves_just_bundle_parents(made, bundle, destination, keys)
-    and rules.clears_only_extra_parents(made.clears, bundle, destination, keys, decisions.pairings)
-}
-
 // Whether each record of the bundle has all of its links in `after`.
 spec fn has_bundle_links<Id: Key + Copy + Owned>(
   after: [Record<Id>],
@@ -233,12 +215,13 @@ proof fn is_all_there<Id: Key + Copy + Owned>(
   after: [Record<Id>],
   on_conflict: OnConflict,
   decisions: Decisions<Id>,
+  on_conflict_again: OnConflict,
   again: Decisions<Id>,
 ) {
-  require follows_the_rules(first, bundle, destination, keys, decisions),
+  require is_right(first, bundle, destination, keys, on_conflict, decisions),
     is_outcome(after, first, destination)
   require finds_all(again, first, bundle, keys, decisions)
-  claim rules.can_import(first.ids, bundle, after, keys, on_conflict, again)
+  claim rules.can_import(first.ids, bundle, after, keys, on_conflict_again, again)
   claim every keep_ids: Bool { rules.needed_count(bundle, first.ids, after, keep_ids) == 0 }
   claim every source in bundle { first.ids.has(source.id) }
   claim has_bundle_links(after, bundle, first.ids)
@@ -252,7 +235,7 @@ proof fn is_all_there<Id: Key + Copy + Owned>(
       }
     }
   } by {
-    arrives(first, bundle, destination, keys, after, i, at, decisions)
+    arrives(first, bundle, destination, keys, after, i, at, on_conflict, decisions)
   }
 
   prove every i, source in bundle {
@@ -267,7 +250,7 @@ proof fn is_all_there<Id: Key + Copy + Owned>(
       }
     }
   } by {
-    has_no_rival(first, bundle, destination, keys, after, i, at, key, decisions, again)
+    has_no_rival(first, bundle, destination, keys, after, i, at, key, on_conflict, decisions, again)
   }
 
   prove every members: List<Int> { not rules.is_key_loop(members, bundle, keys, again) } by {
@@ -324,9 +307,10 @@ internal proof fn arrives<Id: Key + Copy + Owned>(
   after: [Record<Id>],
   i: Int,
   at: Int,
+  on_conflict: OnConflict,
   decisions: Decisions<Id>,
 ) {
-  require follows_the_rules(first, bundle, destination, keys, decisions),
+  require is_right(first, bundle, destination, keys, on_conflict, decisions),
     is_outcome(after, first, destination)
   require 0 <= i < bundle.size, 0 <= at < after.size, first.ids.get(bundle[i].id) == after[at].id
   claim has_arrived(after[at], bundle[i], keys, first.ids, decisions)
@@ -373,10 +357,11 @@ proof fn has_no_rival<Id: Key + Copy + Owned>(
   i: Int,
   at: Int,
   key: NaturalKey,
+  on_conflict: OnConflict,
   decisions: Decisions<Id>,
   again: Decisions<Id>,
 ) {
-  require follows_the_rules(first, bundle, destination, keys, decisions),
+  require is_right(first, bundle, destination, keys, on_conflict, decisions),
     is_outcome(after, first, destination)
   require 0 <= i < bundle.size, 0 <= at < after.size, keys.has(key), key.kind == bundle[i].kind
   require has_key_of(after[at], bundle[i], key, first.ids)
@@ -385,10 +370,12 @@ proof fn has_no_rival<Id: Key + Copy + Owned>(
   claim first.ids.get(bundle[i].id) == after[at].id
 
   if bundle.find_where(source => first.ids.get(source.id) == after[at].id) is some(j) {
-    arrives(first, bundle, destination, keys, after, j, at, decisions)
+    arrives(first, bundle, destination, keys, after, j, at, on_conflict, decisions)
     matching.matches_once(after[at], bundle[i], bundle[j], key, first.ids)
   } else {
     is_left_alone(first, bundle, destination, keys, after, at, decisions)
+    prove has_key_of(destination[at], bundle[i], key, first.ids)
+    prove not is_decided(decisions, bundle[i].id) and not is_taken(decisions, destination[at].id)
   }
 }
 

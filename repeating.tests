@@ -18,8 +18,9 @@ test "a plan is carried out, and the second import is empty" {
     destination,
     [],
     keys,
-    :stop,
+    proof_only(OnConflict.stop),
     proof_only(Decisions {}),
+    :stop,
     Decisions {},
     keep_ids,
   ) == empty
@@ -29,8 +30,9 @@ test "a plan is carried out, and the second import is empty" {
     destination,
     _ => 9,
     keys,
-    :stop,
+    proof_only(OnConflict.stop),
     proof_only(Decisions {}),
+    :stop,
     Decisions {},
     keep_ids,
   ) == empty
@@ -44,8 +46,9 @@ test "a plan is carried out, and the second import is empty" {
     destination,
     [],
     [],
-    :stop,
+    proof_only(OnConflict.stop),
     proof_only(Decisions {}),
+    :stop,
     kept,
     keep_ids,
   ) == Plan { ids: unkeyed.ids, inserts: [], updates: [] }

@@ -3,6 +3,56 @@
 
 import ./transplant { Clear, Decisions, Insert, Link, NaturalKey, OnConflict, Plan, Record }
 
+// What makes a plan right, wherever its new identifiers came from. Both planners claim this, and
+// the proofs about several imports start from it.
+pub spec fn is_right<Id: Key + Copy + Owned>(
+  plan: Plan<Id>,
+  bundle: [Record<Id>],
+  destination: [Record<Id>],
+  keys: [NaturalKey],
+  on_conflict: OnConflict,
+  decisions: Decisions<Id>,
+) -> Bool {
+  is_for_a_good_import(plan, bundle, destination, keys, on_conflict, decisions)
+    // Which record is which.
+    and obeys(plan, decisions)
+    and reuses_by_key(plan.ids, bundle, destination, keys, decisions)
+    and is_one_to_one(plan.ids)
+    and maps_nothing_else(plan.ids, bundle, decisions.pairings)
+    // The inserts.
+    and keeps_records(plan, bundle, destination)
+    and inserts_nothing_else(plan, bundle)
+    and has_no_collision(plan, destination)
+    and is_in_order(plan.inserts, destination)
+    and postpones_no_link_to(decisions.pairings, plan.inserts, bundle)
+    // The bundle's links.
+    and keeps_bundle_links(plan, bundle, destination)
+    and leaves_just_bundle_parents(plan, bundle, destination, keys)
+    and sets_only_bundle_links(plan, bundle)
+    and updates_fit_their_records(plan, destination)
+    // The destination's links.
+    and (on_conflict is :overwrite or keeps_destination_links(plan, destination))
+    and keeps_unnamed_links(plan, bundle, destination, keys)
+    and updates_no_outsider(plan, bundle, decisions.pairings)
+    and clears_once(plan.clears)
+    and clears_only_extra_parents(plan.clears, bundle, destination, keys, decisions.pairings)
+}
+
+// The import is one that has to be accepted, and the plan reuses the records that match.
+pub spec fn is_for_a_good_import<Id: Key + Copy + Owned>(
+  plan: Plan<Id>,
+  bundle: [Record<Id>],
+  destination: [Record<Id>],
+  keys: [NaturalKey],
+  on_conflict: OnConflict,
+  decisions: Decisions<Id>,
+) -> Bool {
+  any reused: Map<Id, Id> {
+    can_import(reused, bundle, destination, keys, on_conflict, decisions)
+      and reuses_just(reused, plan)
+  }
+}
+
 // Whether the destination has a record with this identifier, or a link to one.
 pub spec fn is_in_use<Id: Key + Copy + Owned>(destination: [Record<Id>], id: Id) -> Bool {
   any record in destination {

@@ -179,66 +179,30 @@ pub fn plan<Id: SuitsAnyKind + Key + Copy + Owned>(
   decisions: Decisions<Id> = Decisions {},
   keep_ids: Bool = false,
 ) -> Plan<Id> fails Problem<Id> {
-  claim if succeeds { rules.obeys(result, decisions) }
-  claim if succeeds { rules.keeps_records(result, bundle, destination) }
-  claim if succeeds { rules.inserts_nothing_else(result, bundle) }
-  claim if succeeds { rules.keeps_bundle_links(result, bundle, destination) }
   claim if succeeds {
-    rules.leaves_just_bundle_parents(result, bundle, destination, keys)
-  }
-
-  claim if succeeds and on_conflict is :stop { rules.keeps_destination_links(result, destination) }
-  claim if succeeds { rules.has_no_collision(result, destination) }
-  claim if succeeds { rules.is_in_order(result.inserts, destination) }
-  claim if succeeds {
-    rules.reuses_by_key(result.ids, bundle, destination, keys, decisions)
-  }
-
-  claim if succeeds { rules.is_one_to_one(result.ids) }
-  claim if succeeds {
-    rules.maps_nothing_else(result.ids, bundle, decisions.pairings)
-  }
-
-  claim if succeeds { rules.sets_only_bundle_links(result, bundle) }
-  claim if succeeds { rules.updates_fit_their_records(result, destination) }
-  claim if succeeds { rules.keeps_unnamed_links(result, bundle, destination, keys) }
-  claim if succeeds { rules.clears_once(result.clears) }
-  claim if succeeds {
-    rules.clears_only_extra_parents(result.clears, bundle, destination, keys, decisions.pairings)
-  }
-
-  claim if succeeds {
-    rules.updates_no_outsider(result, bundle, decisions.pairings)
-  }
-
-  claim if succeeds {
-    rules.postpones_no_link_to(decisions.pairings, result.inserts, bundle)
+    rules.is_right(result, bundle, destination, keys, on_conflict, decisions)
   }
 
   claim if succeeds { rules.keeps_own_ids(result.inserts, destination, keep_ids) }
+
+  // Its steps depend on neither the supply nor `keep_ids`.
+  claim if succeeds and Draft(bundle, destination, keys, on_conflict, decisions) returns drafted {
+    drafted.shapes(result, bundle, destination)
+  }
+
+  // The list is handed out from the front.
   claim if succeeds {
     every i, insert in rules.renumbered(result.inserts, destination, keep_ids) {
       supply.get(i) == insert.record.id
     }
   }
 
-  // It accepts every good import that has enough identifiers, and no other.
-  claim if succeeds {
-    any reused: Map<Id, Id> {
-      rules.can_import(reused, bundle, destination, keys, on_conflict, decisions)
-    }
-  }
-
+  // It accepts every good import that has enough identifiers.
   claim every reused: Map<Id, Id> {
     if rules.can_import(reused, bundle, destination, keys, on_conflict, decisions) {
       succeeds == rules.is_enough(supply, bundle, reused, destination, keep_ids)
         and (fails or rules.reuses_just(reused, result))
     }
-  }
-
-  // Its steps depend on neither the supply nor `keep_ids`.
-  claim if succeeds and Draft(bundle, destination, keys, on_conflict, decisions) returns drafted {
-    drafted.shapes(result, bundle, destination)
   }
 
   draft = Draft(bundle, destination, keys, on_conflict, decisions)
@@ -266,49 +230,18 @@ pub fn plan_with<Id: Key + Copy + Owned, E>(
   decisions: Decisions<Id> = Decisions {},
   keep_ids: Bool = false,
 ) -> Plan<Id> fails Problem<Id> | E {
-  claim if succeeds { rules.obeys(result, decisions) }
-  claim if succeeds { rules.keeps_records(result, bundle, destination) }
-  claim if succeeds { rules.inserts_nothing_else(result, bundle) }
-  claim if succeeds { rules.keeps_bundle_links(result, bundle, destination) }
   claim if succeeds {
-    rules.leaves_just_bundle_parents(result, bundle, destination, keys)
+    rules.is_right(result, bundle, destination, keys, on_conflict, decisions)
   }
 
-  claim if succeeds and on_conflict is :stop { rules.keeps_destination_links(result, destination) }
-  claim if succeeds { rules.has_no_collision(result, destination) }
-  claim if succeeds { rules.is_in_order(result.inserts, destination) }
-  claim if succeeds {
-    rules.reuses_by_key(result.ids, bundle, destination, keys, decisions)
+  claim if succeeds { rules.keeps_own_ids(result.inserts, destination, keep_ids) }
+
+  // Its steps depend on neither the supply nor `keep_ids`.
+  claim if succeeds and Draft(bundle, destination, keys, on_conflict, decisions) returns drafted {
+    drafted.shapes(result, bundle, destination)
   }
 
-  claim if succeeds { rules.is_one_to_one(result.ids) }
-  claim if succeeds {
-    rules.maps_nothing_else(result.ids, bundle, decisions.pairings)
-  }
-
-  claim if succeeds { rules.sets_only_bundle_links(result, bundle) }
-  claim if succeeds { rules.updates_fit_their_records(result, destination) }
-  claim if succeeds { rules.keeps_unnamed_links(result, bundle, destination, keys) }
-  claim if succeeds { rules.clears_once(result.clears) }
-  claim if succeeds {
-    rules.clears_only_extra_parents(result.clears, bundle, destination, keys, decisions.pairings)
-  }
-
-  claim if succeeds {
-    rules.updates_no_outsider(result, bundle, decisions.pairings)
-  }
-
-  claim if succeeds {
-    rules.postpones_no_link_to(decisions.pairings, result.inserts, bundle)
-  }
-
-  // It accepts every good import unless the supply falls short, and no other.
-  claim if succeeds {
-    any reused: Map<Id, Id> {
-      rules.can_import(reused, bundle, destination, keys, on_conflict, decisions)
-    }
-  }
-
+  // It accepts every good import unless the supply falls short.
   claim every reused: Map<Id, Id> {
     if rules.can_import(reused, bundle, destination, keys, on_conflict, decisions) {
       if succeeds {
@@ -327,8 +260,6 @@ pub fn plan_with<Id: Key + Copy + Owned, E>(
     }
   }
 
-  claim if succeeds { rules.keeps_own_ids(result.inserts, destination, keep_ids) }
-
   // The supply is asked once for each insert that doesn't keep its identifier, by its kind, and
   // never for an import that's no good.
   claim fresh.draw never called or any reused: Map<Id, Id> {
@@ -344,11 +275,6 @@ pub fn plan_with<Id: Key + Copy + Owned, E>(
       rules.keeps_id(insert.source, destination, keep_ids)
         or fresh.was_drawn_for(insert.record.kind, insert.record.id)
     }
-  }
-
-  // Its steps depend on neither the supply nor `keep_ids`.
-  claim if succeeds and Draft(bundle, destination, keys, on_conflict, decisions) returns drafted {
-    drafted.shapes(result, bundle, destination)
   }
 
   draft = Draft(bundle, destination, keys, on_conflict, decisions)
