@@ -1,11 +1,10 @@
 // Decides all that doesn't depend on the supply, and finishes the plan once that has been drawn on.
 
 import ./clearing
-import ./deciding
 import ./fresh
+import ./inputs { Inputs }
 import ./matching
 import ./ordering
-import ./records
 import ./rewriting
 import ./rules { can_import }
 import ./transplant { Clear, Decisions, NaturalKey, OnConflict, Plan, Problem, Record, Update }
@@ -36,32 +35,20 @@ internal fn Draft.new<Id: Key + Copy + Owned>(
     }
   }
 
-  positions = records.index_bundle(bundle, decisions)
-  destination_positions = records.index_destination(destination)
-  taken = deciding.find_taken(decisions, bundle, positions, destination, destination_positions)
-  keys_by_kind = matching.keys_by_kind<Id>(keys)
-  reused = matching.match_records(
-    bundle,
-    positions,
-    destination,
-    keys_by_kind,
-    decisions,
-    taken,
-    :stop,
-    proof_only(keys),
-  ).reused
+  given = Inputs(bundle, destination, keys, decisions)
+  reused = matching.match_records(given, :stop).reused
   missing_links =
-    rewriting.missing_links(bundle, destination, destination_positions, reused, on_conflict)
+    rewriting.missing_links(bundle, destination, given.destination_positions, reused, on_conflict)
   clears = clearing.extra_parents(
     bundle,
     destination,
-    destination_positions,
-    keys_by_kind,
+    given.destination_positions,
+    given.keys_by_kind,
     decisions.pairings,
     on_conflict,
     proof_only(keys),
   )
-  order = ordering.insertion_order(bundle, positions, keys_by_kind, reused)
+  order = ordering.insertion_order(bundle, given.positions, given.keys_by_kind, reused)
   Draft { reused, order, missing_links, clears }
 }
 
@@ -117,11 +104,7 @@ internal spec fn Draft.fits<Id: Key + Copy + Owned>(
   decisions: Decisions<Id>,
 ) -> Bool {
   can_import(@reused, bundle, destination, keys, on_conflict, decisions)
-    and rules.has_unique_ids(bundle)
-    and rules.has_no_dangling_link(bundle, decisions.pairings)
-    and rules.has_unique_ids(destination)
-    and rules.are_good(decisions, bundle, destination)
-    and rules.has_one_key_for_each_kind(keys)
+    and rules.make_sense(bundle, destination, keys, decisions)
     and rules.is_matching(@reused, bundle, destination, keys, decisions)
     and rules.is_one_to_one(@reused)
     and ordering.is_workable(@order, bundle, @reused)

@@ -2,6 +2,7 @@
 
 import ./deciding { has_decision }
 import ./dependencies
+import ./inputs { Inputs }
 import ./key_index { KeyIndex, OnUnclear }
 import ./records { is_index }
 import ./rules {
@@ -32,49 +33,40 @@ internal data Matching<Id: Key + Owned> {
 }
 
 // Planning and asking share this, so that they agree about which keys are unclear.
-// `listed` is the same keys as the caller gave them, which is how rules.stet takes them.
 internal fn match_records<Id: Key + Copy + Owned>(
-  bundle: [Record<Id>],
-  positions: Map<Id, Int>,
-  destination: [Record<Id>],
-  keys: Map<Text, NaturalKey>,
-  decisions: Decisions<Id>,
-  taken: Map<Id, Id>,
+  given: Inputs<Id>,
   on_unclear: OnUnclear,
-  listed: ProofOnly<[NaturalKey]>,
 ) -> Matching<Id> fails Problem<Id> {
-  proved require is_index(positions, bundle) and has_unique_ids(destination)
-  proved require rules.has_no_dangling_link(bundle, decisions.pairings) and is_by_kind(keys, listed)
-  proved require rules.are_good(decisions, bundle, destination)
-  proved require deciding.is_inverse(taken, decisions.pairings)
   claim never panics
 
-  spec can_match = rules.has_complete_keys(bundle, listed, decisions)
-    and rules.has_no_key_loop(bundle, listed, decisions)
+  spec can_match = rules.has_complete_keys(given.bundle, given.keys, given.decisions)
+    and rules.has_no_key_loop(given.bundle, given.keys, given.decisions)
 
   claim if succeeds { can_match } else { on_unclear is :stop or not can_match }
   claim if succeeds and on_unclear is :stop { result.unclear.is_empty() }
   claim if succeeds {
-    every id, _ in result.unclear { has_record(bundle, id) }
+    every id, _ in result.unclear { has_record(given.bundle, id) }
   }
 
   claim if succeeds and result.unclear.is_empty() {
-    rules.has_distinct_keys(bundle, listed, decisions)
-      and is_matching(result.reused, bundle, destination, listed, decisions)
+    rules.has_distinct_keys(given.bundle, given.keys, given.decisions)
+      and is_matching(result.reused, given.bundle, given.destination, given.keys, given.decisions)
       and is_one_to_one(result.reused)
   }
 
   // If there's any right answer, this finds it.
   claim every right: Map<Id, Id> {
-    if is_matching(right, bundle, destination, listed, decisions)
-        and rules.has_distinct_keys(bundle, listed, decisions)
-        and rules.has_no_key_loop(bundle, listed, decisions) {
+    if is_matching(right, given.bundle, given.destination, given.keys, given.decisions)
+        and rules.has_distinct_keys(given.bundle, given.keys, given.decisions)
+        and rules.has_no_key_loop(given.bundle, given.keys, given.decisions) {
       succeeds
         and result.unclear.is_empty()
         and every id: Id { result.reused.get(id) == right.get(id) }
     }
   }
 
+  Inputs { bundle, destination, decisions, positions, taken, keys_by_kind: keys, .. } = given
+  listed: ProofOnly<[NaturalKey]> = proof_only(given.keys)
   prove every id: Id { taken.has(id) == is_taken(decisions, id) }
   twins = key_index.find_twins(bundle, keys, decisions, on_unclear)
   prove twins.is_empty() == rules.has_distinct_keys(bundle, listed, decisions)

@@ -773,13 +773,23 @@ pub spec fn can_ask<Id: Key + Copy + Owned>(
   keys: [NaturalKey],
   decisions: Decisions<Id>,
 ) -> Bool {
+  make_sense(bundle, destination, keys, decisions)
+    and has_complete_keys(bundle, keys, decisions)
+    and has_no_key_loop(bundle, keys, decisions)
+}
+
+// What has to be so before any records are matched.
+pub spec fn make_sense<Id: Key + Copy + Owned>(
+  bundle: [Record<Id>],
+  destination: [Record<Id>],
+  keys: [NaturalKey],
+  decisions: Decisions<Id>,
+) -> Bool {
   has_unique_ids(bundle)
     and has_unique_ids(destination)
     and are_good(decisions, bundle, destination)
     and has_no_dangling_link(bundle, decisions.pairings)
     and has_one_key_for_each_kind(keys)
-    and has_complete_keys(bundle, keys, decisions)
-    and has_no_key_loop(bundle, keys, decisions)
 }
 
 pub spec fn has_complete_keys<Id: Key + Copy + Owned>(

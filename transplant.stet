@@ -4,11 +4,10 @@
 pub module
 
 import uuid { Uuid }
-import ./deciding
 import ./drafting { Draft }
 import ./fresh
+import ./inputs { Inputs }
 import ./matching
-import ./records
 import ./rules
 
 // An Id tells a record from all the others on its side, whatever their kinds. Where each table has
@@ -304,21 +303,7 @@ pub fn questions<Id: Key + Copy + Owned>(
     result.is_empty() == rules.has_clear_keys(bundle, destination, keys, decisions)
   }
 
-  // These checks are in the same order as a draft's, so that both report the same problem.
-  positions = records.index_bundle(bundle, decisions)
-  destination_positions = records.index_destination(destination)
-  taken = deciding.find_taken(decisions, bundle, positions, destination, destination_positions)
-  keys_by_kind = matching.keys_by_kind<Id>(keys)
-  found = matching.match_records(
-    bundle,
-    positions,
-    destination,
-    keys_by_kind,
-    decisions,
-    taken,
-    :ask,
-    proof_only(keys),
-  )
+  found = matching.match_records(Inputs(bundle, destination, keys, decisions), :ask)
   bundle.filter_map(record => Question {
     record: record.id,
     matches: try found.unclear.get(record.id),
