@@ -4,41 +4,37 @@
 // link may simply not have been exported. A record that's matched by its key can't differ in this
 // way.
 
-import ./matching { is_by_kind }
-import ./records { is_index }
+import ./inputs { Inputs }
 import ./rules { is_cleared, is_extra_parent }
 import ./transplant { Clear, NaturalKey, OnConflict, Problem, Record }
 
-// `listed` is the same keys as the caller gave them, which is how rules.stet takes them.
 internal fn extra_parents<Id: Key + Copy + Owned>(
-  bundle: [Record<Id>],
-  destination: [Record<Id>],
-  destination_positions: Map<Id, Int>,
-  keys: Map<Text, NaturalKey>,
-  paired: Map<Id, Id>,
+  given: Inputs<Id>,
   on_conflict: OnConflict,
-  listed: ProofOnly<[NaturalKey]>,
 ) -> List<Clear<Id>> fails Problem<Id> {
-  proved require is_index(destination_positions, destination) and is_by_kind(keys, listed)
-  proved require rules.has_unique_ids(bundle) and rules.is_one_to_one(paired)
-  proved require every _, id in paired { rules.has_record(destination, id) }
+  spec paired = given.decisions.pairings
   claim never panics
   claim succeeds
-    == (on_conflict is :overwrite or rules.has_no_extra_parent(paired, bundle, destination, listed))
-  claim if succeeds { are_extra(result, bundle, destination, listed, paired) }
+    == (on_conflict is :overwrite
+      or rules.has_no_extra_parent(paired, given.bundle, given.destination, given.keys))
+  claim if succeeds {
+    are_extra(result, given.bundle, given.destination, given.keys, paired)
+  }
+
   claim if succeeds { rules.clears_once(result) }
   claim if succeeds and on_conflict is :stop { result.is_empty() }
 
+  Inputs { bundle, destination, destination_positions, decisions, .. } = given
   var clears = List<Clear<Id>>()
   for at, source in bundle {
     invariant every clear in clears {
       any i in 0..at { paired.get(bundle[i].id) == clear.id }
     }
 
-    invariant rules.clears_only_extra_parents(clears, bundle, destination, listed, paired)
+    invariant rules.clears_only_extra_parents(clears, bundle, destination, given.keys, paired)
 
-    id = paired.get(source.id) else continue
-    key = keys.get(source.kind) else continue
+    id = decisions.pairings.get(source.id) else continue
+    key = given.key_for(source) else continue
     if key.optional_parents.all(name => source.links.has(name)) { continue }
 
     existing = destination[destination_positions[id]]

@@ -39,16 +39,8 @@ internal fn Draft.new<Id: Key + Copy + Owned>(
   reused = matching.match_records(given, :stop).reused
   missing_links =
     rewriting.missing_links(bundle, destination, given.destination_positions, reused, on_conflict)
-  clears = clearing.extra_parents(
-    bundle,
-    destination,
-    given.destination_positions,
-    given.keys_by_kind,
-    decisions.pairings,
-    on_conflict,
-    proof_only(keys),
-  )
-  order = ordering.insertion_order(bundle, given.positions, given.keys_by_kind, reused)
+  clears = clearing.extra_parents(given, on_conflict)
+  order = ordering.insertion_order(given, reused)
   Draft { reused, order, missing_links, clears }
 }
 

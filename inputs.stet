@@ -1,7 +1,6 @@
 // Makes the checks that planning and asking both start with.
 
 import ./deciding
-import ./matching
 import ./records { is_index }
 import ./rules
 import ./transplant { Decisions, NaturalKey, Problem, Record }
@@ -17,12 +16,12 @@ internal type Inputs<Id: Key + Copy + Owned> {
   pub readonly destination_positions: Map<Id, Int>,
   // The destination's records that are paired, each with the source's identifier for it.
   pub readonly taken: Map<Id, Id>,
-  pub readonly keys_by_kind: Map<Text, NaturalKey>,
+  keys_by_kind: Map<Text, NaturalKey>,
 }
   claim rules.make_sense(@bundle, @destination, @keys, @decisions)
   claim is_index(@positions, @bundle) and is_index(@destination_positions, @destination)
   claim deciding.is_inverse(@taken, @decisions.pairings)
-  claim matching.is_by_kind(@keys_by_kind, @keys)
+  claim is_by_kind(@keys_by_kind, @keys)
 
 internal fn Inputs.new(
   bundle: [Record<Id>],
@@ -43,7 +42,7 @@ internal fn Inputs.new(
   positions = records.index_bundle(bundle, decisions)
   destination_positions = records.index_destination(destination)
   taken = deciding.find_taken(decisions, bundle, positions, destination, destination_positions)
-  keys_by_kind = matching.keys_by_kind<Id>(keys)
+  keys_by_kind = index_keys<Id>(keys)
   Inputs {
     bundle,
     destination,
@@ -54,4 +53,29 @@ internal fn Inputs.new(
     taken,
     keys_by_kind,
   }
+}
+
+internal fn Inputs.key_for(self, record: Record<Id>) -> read NaturalKey? {
+  from self
+
+  @keys_by_kind.get(record.kind)
+}
+
+fn index_keys<Id: Owned>(keys: [NaturalKey]) -> Map<Text, NaturalKey> fails Problem<Id> {
+  claim never panics
+  claim succeeds == rules.has_one_key_for_each_kind(keys)
+  claim if succeeds { is_by_kind(result, keys) }
+
+  var by_kind = Map<Text, NaturalKey>()
+  for key in keys {
+    if by_kind.has(key.kind) { fail :several_keys(key.kind) }
+    by_kind[key.kind] = key
+  }
+
+  by_kind
+}
+
+spec fn is_by_kind(by_kind: Map<Text, NaturalKey>, keys: [NaturalKey]) -> Bool {
+  (every key in keys { by_kind.get(key.kind) == key })
+    and every kind, key in by_kind { key.kind == kind and keys.has(key) }
 }

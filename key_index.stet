@@ -1,8 +1,12 @@
 // Looks records up by their natural keys.
 
 import ./deciding { has_decision }
-import ./rules { are_twins, has_key_of, is_complete, is_decided }
-import ./transplant { Decisions, NaturalKey, Problem, Record }
+import ./inputs { Inputs }
+import ./rules {
+  are_twins, has_complete_keys, has_distinct_key, has_distinct_keys, has_key_of, is_complete,
+  is_decided,
+}
+import ./transplant { NaturalKey, Problem, Record }
 
 // What one record has for its kind's natural key. Its parts are kept apart, so that "ab" and "c"
 // can't be mistaken for "a" and "bc".
@@ -15,38 +19,35 @@ type Parent<Id: Owned> = absent | itself | other(Id)
 // What to do about a key that's duplicate or ambiguous: fail, or carry on and find the others.
 internal type OnUnclear = stop | ask
 
-// The positions of the records that have each value.
+// The positions of the destination's records that have each value.
 internal type KeyIndex<Id: Key + Owned> { owners: Map<KeyValue<Id>, List<Int>> }
 
 // A record that's taken, or lacks a part of its key, is left out, and so matches nothing.
-internal fn KeyIndex.new<Id: Key + Copy + Owned>(
-  records: [Record<Id>],
-  keys: Map<Text, NaturalKey>,
-  taken: Map<Id, Id>,
-) -> KeyIndex<Id> {
-  claim result.covers(records, keys, taken)
+internal fn KeyIndex.new<Id: Key + Copy + Owned>(given: Inputs<Id>) -> KeyIndex<Id> {
+  claim result.covers(given)
 
+  Inputs { destination: records, taken, .. } = given
   var owners = Map<KeyValue<Id>, List<Int>>()
   for at, record in records {
     invariant every value, found in owners {
       every i in found {
         0 <= i < at
           and not taken.has(records[i].id)
-          and keys.get(records[i].kind) is some(key)
+          and given.key_for(records[i]) is some(key)
           and describes(value, records[i], key)
       }
     }
 
     invariant every _, found in owners { found.size < 2 or found[0] != found[1] }
     invariant every i in 0..at {
-      if keys.get(records[i].kind) is some(key)
+      if given.key_for(records[i]) is some(key)
           and is_complete(records[i], key)
           and not taken.has(records[i].id) {
         any value, found in owners { describes(value, records[i], key) and found.has(i) }
       }
     }
 
-    key = keys.get(record.kind) else continue
+    key = given.key_for(record) else continue
     if not taken.has(record.id) and missing_part(record, key) is none {
       owners.get_or_insert(key_value(record, key), []).push(at)
     }
@@ -55,20 +56,18 @@ internal fn KeyIndex.new<Id: Key + Copy + Owned>(
   KeyIndex { owners }
 }
 
-// Returns the positions of the records that have the key of `source`, whose parents `ids`
+// Returns the positions of the untaken records that have the key of `source`, whose parents `ids`
 // translates.
 internal fn KeyIndex.find<Id: Key + Copy + Owned>(
   self,
   source: Record<Id>,
   key: NaturalKey,
   ids: Map<Id, Id>,
-  records: ProofOnly<[Record<Id>]>,
-  keys: ProofOnly<Map<Text, NaturalKey>>,
-  taken: ProofOnly<Map<Id, Id>>,
+  given: ProofOnly<Inputs<Id>>,
 ) -> List<Int> {
-  proved require @covers(records, keys, taken)
-    and keys.get(source.kind) == key
-    and is_complete(source, key)
+  spec records = given.destination
+  spec taken = given.taken
+  proved require @covers(given) and given.key_for(source) == key and is_complete(source, key)
   claim every at in result {
     0 <= at < records.size
       and not taken.has(records[at].id)
@@ -96,46 +95,48 @@ internal fn KeyIndex.find<Id: Key + Copy + Owned>(
 }
 
 // Returns the undecided records that share a key, and refuses one whose key is incomplete.
-internal fn find_twins<Id: Key + Copy + Owned>(
-  bundle: [Record<Id>],
-  keys: Map<Text, NaturalKey>,
-  decisions: Decisions<Id>,
-  on_unclear: OnUnclear,
-) -> Set<Id> fails Problem<Id> {
-  claim if succeeds { are_complete(bundle, keys, decisions) }
-  claim if on_unclear is :ask and are_complete(bundle, keys, decisions) { succeeds }
-  claim (succeeds and result.is_empty()) == are_distinct(bundle, keys, decisions)
+internal fn find_twins<Id: Key + Copy + Owned>(given: Inputs<Id>, on_unclear: OnUnclear) -> Set<Id>
+    fails Problem<Id> {
+  spec are_complete = has_complete_keys(given.bundle, given.keys, given.decisions)
+  claim if succeeds { are_complete }
+  claim if on_unclear is :ask and are_complete { succeeds }
+  claim (succeeds and result.is_empty())
+    == has_distinct_keys(given.bundle, given.keys, given.decisions)
   claim if succeeds and on_unclear is :stop { result.is_empty() }
   claim if succeeds {
-    result.is_empty() or any record in bundle {
-      result.has(record.id) and keys.has(record.kind) and not is_decided(decisions, record.id)
+    result.is_empty() or any record in given.bundle {
+      result.has(record.id)
+        and given.key_for(record) is not none
+        and not is_decided(given.decisions, record.id)
     }
   }
 
+  Inputs { bundle, decisions, .. } = given
   var owners = Map<KeyValue<Id>, Id>(), twins = Set<Id>()
   for at, record in bundle {
     invariant every i in 0..at {
-      if keys.get(bundle[i].kind) is some(key) and not is_decided(decisions, bundle[i].id) {
+      if given.key_for(bundle[i]) is some(key) and not is_decided(decisions, bundle[i].id) {
         is_complete(bundle[i], key) and any value, _ in owners { describes(value, bundle[i], key) }
       }
     }
 
     invariant every value, _ in owners {
       any i in 0..at {
-        keys.get(bundle[i].kind) is some(key)
+        given.key_for(bundle[i]) is some(key)
           and not is_decided(decisions, bundle[i].id)
           and describes(value, bundle[i], key)
       }
     }
 
     invariant twins.is_empty() or any twin in bundle {
-      twins.has(twin.id) and keys.has(twin.kind) and not is_decided(decisions, twin.id)
+      twins.has(twin.id) and given.key_for(twin) is not none and not is_decided(decisions, twin.id)
     }
 
-    invariant twins.is_empty() == every i in 0..at { is_distinct(i, bundle, keys, decisions) }
+    invariant twins.is_empty()
+      == every i in 0..at { has_distinct_key(i, bundle, given.keys, decisions) }
 
     if has_decision(decisions, record.id) { continue }
-    key = keys.get(record.kind) else continue
+    key = given.key_for(record) else continue
 
     // Carrying on would let a misspelled key, or a partial export, duplicate records unnoticed.
     if missing_part(record, key) is some(name) { fail :incomplete_key(record.id, name) }
@@ -152,7 +153,7 @@ internal fn find_twins<Id: Key + Copy + Owned>(
       }
     }
 
-    prove owners.has(value) != is_distinct(at, bundle, keys, decisions)
+    prove owners.has(value) != has_distinct_key(at, bundle, given.keys, decisions)
     if owners.put(value, record.id) is some(earlier) {
       if on_unclear is :stop { fail :duplicate_key(earlier, record.id) }
       twins.add(earlier)
@@ -194,63 +195,24 @@ fn translated<Id: Key + Copy + Owned>(take value: KeyValue<Id>, ids: Map<Id, Id>
   KeyValue { ..value, parents }
 }
 
-internal spec fn KeyIndex.covers<Id: Key + Copy + Owned>(
-  self,
-  records: [Record<Id>],
-  keys: Map<Text, NaturalKey>,
-  taken: Map<Id, Id>,
-) -> Bool {
+internal spec fn KeyIndex.covers<Id: Key + Copy + Owned>(self, given: Inputs<Id>) -> Bool {
+  (records, taken) = (given.destination, given.taken)
   (every value, found in @owners {
     every i in found {
       0 <= i < records.size
         and not taken.has(records[i].id)
-        and keys.get(records[i].kind) is some(key)
+        and given.key_for(records[i]) is some(key)
         and describes(value, records[i], key)
     }
   })
     and (every _, found in @owners { found.size < 2 or found[0] != found[1] })
     and every i, record in records {
-      if keys.get(record.kind) is some(key)
+      if given.key_for(record) is some(key)
           and is_complete(record, key)
           and not taken.has(record.id) {
         any value, found in @owners { describes(value, record, key) and found.has(i) }
       }
     }
-}
-
-internal spec fn are_complete<Id: Key + Copy + Owned>(
-  bundle: [Record<Id>],
-  keys: Map<Text, NaturalKey>,
-  decisions: Decisions<Id>,
-) -> Bool {
-  every record in bundle {
-    if keys.get(record.kind) is some(key) {
-      is_decided(decisions, record.id) or is_complete(record, key)
-    }
-  }
-}
-
-internal spec fn are_distinct<Id: Key + Copy + Owned>(
-  bundle: [Record<Id>],
-  keys: Map<Text, NaturalKey>,
-  decisions: Decisions<Id>,
-) -> Bool {
-  every i in 0..bundle.size { is_distinct(i, bundle, keys, decisions) }
-}
-
-// If the record at this position is matched by a key, it has all of it, and no earlier twin.
-internal spec fn is_distinct<Id: Key + Copy + Owned>(
-  at: Int,
-  bundle: [Record<Id>],
-  keys: Map<Text, NaturalKey>,
-  decisions: Decisions<Id>,
-) -> Bool {
-  record = bundle.get(at) else return false
-  if keys.get(record.kind) is some(key) and not is_decided(decisions, record.id) {
-    is_complete(record, key) and every j in 0..at {
-      is_decided(decisions, bundle[j].id) or not are_twins(record, bundle[j], key)
-    }
-  }
 }
 
 spec fn describes<Id: Key + Copy + Owned>(

@@ -3,9 +3,10 @@
 
 import graph { Components, Graph }
 import ./dependencies
+import ./inputs { Inputs }
 import ./records { is_index }
 import ./rules { has_no_dangling_link, has_no_required_loop, is_required_loop, requires }
-import ./transplant { NaturalKey, Problem, Record }
+import ./transplant { Problem, Record }
 
 // How much it matters that a link goes in with its record. A link in a natural key can wait if it's
 // optional, but until it's set the record has the wrong key, which the destination may refuse as a
@@ -24,21 +25,20 @@ data Need { target: Int, firmness: Firmness }
 // A *group* is new records that all lead to each other. No group postpones more than it would in
 // the bundle's own order, if that order would work.
 internal fn insertion_order<Id: Key + Copy + Owned>(
-  bundle: [Record<Id>],
-  positions: Map<Id, Int>,
-  keys: Map<Text, NaturalKey>,
+  given: Inputs<Id>,
   reused: Map<Id, Id>,
 ) -> List<Int> fails Problem<Id> {
-  proved require is_index(positions, bundle) and has_no_dangling_link(bundle, reused)
-  claim succeeds == has_no_required_loop(bundle, reused)
-  claim if succeeds { is_workable(result, bundle, reused) }
+  proved require has_no_dangling_link(given.bundle, reused)
+  claim succeeds == has_no_required_loop(given.bundle, reused)
+  claim if succeeds { is_workable(result, given.bundle, reused) }
   claim if succeeds {
-    every at, record in bundle { reused.has(record.id) or result.has(at) }
+    every at, record in given.bundle { reused.has(record.id) or result.has(at) }
   }
 
+  Inputs { bundle, positions, .. } = given
+
   // A reused record is already there, so no loop through it is an obstacle.
-  needs =
-    bundle.map(record => if reused.has(record.id) { [] } else { needs_of(record, positions, keys) })
+  needs = bundle.map(record => if reused.has(record.id) { [] } else { needs_of(record, given) })
   required = required_needs(bundle, positions, reused)
 
   // Trying the bundle's own order first names a loop from the member that's listed first.
@@ -164,16 +164,12 @@ fn new_only<Id: Key + Copy + Owned>(
 
 // A link from a record to itself, or out of the bundle, is left out, since no order helps or
 // hinders it.
-fn needs_of<Id: Key + Copy + Owned>(
-  record: Record<Id>,
-  positions: Map<Id, Int>,
-  keys: Map<Text, NaturalKey>,
-) -> List<Need> {
+fn needs_of<Id: Key + Copy + Owned>(record: Record<Id>, given: Inputs<Id>) -> List<Need> {
   claim never panics
 
   record.links.filter_map((name, link) => {
     if link.target == record.id { return none }
-    is_in_key = keys.get(record.kind) is some(key)
+    is_in_key = given.key_for(record) is some(key)
       and (key.parents.has(name) or key.optional_parents.has(name))
     firmness: Firmness = if not link.is_optional {
       :required
@@ -183,7 +179,7 @@ fn needs_of<Id: Key + Copy + Owned>(
       :optional
     }
 
-    Need { target: try positions.get(link.target), firmness }
+    Need { target: try given.positions.get(link.target), firmness }
   })
 }
 

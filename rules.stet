@@ -197,11 +197,20 @@ pub spec fn reuses_by_key<Id: Key + Copy + Owned>(
 ) -> Bool {
   every source in bundle {
     is_decided(decisions, source.id) or every other in destination {
-      (ids.get(source.id) == other.id)
-        == (not is_taken(decisions, other.id) and any key in keys {
-          key.kind == source.kind and has_key_of(other, source, key, ids)
-        })
+      (ids.get(source.id) == other.id) == is_match(other, source, ids, keys, decisions)
     }
+  }
+}
+
+pub spec fn is_match<Id: Key + Copy + Owned>(
+  other: Record<Id>,
+  source: Record<Id>,
+  ids: Map<Id, Id>,
+  keys: [NaturalKey],
+  decisions: Decisions<Id>,
+) -> Bool {
+  not is_taken(decisions, other.id) and any key in keys {
+    key.kind == source.kind and has_key_of(other, source, key, ids)
   }
 }
 
@@ -577,12 +586,21 @@ pub spec fn has_distinct_keys<Id: Key + Copy + Owned>(
   keys: [NaturalKey],
   decisions: Decisions<Id>,
 ) -> Bool {
-  every i, record in bundle {
-    every key in keys {
-      if key.kind == record.kind and not is_decided(decisions, record.id) {
-        is_complete(record, key) and every j in 0..i {
-          is_decided(decisions, bundle[j].id) or not are_twins(record, bundle[j], key)
-        }
+  every at in 0..bundle.size { has_distinct_key(at, bundle, keys, decisions) }
+}
+
+// The same, of the record at this position and those before it.
+pub spec fn has_distinct_key<Id: Key + Copy + Owned>(
+  at: Int,
+  bundle: [Record<Id>],
+  keys: [NaturalKey],
+  decisions: Decisions<Id>,
+) -> Bool {
+  record = bundle.get(at) else return false
+  every key in keys {
+    if key.kind == record.kind and not is_decided(decisions, record.id) {
+      is_complete(record, key) and every j in 0..at {
+        is_decided(decisions, bundle[j].id) or not are_twins(record, bundle[j], key)
       }
     }
   }
