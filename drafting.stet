@@ -1,21 +1,20 @@
 // Decides all that doesn't depend on the supply, and finishes the plan once that has been drawn on.
 
-import ./clearing
 import ./fresh
 import ./inputs { Inputs }
 import ./matching
 import ./ordering
+import ./relinking { LinkChanges }
 import ./rewriting
 import ./rules { can_import }
-import ./transplant { Clear, Decisions, NaturalKey, OnConflict, Plan, Problem, Record, Update }
+import ./transplant { Decisions, NaturalKey, OnConflict, Plan, Problem, Record }
 
 internal type Draft<Id: Key + Owned> {
   // The destination's identifier for each record that it already has, in the bundle or not.
   pub readonly reused: Map<Id, Id>,
   // The positions of the new records in the bundle, in the order to insert them.
   pub readonly order: List<Int>,
-  missing_links: List<Update<Id>>,
-  clears: List<Clear<Id>>,
+  changes: LinkChanges<Id>,
 }
 
 internal fn Draft.new<Id: Key + Copy + Owned>(
@@ -35,13 +34,12 @@ internal fn Draft.new<Id: Key + Copy + Owned>(
     }
   }
 
+  // If an import has several problems, the first of these steps to meet one reports it.
   given = Inputs(bundle, destination, keys, decisions)
   reused = matching.match_records(given, :stop).reused
-  missing_links =
-    rewriting.missing_links(bundle, destination, given.destination_positions, reused, on_conflict)
-  clears = clearing.extra_parents(given, on_conflict)
+  changes = relinking.link_changes(given, reused, on_conflict)
   order = ordering.insertion_order(given, reused)
-  Draft { reused, order, missing_links, clears }
+  Draft { reused, order, changes }
 }
 
 // `ids` has an identifier for each of the bundle's records, and each pairing.
@@ -61,6 +59,7 @@ internal fn Draft.finished<Id: Key + Copy + Owned>(
   claim never panics
   claim identical(result.ids, old ids)
   claim (old self).shapes(result, bundle, destination)
+  claim rules.reuses_just(old @reused, result)
   claim rules.is_right(result, bundle, destination, keys, on_conflict, decisions)
   claim result.inserts.size == (old @order).size and every i, at in old @order {
     0 <= at < bundle.size and rules.is_insert_of(result.inserts[i], bundle[at])
@@ -74,12 +73,12 @@ internal fn Draft.finished<Id: Key + Copy + Owned>(
 
   proof matching.fresh_ids_match_nothing(bundle, destination, keys, @reused, ids, decisions)
   (inserts, postponed) = rewriting.new_records(bundle, @order, @reused, ids)
-  spec (left_out, missing) = (postponed, @missing_links)
-  pending = postponed + @missing_links
+  spec (left_out, needed) = (postponed, @changes.to_set)
+  pending = postponed + @changes.to_set
   updates = rewriting.updates(pending, ids)
   proof rewriting.updates_agree_with_bundle(updates, pending, bundle, ids)
-  proof rewriting.updates_leave_none_out(updates, left_out, missing, ids)
-  plan = Plan { clears: @clears, inserts, updates, ids }
+  proof rewriting.updates_leave_none_out(updates, left_out, needed, ids)
+  plan = Plan { clears: @changes.clears, inserts, updates, ids }
   prove rules.keeps_bundle_links(plan, bundle, destination)
   prove rules.leaves_just_bundle_parents(plan, bundle, destination, keys)
   prove rules.keeps_unnamed_links(plan, bundle, destination, keys)
@@ -101,10 +100,7 @@ internal spec fn Draft.fits<Id: Key + Copy + Owned>(
     and rules.is_one_to_one(@reused)
     and ordering.is_workable(@order, bundle, @reused)
     and (every at, record in bundle { @reused.has(record.id) or @order.has(at) })
-    and rewriting.are_missing(@missing_links, bundle, destination, @reused, on_conflict)
-    and clearing.are_extra(@clears, bundle, destination, keys, decisions.pairings)
-    and rules.clears_once(@clears)
-    and (on_conflict is :overwrite or @clears.is_empty())
+    and @changes.fit(bundle, destination, keys, on_conflict, decisions.pairings, @reused)
 }
 
 // Whether this draft settles which records the plan reuses, its order and what it postpones.

@@ -1,77 +1,13 @@
 // Puts the bundle's records and links in terms of the destination's identifiers.
-//
-// A link that no insert carries is *pending*. It's kept as an Update in the bundle's identifiers,
-// until every record has one at the destination.
 
 import ./ordering { is_workable }
-import ./records { has_targets, is_index }
+import ./records { has_targets }
 import ./rules { has_link, has_unique_ids, is_insert_of, is_moved_link, is_one_to_one }
-import ./transplant { Insert, Link, OnConflict, Problem, Record, Update }
+import ./transplant { Insert, Link, Record, Update }
 
-// Returns the links that reused records have in the bundle and lack at the destination.
-internal fn missing_links<Id: Key + Copy + Owned>(
-  bundle: [Record<Id>],
-  destination: [Record<Id>],
-  destination_positions: Map<Id, Int>,
-  reused: Map<Id, Id>,
-  on_conflict: OnConflict,
-) -> List<Update<Id>> fails Problem<Id> {
-  proved require is_index(destination_positions, destination)
-  proved require every _, id in reused { rules.has_record(destination, id) }
-  claim never panics
-  claim if succeeds {
-    are_missing(result, bundle, destination, reused, on_conflict)
-  }
-
-  claim succeeds
-    == (on_conflict is :overwrite or rules.has_no_conflict(reused, bundle, destination))
-
-  var missing = List<Update<Id>>()
-  for source in bundle {
-    id = reused.get(source.id) else continue
-    missing.append(
-      links_to_set(source, destination[destination_positions[id]], reused, on_conflict)
-    )
-  }
-
-  missing
-}
-
-fn links_to_set<Id: Key + Copy + Owned>(
-  source: Record<Id>,
-  existing: Record<Id>,
-  reused: Map<Id, Id>,
-  on_conflict: OnConflict,
-) -> List<Update<Id>> fails Problem<Id> {
-  claim succeeds == (on_conflict is :overwrite or rules.links_agree(source, existing, reused))
-  claim if succeeds {
-    every name, link in source.links {
-      is_pending(result, source.id, name)
-        or (reused.get(link.target) is some(target) and has_link(existing, name, target))
-    }
-  }
-
-  claim if succeeds {
-    every update in result {
-      is_link_of(update, source)
-        and not (reused.get(update.link.target) is some(target)
-          and has_link(existing, update.name, target))
-        and (on_conflict is :overwrite or not existing.links.has(update.name))
-    }
-  }
-
-  var updates = List<Update<Id>>()
-  for name, link in source.links {
-    if existing.links.get(name) is some(current) {
-      if reused.get(link.target) == current.target { continue }
-      if on_conflict is :stop { fail :link_conflict(source.id, name, current.target) }
-    }
-
-    updates.push(Update { kind: source.kind, id: source.id, name, link })
-  }
-
-  updates
-}
+// A link of the bundle that no insert carries. It's in the source's identifiers, and becomes an
+// Update once every record has one at the destination.
+internal data PendingLink<Id: Owned> { kind: Text, source: Id, name: Text, link: Link<Id> }
 
 // Returns an insert for each position in `order`, and the links that had to be postponed.
 internal fn new_records<Id: Key + Copy + Owned>(
@@ -79,7 +15,7 @@ internal fn new_records<Id: Key + Copy + Owned>(
   order: [Int],
   reused: Map<Id, Id>,
   ids: Map<Id, Id>,
-) -> (List<Insert<Id>>, List<Update<Id>>) {
+) -> (List<Insert<Id>>, List<PendingLink<Id>>) {
   proved require has_unique_ids(bundle) and is_workable(order, bundle, reused)
   proved require every record in bundle { ids.has(record.id) and has_targets(ids, record) }
   claim are_new_and_in_order(result.0, reused, ids)
@@ -89,9 +25,11 @@ internal fn new_records<Id: Key + Copy + Owned>(
     0 <= at < bundle.size and carries(result.0[i], bundle[at], result.1, ids)
   }
 
-  claim every update in result.1 { is_from(update, bundle) and is_left_out(update, result.0) }
+  claim every entry in result.1 { is_from(entry, bundle) and is_left_out(entry, result.0) }
 
-  var inserts = List<Insert<Id>>(), postponed = List<Update<Id>>(), arrived = Set.of(reused.keys())
+  var inserts = List<Insert<Id>>()
+  var postponed = List<PendingLink<Id>>()
+  var arrived = Set.of(reused.keys())
   for step, at in order {
     invariant every source, _ in reused { arrived.has(source) }
     invariant every insert in inserts { arrived.has(insert.source) }
@@ -121,15 +59,15 @@ fn new_record<Id: Key + Copy + Owned>(
   source: Record<Id>,
   ids: Map<Id, Id>,
   arrived: Set<Id>,
-) -> (Insert<Id>, List<Update<Id>>) {
+) -> (Insert<Id>, List<PendingLink<Id>>) {
   proved require ids.has(source.id) and has_targets(ids, source)
   proved require every _, link in source.links {
     link.is_optional or link.target == source.id or arrived.has(link.target)
   }
 
   claim carries(result.0, source, result.1, ids)
-  claim every update in result.1 {
-    is_link_of(update, source) and not result.0.record.links.has(update.name)
+  claim every entry in result.1 {
+    is_link_of(entry, source) and not result.0.record.links.has(entry.name)
   }
 
   claim every name, link in source.links {
@@ -143,18 +81,18 @@ fn new_record<Id: Key + Copy + Owned>(
         or (original.target == source.id and not original.is_optional))
   }
 
-  var links = Map<Text, Link<Id>>(), postponed = List<Update<Id>>()
+  var links = Map<Text, Link<Id>>(), postponed = List<PendingLink<Id>>()
   for name, link in source.links {
     invariant every done, _ in links { not _rest.has(done) }
-    invariant every update in postponed {
-      is_link_of(update, source) and not links.has(update.name) and not _rest.has(update.name)
+    invariant every entry in postponed {
+      is_link_of(entry, source) and not links.has(entry.name) and not _rest.has(entry.name)
     }
 
     // A required link to the record itself goes in with the record, as SQL allows.
     if arrived.has(link.target) or (link.target == source.id and not link.is_optional) {
       links[name] = moved(link, ids)
     } else {
-      postponed.push(Update { kind: source.kind, id: source.id, name, link })
+      postponed.push(PendingLink { kind: source.kind, source: source.id, name, link })
     }
   }
 
@@ -162,13 +100,18 @@ fn new_record<Id: Key + Copy + Owned>(
 }
 
 internal fn updates<Id: Key + Copy + Owned>(
-  pending: [Update<Id>],
+  pending: [PendingLink<Id>],
   ids: Map<Id, Id>,
 ) -> List<Update<Id>> {
-  proved require every update in pending { ids.has(update.id) and ids.has(update.link.target) }
+  proved require every entry in pending { ids.has(entry.source) and ids.has(entry.link.target) }
   claim are_moved(result, pending, ids)
 
-  pending.map(update => Update { ..update, id: ids[update.id], link: moved(update.link, ids) })
+  pending.map(entry => Update {
+    kind: entry.kind,
+    id: ids[entry.source],
+    name: entry.name,
+    link: moved(entry.link, ids),
+  })
 }
 
 inline fn moved<Id: Key + Copy + Owned>(link: Link<Id>, ids: Map<Id, Id>) -> Link<Id> {
@@ -178,12 +121,12 @@ inline fn moved<Id: Key + Copy + Owned>(link: Link<Id>, ids: Map<Id, Id>) -> Lin
 // No update can undo a link of the bundle, since it would have to come from that same link.
 internal proof fn updates_agree_with_bundle<Id: Key + Copy + Owned>(
   updates: [Update<Id>],
-  pending: [Update<Id>],
+  pending: [PendingLink<Id>],
   bundle: [Record<Id>],
   ids: Map<Id, Id>,
 ) {
   require has_unique_ids(bundle), is_one_to_one(ids), are_moved(updates, pending, ids)
-  require every update in pending { is_from(update, bundle) }
+  require every entry in pending { is_from(entry, bundle) }
   claim every source in bundle {
     every update in updates {
       if ids.get(source.id) == update.id { is_moved_link(update.link, source, update.name, ids) }
@@ -193,111 +136,64 @@ internal proof fn updates_agree_with_bundle<Id: Key + Copy + Owned>(
 
 internal proof fn updates_leave_none_out<Id: Key + Copy + Owned>(
   updates: [Update<Id>],
-  postponed: [Update<Id>],
-  missing: [Update<Id>],
+  postponed: [PendingLink<Id>],
+  needed: [PendingLink<Id>],
   ids: Map<Id, Id>,
 ) {
-  require are_moved(updates, postponed + missing, ids)
-  claim every update in postponed {
-    ids.get(update.id) is some(id) and is_pending(updates, id, update.name)
+  require are_moved(updates, postponed + needed, ids)
+  claim every entry in postponed {
+    ids.get(entry.source) is some(id) and has_update(updates, id, entry.name)
   }
 
-  claim every update in missing {
-    ids.get(update.id) is some(id) and is_pending(updates, id, update.name)
+  claim every entry in needed {
+    ids.get(entry.source) is some(id) and has_update(updates, id, entry.name)
   }
 }
 
 // The claims above are written in terms of these definitions.
 
 internal spec fn is_link_of<Id: Key + Copy + Owned>(
-  update: Update<Id>,
+  entry: PendingLink<Id>,
   source: Record<Id>,
 ) -> Bool {
-  update.id == source.id
-    and update.kind == source.kind
-    and source.links.get(update.name) == update.link
+  entry.source == source.id
+    and entry.kind == source.kind
+    and source.links.get(entry.name) == entry.link
 }
 
-internal spec fn is_from<Id: Key + Copy + Owned>(update: Update<Id>, bundle: [Record<Id>]) -> Bool {
-  any source in bundle { is_link_of(update, source) }
+internal spec fn is_from<Id: Key + Copy + Owned>(
+  entry: PendingLink<Id>,
+  bundle: [Record<Id>],
+) -> Bool {
+  any source in bundle { is_link_of(entry, source) }
 }
 
 internal spec fn is_pending<Id: Key + Copy + Owned>(
-  pending: [Update<Id>],
+  pending: [PendingLink<Id>],
+  source: Id,
+  name: Text,
+) -> Bool {
+  any entry in pending { entry.source == source and entry.name == name }
+}
+
+internal spec fn has_update<Id: Key + Copy + Owned>(
+  updates: [Update<Id>],
   id: Id,
   name: Text,
 ) -> Bool {
-  any update in pending { update.id == id and update.name == name }
+  any update in updates { update.id == id and update.name == name }
 }
 
-// Whether `pending` is just the links that the reused records need.
-internal spec fn are_missing<Id: Key + Copy + Owned>(
-  pending: [Update<Id>],
-  bundle: [Record<Id>],
-  destination: [Record<Id>],
-  reused: Map<Id, Id>,
-  on_conflict: OnConflict,
-) -> Bool {
-  opaque
-  (every source in bundle {
-    every name, link in source.links {
-      is_kept_if_reused(source, name, link, pending, destination, reused)
-    }
-  })
-    and every update in pending {
-      is_from(update, bundle)
-        and changes_existing(update, destination, reused)
-        and (on_conflict is :overwrite or is_unset(update, destination, reused))
-    }
-}
-
-// Whether `update` is for a reused record that doesn't have that link yet.
-internal spec fn changes_existing<Id: Key + Copy + Owned>(
-  update: Update<Id>,
-  destination: [Record<Id>],
-  reused: Map<Id, Id>,
-) -> Bool {
-  any record in destination {
-    reused.get(update.id) == record.id
-      and not (reused.get(update.link.target) is some(target)
-        and has_link(record, update.name, target))
-  }
-}
-
-// Whether `update` is for a new record that's inserted without that link.
+// Whether `entry` is for a new record that's inserted without that link.
 internal spec fn is_left_out<Id: Key + Copy + Owned>(
-  update: Update<Id>,
+  entry: PendingLink<Id>,
   inserts: [Insert<Id>],
 ) -> Bool {
   any insert in inserts {
-    insert.source == update.id
-      and insert.record.kind == update.kind
-      and not insert.record.links.has(update.name)
+    insert.source == entry.source
+      and insert.record.kind == entry.kind
+      and not insert.record.links.has(entry.name)
   }
-}
-
-internal spec fn is_unset<Id: Key + Copy + Owned>(
-  update: Update<Id>,
-  destination: [Record<Id>],
-  reused: Map<Id, Id>,
-) -> Bool {
-  every record in destination {
-    reused.get(update.id) != record.id or not record.links.has(update.name)
-  }
-}
-
-internal spec fn is_kept_if_reused<Id: Key + Copy + Owned>(
-  source: Record<Id>,
-  name: Text,
-  link: Link<Id>,
-  pending: [Update<Id>],
-  destination: [Record<Id>],
-  reused: Map<Id, Id>,
-) -> Bool {
-  id = reused.get(source.id) else return true
-  is_pending(pending, source.id, name)
-    or (reused.get(link.target) is some(target)
-      and any record in destination { record.id == id and has_link(record, name, target) })
 }
 
 // Whether `insert` is the new form of `source`, with each of its links that isn't pending, and no
@@ -305,7 +201,7 @@ internal spec fn is_kept_if_reused<Id: Key + Copy + Owned>(
 internal spec fn carries<Id: Key + Copy + Owned>(
   insert: Insert<Id>,
   source: Record<Id>,
-  pending: [Update<Id>],
+  pending: [PendingLink<Id>],
   ids: Map<Id, Id>,
 ) -> Bool {
   is_insert_of(insert, source)
@@ -353,11 +249,11 @@ internal spec fn has_just_ready_links<Id: Key + Copy + Owned>(
 
 internal spec fn are_moved<Id: Key + Copy + Owned>(
   updates: [Update<Id>],
-  pending: [Update<Id>],
+  pending: [PendingLink<Id>],
   ids: Map<Id, Id>,
 ) -> Bool {
   updates.size == pending.size and every i, update in updates {
-    ids.get(pending[i].id) == update.id
+    ids.get(pending[i].source) == update.id
       and update.kind == pending[i].kind
       and update.name == pending[i].name
       and update.link.is_optional == pending[i].link.is_optional
