@@ -55,7 +55,7 @@ internal fn Inputs.new(
   }
 }
 
-internal fn Inputs.key_for(self, record: Record<Id>) -> read NaturalKey? {
+internal inline fn Inputs.key_for(self, record: Record<Id>) -> read NaturalKey? {
   from self
 
   @keys_by_kind.get(record.kind)

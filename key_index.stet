@@ -104,11 +104,7 @@ internal fn find_twins<Id: Key + Copy + Owned>(given: Inputs<Id>, on_unclear: On
     == has_distinct_keys(given.bundle, given.keys, given.decisions)
   claim if succeeds and on_unclear is :stop { result.is_empty() }
   claim if succeeds {
-    result.is_empty() or any record in given.bundle {
-      result.has(record.id)
-        and given.key_for(record) is not none
-        and not is_decided(given.decisions, record.id)
-    }
+    result.is_empty() or any record in given.bundle { is_twin(record, result, given) }
   }
 
   Inputs { bundle, decisions, .. } = given
@@ -128,9 +124,7 @@ internal fn find_twins<Id: Key + Copy + Owned>(given: Inputs<Id>, on_unclear: On
       }
     }
 
-    invariant twins.is_empty() or any twin in bundle {
-      twins.has(twin.id) and given.key_for(twin) is not none and not is_decided(decisions, twin.id)
-    }
+    invariant twins.is_empty() or any twin in bundle { is_twin(twin, twins, given) }
 
     invariant twins.is_empty()
       == every i in 0..at { has_distinct_key(i, bundle, given.keys, decisions) }
@@ -213,6 +207,17 @@ internal spec fn KeyIndex.covers<Id: Key + Copy + Owned>(self, given: Inputs<Id>
         any value, found in @owners { describes(value, record, key) and found.has(i) }
       }
     }
+}
+
+// Whether `twins` has this record, which is one that's matched by its key.
+internal spec fn is_twin<Id: Key + Copy + Owned>(
+  record: Record<Id>,
+  twins: Set<Id>,
+  given: Inputs<Id>,
+) -> Bool {
+  twins.has(record.id)
+    and given.key_for(record) is not none
+    and not is_decided(given.decisions, record.id)
 }
 
 spec fn describes<Id: Key + Copy + Owned>(

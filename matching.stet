@@ -5,7 +5,7 @@ part proofs/matching
 import ./deciding { has_decision }
 import ./dependencies
 import ./inputs { Inputs }
-import ./key_index { KeyIndex, OnUnclear }
+import ./key_index { KeyIndex, OnUnclear, is_twin }
 import ./rules {
   are_fresh, are_twins, has_key_of, has_record, is_decided, is_key_loop, is_match, is_matching,
   is_one_to_one, is_parent, reuses_by_key,
@@ -131,7 +131,7 @@ fn match_in_turn<Id: Key + Copy + Owned>(
   }
 
   claim if succeeds and result.unclear.is_empty() {
-    (every record in given.bundle { not twins.has(record.id) })
+    (every record in given.bundle { not is_twin(record, twins, given) })
       and if twins.is_empty() { is_the_matching(result.reused, given) }
   }
 
@@ -146,17 +146,20 @@ fn match_in_turn<Id: Key + Copy + Owned>(
     invariant if on_unclear is :stop or is_solvable { unclear.is_empty() }
     invariant every id, _ in unclear { has_record(given.bundle, id) }
     invariant if unclear.is_empty() {
-      (every i in 0..step { not twins.has(given.bundle[order[i]].id) })
+      (every i in 0..step { not is_twin(given.bundle[order[i]], twins, given) })
         and if twins.is_empty() { is_right_so_far(reused, step, order, given) }
     }
 
+    source = given.bundle[at]
+    proof can_skip(reused, step, order, given)
+    if has_decision(given.decisions, source.id) { continue }
+    key = given.key_for(source) else continue
     if parents[at].any(parent => open.has(parent)) {
       open.add(at)
       continue
     }
 
-    source = given.bundle[at]
-    found = matches_of(source, index, reused, given)
+    found = index.find(source, key, reused, proof_only(given))
     proof finds_the_right_one(found, reused, step, order, given)
     spec before = reused
     if found.size > 1 or twins.has(source.id) {
@@ -175,21 +178,4 @@ fn match_in_turn<Id: Key + Copy + Owned>(
 
   proof ends_right(reused, order, given)
   Matching { reused, unclear }
-}
-
-// Returns the positions of the destination's records that this one matches by its key.
-fn matches_of<Id: Key + Copy + Owned>(
-  source: Record<Id>,
-  index: KeyIndex<Id>,
-  reused: Map<Id, Id>,
-  given: Inputs<Id>,
-) -> List<Int> {
-  proved require index.covers(given)
-  proved require given.bundle.has(source)
-    and rules.has_complete_keys(given.bundle, given.keys, given.decisions)
-  claim are_matches(result, source, reused, given)
-
-  if has_decision(given.decisions, source.id) { return [] }
-  key = given.key_for(source) else return []
-  index.find(source, key, reused, proof_only(given))
 }

@@ -220,6 +220,26 @@ proof fn stays_right<Id: Key + Copy + Owned>(
   prove is_one_to_one(after)
 }
 
+// There's nothing to do for a record that's decided or has no key.
+proof fn can_skip<Id: Key + Copy + Owned>(
+  reused: Map<Id, Id>,
+  step: Int,
+  order: [Int],
+  given: Inputs<Id>,
+) {
+  spec source = given.bundle[order[step]]
+
+  require has_parents_first(order, given), 0 <= step < order.size
+
+  claim if (is_decided(given.decisions, source.id) or given.key_for(source) is none)
+      and rules.has_distinct_keys(given.bundle, given.keys, given.decisions)
+      and is_right_so_far(reused, step, order, given) {
+    is_right_so_far(reused, step + 1, order, given)
+  } by {
+    stays_right(reused, reused, [], step, order, given)
+  }
+}
+
 // Nothing else has become a record's match. A pairing would have taken it, and any other record
 // that matched it would be a twin.
 proof fn is_not_reused_yet<Id: Key + Copy + Owned>(
