@@ -209,11 +209,11 @@ The proofs cover `plan`, `plan_with` and `questions`, for any decisions and any 
 
 **A good import is accepted.** Planning is refused exactly when the import has one of the problems in the table above, or your supply fails. `plan_with` calls the supply only once everything else has passed. Every call ends, if the supply's calls do.
 
-**Importing the same bundle again changes nothing,** if the first plan was carried out and nothing else has changed. The second import succeeds even with an empty supply, and has the same `ids` and no clears, inserts or updates (repeating.stet). That's proved in two cases:
+**Importing the same bundle again changes nothing,** if the first plan was carried out and nothing else has changed. The second import succeeds even with an empty supply, and has the same `ids` and no clears, inserts or updates (proofs/second_import.stet). That's proved in two cases:
 - The second import's only decisions are the first plan's `ids`, as its pairings.
 - Every kind in the bundle has a natural key, and both imports have the same pairings, if any, and call nothing new.
 
-**A plan that's cut short can be finished** as shown above, wherever it stopped between two steps, if nothing else has changed. Only the supply can stop that import. Carrying it out leaves the same records, fields and links as the whole plan would have, apart from the new records' identifiers (finishing.stet).
+**A plan that's cut short can be finished** as shown above, wherever it stopped between two steps, if nothing else has changed. Only the supply can stop that import. Carrying it out leaves the same records, fields and links as the whole plan would have, apart from the new records' identifiers (proofs/cut_short.stet).
 
 **The list of questions is empty exactly when no key is duplicate or ambiguous.** `questions` is refused exactly when the import has one of the problems that are named for it above. It doesn't panic unless memory runs out.
 

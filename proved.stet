@@ -1,14 +1,16 @@
-// This file is only here for its proofs. A generic function's claims are proved for the types that
-// it's called with, so this plans and asks with the usual kinds of identifier.
+// Stet proves a package from the file of this name. Nothing here or in proofs/ runs in a program.
+//
+// A generic function's claims are proved for the types that it's called with. So this plans, asks
+// and starts each of the proofs in proofs/ with the usual kinds of identifier.
 
-import ./drafting { Draft }
-import ./finishing
 import ./fresh
-import ./repeating
+import ./proofs/any_import { Imports }
+import ./proofs/cut_short { finish_from_calls, finish_from_lists }
+import ./proofs/keeping_ids { compare_from_calls, compare_from_lists }
+import ./proofs/second_import { twice }
 import ./rules
 import ./transplant {
-  Decisions, NaturalKey, OnConflict, Plan, Question, Record, SuitsAnyKind, plan, plan_with,
-  questions,
+  Decisions, NaturalKey, OnConflict, Plan, Question, Record, plan_with, questions,
 }
 
 pub type Row = (Text, Int)
@@ -20,23 +22,6 @@ pub port AnySupply {
   number(kind: Str) -> Int? fails SupplyDown
   text(kind: Str) -> Text? fails SupplyDown
   row(kind: Str) -> Row? fails SupplyDown
-}
-
-// Two imports of one bundle, which may each be made in any way.
-pub data Imports<Id: Key + Owned> {
-  bundle: List<Record<Id>>,
-  destination: List<Record<Id>>,
-  keys: List<NaturalKey>,
-  first: Choices<Id>,
-  second: Choices<Id>,
-}
-
-// With no list, the import calls `plan_with`.
-pub data Choices<Id: Key + Owned> {
-  supply: List<Id>?,
-  on_conflict: OnConflict,
-  decisions: Decisions<Id>,
-  keep_ids: Bool,
 }
 
 pub fn by_number(imports: Imports<Int>) -> Plan<Int> {
@@ -63,7 +48,7 @@ pub fn by_table_and_number(
 
   made =
     plan_with(bundle, destination, kind => AnySupply.row(kind), keys, first, decisions, keep_ids)
-  repeating.again_from_calls(
+  second_import.again_from_calls(
     made,
     bundle,
     destination,
@@ -87,51 +72,6 @@ fn ask<Id: Key + Copy + Owned>(imports: Imports<Id>) -> List<Question<Id>> {
   questions(imports.bundle, imports.destination, imports.keys, imports.first.decisions)
 }
 
-// The claims about the second import are in repeating.stet.
-fn twice<Id: SuitsAnyKind + Key + Copy + Owned, E>(
-  imports: Imports<Id>,
-  next_id: fn(Str) -> Id? fails E,
-) -> Plan<Id> {
-  claim terminates
-
-  Imports { bundle, destination, keys, first, second } = imports
-  made = if first.supply is some(supply) {
-    plan(bundle, destination, supply, keys, first.on_conflict, first.decisions, first.keep_ids)
-  } else {
-    plan_with(
-      bundle, destination, next_id, keys, first.on_conflict, first.decisions, first.keep_ids,
-    )
-  }
-
-  if second.supply is some(supply) {
-    repeating.again_from_list(
-      made,
-      bundle,
-      destination,
-      supply,
-      keys,
-      proof_only(first.on_conflict),
-      proof_only(first.decisions),
-      second.on_conflict,
-      second.decisions,
-      second.keep_ids,
-    )
-  } else {
-    repeating.again_from_calls(
-      made,
-      bundle,
-      destination,
-      next_id,
-      keys,
-      proof_only(first.on_conflict),
-      proof_only(first.decisions),
-      second.on_conflict,
-      second.decisions,
-      second.keep_ids,
-    )
-  }
-}
-
 pub fn finish_by_number(imports: Imports<Int>, count: Size) {
   _ = finish_from_lists(imports, count)
   _ = finish_from_calls(imports, count, kind => AnySupply.number(kind))
@@ -146,64 +86,6 @@ pub fn finish_by_table_and_number(imports: Imports<Row>, count: Size) {
   _ = finish_from_calls(imports, count, kind => AnySupply.row(kind))
 }
 
-// Cuts the first import short after `count` steps, and finishes it from the second one's supply.
-// The claims about that are in finishing.stet.
-fn finish_from_lists<Id: SuitsAnyKind + Key + Copy + Owned>(
-  imports: Imports<Id>,
-  count: Size,
-) -> List<Record<Id>>? {
-  Imports { bundle, destination, keys, first, second } = imports
-  Choices { on_conflict, decisions, keep_ids, .. } = first
-  made = plan(bundle, destination, try first.supply, keys, on_conflict, decisions, keep_ids)
-  cut = finishing.cut_short(
-    made,
-    count,
-    proof_only(bundle),
-    destination,
-    proof_only(keys),
-    proof_only(on_conflict),
-    proof_only(decisions),
-  )
-  rest = plan(bundle, cut.partial, try second.supply, keys, on_conflict, cut.rest, keep_ids)
-  cut.finished(
-    rest,
-    proof_only(made.ids),
-    proof_only(bundle),
-    proof_only(destination),
-    proof_only(keys),
-    proof_only(on_conflict),
-  )
-}
-
-// The same, by `plan_with`.
-fn finish_from_calls<Id: Key + Copy + Owned, E>(
-  imports: Imports<Id>,
-  count: Size,
-  next_id: fn(Str) -> Id? fails E,
-) -> List<Record<Id>> {
-  Imports { bundle, destination, keys, first, .. } = imports
-  Choices { on_conflict, decisions, keep_ids, .. } = first
-  made = plan_with(bundle, destination, next_id, keys, on_conflict, decisions, keep_ids)
-  cut = finishing.cut_short(
-    made,
-    count,
-    proof_only(bundle),
-    destination,
-    proof_only(keys),
-    proof_only(on_conflict),
-    proof_only(decisions),
-  )
-  rest = plan_with(bundle, cut.partial, next_id, keys, on_conflict, cut.rest, keep_ids)
-  cut.finished(
-    rest,
-    proof_only(made.ids),
-    proof_only(bundle),
-    proof_only(destination),
-    proof_only(keys),
-    proof_only(on_conflict),
-  )
-}
-
 pub fn compare_by_number(imports: Imports<Int>) {
   _ = compare_from_lists(imports)
   _ = compare_from_calls(imports, kind => AnySupply.number(kind))
@@ -216,42 +98,6 @@ pub fn compare_by_text(imports: Imports<Text>) {
 
 pub fn compare_by_table_and_number(imports: Imports<Row>) {
   _ = compare_from_calls(imports, kind => AnySupply.row(kind))
-}
-
-// Plans the first import without `keep_ids`, and then with it, from the second one's supply. Both
-// plans start by making this same draft, which is made here so that the proof can name it.
-fn compare_from_lists<Id: SuitsAnyKind + Key + Copy + Owned>(
-  imports: Imports<Id>,
-) -> (Plan<Id>, Plan<Id>)? {
-  claim if succeeds and result is some(plans) {
-    rules.have_the_same_steps(plans.0, plans.1, imports.destination)
-  }
-
-  Imports { bundle, destination, keys, first, second } = imports
-  Choices { on_conflict, decisions, .. } = first
-  _draft = Draft(bundle, destination, keys, on_conflict, decisions)
-  usual = plan(bundle, destination, try first.supply, keys, on_conflict, decisions)
-  kept = plan(bundle, destination, try second.supply, keys, on_conflict, decisions, keep_ids: true)
-  proof drafting.shapes_alike(_draft, usual, kept, bundle, destination)
-  (usual, kept)
-}
-
-// The same, by `plan_with`.
-fn compare_from_calls<Id: Key + Copy + Owned, E>(
-  imports: Imports<Id>,
-  next_id: fn(Str) -> Id? fails E,
-) -> (Plan<Id>, Plan<Id>) {
-  claim if succeeds {
-    rules.have_the_same_steps(result.0, result.1, imports.destination)
-  }
-
-  Imports { bundle, destination, keys, first, .. } = imports
-  Choices { on_conflict, decisions, .. } = first
-  _draft = Draft(bundle, destination, keys, on_conflict, decisions)
-  usual = plan_with(bundle, destination, next_id, keys, on_conflict, decisions)
-  kept = plan_with(bundle, destination, next_id, keys, on_conflict, decisions, keep_ids: true)
-  proof drafting.shapes_alike(_draft, usual, kept, bundle, destination)
-  (usual, kept)
 }
 
 pub fn by_each_tables_numbers(

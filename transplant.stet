@@ -251,7 +251,8 @@ pub fn plan_with<Id: Key + Copy + Owned, E>(
     }
   }
 
-  // This is apart from the last claim, which repeating.stet can only rely on if it names no calls.
+  // This is apart from the last claim, which proofs/second_import.stet can only rely on if it
+  // names no calls.
   claim every reused: Map<Id, Id> {
     if fails and rules.can_import(reused, bundle, destination, keys, on_conflict, decisions) {
       fresh.supply_fell_short(bundle, reused, destination, keep_ids)

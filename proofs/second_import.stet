@@ -1,16 +1,64 @@
 // Proves that importing a bundle again changes nothing, if it's fully keyed or the first plan's map
-// was kept. Only other proofs use this.
+// was kept.
 
-import ./matching
-import ./rules { has_key_of, has_link, has_record, has_unique_ids, is_decided, is_right, is_taken }
-import ./transplant {
-  Clear, Decisions, NaturalKey, OnConflict, Plan, Problem, Record, SuitsAnyKind, Update, plan,
-  plan_with,
+import /matching
+import /rules { has_key_of, is_decided, is_right, is_taken }
+import /transplant {
+  Decisions, NaturalKey, OnConflict, Plan, Problem, Record, SuitsAnyKind, plan, plan_with,
+}
+import ./any_import { Imports }
+import ./outcome {
+  arrives, carried_out, has_arrived, has_each_record_once, has_links_of, is_left_alone, is_outcome,
+}
+
+// Plans an import, carries it out, and plans it again. The claims are on the two functions below.
+pub fn twice<Id: SuitsAnyKind + Key + Copy + Owned, E>(
+  imports: Imports<Id>,
+  next_id: fn(Str) -> Id? fails E,
+) -> Plan<Id> {
+  claim terminates
+
+  Imports { bundle, destination, keys, first, second } = imports
+  made = if first.supply is some(supply) {
+    plan(bundle, destination, supply, keys, first.on_conflict, first.decisions, first.keep_ids)
+  } else {
+    plan_with(
+      bundle, destination, next_id, keys, first.on_conflict, first.decisions, first.keep_ids,
+    )
+  }
+
+  if second.supply is some(supply) {
+    again_from_list(
+      made,
+      bundle,
+      destination,
+      supply,
+      keys,
+      proof_only(first.on_conflict),
+      proof_only(first.decisions),
+      second.on_conflict,
+      second.decisions,
+      second.keep_ids,
+    )
+  } else {
+    again_from_calls(
+      made,
+      bundle,
+      destination,
+      next_id,
+      keys,
+      proof_only(first.on_conflict),
+      proof_only(first.decisions),
+      second.on_conflict,
+      second.decisions,
+      second.keep_ids,
+    )
+  }
 }
 
 // Carries out `first`, and returns the plan for a second import of the same bundle. The first was
 // made with `on_conflict` and `decisions`, and the second is made with the arguments after those.
-internal fn again_from_list<Id: SuitsAnyKind + Key + Copy + Owned>(
+fn again_from_list<Id: SuitsAnyKind + Key + Copy + Owned>(
   first: Plan<Id>,
   bundle: [Record<Id>],
   destination: [Record<Id>],
@@ -46,7 +94,7 @@ internal fn again_from_list<Id: SuitsAnyKind + Key + Copy + Owned>(
 }
 
 // The same, by `plan_with`.
-internal fn again_from_calls<Id: Key + Copy + Owned, E>(
+pub fn again_from_calls<Id: Key + Copy + Owned, E>(
   first: Plan<Id>,
   bundle: [Record<Id>],
   destination: [Record<Id>],
@@ -119,70 +167,6 @@ spec fn changes_nothing<Id: Key + Copy + Owned>(second: Plan<Id>, first: Plan<Id
     and every id: Id { second.ids.get(id) == first.ids.get(id) }
 }
 
-// What a caller does with a plan: it makes the clears, the inserts, and then the updates.
-internal fn carried_out<Id: Key + Copy + Owned>(
-  made: Plan<Id>,
-  destination: [Record<Id>],
-) -> List<Record<Id>> {
-  claim is_outcome(result, made, destination)
-
-  destination.map(record => updated(record, made.clears, made.updates))
-    + made.inserts.map(insert => updated(insert.record, [], made.updates))
-}
-
-fn updated<Id: Key + Copy + Owned>(
-  record: Record<Id>,
-  clears: [Clear<Id>],
-  updates: [Update<Id>],
-) -> Record<Id> {
-  claim is_updated(result, record, clears, updates)
-
-  var links = copy record.links
-  for clear in clears {
-    if clear.id == record.id { _ = links.swap_remove(clear.name) }
-  }
-
-  for update in updates {
-    if update.id == record.id { links[update.name] = update.link }
-  }
-
-  Record { ..record, links }
-}
-
-internal spec fn is_outcome<Id: Key + Copy + Owned>(
-  after: [Record<Id>],
-  made: Plan<Id>,
-  destination: [Record<Id>],
-) -> Bool {
-  after.size == destination.size + made.inserts.size
-    and (every i, record in destination { is_updated(after[i], record, made.clears, made.updates) })
-    and every i, insert in made.inserts {
-      is_updated(after[destination.size + i], insert.record, [], made.updates)
-    }
-}
-
-internal spec fn is_updated<Id: Key + Copy + Owned>(
-  now: Record<Id>,
-  before: Record<Id>,
-  clears: [Clear<Id>],
-  updates: [Update<Id>],
-) -> Bool {
-  now.id == before.id
-    and now.kind == before.kind
-    and identical(now.fields, before.fields)
-    and every name: Text {
-      if any update in updates { update.id == now.id and update.name == name } {
-        any update in updates {
-          update.id == now.id and update.name == name and now.links.get(name) == update.link
-        }
-      } else if rules.is_cleared(clears, now.id, name) {
-        not now.links.has(name)
-      } else {
-        now.links.get(name) == before.links.get(name)
-      }
-    }
-}
-
 // Whether each record of the bundle has all of its links in `after`.
 spec fn has_bundle_links<Id: Key + Copy + Owned>(
   after: [Record<Id>],
@@ -193,16 +177,6 @@ spec fn has_bundle_links<Id: Key + Copy + Owned>(
     every record in after {
       if ids.get(source.id) == record.id { has_links_of(record, source, ids) }
     }
-  }
-}
-
-spec fn has_links_of<Id: Key + Copy + Owned>(
-  record: Record<Id>,
-  source: Record<Id>,
-  ids: Map<Id, Id>,
-) -> Bool {
-  every name, link in source.links {
-    ids.get(link.target) is some(target) and has_link(record, name, target)
   }
 }
 
@@ -266,86 +240,6 @@ proof fn is_all_there<Id: Key + Copy + Owned>(
   }
 }
 
-internal spec fn has_arrived<Id: Key + Copy + Owned>(
-  record: Record<Id>,
-  source: Record<Id>,
-  keys: [NaturalKey],
-  ids: Map<Id, Id>,
-  decisions: Decisions<Id>,
-) -> Bool {
-  record.kind == source.kind
-    and has_links_of(record, source, ids)
-    and (every name, _ in record.links { not rules.is_extra_parent(name, record, source, keys) })
-    and every key in keys {
-      if key.kind == source.kind and not is_decided(decisions, source.id) {
-        has_key_of(record, source, key, ids)
-      }
-    }
-}
-
-internal proof fn has_each_record_once<Id: Key + Copy + Owned>(
-  first: Plan<Id>,
-  bundle: [Record<Id>],
-  destination: [Record<Id>],
-  after: [Record<Id>],
-) {
-  require is_outcome(after, first, destination), has_unique_ids(destination)
-  require rules.has_no_collision(first, destination),
-    rules.keeps_records(first, bundle, destination)
-  claim has_unique_ids(after)
-  claim every source in bundle {
-    first.ids.get(source.id) is some(id) and has_record(after, id)
-  }
-}
-
-// A record of the bundle ends up with its links, and with its key too unless it was decided.
-internal proof fn arrives<Id: Key + Copy + Owned>(
-  first: Plan<Id>,
-  bundle: [Record<Id>],
-  destination: [Record<Id>],
-  keys: [NaturalKey],
-  after: [Record<Id>],
-  i: Int,
-  at: Int,
-  on_conflict: OnConflict,
-  decisions: Decisions<Id>,
-) {
-  require is_right(first, bundle, destination, keys, on_conflict, decisions),
-    is_outcome(after, first, destination)
-  require 0 <= i < bundle.size, 0 <= at < after.size, first.ids.get(bundle[i].id) == after[at].id
-  claim has_arrived(after[at], bundle[i], keys, first.ids, decisions)
-
-  source = bundle[i]
-  before = if at < destination.size {
-    destination[at]
-  } else {
-    first.inserts[at - destination.size].record
-  }
-
-  prove is_updated(after[at], before, first.clears, first.updates)
-  prove every update in first.updates {
-    if update.id == before.id { source.links.has(update.name) }
-  }
-
-  prove every record in destination {
-    if record.id == before.id { identical(record, before) }
-  }
-
-  prove every insert in first.inserts {
-    if insert.record.id == before.id { identical(insert.record, before) }
-  }
-
-  prove has_links_of(after[at], source, first.ids)
-  if at < destination.size {
-    prove is_decided(decisions, source.id) or any key in keys {
-      key.kind == source.kind and has_key_of(before, source, key, first.ids)
-    }
-  } else {
-    prove first.inserts[at - destination.size].source == source.id
-    prove rules.is_insert_of(first.inserts[at - destination.size], source)
-  }
-}
-
 // No other untaken record has its key. One from the bundle would be its twin, and one that the plan
 // left alone would have matched the first time.
 proof fn has_no_rival<Id: Key + Copy + Owned>(
@@ -377,25 +271,6 @@ proof fn has_no_rival<Id: Key + Copy + Owned>(
     prove has_key_of(destination[at], bundle[i], key, first.ids)
     prove not is_decided(decisions, bundle[i].id) and not is_taken(decisions, destination[at].id)
   }
-}
-
-// A record that isn't one of the bundle's is just as it was.
-internal proof fn is_left_alone<Id: Key + Copy + Owned>(
-  first: Plan<Id>,
-  bundle: [Record<Id>],
-  destination: [Record<Id>],
-  keys: [NaturalKey],
-  after: [Record<Id>],
-  at: Int,
-  decisions: Decisions<Id>,
-) {
-  require is_outcome(after, first, destination), rules.obeys(first, decisions)
-  require rules.inserts_nothing_else(first, bundle), rules.sets_only_bundle_links(first, bundle)
-  require rules.clears_only_extra_parents(
-    first.clears, bundle, destination, keys, decisions.pairings,
-  )
-  require 0 <= at < after.size, every source in bundle { first.ids.get(source.id) != after[at].id }
-  claim at < destination.size and is_updated(after[at], destination[at], [], [])
 }
 
 // A plan that reuses every record, each of which has its links, is empty.

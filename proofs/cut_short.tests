@@ -1,5 +1,3 @@
-import ./transplant { plan }
-
 // The proof is about calls that return, so this shows that they do, and that each step is a cut.
 test "a plan is cut short after each of its steps, and finished" {
   keys = [NaturalKey { kind: "folder", optional_parents: ["in"] }]

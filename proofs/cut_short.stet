@@ -1,11 +1,71 @@
-// Proves that a plan that's cut short can be finished as README.md says. Only proved.stet uses
-// this.
+// Proves that a plan that's cut short can be finished as README.md says.
 
-import ./repeating { carried_out, is_outcome, is_updated }
-import ./rules { has_link, has_record, has_unique_ids, is_in_use, is_moved_link, is_right }
-import ./transplant { Decisions, NaturalKey, OnConflict, Plan, Record }
+import /rules { has_link, has_record, has_unique_ids, is_in_use, is_moved_link, is_right }
+import /transplant {
+  Decisions, NaturalKey, OnConflict, Plan, Record, SuitsAnyKind, plan, plan_with,
+}
+import ./any_import { Choices, Imports }
+import ./outcome { carried_out, is_outcome, is_updated }
 
-internal data Interruption<Id: Key + Owned> {
+// Cuts the first import short after `count` steps, and finishes it from the second one's supply.
+// The claims about that are on `cut_short` and `Interruption.finished`.
+pub fn finish_from_lists<Id: SuitsAnyKind + Key + Copy + Owned>(
+  imports: Imports<Id>,
+  count: Size,
+) -> List<Record<Id>>? {
+  Imports { bundle, destination, keys, first, second } = imports
+  Choices { on_conflict, decisions, keep_ids, .. } = first
+  made = plan(bundle, destination, try first.supply, keys, on_conflict, decisions, keep_ids)
+  cut = cut_short(
+    made,
+    count,
+    proof_only(bundle),
+    destination,
+    proof_only(keys),
+    proof_only(on_conflict),
+    proof_only(decisions),
+  )
+  rest = plan(bundle, cut.partial, try second.supply, keys, on_conflict, cut.rest, keep_ids)
+  cut.finished(
+    rest,
+    proof_only(made.ids),
+    proof_only(bundle),
+    proof_only(destination),
+    proof_only(keys),
+    proof_only(on_conflict),
+  )
+}
+
+// The same, by `plan_with`.
+pub fn finish_from_calls<Id: Key + Copy + Owned, E>(
+  imports: Imports<Id>,
+  count: Size,
+  next_id: fn(Str) -> Id? fails E,
+) -> List<Record<Id>> {
+  Imports { bundle, destination, keys, first, .. } = imports
+  Choices { on_conflict, decisions, keep_ids, .. } = first
+  made = plan_with(bundle, destination, next_id, keys, on_conflict, decisions, keep_ids)
+  cut = cut_short(
+    made,
+    count,
+    proof_only(bundle),
+    destination,
+    proof_only(keys),
+    proof_only(on_conflict),
+    proof_only(decisions),
+  )
+  rest = plan_with(bundle, cut.partial, next_id, keys, on_conflict, cut.rest, keep_ids)
+  cut.finished(
+    rest,
+    proof_only(made.ids),
+    proof_only(bundle),
+    proof_only(destination),
+    proof_only(keys),
+    proof_only(on_conflict),
+  )
+}
+
+data Interruption<Id: Key + Owned> {
   // What the whole plan would have left.
   whole: List<Record<Id>>,
   // What it did leave.
@@ -15,7 +75,7 @@ internal data Interruption<Id: Key + Owned> {
 }
 
 // Carries out no more than `count` steps of `first`, which was made with `decisions`.
-internal fn cut_short<Id: Key + Copy + Owned>(
+fn cut_short<Id: Key + Copy + Owned>(
   first: Plan<Id>,
   count: Size,
   bundle: ProofOnly<[Record<Id>]>,
@@ -57,7 +117,7 @@ internal fn cut_short<Id: Key + Copy + Owned>(
 }
 
 // Carries out the plan that finishes an import, and returns the records that it leaves.
-internal fn Interruption.finished<Id: Key + Copy + Owned>(
+fn Interruption.finished<Id: Key + Copy + Owned>(
   self,
   second: Plan<Id>,
   ids: ProofOnly<Map<Id, Id>>,
@@ -119,7 +179,7 @@ fn finishing_decisions<Id: Key + Copy + Owned>(
 
 // Whether two imports into `destination`, whose maps are `ids` and `other_ids`, left the same
 // records, apart from the new ones' identifiers.
-internal spec fn are_alike<Id: Key + Copy + Owned>(
+spec fn are_alike<Id: Key + Copy + Owned>(
   records: [Record<Id>],
   others: [Record<Id>],
   ids: Map<Id, Id>,
@@ -176,7 +236,7 @@ spec fn corresponds<Id: Key + Copy + Owned>(
 
 // The rest is the proof.
 
-internal spec fn Interruption.fits<Id: Key + Copy + Owned>(
+spec fn Interruption.fits<Id: Key + Copy + Owned>(
   self,
   ids: Map<Id, Id>,
   bundle: [Record<Id>],
@@ -346,7 +406,7 @@ proof fn is_imported_by<Id: Key + Copy + Owned>(
   require is_outcome(after, made, destination)
   claim is_imported(after, made.ids, bundle, destination, keys)
 
-  repeating.has_each_record_once(made, bundle, destination, after)
+  outcome.has_each_record_once(made, bundle, destination, after)
   prove every source, id in made.ids {
     has_record(after, id) and (has_record(bundle, source) or has_record(destination, id))
   }
@@ -357,7 +417,7 @@ proof fn is_imported_by<Id: Key + Copy + Owned>(
     if bundle.find_where(source => made.ids.get(source.id) == before.id) is some(i) {
       merges(made, after, i, at, bundle, destination, keys, on_conflict, decisions)
     } else {
-      repeating.is_left_alone(made, bundle, destination, keys, after, at, decisions)
+      outcome.is_left_alone(made, bundle, destination, keys, after, at, decisions)
     }
   }
 
@@ -387,7 +447,7 @@ proof fn merges<Id: Key + Copy + Owned>(
 
   (source, before) = (bundle[i], destination[at])
   prove is_updated(after[at], before, made.clears, made.updates)
-  repeating.arrives(made, bundle, destination, keys, after, i, at, on_conflict, decisions)
+  outcome.arrives(made, bundle, destination, keys, after, i, at, on_conflict, decisions)
   prove every update in made.updates {
     if update.id == before.id { is_moved_link(update.link, source, update.name, made.ids) }
   }
@@ -420,7 +480,7 @@ proof fn copies<Id: Key + Copy + Owned>(
   prove has_record(bundle, insert.source)
   if bundle.find_where(source => source.id == insert.source) is some(i) {
     prove made.ids.get(bundle[i].id) == after[at].id and rules.is_insert_of(insert, bundle[i])
-    repeating.arrives(made, bundle, destination, keys, after, i, at, on_conflict, decisions)
+    outcome.arrives(made, bundle, destination, keys, after, i, at, on_conflict, decisions)
     prove every update in made.updates {
       if update.id == after[at].id { is_moved_link(update.link, bundle[i], update.name, made.ids) }
     }
@@ -529,7 +589,7 @@ proof fn can_finish<Id: Key + Copy + Owned>(
   prove every source in bundle { rules.is_decided(rest, source.id) }
   prove every source in bundle {
     every at, record in whole {
-      if ids.get(source.id) == record.id { repeating.has_arrived(record, source, keys, ids, rest) }
+      if ids.get(source.id) == record.id { outcome.has_arrived(record, source, keys, ids, rest) }
     }
   } by {
     prove if at < destination.size {
