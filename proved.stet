@@ -4,15 +4,16 @@
 // and starts each of the proofs in proofs/ with the usual kinds of identifier.
 
 import ./fresh
-import ./proofs/any_import { Imports }
+import ./proofs/any_import { Choices, Import }
 import ./proofs/cut_short { finish_from_calls, finish_from_lists }
 import ./proofs/keeping_ids { compare_from_calls, compare_from_lists }
-import ./proofs/second_import { twice }
+import ./proofs/second_import { import_twice, import_twice_from_calls }
 import ./rules
 import ./transplant {
   Decisions, NaturalKey, OnConflict, Plan, Question, Record, plan_with, questions,
 }
 
+// Only `plan_with` takes these.
 pub type Row = (Text, Int)
 
 pub data SupplyDown {}
@@ -24,83 +25,77 @@ pub port AnySupply {
   row(kind: Str) -> Row? fails SupplyDown
 }
 
-pub fn by_number(imports: Imports<Int>) -> Plan<Int> {
-  twice(imports, kind => AnySupply.number(kind))
+// A second import changes nothing.
+
+pub fn import_twice_by_number(
+  first: Import<Int>,
+  again: Choices<Int>,
+  first_list: List<Int>?,
+  second_list: List<Int>?,
+) -> Plan<Int> {
+  import_twice(first, again, first_list, second_list, kind => AnySupply.number(kind))
 }
 
-pub fn by_text(imports: Imports<Text>) -> Plan<Text> {
-  twice(imports, kind => AnySupply.text(kind))
+pub fn import_twice_by_text(
+  first: Import<Text>,
+  again: Choices<Text>,
+  first_list: List<Text>?,
+  second_list: List<Text>?,
+) -> Plan<Text> {
+  import_twice(first, again, first_list, second_list, kind => AnySupply.text(kind))
 }
 
-// Only `plan_with` takes pairs.
-pub fn by_table_and_number(
-  bundle: [Record<Row>],
-  destination: [Record<Row>],
-  keys: [NaturalKey],
-  first: OnConflict,
-  second: OnConflict,
-  decisions: Decisions<Row>,
-  again: Decisions<Row>,
-  keep_ids: Bool,
-  keep_ids_again: Bool,
-) -> Plan<Row> {
+pub fn import_twice_by_table_and_number(first: Import<Row>, again: Choices<Row>) -> Plan<Row> {
+  import_twice_from_calls(first, again, kind => AnySupply.row(kind))
+}
+
+// A plan that's cut short can be finished.
+
+pub fn finish_by_number(first: Import<Int>, count: Size, supply: [Int], later_supply: [Int]) {
+  _ = finish_from_lists(first, count, supply, later_supply)
+  _ = finish_from_calls(first, count, kind => AnySupply.number(kind))
+}
+
+pub fn finish_by_text(first: Import<Text>, count: Size, supply: [Text], later_supply: [Text]) {
+  _ = finish_from_lists(first, count, supply, later_supply)
+  _ = finish_from_calls(first, count, kind => AnySupply.text(kind))
+}
+
+pub fn finish_by_table_and_number(first: Import<Row>, count: Size) {
+  _ = finish_from_calls(first, count, kind => AnySupply.row(kind))
+}
+
+// Keeping identifiers changes only the numbering.
+
+pub fn compare_keeping_by_number(given: Import<Int>, supply: [Int], other_supply: [Int]) {
+  _ = compare_from_lists(given, supply, other_supply)
+  _ = compare_from_calls(given, kind => AnySupply.number(kind))
+}
+
+pub fn compare_keeping_by_text(given: Import<Text>, supply: [Text], other_supply: [Text]) {
+  _ = compare_from_lists(given, supply, other_supply)
+  _ = compare_from_calls(given, kind => AnySupply.text(kind))
+}
+
+pub fn compare_keeping_by_table_and_number(given: Import<Row>) {
+  _ = compare_from_calls(given, kind => AnySupply.row(kind))
+}
+
+// The claims of `questions` hold, and it ends.
+
+pub fn ask_by_number(given: Import<Int>) -> List<Question<Int>> { ask(given) }
+pub fn ask_by_text(given: Import<Text>) -> List<Question<Text>> { ask(given) }
+pub fn ask_by_table_and_number(given: Import<Row>) -> List<Question<Row>> { ask(given) }
+
+fn ask<Id: Key + Copy + Owned>(given: Import<Id>) -> List<Question<Id>> {
   claim terminates
 
-  made =
-    plan_with(bundle, destination, kind => AnySupply.row(kind), keys, first, decisions, keep_ids)
-  second_import.again_from_calls(
-    made,
-    bundle,
-    destination,
-    kind => AnySupply.row(kind),
-    keys,
-    proof_only(first),
-    proof_only(decisions),
-    second,
-    again,
-    keep_ids_again,
-  )
+  questions(given.bundle, given.destination, given.keys, given.choices.decisions)
 }
 
-pub fn ask_by_number(imports: Imports<Int>) -> List<Question<Int>> { ask(imports) }
-pub fn ask_by_text(imports: Imports<Text>) -> List<Question<Text>> { ask(imports) }
-pub fn ask_by_table_and_number(imports: Imports<Row>) -> List<Question<Row>> { ask(imports) }
+// `plan_with` asks its supply just as it says, and gives no table a number twice.
 
-fn ask<Id: Key + Copy + Owned>(imports: Imports<Id>) -> List<Question<Id>> {
-  claim terminates
-
-  questions(imports.bundle, imports.destination, imports.keys, imports.first.decisions)
-}
-
-pub fn finish_by_number(imports: Imports<Int>, count: Size) {
-  _ = finish_from_lists(imports, count)
-  _ = finish_from_calls(imports, count, kind => AnySupply.number(kind))
-}
-
-pub fn finish_by_text(imports: Imports<Text>, count: Size) {
-  _ = finish_from_lists(imports, count)
-  _ = finish_from_calls(imports, count, kind => AnySupply.text(kind))
-}
-
-pub fn finish_by_table_and_number(imports: Imports<Row>, count: Size) {
-  _ = finish_from_calls(imports, count, kind => AnySupply.row(kind))
-}
-
-pub fn compare_by_number(imports: Imports<Int>) {
-  _ = compare_from_lists(imports)
-  _ = compare_from_calls(imports, kind => AnySupply.number(kind))
-}
-
-pub fn compare_by_text(imports: Imports<Text>) {
-  _ = compare_from_lists(imports)
-  _ = compare_from_calls(imports, kind => AnySupply.text(kind))
-}
-
-pub fn compare_by_table_and_number(imports: Imports<Row>) {
-  _ = compare_from_calls(imports, kind => AnySupply.row(kind))
-}
-
-pub fn by_each_tables_numbers(
+pub fn plan_by_table_and_number(
   bundle: [Record<Row>],
   destination: [Record<Row>],
   keys: [NaturalKey],

@@ -1,20 +1,23 @@
 // The inputs that the proofs hold for, whatever their values.
 
-import /transplant { Decisions, NaturalKey, OnConflict, Record }
+import /rules
+import /transplant { Decisions, NaturalKey, OnConflict, Plan, Record }
 
-// Two imports of one bundle, which may each be made in any way.
-pub data Imports<Id: Key + Owned> {
+// The arguments of `plan` or `plan_with`, apart from the supply.
+pub data Import<Id: Key + Owned> {
   bundle: List<Record<Id>>,
   destination: List<Record<Id>>,
   keys: List<NaturalKey>,
-  first: Choices<Id>,
-  second: Choices<Id>,
+  choices: Choices<Id>,
 }
 
-// With no list, the import calls `plan_with`.
+// What a caller may choose differently when it imports the same bundle again.
 pub data Choices<Id: Key + Owned> {
-  supply: List<Id>?,
-  on_conflict: OnConflict,
-  decisions: Decisions<Id>,
-  keep_ids: Bool,
+  on_conflict: OnConflict = :stop,
+  decisions: Decisions<Id> = Decisions {},
+  keep_ids: Bool = false,
+}
+
+internal spec fn Import.has_right_plan<Id: Key + Copy + Owned>(self, plan: Plan<Id>) -> Bool {
+  rules.is_right(plan, @bundle, @destination, @keys, @choices.on_conflict, @choices.decisions)
 }

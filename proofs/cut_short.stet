@@ -4,65 +4,37 @@ import /rules { has_link, has_record, has_unique_ids, is_in_use, is_moved_link, 
 import /transplant {
   Decisions, NaturalKey, OnConflict, Plan, Record, SuitsAnyKind, plan, plan_with,
 }
-import ./any_import { Choices, Imports }
+import ./any_import { Choices, Import }
 import ./outcome { carried_out, is_outcome, is_updated }
 
-// Cuts the first import short after `count` steps, and finishes it from the second one's supply.
-// The claims about that are on `cut_short` and `Interruption.finished`.
+// Cuts an import short after `count` steps, and finishes it from `later_supply`. The claims about
+// that are on `cut_short` and `Interruption.finished`.
 pub fn finish_from_lists<Id: SuitsAnyKind + Key + Copy + Owned>(
-  imports: Imports<Id>,
+  first: Import<Id>,
   count: Size,
-) -> List<Record<Id>>? {
-  Imports { bundle, destination, keys, first, second } = imports
-  Choices { on_conflict, decisions, keep_ids, .. } = first
-  made = plan(bundle, destination, try first.supply, keys, on_conflict, decisions, keep_ids)
-  cut = cut_short(
-    made,
-    count,
-    proof_only(bundle),
-    destination,
-    proof_only(keys),
-    proof_only(on_conflict),
-    proof_only(decisions),
-  )
-  rest = plan(bundle, cut.partial, try second.supply, keys, on_conflict, cut.rest, keep_ids)
-  cut.finished(
-    rest,
-    proof_only(made.ids),
-    proof_only(bundle),
-    proof_only(destination),
-    proof_only(keys),
-    proof_only(on_conflict),
-  )
+  supply: [Id],
+  later_supply: [Id],
+) -> List<Record<Id>> {
+  Import { bundle, destination, keys, choices } = first
+  Choices { on_conflict, decisions, keep_ids } = choices
+  made = plan(bundle, destination, supply, keys, on_conflict, decisions, keep_ids)
+  cut = cut_short(made, count, first)
+  rest = plan(bundle, cut.partial, later_supply, keys, on_conflict, cut.rest, keep_ids)
+  cut.finished(rest, proof_only(made.ids), proof_only(first))
 }
 
 // The same, by `plan_with`.
 pub fn finish_from_calls<Id: Key + Copy + Owned, E>(
-  imports: Imports<Id>,
+  first: Import<Id>,
   count: Size,
   next_id: fn(Str) -> Id? fails E,
 ) -> List<Record<Id>> {
-  Imports { bundle, destination, keys, first, .. } = imports
-  Choices { on_conflict, decisions, keep_ids, .. } = first
+  Import { bundle, destination, keys, choices } = first
+  Choices { on_conflict, decisions, keep_ids } = choices
   made = plan_with(bundle, destination, next_id, keys, on_conflict, decisions, keep_ids)
-  cut = cut_short(
-    made,
-    count,
-    proof_only(bundle),
-    destination,
-    proof_only(keys),
-    proof_only(on_conflict),
-    proof_only(decisions),
-  )
+  cut = cut_short(made, count, first)
   rest = plan_with(bundle, cut.partial, next_id, keys, on_conflict, cut.rest, keep_ids)
-  cut.finished(
-    rest,
-    proof_only(made.ids),
-    proof_only(bundle),
-    proof_only(destination),
-    proof_only(keys),
-    proof_only(on_conflict),
-  )
+  cut.finished(rest, proof_only(made.ids), proof_only(first))
 }
 
 data Interruption<Id: Key + Owned> {
@@ -74,41 +46,40 @@ data Interruption<Id: Key + Owned> {
   rest: Decisions<Id>,
 }
 
-// Carries out no more than `count` steps of `first`, which was made with `decisions`.
+// Carries out no more than `count` steps of `made`, which is the plan for `first`.
 fn cut_short<Id: Key + Copy + Owned>(
-  first: Plan<Id>,
+  made: Plan<Id>,
   count: Size,
-  bundle: ProofOnly<[Record<Id>]>,
-  destination: [Record<Id>],
-  keys: ProofOnly<[NaturalKey]>,
-  on_conflict: ProofOnly<OnConflict>,
-  decisions: ProofOnly<Decisions<Id>>,
+  first: Import<Id>,
 ) -> Interruption<Id> {
-  proved require is_right(first, bundle, destination, keys, on_conflict, decisions)
+  proved require first.has_right_plan(made)
 
   // Nothing but the supply can stop the import that finishes it.
   claim rules.can_import(
-    result.rest.pairings, bundle, result.partial, keys, on_conflict, result.rest,
+    result.rest.pairings, first.bundle, result.partial, first.keys, first.choices.on_conflict,
+    result.rest,
   )
-  claim is_outcome(result.whole, first, destination)
-  claim result.fits(first.ids, bundle, destination, keys)
+  claim is_outcome(result.whole, made, first.destination)
+  claim result.fits(made.ids, first.bundle, first.destination, first.keys)
 
-  whole = carried_out(first, destination)
-  done = first_steps(first, count)
-  partial = carried_out(done, destination)
-  rest = finishing_decisions(first.ids, partial)
+  whole = carried_out(made, first.destination)
+  done = first_steps(made, count)
+  partial = carried_out(done, first.destination)
+  rest = finishing_decisions(made.ids, partial)
   proof {
-    is_imported_by(first, whole, bundle, destination, keys, on_conflict, decisions)
-    stops_partway(done, first, partial, whole, bundle, destination, keys, decisions)
-    links_to_nothing_unmade(done, first, partial, whole, bundle, destination, keys)
+    Import { bundle, destination, keys, choices } = first
+    Choices { on_conflict, decisions, .. } = choices
+    is_imported_by(made, whole, bundle, destination, keys, on_conflict, decisions)
+    stops_partway(done, made, partial, whole, bundle, destination, keys, decisions)
+    links_to_nothing_unmade(done, made, partial, whole, bundle, destination, keys)
     prove every reused: Map<Id, Id> {
       if rules.can_import(reused, bundle, destination, keys, on_conflict, decisions)
-          and rules.reuses_just(reused, first) {
+          and rules.reuses_just(reused, made) {
         rules.can_import(rest.pairings, bundle, partial, keys, on_conflict, rest)
       }
     } by {
       can_finish(
-        first.ids, reused, partial, whole, rest, bundle, destination, keys, on_conflict, decisions,
+        made.ids, reused, partial, whole, rest, bundle, destination, keys, on_conflict, decisions,
       )
     }
   }
@@ -116,23 +87,24 @@ fn cut_short<Id: Key + Copy + Owned>(
   Interruption { whole, partial, rest }
 }
 
-// Carries out the plan that finishes an import, and returns the records that it leaves.
+// Carries out the plan that finishes `first`, whose own map was `ids`. Returns the records that it
+// leaves.
 fn Interruption.finished<Id: Key + Copy + Owned>(
   self,
   second: Plan<Id>,
   ids: ProofOnly<Map<Id, Id>>,
-  bundle: ProofOnly<[Record<Id>]>,
-  destination: ProofOnly<[Record<Id>]>,
-  keys: ProofOnly<[NaturalKey]>,
-  on_conflict: ProofOnly<OnConflict>,
+  first: ProofOnly<Import<Id>>,
 ) -> List<Record<Id>> {
-  proved require @fits(ids, bundle, destination, keys)
-  proved require is_right(second, bundle, @partial, keys, on_conflict, @rest)
-  claim are_alike(@whole, result, ids, second.ids, destination)
+  proved require @fits(ids, first.bundle, first.destination, first.keys)
+  proved require is_right(
+    second, first.bundle, @partial, first.keys, first.choices.on_conflict, @rest,
+  )
+  claim are_alike(@whole, result, ids, second.ids, first.destination)
 
   after = carried_out(second, @partial)
   proof {
-    is_imported_by(second, after, bundle, @partial, keys, on_conflict, @rest)
+    Import { bundle, destination, keys, choices } = first
+    is_imported_by(second, after, bundle, @partial, keys, choices.on_conflict, @rest)
     keeps_made_ids(second, ids, @partial, @rest, bundle)
     ends_alike(@whole, after, ids, second.ids, @partial, bundle, destination, keys)
   }

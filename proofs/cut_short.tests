@@ -4,7 +4,14 @@ test "a plan is cut short after each of its steps, and finished" {
   bundle = [Record("folder", 1), Record("folder", 2).with_optional_link("in", 2)]
   destination: List<Record<Int>> = [Record("folder", 7).with_optional_link("in", 99)]
   decisions = Decisions { pairings: Map.of_pairs([(1, 7)]) }
-  first = plan(bundle, destination, [8], keys, :overwrite, decisions)
+  first = Import {
+    bundle,
+    destination,
+    keys,
+    choices: Choices { on_conflict: :overwrite, decisions },
+  }
+
+  made = plan(bundle, destination, [8], keys, :overwrite, decisions)
 
   states: List<List<Record<Int>>> = [
     destination,
@@ -14,25 +21,10 @@ test "a plan is cut short after each of its steps, and finished" {
   ]
 
   for count, state in states {
-    cut = cut_short(
-      first,
-      count,
-      proof_only(bundle),
-      destination,
-      proof_only(keys),
-      proof_only(OnConflict.overwrite),
-      proof_only(decisions),
-    )
+    cut = cut_short(made, count, first)
     expect cut.partial == state and cut.whole == states[3]
 
     rest = plan(bundle, cut.partial, [8], keys, :overwrite, cut.rest)
-    expect cut.finished(
-      rest,
-      proof_only(first.ids),
-      proof_only(bundle),
-      proof_only(destination),
-      proof_only(keys),
-      proof_only(OnConflict.overwrite),
-    ) == cut.whole
+    expect cut.finished(rest, proof_only(made.ids), proof_only(first)) == cut.whole
   }
 }

@@ -6,124 +6,117 @@ import /rules { has_key_of, is_decided, is_right, is_taken }
 import /transplant {
   Decisions, NaturalKey, OnConflict, Plan, Problem, Record, SuitsAnyKind, plan, plan_with,
 }
-import ./any_import { Imports }
+import ./any_import { Choices, Import }
 import ./outcome {
   arrives, carried_out, has_arrived, has_each_record_once, has_links_of, is_left_alone, is_outcome,
 }
 
-// Plans an import, carries it out, and plans it again. The claims are on the two functions below.
-pub fn twice<Id: SuitsAnyKind + Key + Copy + Owned, E>(
-  imports: Imports<Id>,
+// Plans an import, carries it out, and plans it again. Each time, it calls `plan` if it has a list,
+// and `plan_with` if it doesn't.
+pub fn import_twice<Id: SuitsAnyKind + Key + Copy + Owned, E>(
+  first: Import<Id>,
+  again: Choices<Id>,
+  first_list: List<Id>?,
+  second_list: List<Id>?,
   next_id: fn(Str) -> Id? fails E,
 ) -> Plan<Id> {
   claim terminates
 
-  Imports { bundle, destination, keys, first, second } = imports
-  made = if first.supply is some(supply) {
-    plan(bundle, destination, supply, keys, first.on_conflict, first.decisions, first.keep_ids)
+  Import { bundle, destination, keys, choices } = first
+  Choices { on_conflict, decisions, keep_ids } = choices
+  made = if first_list is some(supply) {
+    plan(bundle, destination, supply, keys, on_conflict, decisions, keep_ids)
   } else {
-    plan_with(
-      bundle, destination, next_id, keys, first.on_conflict, first.decisions, first.keep_ids,
-    )
+    plan_with(bundle, destination, next_id, keys, on_conflict, decisions, keep_ids)
   }
 
-  if second.supply is some(supply) {
-    again_from_list(
-      made,
-      bundle,
-      destination,
-      supply,
-      keys,
-      proof_only(first.on_conflict),
-      proof_only(first.decisions),
-      second.on_conflict,
-      second.decisions,
-      second.keep_ids,
-    )
+  if second_list is some(supply) {
+    again_from_list(made, first, again, supply)
   } else {
-    again_from_calls(
-      made,
-      bundle,
-      destination,
-      next_id,
-      keys,
-      proof_only(first.on_conflict),
-      proof_only(first.decisions),
-      second.on_conflict,
-      second.decisions,
-      second.keep_ids,
-    )
+    again_from_calls(made, first, again, next_id)
   }
 }
 
-// Carries out `first`, and returns the plan for a second import of the same bundle. The first was
-// made with `on_conflict` and `decisions`, and the second is made with the arguments after those.
+// The same, for identifiers that only `plan_with` takes.
+pub fn import_twice_from_calls<Id: Key + Copy + Owned, E>(
+  first: Import<Id>,
+  again: Choices<Id>,
+  next_id: fn(Str) -> Id? fails E,
+) -> Plan<Id> {
+  claim terminates
+
+  Import { bundle, destination, keys, choices } = first
+  Choices { on_conflict, decisions, keep_ids } = choices
+  made = plan_with(bundle, destination, next_id, keys, on_conflict, decisions, keep_ids)
+  again_from_calls(made, first, again, next_id)
+}
+
+// Carries out `made`, which is the plan for `first`, and plans a second import of the same bundle.
 fn again_from_list<Id: SuitsAnyKind + Key + Copy + Owned>(
-  first: Plan<Id>,
-  bundle: [Record<Id>],
-  destination: [Record<Id>],
+  made: Plan<Id>,
+  first: Import<Id>,
+  again: Choices<Id>,
   supply: [Id],
-  keys: [NaturalKey],
-  on_conflict: ProofOnly<OnConflict>,
-  decisions: ProofOnly<Decisions<Id>>,
-  on_conflict_again: OnConflict,
-  again: Decisions<Id>,
-  keep_ids: Bool,
 ) -> Plan<Id> fails Problem<Id> {
-  proved require is_right(first, bundle, destination, keys, on_conflict, decisions)
-  claim if has_only_pairings(again, first.ids) { succeeds and changes_nothing(result, first) }
-  claim if is_fully_keyed(bundle, keys)
-      and decisions.new.size == 0
-      and identical(again, decisions) {
-    succeeds and changes_nothing(result, first)
+  proved require first.has_right_plan(made)
+  claim if has_only_pairings(again.decisions, made.ids) {
+    succeeds and changes_nothing(result, made)
   }
 
-  after = carried_out(first, destination)
-  proof if finds_all(again, first, bundle, keys, decisions) {
+  claim if is_fully_keyed(first.bundle, first.keys)
+      and first.choices.decisions.new.size == 0
+      and identical(again.decisions, first.choices.decisions) {
+    succeeds and changes_nothing(result, made)
+  }
+
+  Import { bundle, destination, keys, choices } = first
+  after = carried_out(made, destination)
+  proof if finds_all(again.decisions, made, bundle, keys, choices.decisions) {
     is_all_there(
-      first, bundle, destination, keys, after, on_conflict, decisions, on_conflict_again, again,
+      made, bundle, destination, keys, after, choices.on_conflict, choices.decisions,
+      again.on_conflict, again.decisions,
     )
   }
 
-  second = plan(bundle, after, supply, keys, on_conflict_again, again, keep_ids)
-  proof if finds_all(again, first, bundle, keys, decisions) {
-    has_nothing_to_do(second, first, bundle, after, keys, again)
+  second = plan(bundle, after, supply, keys, again.on_conflict, again.decisions, again.keep_ids)
+  proof if finds_all(again.decisions, made, bundle, keys, choices.decisions) {
+    has_nothing_to_do(second, made, bundle, after, keys, again.decisions)
   }
 
   second
 }
 
 // The same, by `plan_with`.
-pub fn again_from_calls<Id: Key + Copy + Owned, E>(
-  first: Plan<Id>,
-  bundle: [Record<Id>],
-  destination: [Record<Id>],
+fn again_from_calls<Id: Key + Copy + Owned, E>(
+  made: Plan<Id>,
+  first: Import<Id>,
+  again: Choices<Id>,
   next_id: fn(Str) -> Id? fails E,
-  keys: [NaturalKey],
-  on_conflict: ProofOnly<OnConflict>,
-  decisions: ProofOnly<Decisions<Id>>,
-  on_conflict_again: OnConflict,
-  again: Decisions<Id>,
-  keep_ids: Bool,
 ) -> Plan<Id> fails Problem<Id> | E {
-  proved require is_right(first, bundle, destination, keys, on_conflict, decisions)
-  claim if has_only_pairings(again, first.ids) { succeeds and changes_nothing(result, first) }
-  claim if is_fully_keyed(bundle, keys)
-      and decisions.new.size == 0
-      and identical(again, decisions) {
-    succeeds and changes_nothing(result, first)
+  proved require first.has_right_plan(made)
+  claim if has_only_pairings(again.decisions, made.ids) {
+    succeeds and changes_nothing(result, made)
   }
 
-  after = carried_out(first, destination)
-  proof if finds_all(again, first, bundle, keys, decisions) {
+  claim if is_fully_keyed(first.bundle, first.keys)
+      and first.choices.decisions.new.size == 0
+      and identical(again.decisions, first.choices.decisions) {
+    succeeds and changes_nothing(result, made)
+  }
+
+  Import { bundle, destination, keys, choices } = first
+  after = carried_out(made, destination)
+  proof if finds_all(again.decisions, made, bundle, keys, choices.decisions) {
     is_all_there(
-      first, bundle, destination, keys, after, on_conflict, decisions, on_conflict_again, again,
+      made, bundle, destination, keys, after, choices.on_conflict, choices.decisions,
+      again.on_conflict, again.decisions,
     )
   }
 
-  second = plan_with(bundle, after, next_id, keys, on_conflict_again, again, keep_ids)
-  proof if finds_all(again, first, bundle, keys, decisions) {
-    has_nothing_to_do(second, first, bundle, after, keys, again)
+  second =
+    plan_with(bundle, after, next_id, keys, again.on_conflict, again.decisions, again.keep_ids)
+  proof if finds_all(again.decisions, made, bundle, keys, choices.decisions) {
+    has_nothing_to_do(second, made, bundle, after, keys, again.decisions)
   }
 
   second
