@@ -3,8 +3,10 @@
 import transplant {
   Clear, Insert, Link, NaturalKey, OnConflict, Plan, Record, Update, plan, plan_with, questions,
 }
-import ./folders { carried_out, folder, keys, top_folder }
-import ./tracker { decide, inserted, only_maps, project, supply, task, user }
+import ./helpers/tracker {
+  carried_out, decide, folder, inserted, keys, loose_task, only_maps, project, supply, task,
+  top_folder, user,
+}
 
 const side_by_side: List<Record<Int>> = [top_folder(1, "trash"), top_folder(2, "docs")]
 const in_trash: List<Record<Int>> = [top_folder(7, "trash"), folder(8, "docs", 7)]
@@ -109,7 +111,7 @@ test "a parent is cleared once, however often its key names it" {
 }
 
 test "a link stays if it's outside the key, or is a parent that the key needs" {
-  bundle = [project(1, "Apollo"), Record("task", 2).with_field("title", "Fuel")]
+  bundle = [project(1, "Apollo"), loose_task(2, "Fuel")]
   destination = [
     user(6, "Ann"),
     project(7, "Apollo").with_optional_link("owner", 6),

@@ -1,6 +1,6 @@
 import transplant { Decisions, Link, Problem, Record, Update, plan, plan_with, questions }
-import ./tracker {
-  comment, decide, folder, inserted, keys, only_maps, planned, project, supply, task, user,
+import ./helpers/tracker {
+  comment, decide, inserted, keys, only_maps, planned, project, section, supply, task, user,
 }
 
 test "a decision says which namesake I mean, or that it's neither" {
@@ -96,8 +96,8 @@ test "a new task shares its key with a paired one until the update that moves th
 }
 
 test "a decision breaks a key loop" {
-  bundle = [folder(1, "a", 2), folder(2, "b", 1)]
-  destination = [folder(7, "a", 8), folder(8, "b", 7)]
+  bundle = [section(1, "a", 2), section(2, "b", 1)]
+  destination = [section(7, "a", 8), section(8, "b", 7)]
   expect planned(bundle, destination, decide()) fails :key_loop([1, 2])
   expect planned(bundle, destination, decide([(1, 7)])) == only_maps([(1, 7), (2, 8)])
   expect planned(bundle, destination, decide(new: [1])) fails :required_loop([1, 2])

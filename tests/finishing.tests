@@ -1,8 +1,7 @@
 // Finishes plans that were cut short, in the way that README.md gives.
 
 import transplant { Link, Record, Update, plan }
-import ./folders { folder, keys, top_folder }
-import ./tracker { decide, inserted, supply }
+import ./helpers/tracker { decide, folder, inserted, keys, supply, top_folder }
 
 const tree: List<Record<Int>> = [folder(1, "/", 1), folder(2, "docs", 1)]
 

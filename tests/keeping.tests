@@ -1,5 +1,5 @@
 import transplant { Decisions, Link, Plan, Problem, Record, Update, plan, plan_with }
-import ./tracker { comment, decide, inserted, keys, only_maps, project, supply, task, user }
+import ./helpers/tracker { comment, decide, inserted, keys, only_maps, project, supply, task, user }
 
 const apollo: List<Record<Int>> = [project(1, "Apollo"), task(2, "Fuel", 1), comment(3, 2)]
 

@@ -1,6 +1,7 @@
 import transplant { Link, NaturalKey, Plan, Record, Update, plan }
+import ./helpers/tracker { inserted, supply }
 
-const supply: List<Int> = [10, 11, 12, 13, 14]
+fn long_supply() -> List<Int> { List.filled_by(200, n => 1000 + n) }
 
 fn order_of(result: Plan<Int>) -> List<Int> { result.inserts.map(insert => insert.source) }
 
@@ -29,16 +30,15 @@ test "a loop is broken at its optional link, whichever record is listed first" {
 
   if each(false, true) { bundle.reverse() }
   result = plan(bundle, [], supply)
-  expect result.inserts.map(insert => insert.record)
-    == [Record("project", 10), Record("task", 11).with_link("project", 10)]
+  expect inserted(result) == [Record("project", 50), Record("task", 51).with_link("project", 50)]
 
-  link = Link { target: 11, is_optional: true }
-  expect result.updates == [Update { kind: "project", id: 10, name: "pinned", link }]
+  link = Link { target: 51, is_optional: true }
+  expect result.updates == [Update { kind: "project", id: 50, name: "pinned", link }]
 }
 
 test "an optional link that's on no loop goes in with its record" {
   result = plan([Record("task", 1).with_optional_link("owner", 2), Record("user", 2)], [], supply)
-  expect result.inserts[1].record == Record("task", 11).with_optional_link("owner", 10)
+  expect result.inserts[1].record == Record("task", 51).with_optional_link("owner", 50)
   expect result.updates.is_empty()
 }
 
@@ -50,18 +50,18 @@ test "links into a loop and out of it aren't postponed" {
     Record("user", 4),
   ]
 
-  result = plan(bundle, [], supply)
+  result = plan(bundle, [], long_supply())
   expect order_of(result) == [4, 2, 3, 1] and postponed(result) == ["pinned"]
 }
 
 test "a ring needs only one link postponed" {
   ring = List.filled_by(5, n => Record("seat", n).with_optional_link("left", (n + 1) % 5))
-  expect postponed(plan(ring, [], supply)) == ["left"]
+  expect postponed(plan(ring, [], long_supply())) == ["left"]
 }
 
 test "an optional link to the record itself is postponed" {
   result = plan([Record("user", 1).with_optional_link("boss", 1)], [], supply)
-  expect result.inserts[0].record == Record("user", 10) and postponed(result) == ["boss"]
+  expect result.inserts[0].record == Record("user", 50) and postponed(result) == ["boss"]
 }
 
 test "a bundle that lists each record after those that it links to keeps its order" {
@@ -90,8 +90,6 @@ fn project_with_tasks() -> List<Record<Int>> {
 
   bundle
 }
-
-fn long_supply() -> List<Int> { List.filled_by(200, n => 1000 + n) }
 
 test "a chain of tasks needs one update, in the order that it was made or in reverse" {
   var bundle = project_with_tasks()
@@ -124,8 +122,8 @@ test "no more links in keys are postponed than the bundle's order would" {
   result = plan(bundle, [], supply, page_keys)
   expect order_of(result) == [2, 0, 1]
 
-  link = Link { target: 12, is_optional: true }
-  expect result.updates == [Update { kind: "page", id: 10, name: "in", link }]
+  link = Link { target: 52, is_optional: true }
+  expect result.updates == [Update { kind: "page", id: 50, name: "in", link }]
 }
 
 test "each group takes the better order, whether or not that's the listed one" {
@@ -146,6 +144,6 @@ test "a group's listed order gives way to a link in a key that needn't be postpo
     named_page(1).with_link("needs", 2).with_optional_link("in", 0),
   ]
 
-  result = plan(bundle, [], supply, page_keys)
+  result = plan(bundle, [], long_supply(), page_keys)
   expect order_of(result) == [2, 3, 0, 1] and postponed(result) == ["in", "see"]
 }

@@ -3,7 +3,9 @@
 import transplant {
   Decisions, NaturalKey, Plan, Problem, Question, Record, plan, plan_with, questions,
 }
-import ./worlds { World, decided_tangle, decided_world, keeping, moved_tangle, tangle, world }
+import ./helpers/worlds {
+  World, decided_tangle, decided_world, keeping, moved_tangle, tangle, world,
+}
 
 fn planned(w: World) -> Plan<Int> {
   plan(w.bundle, w.destination, w.supply, w.keys, w.on_conflict, w.decisions, w.keep_ids)

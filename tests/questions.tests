@@ -1,5 +1,5 @@
 import transplant { Decisions, Question, Record, questions }
-import ./tracker { comment, decide, folder, inserted, keys, planned, project, task, user }
+import ./helpers/tracker { comment, decide, inserted, keys, planned, project, section, task, user }
 
 // Each question's record, and its matches.
 fn asked(
@@ -55,8 +55,8 @@ test "questions come in rounds, in the orders of the bundle and the destination"
 }
 
 test "twins wait for a grandparent, and a root doesn't wait for itself" {
-  bundle = [folder(4, "b", 2), folder(3, "b", 2), folder(2, "a", 1), folder(1, "/", 1)]
-  roots = [folder(7, "/", 7), folder(8, "/", 8)]
+  bundle = [section(4, "b", 2), section(3, "b", 2), section(2, "a", 1), section(1, "/", 1)]
+  roots = [section(7, "/", 7), section(8, "/", 8)]
   expect asked(bundle, roots) == [(1, [7, 8])]
   expect asked(bundle, roots, each(decide([(1, 7)]), decide(new: [1]))) == [(4, []), (3, [])]
 
@@ -73,13 +73,13 @@ test "asking ignores link conflicts and required loops" {
   moved = [project(1, "Gemini"), task(2, "Fuel", 1)]
   expect asked(moved, [project(7, "Apollo"), task(8, "Fuel", 7)], decide([(2, 8)])).is_empty()
 
-  looped = [folder(1, "a", 2), folder(2, "b", 1)]
-  expect asked(looped, [folder(7, "a", 8), folder(8, "b", 7)], decide(new: [1])).is_empty()
+  looped = [section(1, "a", 2), section(2, "b", 1)]
+  expect asked(looped, [section(7, "a", 8), section(8, "b", 7)], decide(new: [1])).is_empty()
 }
 
 test "asking is refused as planning is, even if there are questions too" {
-  looped = [folder(1, "a", 2), folder(2, "b", 1)]
-  expect asked(looped, [folder(7, "a", 8), folder(8, "b", 7)]) fails :key_loop([1, 2])
+  looped = [section(1, "a", 2), section(2, "b", 1)]
+  expect asked(looped, [section(7, "a", 8), section(8, "b", 7)]) fails :key_loop([1, 2])
 
   twins: List<Record<Int>> = [project(3, "Apollo"), project(4, "Apollo")]
   expect asked(twins + looped, []) fails :key_loop([1, 2])
