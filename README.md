@@ -219,7 +219,7 @@ The proofs cover `plan`, `plan_with` and `questions`, for any decisions and any 
 
 **Planning is only partly proved not to panic.** Its steps that check, match, sort and rewrite records don't, unless your supply panics or memory runs out. The code that joins those steps isn't covered. Nor is the code that chooses where to break loops, which panics beyond 2^30 records or links. Any plan that you do get follows the rules above.
 
-**The rest is only tested,** by examples, and against a slow model on generated imports of up to 50 records (tests/model.tests):
+**The rest is only tested,** by examples, and against a slow model on generated imports of up to 50 records (tests/against_model.tests):
 - A link is postponed only if it's on a loop, and a link in a key only if that loop has nothing but required links and key links.
 - A group postpones no worse than your order of it, if that would work.
 - A bundle that lists each record after all that it links to keeps its order. One that has a loop may be rearranged.

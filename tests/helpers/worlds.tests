@@ -170,6 +170,11 @@ pub fn keeping(take w: World, seed: u32) -> World {
   World { ..w, keep_ids: true }
 }
 
+pub fn each_sort_of_world(seed: u32) -> List<World> {
+  worlds = [world(seed), decided_world(seed), decided_tangle(seed), moved_tangle(seed)]
+  worlds + worlds.map(w => keeping(w, seed))
+}
+
 fn add_namesakes(edit records: List<Record<Int>>, edit rng: Rng) {
   for n in 1..=1 + rng.below(3) {
     original = rng.choice(records) else return
