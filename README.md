@@ -1,7 +1,18 @@
 # transplant
-Copying a project between two installations goes wrong when their identifiers overlap. This package rewrites a bundle of linked records for a new destination. It reuses the records that are already there, gives the rest fresh identifiers, and returns a plan for you to carry out. It reads and writes nothing itself.
+Copying a project from one installation to another goes wrong when their identifiers overlap, since project 1 here isn't project 1 there. This package works out how to make that copy. It reuses the records that are already there, gives the rest fresh identifiers, and rewrites every link between them. It reads and writes nothing itself, but returns a *plan* for you to carry out.
 
-Add it to a program with `stet add DIR my/transplant`, where DIR is this folder.
+Add it to a Stet program with `stet add DIR my/transplant`, where DIR is this folder.
+
+The first four sections are all that a simple import needs. The last says [what's proved and what's only tested](#whats-proved).
+
+## A first import
+You give `transplant.plan` four things:
+- The *bundle* is the records to copy. They come from the *source*.
+- The *destination* is the records that the other installation already has.
+- The *supply* is identifiers that the destination doesn't use.
+- The *natural keys* say when two records are the same thing, such as two users with one email address.
+
+This program copies a project, its task and the task's owner into a database that already has that user:
 
 ```stet
 import my/transplant { NaturalKey, Record }
@@ -13,162 +24,183 @@ fn main() {
     Record("user", 3).with_field("email", "ann@example.com"),
   ]
 
-  destination = [Record("user", 1).with_field("email", "ann@example.com")]
   keys = [
     NaturalKey { kind: "user", fields: ["email"] },
     NaturalKey { kind: "project", fields: ["name"] },
     NaturalKey { kind: "task", fields: ["title"], parents: ["project"] },
   ]
 
-  plan = transplant.plan(bundle, destination, [50, 51, 52], keys)
-  for clear in plan.clears { Console.print("clear {clear.name} of {clear.id}") }
-  for insert in plan.inserts { Console.print("insert {insert.record.kind} {insert.record.id}") }
-  for update in plan.updates {
-    Console.print("set {update.name} of {update.id} to {update.link.target}")
-  }
-}
-```
+  // This Map stands for the destination's database.
+  var database = Map<Int, Record<Int>>()
+  database[1] = Record("user", 1).with_field("email", "ann@example.com")
 
-Ann is reused, and the project's link to its pinned task waits until the task exists:
-
-    insert project 50
-    insert task 51
-    set pinned of 50 to 51
-
-Read the destination and carry out the plan in one transaction, since a plan is only right for the records that it was made from. Without transactions, see [Finishing a plan that was cut short](#finishing-a-plan-that-was-cut-short). demo/main.stet carries a plan out, and then imports the same bundle again.
-
-## What you give it
-- **Records** have a kind, an identifier, text fields and named links. An identifier can be a number, a text or any other Map key, and must be unique on its side, across kinds. If each table has its own numbers, use pairs such as `("task", 7)`, and call `plan_with` as shown below. Only links are rewritten, so don't keep a reference in a field. For a list of links, use a record for each, as a join table does. A second `with_link` of one name silently replaces the first.
-- **The destination** needs all of its records, or the package can't see a match or a collision. Of their fields, only those in keys are read. **One that lacks a part of its key matches nothing, and isn't refused,** since it may rightly lack it. So check how you read them: if the destination's Ann has the field `Name`, and the key says `name`, a second Ann is inserted.
-- **Natural keys,** at most one for each kind, name the fields and the parent links that identify a record. Fields are compared exactly, so normalize their case first if it shouldn't matter. A link that may be absent, such as a top-level folder's parent, goes in `optional_parents`. A kind with no key is created anew by each import, unless you pair its records. A key may name a kind or an optional parent that no record has, so a misspelled one isn't refused, and can duplicate records or match them under the wrong parent.
-- **A root may be its own parent.** A link in a key that leads to its own record counts as "itself", on both sides. It equals another such link, but not an absent link or one to any other record. So two roots with the same name have the same key, and a root and its child of that name don't. A new root is inserted with the link if that's required, and otherwise gets it by an update.
-- **The supply** is a list, which is used from the front, whatever the records' kinds. To draw from a sequence or a generator, call `plan_with(bundle, destination, kind => …, keys)`.
-
-**If an identifier names its table, call `plan_with`.** A list could give `("task", 5)` to a project, and you'd insert a second project 5. `plan_with` asks for each identifier by its record's kind:
-
-```stet
-plan = transplant.plan_with(bundle, destination, kind => (kind, next_number(kind)), keys)
-```
-
-So `plan` only compiles for integers, Texts, UUIDs and distinct types over them. If any value of your own type will do for any record, say so with `MyId is transplant.SuitsAnyKind`. The package never looks inside a Text, so for one such as `"task-5"`, it's up to you to call `plan_with`.
-
-**To let new records keep their own identifiers,** pass `keep_ids: true` to `plan` or `plan_with`:
-
-```stet
-plan = transplant.plan(bundle, destination, supply, keys, keep_ids: true)
-```
-
-A new record then draws on the supply only if a destination record of any kind has its identifier, or links to it. Having the same identifier never makes two records the same one. An offer of a kept identifier stops the import with `id_in_use`, so move a sequence past the numbers of both sides first, which also keeps it from handing one out later.
-
-## What you get
-| Part | What it is |
-|-|-|
-| `plan.clears` | Links to remove first, each by its record's `kind` and `id` at the destination, and its `name`. There are none unless you ask to overwrite. |
-| `plan.inserts` | The new records, in the order to insert them, each with its old identifier as `source`. |
-| `plan.updates` | Links to set afterward: optional ones that were postponed to break a loop, those that a reused record lacks, and those that you overwrite. |
-| `plan.ids` | The destination's identifier for each of the bundle's, and for each that you paired. |
-
-Carry out all three lists, in this order:
-
-```stet
-for clear in plan.clears { _ = database[clear.id].links.swap_remove(clear.name) }
-for insert in plan.inserts { database[insert.record.id] = insert.record }
-for update in plan.updates { database[update.id].links[update.name] = update.link }
-```
-
-A program that asks to overwrite and skips the clears leaves moved records under their old parents.
-
-A reused record keeps the destination's fields. Links from the two sides may form a loop together: if Ann's boss is Bob at the destination, and Bob's is Ann in the bundle, both links are kept.
-
-An import that can't go ahead fails with a `Problem`, which prints as a message:
-
-| Problem | Why |
-|-|-|
-| `ambiguous_key` | A natural key matches several untaken destination records. |
-| `link_conflict` | A reused record's link leads somewhere else at the destination, or a paired record has an optional parent of its key there and not in the bundle. Pass `on_conflict: :overwrite` to let the bundle's win. |
-| `required_loop` | New records form a loop with no optional link. |
-| `key_loop` | Two or more undecided records are each other's ancestors, by the links in their keys. |
-| `duplicate_key`, `incomplete_key` | Two of the bundle's undecided records have the same key, or one lacks a part of its key. |
-| `several_keys` | A kind was given two keys. |
-| `dangling_link` | A link leads out of the bundle. Pair its target, or include it, with a key so that it's reused. |
-| `duplicate_in_bundle`, `duplicate_in_destination` | Two records have the same identifier. |
-| `paired_with_missing` | A pairing names a record that the destination doesn't have, even if something there links to it. |
-| `paired_across_kinds` | A record of the bundle is paired with one of another kind. |
-| `paired_twice` | Two identifiers are paired with one record. |
-| `paired_and_new`, `new_outside_bundle` | An identifier that you called new is also paired, or isn't in the bundle. |
-| `out_of_ids`, `id_in_use` | The supply ran out, or offered an identifier that's in use, that a new record keeps, or that it had already offered. |
-
-**A plan postpones no worse than your own order.** Call new records a *group* if each leads to every other, by links among new records. Suppose that the bundle lists each member of a group after the other members that it requires. Inserting them in that order would postpone each link to a later member. Of the links between the group's members, the plan postpones either fewer links in keys than that would, or as many of those and no more links in all. That holds for each such group, however the rest of the bundle is listed, so it helps to list records in the order that they were made.
-
-The plan may do better than your order, but it doesn't look for the fewest. Where loops overlap and your order is poor or wouldn't work, far more links may be postponed than need be, even those in keys. Until such a link is set, a unique index may refuse its record.
-
-Time and memory grow about in proportion to the records, links and decisions, and to the answer when you ask for questions. Importing 500,000 records twice takes about 2 seconds and 1 GB, counting the records themselves (test/large.stet).
-
-## Deciding which record is which
-Where keys can't tell, you can. This program (demo/decide.stet) asks what's unclear, decides, imports, and imports again with the kept map:
-
-```stet
-import my/transplant { Decisions, NaturalKey, Record }
-
-fn main() {
-  keys = [NaturalKey { kind: "user", fields: ["name"] }]
-  bundle = [Record("user", 1).with_field("name", "Ann"), Record("comment", 2).with_link("by", 1)]
-  anns = [Record("user", 7).with_field("name", "Ann"), Record("user", 8).with_field("name", "Ann")]
-  var database = Map.of(anns, record => (record.id, record))
-
-  // An answer can raise questions about the record's children, so ask until there are none.
-  var decisions = Decisions<Int> {}, taken = Set<Int>()
-  loop {
-    questions = transplant.questions(bundle, database.values(), keys, decisions)
-    if questions.is_empty() { break }
-    for question in questions {
-      // A real program would let a person choose. Two records can't be given the same match.
-      Console.print("is {question.record} one of {question.matches}?")
-      if question.matches.last_where(id => not taken.has(id)) is some(chosen) {
-        decisions.pairings[question.record] = chosen
-        taken.add(chosen)
-      } else {
-        decisions.new.add(question.record)
-      }
-    }
-  }
-
-  plan = transplant.plan(bundle, database.values(), [50, 51], keys, decisions: decisions)
+  plan = transplant.plan(bundle, database.values(), [50, 51, 52], keys)
   for clear in plan.clears { _ = database[clear.id].links.swap_remove(clear.name) }
   for insert in plan.inserts { database[insert.record.id] = insert.record }
   for update in plan.updates { database[update.id].links[update.name] = update.link }
-  Console.print("Ann is {plan.ids[1]}, and her comment is {plan.ids[2]}")
 
-  // The comment has no key, so without the map it would be inserted again.
-  kept = Decisions { pairings: plan.ids }
-  again = transplant.plan(bundle, database.values(), [], keys, decisions: kept)
-  Console.print("{again.inserts.size} inserts and {again.updates.size} updates")
+  for id, record in database {
+    Console.print("{record.kind} {id}")
+    for name, link in record.links { Console.print("  {name} is {link.target}") }
+  }
 }
 ```
 
 It prints:
 
-    is 1 one of [7, 8]?
-    Ann is 8, and her comment is 50
-    0 inserts and 0 updates
+```text
+user 1
+project 50
+  pinned is 51
+task 51
+  project is 50
+  owner is 1
+```
 
-`plan`, `plan_with` and `questions` all take `Decisions`, whose order never changes a plan or a list.
-- **A pairing** says that an identifier of the source is a given destination record. That's reused like any other: it keeps its fields and gains the links that it lacks, and a link conflict stops or overwrites as usual. `pairings` is a Map, so setting an identifier again replaces its pairing.
-- **A move to the top level is a link conflict.** That's when a paired record of the bundle lacks a link in its key's `optional_parents`, and its destination record has that link, wherever it leads. With `:overwrite`, the link is listed in `plan.clears`. No other link is ever cleared, since a bundle may simply not carry it.
-- **Leave a paired record out of the bundle to keep its links unchanged.** That settles a link conflict in the destination's favor.
-- **New** says to insert a record whatever its key matches, in each import in which you say so.
-- **A decided record needs no key,** and isn't matched by one. Its undecided children are matched under whatever it became.
-- **A destination record in a pairing is *taken*.** An undecided record's key is compared only with records that aren't taken.
-- **You may pair an identifier that the bundle lacks,** to import tasks without their project or users. Links to it lead to its destination record, in keys too, and are never postponed. That record is taken even if nothing links to it, and gets no clear or update. The package doesn't know such an identifier's kind, so it can't refuse a pairing with the wrong kind.
-- **Keep `plan.ids`,** and hand it back as the next import's `pairings`. That finds records that have no key, or that were renamed. First take out any that you now call new, or the import is refused.
+Ann is *reused*, because the destination has a user with her key. The project and the task are *new*. They link to each other, so the project's optional link is *postponed*: the project is inserted without it, and an update sets it once the task exists. Importing the same bundle again would change nothing, as demo/main.stet shows.
 
-**Drop a pairing as soon as its record is deleted on either side,** before its identifier or its key is used again. The package can't tell an identifier that's used again from a record that was renamed, so it obeys the pairing. If the source deletes project 1, "Apollo", and gives 1 to "Payroll", then with the kept map Payroll is never created, and its tasks go into Apollo, with no warning. The same happens if the destination gives a deleted record's identifier to another. If the source makes Apollo again as project 2, the old pairing still takes its match, and a second Apollo is inserted.
+**Read the destination and carry out the plan in one transaction,** since a plan is only right for the records that it was made from. If you have no transactions, see [Finishing a plan that was cut short](#finishing-a-plan-that-was-cut-short).
 
-**Decisions can leave two records with one key.** That happens if you call a record new when its key matches, or if its only match is taken, or if a paired record gains, changes or loses a link in its key. A unique index may then refuse the plan, and a later import without the kept map may stop with `ambiguous_key`.
+## If each table has its own numbers
+An identifier must be unique on its side, across all kinds of record. Most databases number each table apart, so use pairs such as `("task", 7)`, and call `plan_with`. In place of a list, it takes a function that gives the next identifier for a kind:
 
-**`questions` lists** every undecided record whose key matches several untaken records, or is also another undecided record's. They come in the bundle's order, each with its untaken `matches` in the destination's order, which for a shared key may be one or none. A record waits, unlisted, while a parent in its key, other than itself, is listed or waiting. So the list is empty exactly when no key is duplicate or ambiguous. Asking is refused, as planning is, for a bad decision, a duplicate identifier, a dangling link, several keys for a kind, an incomplete key or a key loop. It ignores link conflicts and required loops, so planning may still stop for those.
+```stet
+import my/transplant { NaturalKey, Record }
 
-## Finishing a plan that was cut short
+type Id = (Text, Int)
+
+// The type has to be named. In `Record("project", ("project", 1))`, the pair would hold a borrowed
+// Str and not a Text, which doesn't compile.
+fn row(kind: Str, number: Int) -> Record<Id> { Record(kind, (kind, number)) }
+
+fn main() {
+  bundle = [
+    row("project", 1).with_field("name", "Apollo"),
+    row("task", 1).with_field("title", "Fuel").with_link("project", ("project", 1)),
+  ]
+
+  keys = [
+    NaturalKey { kind: "project", fields: ["name"] },
+    NaturalKey { kind: "task", fields: ["title"], parents: ["project"] },
+  ]
+
+  // These Maps stand for the destination's tables and their sequences.
+  var database = Map<Id, Record<Id>>()
+  database[("project", 1)] = row("project", 1).with_field("name", "Gemini")
+  var last_used = Map<Text, Int>.of_pairs([("project", 1), ("task", 0)])
+
+  plan = transplant.plan_with(bundle, database.values(), kind => {
+    last_used.increment(kind)
+    (kind, last_used[kind])
+  }, keys)
+
+  for clear in plan.clears { _ = database[clear.id].links.swap_remove(clear.name) }
+  for insert in plan.inserts { database[insert.record.id] = insert.record }
+  for update in plan.updates { database[update.id].links[update.name] = update.link }
+
+  for (kind, number), record in database {
+    Console.print("{kind} {number}")
+    for name, link in record.links { Console.print("  {name} is {link.target.1}") }
+  }
+}
+```
+
+It prints:
+
+```text
+project 1
+project 2
+task 1
+  project is 2
+```
+
+**If an identifier names its table, always call `plan_with`.** `plan` hands out its list from the front, whatever the records' kinds. It could give `("task", 5)` to a project, and you'd insert a second project 5. So `plan` only compiles for integers, Texts, UUIDs and distinct types over them. If any value of your own type will do for any record, say so with `MyId is transplant.SuitsAnyKind`. The package never looks inside a Text, so for one such as `"task-5"`, it's up to you to call `plan_with`.
+
+## Records and keys
+A record has a kind, an identifier, text fields and named links. An identifier can be a number, a text or any other Map key.
+- Only links are rewritten, so don't keep a reference in a field. For a list of links, use a record for each, as a join table does.
+- `with_link` sets a link that the record can't be inserted without, and `with_optional_link` sets one that can wait. A second link of one name silently replaces the first.
+- Pass all of the destination's records, or the package can't see a match or a collision. Of their fields, it reads only those in keys.
+
+A kind has at most one natural key. That names the fields that identify a record, and the links to its *parents*, as a task is known by its title within its project.
+- A parent that may be absent, such as a top-level folder's, goes in `optional_parents`.
+- Fields are compared exactly, so normalize their case first if it shouldn't matter.
+- A record whose kind has no key is created anew by each import, unless you [say which record it is](#deciding-which-record-is-which).
+- **A misspelled key isn't always refused.** A key may name a kind or an optional parent that no record has. A slip there can duplicate records, or match them under the wrong parent.
+- **A destination record that lacks a part of its key matches nothing, and isn't refused,** since it may rightly lack it. So check how you read them. If the destination's Ann has the field `Name`, and the key says `name`, a second Ann is inserted.
+
+## The plan
+A plan has three lists, and you carry out all of them in this order. It also has a map.
+
+| Part | What it is |
+|-|-|
+| `plan.clears` | Links to remove, each by its record's `kind` and `id` at the destination, and its `name`. There are none unless you ask to [overwrite](#link-conflicts). |
+| `plan.inserts` | The new records, in the order to insert them, each with its old identifier as `source`. |
+| `plan.updates` | Links to set afterward: those that were postponed, those that a reused record lacks, and those that you overwrite. |
+| `plan.ids` | A map from each identifier of the source to the destination's. |
+
+A reused record keeps the destination's fields, and gains the bundle's links that it lacks. Links from the two sides may form a loop together. If Ann's boss is Bob at the destination, and Bob's is Ann in the bundle, both links are kept.
+
+An import that can't go ahead, as when a key matches several records, fails with a [`Problem`](#why-an-import-is-refused) that prints as a message.
+
+## Deciding which record is which
+Where keys can't tell, you can. `plan` and `plan_with` take `Decisions`, which are of two sorts:
+- A *pairing* says that an identifier of the source is a given destination record. That identifier is then *paired*, and the destination record is *taken*. It's reused like any other.
+- Calling a record *new* says to insert it whatever its key matches, in each import in which you say so.
+
+A record that's neither paired nor called new is *undecided*. Only those are matched by their keys, and only with *untaken* records, which are in no pairing. So a decided record needs no key, and its undecided children are matched under whatever it became.
+
+```stet
+var decisions = Decisions<Int> {}
+decisions.pairings[1] = 8
+decisions.new.add(2)
+plan = transplant.plan(bundle, destination, supply, keys, decisions: decisions)
+```
+
+The order of your decisions never changes a plan or a list. `pairings` is a Map, so setting an identifier again replaces its pairing. Two records can't be paired with the same one.
+
+**To find what needs deciding,** call `transplant.questions(bundle, destination, keys, decisions)`. An answer can raise questions about the record's children, so ask until there are none, as the program in demo/decide.stet does.
+
+It lists every undecided record whose key matches several untaken records, or is also another undecided record's. They come in the bundle's order. Each has its untaken `matches` in the destination's order, which for a shared key may be one or none. A record waits, unlisted, while a parent in its key, other than itself, is listed or waiting. So the list is empty exactly when no key is duplicate or ambiguous.
+
+Asking is refused, as planning is, for a bad decision, a duplicate identifier, a dangling link, several keys for a kind, an incomplete key or a key loop. It ignores link conflicts and required loops, so planning may still stop for those.
+
+**You may pair an identifier that the bundle lacks,** to import tasks without their project or users. Links to it lead to its destination record, in keys too, and are never postponed. That record is in `plan.ids`, is taken even if nothing links to it, and gets no clear or update. The package doesn't know such an identifier's kind, so it can't refuse a pairing with the wrong kind.
+
+**Decisions can leave two records with one key.** That happens if you call a record new when its key matches, or if its only match is taken, or if a paired record gains, changes or loses a link in its key. A unique index may then refuse the plan, and a later import without those pairings may stop with `ambiguous_key`.
+
+## Importing again
+Keep `plan.ids`, and hand it back as the next import's `pairings`. This *kept map* finds records that have no key, or that were renamed. First take out any that you now call new, or the import is refused.
+
+**Drop a pairing as soon as its record is deleted on either side,** before its identifier or its key is used again. The package can't tell an identifier that's used again from a record that was renamed, so it obeys the pairing.
+- If the source deletes project 1, "Apollo", and gives 1 to "Payroll", then Payroll is never created, and its tasks go into Apollo, with no warning.
+- The same happens if the destination gives a deleted record's identifier to another.
+- If the source makes Apollo again as project 2, the old pairing still takes its match, and a second Apollo is inserted.
+
+## Link conflicts
+An import stops with `link_conflict` in two cases:
+- A reused record's link leads to one record in the bundle, and to another at the destination.
+- A paired record has moved to the top level. That is, the bundle's record lacks a link in its key's `optional_parents`, and its destination record has that link, wherever it leads.
+
+To let the destination win, pair the record and leave it out of the bundle, which keeps its links unchanged. To let the bundle win, pass `on_conflict: :overwrite`. The first sort of link is then listed in `plan.updates`, and the second in `plan.clears`. No other link is ever cleared, since a bundle may simply not carry it. **A program that asks to overwrite and skips the clears leaves moved records under their old parents.**
+
+**Two records can share a key while a plan is carried out,** even if they don't at its end. Suppose that you overwrite to move a paired task, "Fuel", from Apollo to Gemini, and the bundle also has a new "Fuel" in Apollo. The insert comes before the update that makes the move. Until then Apollo has two tasks called "Fuel", which a unique index would refuse.
+
+## Special cases
+### A root may be its own parent
+A link in a key that leads to its own record counts as "itself", on both sides. It equals another such link, but not an absent link or one to any other record. So two roots with the same name have the same key, and a root and its child of that name don't. A new root is inserted with the link if that's required, and otherwise gets it by an update.
+
+### Keeping identifiers
+To let new records keep their own identifiers, pass `keep_ids: true` to `plan` or `plan_with`. A new record then draws on the supply only if a destination record of any kind has its identifier, or links to it. Having the same identifier never makes two records the same one.
+
+If the supply offers an identifier that a record keeps, the import stops with `id_in_use`. So move a sequence past the numbers of both sides first, which also keeps it from handing one out later.
+
+### Which links are postponed
+**A plan postpones no worse than your own order.** Call new records a *group* if each leads to every other, by links among new records. Suppose that the bundle lists each member of a group after the other members that it requires. Inserting them in that order would postpone each link to a later member. Of the links between the group's members, the plan postpones either fewer links in keys than that would, or as many of those and no more links in all. That holds for each such group, however the rest of the bundle is listed, so it helps to list records in the order that they were made.
+
+The plan may do better than your order, but it doesn't look for the fewest. Where loops overlap and your order is poor or wouldn't work, far more links may be postponed than need be, even those in keys. Until such a link is set, a unique index may refuse its record.
+
+### Finishing a plan that was cut short
 Don't simply import again. A record that has no key, or is still waiting for a link in its key, would be inserted twice, along with all that's under it.
 
 Save `plan.ids` before you carry out the first step. To finish, read the destination again, and import the same bundle with the same keys and options. Pair each identifier in the saved map whose record is there, and call the rest new:
@@ -186,8 +218,30 @@ Wherever the first plan was cut short, carrying this one out leaves what the who
 
 Each clear, insert and update has to be made whole or not at all, and nothing else may change the destination meanwhile. If another record were given one of the first plan's identifiers, you'd pair with that stranger. The supply has to be unused, as always, so leave out the identifiers that were inserted.
 
+### Time and memory
+Time and memory grow about in proportion to the records, links and decisions, and to the answer when you ask for questions. Importing 500,000 records twice takes about 2 seconds and 1 GB, counting the records themselves (test/large.stet).
+
+## Why an import is refused
+| Problem | Why |
+|-|-|
+| `ambiguous_key` | A natural key matches several untaken destination records. |
+| `link_conflict` | The two sides [disagree about a reused record's link](#link-conflicts), and you didn't ask to overwrite. |
+| `required_loop` | New records form a loop with no optional link. |
+| `key_loop` | Two or more undecided records are each other's ancestors, by the links in their keys. |
+| `duplicate_key`, `incomplete_key` | Two of the bundle's undecided records have the same key, or one lacks a part of its key. |
+| `several_keys` | A kind was given two keys. |
+| `dangling_link` | A link leads out of the bundle. Pair its target, or include it, with a key so that it's reused. |
+| `duplicate_in_bundle`, `duplicate_in_destination` | Two records have the same identifier. |
+| `paired_with_missing` | A pairing names a record that the destination doesn't have, even if something there links to it. |
+| `paired_across_kinds` | A record of the bundle is paired with one of another kind. |
+| `paired_twice` | Two identifiers are paired with one record. |
+| `paired_and_new`, `new_outside_bundle` | An identifier that you called new is also paired, or isn't in the bundle. |
+| `out_of_ids`, `id_in_use` | The supply ran out, or offered an identifier that's in use, that a new record keeps, or that it had already offered. |
+
 ## What's proved
-The proofs cover `plan`, `plan_with` and `questions`, for any decisions and any supply, with or without `keep_ids`. They're for identifiers that are Ints, Texts or `(Text, Int)` pairs. Other types, such as UUIDs, run the same code, unproved. rules.stet has the exact terms.
+In short, it's proved that a plan keeps the bundle's links, causes no collision and can be carried out in order, that a good import is accepted, and that importing a fully keyed bundle again changes nothing. Which optional links are postponed, and which records a refusal or a question names, are only tested. The rest of this section gives the conditions.
+
+The proofs cover `plan`, `plan_with` and `questions`, for any decisions and any supply, with or without `keep_ids`. They're for identifiers that are Ints, Texts or `(Text, Int)` pairs. Other types, such as UUIDs, run the same code, unproved. The exact terms are in rules.stet, starting from `is_right`.
 
 **Every plan is right:**
 - Each record of the bundle is either reused, or inserted once with its kind, its fields and its required links. Nothing else is inserted, and no two identifiers of the source become one record.
@@ -205,7 +259,7 @@ The proofs cover `plan`, `plan_with` and `questions`, for any decisions and any 
 - With pairs, `plan_with` gives no table a number twice, as long as each pair starts with its record's kind. That has to be so of the destination's pairs and the supply's, and with `keep_ids` of the bundle's too.
 - An undecided record is reused exactly when an untaken destination record has its natural key, roots included, and there's no plan if several do.
 
-**Keeping identifiers changes only the numbering.** If an import has a plan both with `keep_ids` and without, the two reuse the same records, insert the rest in the same order, and postpone the same links. A supply that's good for one may be refused for the other.
+**Keeping identifiers changes only the numbering.** If an import has a plan both with `keep_ids` and without, the two reuse the same records, insert the rest in the same order, and postpone the same links. A supply that's good for one may be refused for the other (proofs/keeping_ids.stet).
 
 **A good import is accepted.** Planning is refused exactly when the import has one of the problems in the table above, or your supply fails. `plan_with` calls the supply only once everything else has passed. Every call ends, if the supply's calls do.
 
@@ -219,7 +273,8 @@ The proofs cover `plan`, `plan_with` and `questions`, for any decisions and any 
 
 **Planning is only partly proved not to panic.** Its steps that check, match, sort and rewrite records don't, unless your supply panics or memory runs out. The code that joins those steps isn't covered. Nor is the code that chooses where to break loops, which panics beyond 2^30 records or links. Any plan that you do get follows the rules above.
 
-**The rest is only tested,** by examples, and against a slow model on generated imports of up to 50 records (tests/against_model.tests):
+### What's only tested
+The rest is only tested, by examples, and against a slow model on generated imports of up to 50 records (tests/against_model.tests):
 - A link is postponed only if it's on a loop, and a link in a key only if that loop has nothing but required links and key links.
 - A group postpones no worse than your order of it, if that would work.
 - A bundle that lists each record after all that it links to keeps its order. One that has a loop may be rearranged.
@@ -230,4 +285,5 @@ The proofs cover `plan`, `plan_with` and `questions`, for any decisions and any 
 - `with_field`, `with_link` and `with_optional_link` build the record that you asked for.
 - The one line by which `plan_with` calls your supply passes on the kind and the answer unchanged. What's proved of that supply relies on this.
 - A refusal gives the right `Problem`, and names the right records.
+- The two whole programs on this page print what's shown (test/readme.sh).
 - Imports of 500,000 records work (test/large*.stet). Those tests don't measure time or memory, so the figures above were taken by hand.
