@@ -37,6 +37,14 @@ internal fn Draft.new<Id: Key + Copy + Owned>(
   // If an import has several problems, the first of these steps to meet one reports it.
   given = Inputs(bundle, destination, keys, decisions)
   reused = matching.match_records(given, :stop).reused
+  prove every right: Map<Id, Id> {
+    if can_import(right, bundle, destination, keys, on_conflict, decisions) {
+      can_import(reused, bundle, destination, keys, on_conflict, decisions)
+    }
+  } by {
+    can_import_either(right, reused, bundle, destination, keys, on_conflict, decisions)
+  }
+
   changes = relinking.link_changes(given, reused, on_conflict)
   order = ordering.insertion_order(given, reused)
   Draft { reused, order, changes }
@@ -127,4 +135,24 @@ internal proof fn shapes_alike<Id: Key + Copy + Owned>(
 ) {
   require draft.shapes(a, bundle, destination), draft.shapes(b, bundle, destination)
   claim rules.have_the_same_steps(a, b, destination)
+}
+
+// It makes no difference what order a Map of the reused records is in.
+proof fn can_import_either<Id: Key + Copy + Owned>(
+  a: Map<Id, Id>,
+  b: Map<Id, Id>,
+  bundle: [Record<Id>],
+  destination: [Record<Id>],
+  keys: [NaturalKey],
+  on_conflict: OnConflict,
+  decisions: Decisions<Id>,
+) {
+  require can_import(a, bundle, destination, keys, on_conflict, decisions)
+  require rules.is_matching(b, bundle, destination, keys, decisions),
+    every id: Id { a.get(id) == b.get(id) }
+  claim can_import(b, bundle, destination, keys, on_conflict, decisions)
+
+  prove every members: List<Int> { not rules.is_required_loop(members, bundle, b) } by {
+    prove not rules.is_required_loop(members, bundle, a)
+  }
 }

@@ -138,7 +138,10 @@ fn parents_to_clear<Id: Key + Copy + Owned>(
     if key.optional_parents.all(name => source.links.has(name)) { continue }
 
     existing = destination[destination_positions[id]]
-    clears.append(parents_to_clear_on(source, existing, key, on_conflict))
+    extra = parents_to_clear_on(source, existing, key, on_conflict)
+    prove every clear in extra { is_extra_parent(clear.name, existing, source, given.keys) }
+    prove rules.clears_only_extra_parents(extra, bundle, destination, given.keys, paired)
+    clears.append(extra)
   }
 
   clears
