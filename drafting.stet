@@ -151,8 +151,4 @@ proof fn can_import_either<Id: Key + Copy + Owned>(
   require rules.is_matching(b, bundle, destination, keys, decisions),
     every id: Id { a.get(id) == b.get(id) }
   claim can_import(b, bundle, destination, keys, on_conflict, decisions)
-
-  prove every members: List<Int> { not rules.is_required_loop(members, bundle, b) } by {
-    prove not rules.is_required_loop(members, bundle, a)
-  }
 }

@@ -527,10 +527,6 @@ proof fn links_to_nothing_unmade<Id: Key + Copy + Owned>(
       every name, link in record.links {
         is_in_use(destination, link.target) or has_record(partial, link.target)
       }
-    } by {
-      if at >= destination.size {
-        prove done.inserts[at - destination.size].record.links.get(name) == link
-      }
     }
   }
 }
@@ -640,7 +636,6 @@ proof fn ends_alike<Id: Key + Copy + Owned>(
   prove every at in partial.size..after.size {
     any record in whole { is_alike(record, after[at], ids, second_ids, destination) }
   } by {
-    prove not has_record(partial, after[at].id)
     if bundle.find_where(source => is_copy(after[at], source, second_ids)) is some(i) {
       has_copy(whole, i, ids, bundle, destination, keys)
       if whole.first_where(other => is_copy(other, bundle[i], ids)) is some(found) {

@@ -210,6 +210,7 @@ proof fn stays_right<Id: Key + Copy + Owned>(
   finds_the_right_one(found, before, step, order, given)
   if found is [only] { is_not_reused_yet(only, order[step], before, given) }
   prove every i in 0..step + 1 { has_same_matches(bundle[order[i]], before, after, given) } by {
+    // Parents come first, so no record so far depends on what this one became.
     prove not is_parent(source.id, bundle[order[i]], given.keys, given.decisions)
     only_parents_matter(bundle[order[i]], before, after, given)
   }
@@ -275,8 +276,6 @@ proof fn is_not_reused_yet<Id: Key + Copy + Owned>(
   } by {
     // This is why the two would be twins.
     matches_once(other, bundle[at], earlier, key, reused)
-    prove rules.has_distinct_key(i, bundle, given.keys, given.decisions)
-    prove rules.has_distinct_key(at, bundle, given.keys, given.decisions)
   }
 }
 
@@ -284,15 +283,12 @@ proof fn ends_right<Id: Key + Copy + Owned>(reused: Map<Id, Id>, order: [Int], g
   require has_parents_first(order, given)
   claim if is_right_so_far(reused, order.size, order, given) { is_the_matching(reused, given) } by {
     prove every source in given.bundle { is_settled(source, reused, given) }
-    prove is_a_matching(reused, given)
     prove every right: Map<Id, Id> {
       if is_a_matching(right, given) {
         every id: Id { reused.get(id) == right.get(id) }
       }
     } by {
       prove every source in given.bundle { reused.get(source.id) == right.get(source.id) }
-      prove every id, target in right { reused.get(id) == target }
-      prove every id, target in reused { right.get(id) == target }
     }
   }
 }
